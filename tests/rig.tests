@@ -1,0 +1,39 @@
+// A simulated device, which knows its true orientation and feeds a filter what its sensors read.
+import fusion { Filter, Rotation, Sample, Step, Vector }
+import vectors { vec3 }
+
+pub const still: Vector = vec3(0.0, 0.0, 0.0)
+
+pub data Rig {
+  filter: Filter = Filter(),
+  truth: Rotation = Rotation.identity(),
+  time: Duration = 0s,
+  period: Duration = 10ms,
+}
+
+// Turns the device for one period, at a rate about its own axes, and returns what it then reads.
+pub fn Rig.next_sample(edit self, rate: Vector = still) -> Sample {
+  @time += @period
+  @truth = @truth.times(Rotation.from_rotation_vector(rate * @period.float_seconds()))
+  Sample { time: @time, gyroscope: rate }
+}
+
+pub fn Rig.step(edit self, rate: Vector = still) -> Step {
+  sample = @next_sample(rate)
+  @filter.update(sample)
+}
+
+// Runs for a while, and returns the last step.
+pub fn Rig.run(edit self, span: Duration, rate: Vector = still) -> Step {
+  for _ in 1..span / @period { _ = @step(rate) }
+  @step(rate)
+}
+
+// How far the filter is from the truth, in degrees.
+pub fn Rig.error(self) -> F64 { degrees_apart(@filter.orientation(), @truth) }
+
+pub fn degrees_apart(a: Rotation, b: Rotation) -> F64 {
+  a.inverse().times(b).to_rotation_vector().length().to_degrees()
+}
+
+pub fn is_near(a: Vector, b: Vector, tolerance: F64) -> Bool { (a - b).length() <= tolerance }
