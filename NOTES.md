@@ -12,3 +12,6 @@
 5. No reading, however wild, crashes the filter or leaves me with an orientation that isn't a rotation.
 6. A bad timestamp or a disturbance that has passed doesn't lock the filter out for good.
 7. The learned bias never goes past the limit that I set.
+
+## Other rules
+- The gyroscope's reading is taken as the mean rate since the last accepted sample, so the first sample turns nothing, and the one after a rejected sample covers its time too.

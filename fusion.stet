@@ -4,6 +4,10 @@
 pub module
 
 import ./geometry { is_readable, renormalized }
+import ./settings as options
+import ./timeline { Timeline }
+
+pub type Span = options.Span
 
 // Three axes of a reading. Make one with `vectors.vec3(x, y, z)`.
 pub type Vector = geometry.Vector
@@ -11,6 +15,9 @@ pub type Vector = geometry.Vector
 // A unit quaternion from extra/space. `rotate` takes a vector from the device's axes to the
 // world's, where x is east, y is magnetic north and z is up.
 pub type Rotation = geometry.Rotation
+
+// Every setting has a default, as in `Settings { max_gap: 200ms }`.
+pub type Settings = options.Settings
 
 // What the sensors read at one time. All of them have to use the same right-handed axes.
 pub data Sample {
@@ -27,6 +34,7 @@ pub data Step { orientation: Rotation }
 pub table Rejection | message: Str {
   bad_gyroscope     | "the gyroscope reading isn't a number, or is over a billion"
   out_of_order      | "the sample isn't later than the last one that was accepted"
+  time_jump         | "the sample is more than max_gap from the last one that was accepted"
 }
 
 Rejection is Shown {
@@ -36,11 +44,12 @@ Rejection is Shown {
 pub type Filter {
   pub readonly accepted: Int = 0,
   pub readonly rejected: Int = 0,
-  last_time: Duration? = none,
+  settings: Settings,
+  timeline: Timeline = Timeline(),
   rotation: Rotation = Rotation.identity(),
 }
 
-pub fn Filter.new() -> Filter { Filter {} }
+pub fn Filter.new(settings: Settings = Settings {}) -> Filter { Filter { settings } }
 
 // Folds in the next sample. If it's rejected, the filter is still ready for the one after it.
 pub fn Filter.update(edit self, sample: Sample) -> Step fails Rejection {
@@ -62,10 +71,12 @@ pub fn Filter.update(edit self, sample: Sample) -> Step fails Rejection {
 // Decides whether to accept a sample, and returns the time since the last one.
 fn Filter.admit(edit self, sample: Sample) -> Duration fails Rejection {
   if not is_readable(sample.gyroscope) { fail :bad_gyroscope }
-  if @last_time is some(last) and sample.time <= last { fail :out_of_order }
-  elapsed = sample.time - (@last_time else sample.time)
-  @last_time = sample.time
-  elapsed
+  match @timeline.place(sample.time, @settings.max_gap) {
+    :follows(elapsed) => elapsed
+    :starts => 0s
+    :out_of_order => fail :out_of_order
+    :jumps => fail :time_jump
+  }
 }
 
 // The orientation after the last sample that was accepted.
