@@ -3,11 +3,10 @@
 
 pub module
 
-import ./geometry { is_readable, renormalized }
+import ./geometry { is_readable }
 import ./settings as options
+import ./tilt { Tilt }
 import ./timeline { Timeline }
-
-pub type Span = options.Span
 
 // Three axes of a reading. Make one with `vectors.vec3(x, y, z)`.
 pub type Vector = geometry.Vector
@@ -18,6 +17,12 @@ pub type Rotation = geometry.Rotation
 
 // Every setting has a default, as in `Settings { max_gap: 200ms }`.
 pub type Settings = options.Settings
+pub type Span = options.Span
+pub type Strength = options.Strength
+pub type Tolerance = options.Tolerance
+
+// Whether gravity corrected the tilt on a step, or why it didn't.
+pub type GravityUse = tilt.GravityUse
 
 // What the sensors read at one time. All of them have to use the same right-handed axes.
 pub data Sample {
@@ -25,14 +30,27 @@ pub data Sample {
   time: Duration,
   // The rate of turn since the last sample, in radians per second.
   gyroscope: Vector,
+  // At rest this points up, and is as long as `Settings.gravity`.
+  accelerometer: Vector,
 }
 
 // What the filter made of a sample that it accepted.
-pub data Step { orientation: Rotation }
+pub data Step {
+  orientation: Rotation,
+  // The acceleration with gravity removed, in the device's axes and the accelerometer's unit.
+  linear_acceleration: Vector,
+  gravity: GravityUse,
+  alignment: Alignment,
+}
+
+// How much of the orientation has been set by a reference since the start, or since a jump in time.
+// The rest is only a guess, and with `:nothing` so is the linear acceleration.
+pub type Alignment = nothing | tilt
 
 // Why a sample was rejected.
 pub table Rejection | message: Str {
   bad_gyroscope     | "the gyroscope reading isn't a number, or is over a billion"
+  bad_accelerometer | "the accelerometer reading isn't a number, or is over a billion"
   out_of_order      | "the sample isn't later than the last one that was accepted"
   time_jump         | "the sample is more than max_gap from the last one that was accepted"
 }
@@ -46,10 +64,12 @@ pub type Filter {
   pub readonly rejected: Int = 0,
   settings: Settings,
   timeline: Timeline = Timeline(),
-  rotation: Rotation = Rotation.identity(),
+  tilt: Tilt,
 }
 
-pub fn Filter.new(settings: Settings = Settings {}) -> Filter { Filter { settings } }
+pub fn Filter.new(settings: Settings = Settings {}) -> Filter {
+  Filter { settings, tilt: Tilt(settings) }
+}
 
 // Folds in the next sample. If it's rejected, the filter is still ready for the one after it.
 pub fn Filter.update(edit self, sample: Sample) -> Step fails Rejection {
@@ -63,21 +83,37 @@ pub fn Filter.update(edit self, sample: Sample) -> Step fails Rejection {
   }
 
   @accepted += 1
-  turn = Rotation.from_rotation_vector(sample.gyroscope * elapsed.float_seconds())
-  @rotation = renormalized(@rotation.times(turn))
-  Step { orientation: @orientation() }
+  @tilt.advance(sample.gyroscope, elapsed)
+  gravity = @tilt.correct(sample.accelerometer, elapsed, @settings)
+  Step {
+    orientation: @orientation(),
+    linear_acceleration: sample.accelerometer - @up() * @settings.gravity,
+    gravity,
+    alignment: @alignment(),
+  }
 }
 
-// Decides whether to accept a sample, and returns the time since the last one.
+// Decides whether to accept a sample, and returns the time to advance by.
 fn Filter.admit(edit self, sample: Sample) -> Duration fails Rejection {
   if not is_readable(sample.gyroscope) { fail :bad_gyroscope }
+  if not is_readable(sample.accelerometer) { fail :bad_accelerometer }
   match @timeline.place(sample.time, @settings.max_gap) {
     :follows(elapsed) => elapsed
-    :starts => 0s
+    :starts => {
+      @tilt.restart()
+      0s
+    }
     :out_of_order => fail :out_of_order
     :jumps => fail :time_jump
   }
 }
 
 // The orientation after the last sample that was accepted.
-pub fn Filter.orientation(self) -> Rotation { @rotation }
+pub fn Filter.orientation(self) -> Rotation { @tilt.rotation }
+
+// The tilt alone, as the unit vector that points up in the device's axes.
+pub fn Filter.up(self) -> Vector { @tilt.up() }
+
+pub fn Filter.alignment(self) -> Alignment {
+  if @tilt.is_known() { :tilt } else { :nothing }
+}

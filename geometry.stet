@@ -6,6 +6,8 @@ import extra/space
 pub type Vector = vectors.Vec3<F64>
 pub type Rotation = space.Quat<F64>
 
+pub const world_up: Vector = vectors.vec3(0.0, 0.0, 1.0)
+
 // No sensor reads this much, so only a corrupt reading is over it. Under it, nothing that the
 // filter computes can overflow.
 pub const max_reading = 1e9

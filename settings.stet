@@ -1,9 +1,22 @@
 // The filter's settings. Their types keep out any value that its arithmetic couldn't handle.
+import ./geometry { max_reading }
 
 // At most a day, which keeps the turn in one step small enough to have a sine.
 pub type Span = Duration where 0s < it <= 24h
 
+// The size of a reference, in whatever unit its sensor uses.
+pub type Strength = F64 where 1.0 / max_reading <= it <= max_reading
+
+// A share of a Strength. It's under 1, so a reading of nothing is never near enough.
+pub type Tolerance = F64 where 0.0 <= it <= 0.99
+
 pub data Settings {
   // The longest time between samples that the gyroscope is trusted across.
   max_gap: Span = 1s,
+  // What the accelerometer reads at rest. Use 1.0 for one that reads in g.
+  gravity: Strength = 9.80665,
+  // How far from that an acceleration may be, and still be taken for gravity.
+  gravity_tolerance: Tolerance = 0.1,
+  // How long gravity takes to remove about two thirds of an error in tilt.
+  tilt_time: Span = 2s,
 }

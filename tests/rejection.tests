@@ -12,6 +12,16 @@ test "a corrupt gyroscope reading is counted, and changes nothing" {
   expect (rig.filter.accepted, rig.filter.rejected) == (100, 1)
 }
 
+test "a corrupt accelerometer reading is counted, and its turn isn't applied" {
+  var rig = Rig {}
+  before = rig.run(1s).orientation
+  var sample = rig.next_sample(vec3(1.0, 2.0, 3.0))
+  sample.accelerometer.y = each(F64.nan(), -F64.infinity(), 1.1e9)
+  expect rig.filter.update(sample) fails :bad_accelerometer
+  expect rig.filter.orientation() == before
+  expect (rig.filter.accepted, rig.filter.rejected) == (100, 1)
+}
+
 test "a repeated or late sample is rejected" {
   var rig = Rig {}
   _ = rig.run(1s)

@@ -1,0 +1,20 @@
+// Decides how far each reading of a reference pulls the estimate toward it.
+//
+// At first the estimate is the mean of the readings so far, which finds the reference at once
+// without resting on one noisy reading. Once they cover the time constant, older ones fade.
+
+// `memory` is how much time the readings behind the estimate cover, or none before the first.
+pub type Blend { time_constant: Duration, memory: Duration? = none }
+
+pub fn Blend.new(time_constant: Duration) -> Blend { Blend { time_constant } }
+
+// Counts a reading that covers `elapsed`, and returns the share of the error that it removes.
+pub fn Blend.add(edit self, elapsed: Duration) -> F64 {
+  memory = @memory else 0s
+  @memory = min(memory + elapsed, @time_constant)
+  if memory == 0s { 1.0 } else { elapsed.float_seconds() / (memory + elapsed).float_seconds() }
+}
+
+pub fn Blend.restart(edit self) { @memory = none }
+
+pub fn Blend.has_started(self) -> Bool { @memory is not none }

@@ -1,0 +1,55 @@
+// Tracks which way is up, from the gyroscope and the accelerometer.
+import vectors { vec3 }
+import ./blend { Blend }
+import ./geometry { Rotation, Vector, renormalized, world_up }
+import ./settings { Settings }
+
+// Whether gravity corrected the tilt on a step, or why it didn't.
+pub type GravityUse = used | too_weak | too_strong
+
+pub type Tilt {
+  // Takes the device's axes to a level frame, whose z is up and whose heading is arbitrary.
+  pub readonly rotation: Rotation = Rotation.identity(),
+  blend: Blend,
+}
+
+pub fn Tilt.new(settings: Settings) -> Tilt { Tilt { blend: Blend(settings.tilt_time) } }
+
+pub fn Tilt.is_known(self) -> Bool { @blend.has_started() }
+
+// Has the next trustworthy reading set the tilt outright.
+pub fn Tilt.restart(edit self) { @blend.restart() }
+
+// Which way is up, in the device's axes.
+pub fn Tilt.up(self) -> Vector { @rotation.inverse().rotate(world_up) }
+
+pub fn Tilt.advance(edit self, rate: Vector, elapsed: Duration) {
+  turn = Rotation.from_rotation_vector(rate * elapsed.float_seconds())
+  @rotation = renormalized(@rotation.times(turn))
+}
+
+// Nudges the tilt toward the measured acceleration, if that looks like gravity alone.
+pub fn Tilt.correct(
+  edit self,
+  acceleration: Vector,
+  elapsed: Duration,
+  settings: Settings,
+) -> GravityUse {
+  strength = acceleration.length()
+  margin = settings.gravity * settings.gravity_tolerance
+  if strength < settings.gravity - margin { return :too_weak }
+  if strength > settings.gravity + margin { return :too_strong }
+
+  nudge = turn_to_up(@rotation.rotate(acceleration)) * @blend.add(elapsed)
+  @rotation = renormalized(Rotation.from_rotation_vector(nudge).times(@rotation))
+  :used
+}
+
+// The shortest turn that takes a direction to straight up, as an axis times an angle. A cross
+// product alone would fade to nothing for an estimate that's upside down.
+fn turn_to_up(direction: Vector) -> Vector {
+  sideways = direction.x.hypot(direction.y)
+  angle = sideways.atan2(direction.z)
+  if sideways == 0.0 { return vec3(angle, 0.0, 0.0) }
+  vec3(direction.y / sideways, -direction.x / sideways, 0.0) * angle
+}
