@@ -14,4 +14,6 @@
 7. The learned bias never goes past the limit that I set.
 
 ## Other rules
+- An error of more than about 5 degrees teaches the bias no more than one of 5 degrees does.
+- Nothing is taught while the first readings of a reference are being averaged.
 - The gyroscope's reading is taken as the mean rate since the last accepted sample, so the first sample turns nothing, and the one after a rejected sample covers its time too.

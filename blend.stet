@@ -18,3 +18,6 @@ pub fn Blend.add(edit self, elapsed: Duration) -> F64 {
 pub fn Blend.restart(edit self) { @memory = none }
 
 pub fn Blend.has_started(self) -> Bool { @memory is not none }
+
+// Until this is true, a correction says more about the first readings' noise than about drift.
+pub fn Blend.is_settled(self) -> Bool { @memory == @time_constant }

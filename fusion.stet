@@ -17,6 +17,7 @@ pub type Rotation = geometry.Rotation
 
 // Every setting has a default, as in `Settings { max_gap: 200ms }`.
 pub type Settings = options.Settings
+pub type Rate = options.Rate
 pub type Span = options.Span
 pub type Strength = options.Strength
 pub type Tolerance = options.Tolerance
@@ -76,6 +77,7 @@ pub fn Filter.update(edit self, sample: Sample) -> Step fails Rejection {
   claim @accepted == old @accepted + if succeeds { 1 } else { 0 }
   claim @rejected == old @rejected + if fails { 1 } else { 0 }
   claim if fails { identical(@orientation(), (old self).orientation()) }
+  claim if fails { identical(@bias(), (old self).bias()) }
 
   elapsed = @admit(sample) catch reason {
     @rejected += 1
@@ -113,6 +115,9 @@ pub fn Filter.orientation(self) -> Rotation { @tilt.rotation }
 
 // The tilt alone, as the unit vector that points up in the device's axes.
 pub fn Filter.up(self) -> Vector { @tilt.up() }
+
+// What the gyroscope is believed to read at rest, in radians per second.
+pub fn Filter.bias(self) -> Vector { @tilt.bias }
 
 pub fn Filter.alignment(self) -> Alignment {
   if @tilt.is_known() { :tilt } else { :nothing }

@@ -12,11 +12,12 @@ pub const world_up: Vector = vectors.vec3(0.0, 0.0, 1.0)
 // filter computes can overflow.
 pub const max_reading = 1e9
 
-// Whether every axis holds a number that a sensor could have measured. A NaN doesn't.
-pub fn is_readable(reading: Vector) -> Bool {
-  reading.x.abs() <= max_reading
-    and reading.y.abs() <= max_reading
-    and reading.z.abs() <= max_reading
+// Whether every axis holds a number that a sensor could have measured.
+pub fn is_readable(reading: Vector) -> Bool { is_within(reading, max_reading) }
+
+// Whether no axis is further than `limit` from zero. It's false for a NaN.
+pub fn is_within(vector: Vector, limit: F64) -> Bool {
+  vector.x.abs() <= limit and vector.y.abs() <= limit and vector.z.abs() <= limit
 }
 
 // Removes the rounding error that a product of rotations gathers.

@@ -1,5 +1,5 @@
 // The filter's settings. Their types keep out any value that its arithmetic couldn't handle.
-import ./geometry { max_reading }
+import ./geometry { Vector, is_within, max_reading }
 
 // At most a day, which keeps the turn in one step small enough to have a sine.
 pub type Span = Duration where 0s < it <= 24h
@@ -10,6 +10,9 @@ pub type Strength = F64 where 1.0 / max_reading <= it <= max_reading
 // A share of a Strength. It's under 1, so a reading of nothing is never near enough.
 pub type Tolerance = F64 where 0.0 <= it <= 0.99
 
+// In radians per second.
+pub type Rate = F64 where 0.0 <= it <= max_reading
+
 pub data Settings {
   // The longest time between samples that the gyroscope is trusted across.
   max_gap: Span = 1s,
@@ -19,4 +22,10 @@ pub data Settings {
   gravity_tolerance: Tolerance = 0.1,
   // How long gravity takes to remove about two thirds of an error in tilt.
   tilt_time: Span = 2s,
-}
+  // The same for an error in the bias. Under four times tilt_time, the estimate overshoots.
+  bias_time: Span = 20s,
+  // The most bias that any one axis is believed to have. 0.0 turns learning off.
+  max_bias: Rate = 0.1,
+  // The bias to start from, such as the one that an earlier run learned.
+  initial_bias: Vector = Vector.zero(),
+} where is_within(initial_bias, max_bias)

@@ -1,5 +1,6 @@
 // Tracks which way is up, from the gyroscope and the accelerometer.
 import vectors { vec3 }
+import ./bias { lesson, limited }
 import ./blend { Blend }
 import ./geometry { Rotation, Vector, renormalized, world_up }
 import ./settings { Settings }
@@ -10,10 +11,14 @@ pub type GravityUse = used | too_weak | too_strong
 pub type Tilt {
   // Takes the device's axes to a level frame, whose z is up and whose heading is arbitrary.
   pub readonly rotation: Rotation = Rotation.identity(),
+  // The gyroscope's bias, as far as gravity has shown it.
+  pub readonly bias: Vector,
   blend: Blend,
 }
 
-pub fn Tilt.new(settings: Settings) -> Tilt { Tilt { blend: Blend(settings.tilt_time) } }
+pub fn Tilt.new(settings: Settings) -> Tilt {
+  Tilt { bias: settings.initial_bias, blend: Blend(settings.tilt_time) }
+}
 
 pub fn Tilt.is_known(self) -> Bool { @blend.has_started() }
 
@@ -24,7 +29,7 @@ pub fn Tilt.restart(edit self) { @blend.restart() }
 pub fn Tilt.up(self) -> Vector { @rotation.inverse().rotate(world_up) }
 
 pub fn Tilt.advance(edit self, rate: Vector, elapsed: Duration) {
-  turn = Rotation.from_rotation_vector(rate * elapsed.float_seconds())
+  turn = Rotation.from_rotation_vector((rate - @bias) * elapsed.float_seconds())
   @rotation = renormalized(@rotation.times(turn))
 }
 
@@ -40,8 +45,15 @@ pub fn Tilt.correct(
   if strength < settings.gravity - margin { return :too_weak }
   if strength > settings.gravity + margin { return :too_strong }
 
-  nudge = turn_to_up(@rotation.rotate(acceleration)) * @blend.add(elapsed)
-  @rotation = renormalized(Rotation.from_rotation_vector(nudge).times(@rotation))
+  error = turn_to_up(@rotation.rotate(acceleration))
+  is_teaching = @blend.is_settled()
+  share = @blend.add(elapsed)
+  if is_teaching {
+    change = lesson(@rotation.inverse().rotate(error), share, elapsed, settings)
+    @bias = limited(@bias + change, settings)
+  }
+
+  @rotation = renormalized(Rotation.from_rotation_vector(error * share).times(@rotation))
   :used
 }
 

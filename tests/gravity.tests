@@ -51,7 +51,7 @@ test "a filter that starts in free fall says that it knows nothing yet" {
 }
 
 test "an error fades with tilt_time, at any sample rate" {
-  var rig = Rig { period: each(1ms, 10ms, 50ms) }
+  var rig = Rig { filter: Filter(Settings { max_bias: 0.0 }), period: each(1ms, 10ms, 50ms) }
   _ = rig.run(5s)
   rig.truth = pose(0.0, 0.0, each(10.0, 179.0))
   before = rig.tilt_error()

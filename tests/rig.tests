@@ -15,13 +15,14 @@ pub data Rig {
   period: Duration = 10ms,
   // The device's own acceleration, in the world's axes.
   push: Vector = still,
+  bias: Vector = still,
 }
 
 // Turns the device for one period, at a rate about its own axes, and returns what it then reads.
 pub fn Rig.next_sample(edit self, rate: Vector = still) -> Sample {
   @time += @period
   @truth = @truth.times(Rotation.from_rotation_vector(rate * @period.float_seconds()))
-  Sample { time: @time, gyroscope: rate, accelerometer: @sensed(up * g + @push) }
+  Sample { time: @time, gyroscope: rate + @bias, accelerometer: @sensed(up * g + @push) }
 }
 
 // A vector in the world, as the device sees it.
