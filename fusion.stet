@@ -4,6 +4,7 @@
 pub module
 
 import ./geometry { is_readable }
+import ./heading { Heading }
 import ./settings as options
 import ./tilt { Tilt }
 import ./timeline { Timeline }
@@ -25,6 +26,9 @@ pub type Tolerance = options.Tolerance
 // Whether gravity corrected the tilt on a step, or why it didn't.
 pub type GravityUse = tilt.GravityUse
 
+// Whether the compass corrected the heading on a step, or why it didn't.
+pub type CompassUse = heading.CompassUse
+
 // What the sensors read at one time. All of them have to use the same right-handed axes.
 pub data Sample {
   // When the readings were taken, counted from any fixed start.
@@ -33,6 +37,8 @@ pub data Sample {
   gyroscope: Vector,
   // At rest this points up, and is as long as `Settings.gravity`.
   accelerometer: Vector,
+  // The magnetic field in any unit, if there's a new reading. It has to be calibrated already.
+  compass: Vector? = none,
 }
 
 // What the filter made of a sample that it accepted.
@@ -41,12 +47,13 @@ pub data Step {
   // The acceleration with gravity removed, in the device's axes and the accelerometer's unit.
   linear_acceleration: Vector,
   gravity: GravityUse,
+  compass: CompassUse,
   alignment: Alignment,
 }
 
 // How much of the orientation has been set by a reference since the start, or since a jump in time.
 // The rest is only a guess, and with `:nothing` so is the linear acceleration.
-pub type Alignment = nothing | tilt
+pub type Alignment = nothing | tilt | tilt_and_heading
 
 // Why a sample was rejected.
 pub table Rejection | message: Str {
@@ -66,10 +73,11 @@ pub type Filter {
   settings: Settings,
   timeline: Timeline = Timeline(),
   tilt: Tilt,
+  heading: Heading,
 }
 
 pub fn Filter.new(settings: Settings = Settings {}) -> Filter {
-  Filter { settings, tilt: Tilt(settings) }
+  Filter { settings, tilt: Tilt(settings), heading: Heading(settings) }
 }
 
 // Folds in the next sample. If it's rejected, the filter is still ready for the one after it.
@@ -87,10 +95,13 @@ pub fn Filter.update(edit self, sample: Sample) -> Step fails Rejection {
   @accepted += 1
   @tilt.advance(sample.gyroscope, elapsed)
   gravity = @tilt.correct(sample.accelerometer, elapsed, @settings)
+  @heading.advance(elapsed, @settings)
+  compass = @heading.correct(sample.compass, @tilt)
   Step {
     orientation: @orientation(),
     linear_acceleration: sample.accelerometer - @up() * @settings.gravity,
     gravity,
+    compass,
     alignment: @alignment(),
   }
 }
@@ -103,6 +114,7 @@ fn Filter.admit(edit self, sample: Sample) -> Duration fails Rejection {
     :follows(elapsed) => elapsed
     :starts => {
       @tilt.restart()
+      @heading.restart()
       0s
     }
     :out_of_order => fail :out_of_order
@@ -111,7 +123,7 @@ fn Filter.admit(edit self, sample: Sample) -> Duration fails Rejection {
 }
 
 // The orientation after the last sample that was accepted.
-pub fn Filter.orientation(self) -> Rotation { @tilt.rotation }
+pub fn Filter.orientation(self) -> Rotation { @heading.rotation().times(@tilt.rotation) }
 
 // The tilt alone, as the unit vector that points up in the device's axes.
 pub fn Filter.up(self) -> Vector { @tilt.up() }
@@ -120,5 +132,6 @@ pub fn Filter.up(self) -> Vector { @tilt.up() }
 pub fn Filter.bias(self) -> Vector { @tilt.bias }
 
 pub fn Filter.alignment(self) -> Alignment {
-  if @tilt.is_known() { :tilt } else { :nothing }
+  if not @tilt.is_known() { return :nothing }
+  if @heading.is_known() { :tilt_and_heading } else { :tilt }
 }

@@ -22,7 +22,9 @@ pub data Settings {
   gravity_tolerance: Tolerance = 0.1,
   // How long gravity takes to remove about two thirds of an error in tilt.
   tilt_time: Span = 2s,
-  // The same for an error in the bias. Under four times tilt_time, the estimate overshoots.
+  // The same for the compass and an error in heading.
+  heading_time: Span = 5s,
+  // The same for an error in the bias. Under four times either of those, the estimate overshoots.
   bias_time: Span = 20s,
   // The most bias that any one axis is believed to have. 0.0 turns learning off.
   max_bias: Rate = 0.1,

@@ -8,6 +8,9 @@ pub const still: Vector = vec3(0.0, 0.0, 0.0)
 pub const up: Vector = vec3(0.0, 0.0, 1.0)
 pub const g = 9.80665
 
+// 50 microtesla, at a dip of 53.13 degrees.
+pub const earth: Vector = vec3(0.0, 30.0, -40.0)
+
 pub data Rig {
   filter: Filter = Filter(),
   truth: Rotation = Rotation.identity(),
@@ -16,13 +19,20 @@ pub data Rig {
   // The device's own acceleration, in the world's axes.
   push: Vector = still,
   bias: Vector = still,
+  // The magnetic field in the world's axes, or none for a device without a compass.
+  field: Vector? = none,
 }
 
 // Turns the device for one period, at a rate about its own axes, and returns what it then reads.
 pub fn Rig.next_sample(edit self, rate: Vector = still) -> Sample {
   @time += @period
   @truth = @truth.times(Rotation.from_rotation_vector(rate * @period.float_seconds()))
-  Sample { time: @time, gyroscope: rate + @bias, accelerometer: @sensed(up * g + @push) }
+  Sample {
+    time: @time,
+    gyroscope: rate + @bias,
+    accelerometer: @sensed(up * g + @push),
+    compass: @field.map(field => @sensed(field)),
+  }
 }
 
 // A vector in the world, as the device sees it.
