@@ -18,6 +18,8 @@ pub type Rotation = geometry.Rotation
 
 // Every setting has a default, as in `Settings { max_gap: 200ms }`.
 pub type Settings = options.Settings
+pub type Angle = options.Angle
+pub type Field = options.Field
 pub type Rate = options.Rate
 pub type Span = options.Span
 pub type Strength = options.Strength
@@ -96,7 +98,7 @@ pub fn Filter.update(edit self, sample: Sample) -> Step fails Rejection {
   @tilt.advance(sample.gyroscope, elapsed)
   gravity = @tilt.correct(sample.accelerometer, elapsed, @settings)
   @heading.advance(elapsed, @settings)
-  compass = @heading.correct(sample.compass, @tilt)
+  compass = @heading.correct(sample.compass, @tilt, @settings)
   Step {
     orientation: @orientation(),
     linear_acceleration: sample.accelerometer - @up() * @settings.gravity,
@@ -123,7 +125,7 @@ fn Filter.admit(edit self, sample: Sample) -> Duration fails Rejection {
 }
 
 // The orientation after the last sample that was accepted.
-pub fn Filter.orientation(self) -> Rotation { @heading.rotation().times(@tilt.rotation) }
+pub fn Filter.orientation(self) -> Rotation { @heading.apply_to(@tilt) }
 
 // The tilt alone, as the unit vector that points up in the device's axes.
 pub fn Filter.up(self) -> Vector { @tilt.up() }

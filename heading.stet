@@ -2,8 +2,9 @@
 //
 // The heading is one angle about the vertical, applied on top of the tilt. This module reads the
 // tilt and never edits it, which is why no compass reading can tip the orientation.
-import math { pi, tau }
+import math { tau }
 import ./blend { Blend }
+import ./field { FieldWatch }
 import ./geometry { Rotation, Vector, is_readable, world_up }
 import ./settings { Settings }
 import ./tilt { Tilt }
@@ -15,51 +16,67 @@ const min_level_share = 0.05
 // Whether the compass corrected the heading on a step, or why it didn't.
 pub type CompassUse =
   | used
-  | absent        // The sample had no compass reading.
-  | unreadable    // It wasn't a number, or was over a billion.
-  | tilt_unknown  // Gravity hasn't yet shown which part of the field is level.
-  | no_direction  // The field was zero, or almost vertical.
+  | absent          // The sample had no compass reading.
+  | unreadable      // It wasn't a number, or was over a billion.
+  | tilt_unknown    // Gravity hasn't yet shown which part of the field is level.
+  | no_direction    // The field was zero, or almost vertical.
+  | learning_field  // No field has yet held steady for long enough to be taken for the Earth's.
+  | wrong_strength
+  | wrong_dip
 
 pub type Heading {
   // The counterclockwise turn from the tilt's level frame to the world, in radians.
   angle: F64 = 0.0,
   blend: Blend,
+  watch: FieldWatch,
   // A compass is often slower than a gyroscope, so each reading stands for the time since the last.
   since_reading: Duration = 0s,
 }
 
 pub fn Heading.new(settings: Settings) -> Heading {
-  Heading { blend: Blend(settings.heading_time) }
+  Heading { blend: Blend(settings.heading_time), watch: FieldWatch(settings) }
 }
 
 pub fn Heading.is_known(self) -> Bool { @blend.has_started() }
 
 // Has the next trustworthy reading set the heading outright.
-pub fn Heading.restart(edit self) { @blend.restart() }
+pub fn Heading.restart(edit self) {
+  @blend.restart()
+  @watch.restart()
+}
 
-pub fn Heading.rotation(self) -> Rotation { Rotation.from_rotation_vector(world_up * @angle) }
+// The whole orientation.
+pub fn Heading.apply_to(self, tilt: Tilt) -> Rotation {
+  Rotation.from_rotation_vector(world_up * @angle).times(tilt.rotation)
+}
 
 pub fn Heading.advance(edit self, elapsed: Duration, settings: Settings) {
   @since_reading = min(@since_reading + elapsed, settings.max_gap)
 }
 
 // Nudges the heading toward the compass's north, if the reading can be trusted.
-pub fn Heading.correct(edit self, compass: Vector?, tilt: Tilt) -> CompassUse {
+pub fn Heading.correct(edit self, compass: Vector?, tilt: Tilt, settings: Settings) -> CompassUse {
   reading = compass else return :absent
   elapsed = replace(edit @since_reading, 0s)
   if not is_readable(reading) { return :unreadable }
   if not tilt.is_known() { return :tilt_unknown }
 
-  level = tilt.rotation.rotate(reading)
-  if level.xy().length() <= level.length() * min_level_share { return :no_direction }
+  orientation = @apply_to(tilt)
+  world = orientation.rotate(reading)
+  if world.xy().length() <= world.length() * min_level_share { return :no_direction }
 
-  error = shorter_way(level.x.atan2(level.y) - @angle)
+  match @watch.check(world, orientation, elapsed, settings) {
+    :learning => return :learning_field
+    :disturbed(:strength) => return :wrong_strength
+    :disturbed(:dip) => return :wrong_dip
+    :newly_learned => @restart()
+    :expected => {}
+  }
+
+  error = world.x.atan2(world.y)
   @turn(error * @blend.add(elapsed))
   :used
 }
 
 // A quaternion repeats after two full turns. Wrapping at one would flip its sign between steps.
 fn Heading.turn(edit self, angle: F64) { @angle = (@angle + angle).floor_mod(2.0 * tau) }
-
-// The same turn, from -pi to pi.
-fn shorter_way(angle: F64) -> F64 { (angle + pi).floor_mod(tau) - pi }

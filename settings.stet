@@ -1,4 +1,5 @@
 // The filter's settings. Their types keep out any value that its arithmetic couldn't handle.
+import math { pi }
 import ./geometry { Vector, is_within, max_reading }
 
 // At most a day, which keeps the turn in one step small enough to have a sine.
@@ -12,6 +13,17 @@ pub type Tolerance = F64 where 0.0 <= it <= 0.99
 
 // In radians per second.
 pub type Rate = F64 where 0.0 <= it <= max_reading
+
+// In radians.
+pub type Angle = F64 where 0.0 <= it <= pi
+
+// A magnetic field, apart from which way it points on the level.
+pub data Field {
+  // In the compass's unit.
+  strength: F64,
+  // The angle below the level, in radians. It's positive in most of the northern hemisphere.
+  dip: F64,
+}
 
 pub data Settings {
   // The longest time between samples that the gyroscope is trusted across.
@@ -30,4 +42,19 @@ pub data Settings {
   max_bias: Rate = 0.1,
   // The bias to start from, such as the one that an earlier run learned.
   initial_bias: Vector = Vector.zero(),
-} where is_within(initial_bias, max_bias)
+  // The Earth's field where the device is. With none, it's learned from the compass.
+  local_field: Field? = none,
+  // How far a field's strength and dip may be from those, and still be taken for the Earth's.
+  field_tolerance: Tolerance = 0.1,
+  dip_tolerance: Angle = pi / 18.0,
+  // How far a field may swing on the level, and still count as steady.
+  heading_tolerance: Angle = pi / 12.0,
+  // How long the compass has to disagree with the filter before it may be believed.
+  recovery_time: Span = 10s,
+} where is_within(initial_bias, max_bias) and is_possible(local_field)
+
+// This also catches most dips that were given in degrees.
+fn is_possible(local_field: Field?) -> Bool {
+  field = local_field else return true
+  Strength.of(field.strength) is not none and field.dip.abs() <= pi / 2.0
+}

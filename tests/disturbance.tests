@@ -1,0 +1,92 @@
+import fusion { CompassUse, Field, Filter, Settings, Vector }
+import vectors { vec3 }
+import ./rig { Rig, earth, pose, still }
+
+const spin: Vector = vec3(0.0, 0.0, 0.5)
+
+// Twice as strong as the Earth's, and pointing east.
+const magnet: Vector = vec3(60.0, 0.0, -80.0)
+
+fn rig_that_knows_the_field() -> Rig {
+  local_field = Field { strength: 50.0, dip: (53.13).to_radians() }
+  Rig { filter: Filter(Settings { local_field }), truth: pose(40.0, 0.0, 0.0) }
+}
+
+test "the first field is believed once it has held for a second" {
+  var rig = Rig { truth: pose(40.0, 0.0, 0.0), field: magnet }
+  _ = rig.run(500ms)
+  rig.field = earth * each(1.0, 1e-6, 1000.0)  // In microtesla, tesla or nanotesla.
+  waiting = rig.run(1s)
+  expect waiting.compass == :learning_field and waiting.alignment == :tilt
+  expect rig.step().compass == :used
+  expect rig.error() < 1e-6
+}
+
+test "a field is used only near the expected strength and dip" {
+  (field, expected) = each(
+    (earth * 0.89, CompassUse.wrong_strength),
+    (earth * 0.91, CompassUse.used),
+    (earth * 1.09, CompassUse.used),
+    (earth * 1.11, CompassUse.wrong_strength),
+    (pose(0.0, 0.0, 9.0).rotate(earth), CompassUse.used),
+    (pose(0.0, 0.0, 11.0).rotate(earth), CompassUse.wrong_dip),
+    (pose(0.0, 0.0, -11.0).rotate(earth), CompassUse.wrong_dip),
+  )
+
+  var rig = Rig { truth: pose(100.0, 30.0, 10.0), field: earth }
+  _ = rig.run(2s)
+  rig.field = field
+  expect rig.step().compass == expected
+}
+
+test "a magnet beside a parked device is ignored for as long as it's there" {
+  var rig = Rig { field: earth }
+  _ = rig.run(10s)
+  rig.field = magnet
+  expect rig.run(5m).compass == :wrong_strength
+  expect rig.error() < 1e-6
+  rig.field = earth
+  expect rig.step().compass == :used
+}
+
+test "a drifting gyroscope doesn't make a parked device seem to have turned" {
+  var rig = Rig { field: earth, bias: vec3(0.0, 0.0, 0.02) }
+  _ = rig.run(2s)
+  rig.field = magnet
+  for _ in 0..20_000 { expect rig.step().compass == :wrong_strength }
+}
+
+test "a magnet that turns with the device is never taken for the Earth" {
+  var rig = Rig { field: earth }
+  _ = rig.run(10s)
+  for _ in 0..6000 {
+    rig.field = earth + rig.truth.rotate(vec3(150.0, 0.0, 0.0))
+    expect rig.step(spin).compass != :used
+  }
+
+  expect rig.error() < 1e-6
+}
+
+test "a device that started in a disturbance learns the real field once it turns in it" {
+  var rig = Rig { field: magnet }
+  _ = rig.run(10s)
+  expect rig.error().is_near(90.0, 1e-6)
+  rig.field = earth
+  expect rig.run(10s, spin).compass == :wrong_strength
+  expect rig.step(spin).compass == :used
+  expect rig.error() < 1e-6
+}
+
+test "a field that was given is used at once" {
+  var rig = rig_that_knows_the_field()
+  rig.field = earth
+  expect rig.step().compass == :used
+  expect rig.error() < 1e-6
+}
+
+test "a field that was given is never replaced" {
+  var rig = rig_that_knows_the_field()
+  rig.field = magnet
+  step = rig.run(1m, each(still, spin))
+  expect step.compass == :wrong_strength and step.alignment == :tilt
+}
