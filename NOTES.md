@@ -15,5 +15,5 @@
 
 ## Other rules
 - An error of more than about 5 degrees teaches the bias no more than one of 5 degrees does.
-- Nothing is taught while the first readings of a reference are being averaged.
+- For its first `tilt_time` or `heading_time`, a reference's readings are averaged. Nothing is taught then, and no compass reading is left out as `:wrong_heading`.
 - The gyroscope's reading is taken as the mean rate since the last accepted sample, so the first sample turns nothing, and the one after a rejected sample covers its time too.

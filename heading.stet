@@ -23,6 +23,7 @@ pub type CompassUse =
   | learning_field  // No field has yet held steady for long enough to be taken for the Earth's.
   | wrong_strength
   | wrong_dip
+  | wrong_heading  // The field swung on the level, and the gyroscope felt no such turn.
 
 pub type Heading {
   // The counterclockwise turn from the tilt's level frame to the world, in radians.
@@ -31,6 +32,8 @@ pub type Heading {
   watch: FieldWatch,
   // A compass is often slower than a gyroscope, so each reading stands for the time since the last.
   since_reading: Duration = 0s,
+  // How long a field that looks like the Earth's has disagreed with the heading.
+  disagreement: Duration = 0s,
 }
 
 pub fn Heading.new(settings: Settings) -> Heading {
@@ -74,6 +77,12 @@ pub fn Heading.correct(edit self, compass: Vector?, tilt: Tilt, settings: Settin
   }
 
   error = world.x.atan2(world.y)
+  is_surprising = @blend.is_settled() and error.abs() > settings.heading_tolerance
+  @disagreement = if is_surprising { @disagreement + elapsed } else { 0s }
+
+  // If it goes on, the heading may be what's wrong, so the compass is followed until they agree.
+  if is_surprising and @disagreement < settings.recovery_time { return :wrong_heading }
+
   @turn(error * @blend.add(elapsed))
   :used
 }

@@ -47,7 +47,7 @@ pub data Settings {
   // How far a field's strength and dip may be from those, and still be taken for the Earth's.
   field_tolerance: Tolerance = 0.1,
   dip_tolerance: Angle = pi / 18.0,
-  // How far a field may swing on the level, and still count as steady.
+  // How far the compass's north may be from the filter's, and still be believed at once.
   heading_tolerance: Angle = pi / 12.0,
   // How long the compass has to disagree with the filter before it may be believed.
   recovery_time: Span = 10s,

@@ -90,3 +90,26 @@ test "a field that was given is never replaced" {
   step = rig.run(1m, each(still, spin))
   expect step.compass == :wrong_strength and step.alignment == :tilt
 }
+
+test "a passing swing of the field is ignored, though its strength and dip look right" {
+  var rig = Rig { field: earth }
+  _ = rig.run(10s)
+  for _ in 0..3 {
+    rig.field = pose(40.0, 0.0, 0.0).rotate(earth)
+    expect rig.run(9s).compass == :wrong_heading
+    rig.field = earth
+    expect rig.step().compass == :used
+  }
+
+  expect rig.error() < 1e-6
+}
+
+test "a heading that was knocked off is mended after recovery_time" {
+  var rig = Rig { field: earth }
+  _ = rig.run(10s)
+  rig.truth = pose(each(16.0, -90.0, 180.0), 0.0, 0.0)
+  expect rig.run(9990ms).compass == :wrong_heading
+  expect rig.step().compass == :used
+  _ = rig.run(2m)
+  expect rig.error() < 0.1
+}
