@@ -97,7 +97,8 @@ pub fn Filter.update(edit self, sample: Sample) -> Step fails Rejection {
   @accepted += 1
   @tilt.advance(sample.gyroscope, elapsed)
   gravity = @tilt.correct(sample.accelerometer, elapsed, @settings)
-  @heading.advance(elapsed, @settings)
+  @heading.advance(@tilt, elapsed, @settings)
+  if gravity == :used { @heading.yield_to_gravity(@tilt, elapsed, @settings) }
   compass = @heading.correct(sample.compass, @tilt, @settings)
   Step {
     orientation: @orientation(),
@@ -131,7 +132,7 @@ pub fn Filter.orientation(self) -> Rotation { @heading.apply_to(@tilt) }
 pub fn Filter.up(self) -> Vector { @tilt.up() }
 
 // What the gyroscope is believed to read at rest, in radians per second.
-pub fn Filter.bias(self) -> Vector { @tilt.bias }
+pub fn Filter.bias(self) -> Vector { @heading.bias(@tilt, @settings) }
 
 pub fn Filter.alignment(self) -> Alignment {
   if not @tilt.is_known() { return :nothing }

@@ -3,6 +3,7 @@
 // The heading is one angle about the vertical, applied on top of the tilt. This module reads the
 // tilt and never edits it, which is why no compass reading can tip the orientation.
 import math { tau }
+import ./bias { lesson, limited }
 import ./blend { Blend }
 import ./field { FieldWatch }
 import ./geometry { Rotation, Vector, is_readable, world_up }
@@ -28,6 +29,9 @@ pub type CompassUse =
 pub type Heading {
   // The counterclockwise turn from the tilt's level frame to the world, in radians.
   angle: F64 = 0.0,
+  // The bias that the compass has shown beyond the tilt's. Gravity can't see one about the
+  // vertical.
+  extra_bias: Vector = Vector.zero(),
   blend: Blend,
   watch: FieldWatch,
   // A compass is often slower than a gyroscope, so each reading stands for the time since the last.
@@ -53,8 +57,24 @@ pub fn Heading.apply_to(self, tilt: Tilt) -> Rotation {
   Rotation.from_rotation_vector(world_up * @angle).times(tilt.rotation)
 }
 
-pub fn Heading.advance(edit self, elapsed: Duration, settings: Settings) {
+// The gyroscope's whole bias.
+pub fn Heading.bias(self, tilt: Tilt, settings: Settings) -> Vector {
+  limited(tilt.bias + @extra_bias, settings)
+}
+
+// Takes back the turn about the vertical that the tilt made because it doesn't know the whole bias.
+pub fn Heading.advance(edit self, tilt: Tilt, elapsed: Duration, settings: Settings) {
+  drift = (@bias(tilt, settings) - tilt.bias).dot(tilt.up())
+  @turn(-drift * elapsed.float_seconds())
   @since_reading = min(@since_reading + elapsed, settings.max_gap)
+}
+
+// Call this when gravity has been used. Gravity learns the level part of the bias for itself, so
+// that part fades from here at the same pace, or it would be counted twice.
+pub fn Heading.yield_to_gravity(edit self, tilt: Tilt, elapsed: Duration, settings: Settings) {
+  up = tilt.up()
+  level = @extra_bias - up * @extra_bias.dot(up)
+  @extra_bias -= level * (elapsed.float_seconds() / (settings.bias_time + elapsed).float_seconds())
 }
 
 // Nudges the heading toward the compass's north, if the reading can be trusted.
@@ -83,7 +103,14 @@ pub fn Heading.correct(edit self, compass: Vector?, tilt: Tilt, settings: Settin
   // If it goes on, the heading may be what's wrong, so the compass is followed until they agree.
   if is_surprising and @disagreement < settings.recovery_time { return :wrong_heading }
 
-  @turn(error * @blend.add(elapsed))
+  is_teaching = @blend.is_settled()
+  share = @blend.add(elapsed)
+  if is_teaching {
+    change = lesson(tilt.up() * error, share, elapsed, settings)
+    @extra_bias = limited(@bias(tilt, settings) + change, settings) - tilt.bias
+  }
+
+  @turn(error * share)
   :used
 }
 

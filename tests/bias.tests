@@ -1,6 +1,6 @@
 import fusion { Filter, Settings }
 import vectors { vec3 }
-import ./rig { Rig, is_near, pose, still }
+import ./rig { Rig, earth, is_near, pose, still }
 
 test "at rest, gravity teaches the bias of the two level axes" {
   var rig = Rig { bias: vec3(0.02, -0.05, 0.03), period: each(5ms, 20ms, 500ms) }
@@ -63,4 +63,37 @@ test "the bias is kept across a pause" {
   expect rig.step() fails :time_jump
   _ = rig.step()
   expect rig.filter.bias() == before and before.x > 0.015
+}
+
+test "the compass teaches the bias about the vertical" {
+  truth = pose(20.0, each(0.0, 40.0), 0.0)
+  var rig = Rig { truth, field: earth, bias: vec3(0.02, -0.01, each(0.03, -0.09)), period: 20ms }
+  _ = rig.run(6m)
+  expect is_near(rig.filter.bias(), rig.bias, 1e-4)
+  expect rig.error() < 0.01
+}
+
+test "what the compass taught holds the heading once it's gone" {
+  var rig = Rig { field: earth, bias: vec3(0.0, 0.0, 0.02) }
+  _ = rig.run(3m)
+  rig.field = none
+  _ = rig.run(1m, vec3(0.0, 0.0, 0.4))
+  expect rig.error() < 0.1  // Unlearned, it would be 69 degrees.
+}
+
+test "a bias that the compass taught isn't counted twice when gravity finds it too" {
+  var rig = Rig { field: earth, bias: vec3(0.0, 0.0, 0.02) }
+  _ = rig.run(3m)
+  rig.field = none
+  _ = rig.run(1s, vec3((90.0).to_radians(), 0.0, 0.0))
+  _ = rig.run(3m)
+  expect is_near(rig.filter.bias(), rig.bias, 1e-3)
+}
+
+test "a large bias is learned though it drags the heading past its tolerance" {
+  settings = Settings { heading_time: 20s, bias_time: 80s }
+  var rig = Rig { filter: Filter(settings), field: earth, bias: vec3(0.0, 0.0, 0.05), period: 50ms }
+  _ = rig.run(45m)
+  expect is_near(rig.filter.bias(), rig.bias, 1e-4)
+  expect rig.error() < 0.1
 }

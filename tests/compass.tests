@@ -1,4 +1,4 @@
-import fusion { CompassUse }
+import fusion { CompassUse, Filter, Settings }
 import vectors { vec3 }
 import ./rig { Rig, earth, g, is_near, pose, still, up }
 
@@ -46,7 +46,8 @@ test "the compass waits for the tilt" {
 
 test "an error fades the shorter way with heading_time, however often the compass is read" {
   yaw = each(-5.0, 175.0)
-  var rig = Rig { truth: pose(yaw, 0.0, 0.0), field: earth }
+  filter = Filter(Settings { max_bias: 0.0 })
+  var rig = Rig { filter, truth: pose(yaw, 0.0, 0.0), field: earth }
   _ = rig.run(10s)
   rig.truth = pose(yaw + 10.0, 0.0, 0.0)
   interval = each(1, 10)
