@@ -3,6 +3,8 @@
 
 pub module
 
+must only panic explicitly
+
 import ./geometry { is_readable }
 import ./heading { Heading }
 import ./settings as options
@@ -88,6 +90,29 @@ pub fn Filter.update(edit self, sample: Sample) -> Step fails Rejection {
   claim @rejected == old @rejected + if fails { 1 } else { 0 }
   claim if fails { identical(@orientation(), (old self).orientation()) }
   claim if fails { identical(@bias(), (old self).bias()) }
+  claim if fails {
+    identical(self, Filter { ..old self, rejected: @rejected, timeline: @timeline })
+  }
+
+  // The compass has no say in whether a sample is accepted.
+  spec is_sound = is_readable(sample.gyroscope) and is_readable(sample.accelerometer)
+  spec last = old @timeline.last_accepted
+  claim if succeeds {
+    is_sound and @timeline.last_accepted == sample.time
+  } else {
+    @timeline.last_accepted == last
+  }
+
+  claim if is_sound and last is none { succeeds }
+  claim if is_sound and last is some(time) and 0s < sample.time - time <= @settings.max_gap {
+    succeeds
+  }
+
+  claim if succeeds {
+    (result.gravity == :used) == is_near_gravity(sample.accelerometer, @settings)
+  }
+
+  claim if succeeds { identical(result.orientation, @orientation()) }
 
   elapsed = @admit(sample) catch reason {
     @rejected += 1
@@ -137,4 +162,16 @@ pub fn Filter.bias(self) -> Vector { @heading.bias(@tilt, @settings) }
 pub fn Filter.alignment(self) -> Alignment {
   if not @tilt.is_known() { return :nothing }
   if @heading.is_known() { :tilt_and_heading } else { :tilt }
+}
+
+// The definitions below are only for claims.
+
+spec fn is_near_gravity(acceleration: Vector, settings: Settings) -> Bool {
+  margin = settings.gravity * settings.gravity_tolerance
+  settings.gravity - margin <= acceleration.length() <= settings.gravity + margin
+}
+
+// Whether two filters are the same apart from what a compass has told them.
+internal spec fn Filter.differs_only_in_heading(self, other: Filter) -> Bool {
+  identical(self, Filter { ..other, heading: @heading })
 }

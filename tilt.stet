@@ -40,6 +40,8 @@ pub fn Tilt.correct(
   elapsed: Duration,
   settings: Settings,
 ) -> GravityUse {
+  claim if result != :used { identical(self, old self) }
+
   strength = acceleration.length()
   margin = settings.gravity * settings.gravity_tolerance
   if strength < settings.gravity - margin { return :too_weak }

@@ -10,7 +10,10 @@ pub type Timing =
   | out_of_order
   | jumps
 
-pub type Timeline { last_accepted: Duration? = none, unconfirmed_jump: Duration? = none }
+pub type Timeline {
+  pub readonly last_accepted: Duration? = none,
+  unconfirmed_jump: Duration? = none,
+}
 
 pub fn Timeline.new() -> Timeline { Timeline {} }
 
