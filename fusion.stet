@@ -5,7 +5,7 @@ pub module
 
 must only panic explicitly
 
-import ./geometry { is_readable }
+import ./geometry { is_readable, is_unit }
 import ./heading { Heading }
 import ./settings as options
 import ./tilt { Tilt }
@@ -151,13 +151,22 @@ fn Filter.admit(edit self, sample: Sample) -> Duration fails Rejection {
 }
 
 // The orientation after the last sample that was accepted.
-pub fn Filter.orientation(self) -> Rotation { @heading.apply_to(@tilt) }
+pub fn Filter.orientation(self) -> Rotation {
+  claim is_unit(result)
+
+  @heading.apply_to(@tilt)
+}
 
 // The tilt alone, as the unit vector that points up in the device's axes.
 pub fn Filter.up(self) -> Vector { @tilt.up() }
 
 // What the gyroscope is believed to read at rest, in radians per second.
-pub fn Filter.bias(self) -> Vector { @heading.bias(@tilt, @settings) }
+pub fn Filter.bias(self) -> Vector {
+  spec limit = @settings.max_bias
+  claim not (result.x.abs() > limit or result.y.abs() > limit or result.z.abs() > limit)
+
+  @heading.bias(@tilt, @settings)
+}
 
 pub fn Filter.alignment(self) -> Alignment {
   if not @tilt.is_known() { return :nothing }

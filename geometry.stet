@@ -22,5 +22,16 @@ pub fn is_within(vector: Vector, limit: F64) -> Bool {
 
 // Removes the rounding error that a product of rotations gathers.
 pub fn renormalized(rotation: Rotation) -> Rotation {
-  rotation.normalize() else panic("a product of rotations has a length near 1")
+  claim is_unit(result)
+
+  [x, y, z, w] = rotation.parts
+  squares = x * x + y * y + z * z + w * w
+  if not (0.5 <= squares <= 2.0) { panic("a product of rotations has a length near 1") }
+  length = squares.sqrt()
+  Rotation { parts: [x / length, y / length, z / length, w / length] }
+}
+
+pub spec fn is_unit(rotation: Rotation) -> Bool {
+  [x, y, z, w] = rotation.parts
+  (x * x + y * y + z * z + w * w - 1.0).abs() <= 1e-14
 }

@@ -6,7 +6,7 @@ import math { tau }
 import ./bias { lesson, limited }
 import ./blend { Blend }
 import ./field { FieldWatch }
-import ./geometry { Rotation, Vector, is_readable, world_up }
+import ./geometry { Rotation, Vector, is_readable, is_unit, renormalized, world_up }
 import ./settings { Settings }
 import ./tilt { Tilt }
 
@@ -54,7 +54,9 @@ pub fn Heading.restart(edit self) {
 
 // The whole orientation.
 pub fn Heading.apply_to(self, tilt: Tilt) -> Rotation {
-  Rotation.from_rotation_vector(world_up * @angle).times(tilt.rotation)
+  claim is_unit(result)
+
+  renormalized(Rotation.from_rotation_vector(world_up * @angle).times(tilt.rotation))
 }
 
 // The gyroscope's whole bias.

@@ -2,7 +2,7 @@
 import vectors { vec3 }
 import ./bias { lesson, limited }
 import ./blend { Blend }
-import ./geometry { Rotation, Vector, renormalized, world_up }
+import ./geometry { Rotation, Vector, is_unit, renormalized, world_up }
 import ./settings { Settings }
 
 // Whether gravity corrected the tilt on a step, or why it didn't.
@@ -15,6 +15,7 @@ pub type Tilt {
   pub readonly bias: Vector,
   blend: Blend,
 }
+  claim is_unit(@rotation)
 
 pub fn Tilt.new(settings: Settings) -> Tilt {
   Tilt { bias: settings.initial_bias, blend: Blend(settings.tilt_time) }
