@@ -19,7 +19,8 @@ pub type FieldWatch { expected: Field?, candidate: Candidate? = none }
 
 // An unbroken run of readings that agree with each other, but not with the expected field.
 type Candidate {
-  // The readings' sum in the world's axes, and how many there are.
+  mean: Field,
+  // The readings' sum in the world's axes, which gives their mean direction.
   total: Vector,
   count: F64 = 1.0,
   age: Duration = 0s,
@@ -58,11 +59,11 @@ pub fn FieldWatch.check(
   candidate = if @candidate is some(run) and run.agrees_with(reading, settings) {
     run.extended(reading, orientation, elapsed)
   } else {
-    Candidate { total: reading, first_orientation: orientation }
+    Candidate { mean: field_of(reading), total: reading, first_orientation: orientation }
   }
 
   if @is_convinced_by(candidate, settings) {
-    self = FieldWatch { expected: candidate.field() }
+    self = FieldWatch { expected: candidate.mean }
     return :newly_learned
   }
 
@@ -75,11 +76,13 @@ fn FieldWatch.is_convinced_by(self, candidate: Candidate, settings: Settings) ->
   candidate.age >= settings.recovery_time and candidate.has_turned
 }
 
-fn Candidate.field(self) -> Field { field_of(@total / @count) }
-
 fn Candidate.agrees_with(self, reading: Vector, settings: Settings) -> Bool {
-  mismatch(field_of(reading), @field(), settings) is none
-    and space.signed_angle_between(@total.xy(), reading.xy()).abs() <= settings.heading_tolerance
+  if mismatch(field_of(reading), @mean, settings) is not none { return false }
+
+  // Once it has stayed put through a turn, it may drift. Otherwise a bias that only the compass
+  // could teach would keep the compass out for good.
+  @has_turned
+    or space.signed_angle_between(@total.xy(), reading.xy()).abs() <= settings.heading_tolerance
 }
 
 fn Candidate.extended(
@@ -89,10 +92,16 @@ fn Candidate.extended(
   elapsed: Duration,
 ) -> Candidate {
   turn = @first_orientation.inverse().times(orientation).to_rotation_vector().length()
+  count = @count + 1.0
+  Field { strength, dip } = field_of(reading)
   Candidate {
     ..self,
+    mean: Field {
+      strength: @mean.strength + (strength - @mean.strength) / count,
+      dip: @mean.dip + (dip - @mean.dip) / count,
+    },
     total: @total + reading,
-    count: @count + 1.0,
+    count,
     age: @age + elapsed,
     has_turned: @has_turned or turn >= confirming_turn,
   }

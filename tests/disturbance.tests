@@ -113,3 +113,10 @@ test "a heading that was knocked off is mended after recovery_time" {
   _ = rig.run(2m)
   expect rig.error() < 0.1
 }
+
+test "the real field is learned even with a large bias that the compass hasn't taught yet" {
+  var rig = Rig { field: magnet, bias: vec3(0.0, 0.0, each(0.1, -0.1)) }
+  _ = rig.run(2s)
+  rig.field = earth
+  expect rig.run(12s, spin).compass == :used
+}
