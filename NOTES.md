@@ -16,4 +16,5 @@
 ## Other rules
 - An error of more than about 5 degrees teaches the bias no more than one of 5 degrees does.
 - For its first `tilt_time` or `heading_time`, a reference's readings are averaged. Nothing is taught then, and no compass reading is left out as `:wrong_heading`.
+- A compass reading stands for the time since the last one, up to a second, or up to `max_gap` if that's longer. So a slower compass corrects more slowly than `heading_time` says.
 - The gyroscope's reading is taken as the mean rate since the last accepted sample, so the first sample turns nothing, and the one after a rejected sample covers its time too.

@@ -14,6 +14,10 @@ import ./tilt { Tilt }
 // Where it seems to point then depends on the error in the tilt, and not on north.
 const min_level_share = 0.05
 
+// The most time that one reading stands for, so that it can't outweigh the gyroscope after a
+// silence.
+const max_reading_span = 1s
+
 // Whether the compass corrected the heading on a step, or why it didn't.
 pub type CompassUse =
   | used
@@ -68,7 +72,7 @@ pub fn Heading.bias(self, tilt: Tilt, settings: Settings) -> Vector {
 pub fn Heading.advance(edit self, tilt: Tilt, elapsed: Duration, settings: Settings) {
   drift = (@bias(tilt, settings) - tilt.bias).dot(tilt.up())
   @turn(-drift * elapsed.float_seconds())
-  @since_reading = min(@since_reading + elapsed, settings.max_gap)
+  @since_reading = min(@since_reading + elapsed, max(max_reading_span, settings.max_gap))
 }
 
 // Call this when gravity has been used. Gravity learns the level part of the bias for itself, so

@@ -79,3 +79,24 @@ test "after a pause, the heading is found afresh" {
   _ = rig.step()
   expect rig.error() < 1e-6
 }
+
+test "a short max_gap doesn't slow a compass that's read less often" {
+  var rig = Rig { filter: Filter(Settings { max_gap: 20ms }) }
+  for _ in 0..11 {
+    rig.field = none
+    _ = rig.run(90ms)
+    rig.field = earth
+    _ = rig.step()
+  }
+
+  expect rig.filter.alignment() == :tilt_and_heading
+}
+
+test "one reading after a long silence doesn't overrule the gyroscope" {
+  var rig = Rig { field: earth }
+  _ = rig.run(10s)
+  rig.field = none
+  _ = rig.run(1m)
+  rig.field = pose(40.0, 0.0, 0.0).rotate(earth)
+  expect rig.step().compass == :wrong_heading
+}
