@@ -3,6 +3,7 @@
 ## Open questions about the spec
 - **May the compass affect tilt later, through the bias that it teaches?** We took "never tilt" strictly, so it may not. What it teaches is only ever applied about the vertical.
 - **Does a disturbed reference reject its sample?** We took it that it doesn't. The sample is accepted, the gyroscope's turn is applied, and only that correction is left out.
+- **Is the acceleration's strength the only test of gravity?** We took it to be. So a hard shake, which passes through that strength while it points elsewhere, can tip the estimate by several degrees while it lasts. A stricter test would shut gravity out on a robot that always vibrates.
 
 ## Rules that must always hold
 1. Whatever the compass reads, my tilt is what it would have been with no compass.
@@ -10,7 +11,7 @@
 3. Every sample that I feed in is counted once, as accepted or as rejected.
 4. A rejected sample leaves my orientation and bias untouched.
 5. No reading, however wild, crashes the filter or leaves me with an orientation that isn't a rotation.
-6. A bad timestamp or a disturbance that has passed doesn't lock the filter out for good.
+6. A bad timestamp or a disturbance that has passed doesn't lock the filter out for good. (If it started in the disturbance, I have to turn the device.)
 7. The learned bias never goes past the limit that I set.
 
 ## Other rules

@@ -13,7 +13,12 @@ pub const world_up: Vector = vectors.vec3(0.0, 0.0, 1.0)
 pub const max_reading = 1e9
 
 // Whether every axis holds a number that a sensor could have measured.
-pub fn is_readable(reading: Vector) -> Bool { is_within(reading, max_reading) }
+pub fn is_readable(reading: Vector) -> Bool {
+  claim result
+    == (-1e9 <= reading.x <= 1e9 and -1e9 <= reading.y <= 1e9 and -1e9 <= reading.z <= 1e9)
+
+  is_within(reading, max_reading)
+}
 
 // Whether no axis is further than `limit` from zero. It's false for a NaN.
 pub fn is_within(vector: Vector, limit: F64) -> Bool {
