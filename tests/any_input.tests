@@ -2,7 +2,7 @@
 import fusion { Filter, Rate, Sample, Settings, Span, Strength, Tolerance, Vector }
 import random
 import vectors { vec3 }
-import ./rig { Rig, earth, g, is_near, pose, up }
+import ./rig { Rig, earth, g, is_near, noise, pose, up }
 
 // An arbitrary vector is seldom near a reference, so most of these are.
 type Reading = any_vector(F64, F64, F64) | extreme(Bool, Bool, Bool) | usual | turned(i16, i8)
@@ -103,10 +103,6 @@ test "good readings bring the filter back from any history" (events: List<Event>
   step = rig.run(5m, vec3(0.0, 0.0, 0.2))
   expect step.gravity == :used and step.compass == :used
   expect rig.error() < 0.1
-}
-
-fn noise(edit rng: random.Rng, size: F64) -> Vector {
-  vec3(rng.normal(), rng.normal(), rng.normal()) * size
 }
 
 test "a noisy, biased device is followed as it's waved, shaken and taken past magnets" {

@@ -1,5 +1,6 @@
 // A simulated device, which knows its true orientation and feeds a filter what its sensors read.
 import fusion { Filter, Rotation, Sample, Step, Vector }
+import random
 import vectors { vec3 }
 import extra/space
 
@@ -65,3 +66,8 @@ pub fn degrees_apart(a: Rotation, b: Rotation) -> F64 {
 }
 
 pub fn is_near(a: Vector, b: Vector, tolerance: F64) -> Bool { (a - b).length() <= tolerance }
+
+// Normal noise on each axis, whose standard deviation is `size`.
+pub fn noise(edit rng: random.Rng, size: F64) -> Vector {
+  vec3(rng.normal(), rng.normal(), rng.normal()) * size
+}

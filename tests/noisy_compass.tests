@@ -1,0 +1,119 @@
+// A level, still device with a cheap compass, whose noise is about a microtesla.
+import fusion { Filter, Rotation, Sample, Step, Vector }
+import random
+import vectors { vec3 }
+import ./rig { degrees_apart, g, noise, pose, still, up }
+
+const clean: Vector = vec3(0.0, 20.0, -45.0)
+
+type Noise = perfect | wobble | normal(u64)
+
+type Scene =
+  | steel      // It lies beside the device from 60 s until 90 s.
+  | bias       // The gyroscope reads 0.09 about z.
+  | one_swing  // The field is turned by 40 degrees from 60 s until 68 s.
+  | swings     // The same, for 4 s in every 20 s from 60 s on.
+
+fn Scene.field(self, time: Duration) -> Vector {
+  swung = pose(40.0, 0.0, 0.0).rotate(clean)
+  match self {
+    :steel if 60s <= time < 90s => clean + vec3(10.0, 0.0, 0.0)
+    :one_swing if 60s <= time < 68s => swung
+    :swings if time >= 60s and time.ms() % 20_000 < 4000 => swung
+    else => clean
+  }
+}
+
+// When the heading has to be back.
+fn Scene.deadline(self) -> Duration {
+  if self == :steel { 150s } else { 180s }
+}
+
+// 400 s of samples, with a compass reading in one of every `interval`.
+fn Scene.samples(self, kind: Noise, interval: Int = 1) -> List<Sample> {
+  var rng = random.new(if kind is :normal(seed) { seed } else { 0 }), samples = List<Sample>()
+  for index in 0..40_000 {
+    time = 10ms * index
+    stray = match kind {
+      :perfect => still
+      :wobble => vec3(wobble(F64(index)), 0.0, 0.0)
+      :normal(_) => noise(edit rng, 1.0)
+    }
+
+    samples.push(Sample {
+      time,
+      gyroscope: if self == :bias { up * 0.09 } else { still },
+      accelerometer: up * g,
+      compass: if index % interval == 0 { @field(time) + stray } else { none },
+    })
+  }
+
+  samples
+}
+
+fn wobble(i: F64) -> F64 {
+  0.7 * (i.sin() + (2.3 * i).sin() + (3.7 * i).sin() + (5.9 * i).sin())
+}
+
+fn error(step: Step) -> F64 { degrees_apart(step.orientation, Rotation.identity()) }
+
+test "the heading comes back and stays, with a wobbling compass as with a perfect one" {
+  scene = each(Scene.steel, Scene.bias)
+  var filter = Filter()
+  for sample in scene.samples(each(Noise.perfect, Noise.wobble)) {
+    step = filter.update(sample)
+    if sample.time >= scene.deadline() { expect error(step) <= 3.0 and step.compass == :used }
+  }
+
+  if scene == :bias { expect filter.bias().z.is_near(0.09, 0.003) }
+}
+
+test "the heading comes back and stays, with normal noise on every axis" {
+  scene = each(Scene.steel, Scene.bias)
+  var filter = Filter()
+  for sample in scene.samples(:normal(each(1, 2, 3, 4))) {
+    step = filter.update(sample)
+    if sample.time >= scene.deadline() { expect error(step) <= 3.0 }
+  }
+}
+
+test "the heading comes back and stays, with a compass that's read a tenth as often" {
+  var filter = Filter()
+  for sample in Scene.steel.samples(:wobble, interval: 10) {
+    step = filter.update(sample)
+    if sample.time >= Scene.steel.deadline() { expect error(step) <= 3.0 }
+  }
+}
+
+test "short swings of a wobbling compass are left out, and don't add up" {
+  scene = each(Scene.one_swing, Scene.swings)
+  var filter = Filter()
+  for sample in scene.samples(:wobble) {
+    step = filter.update(sample)
+    if scene.field(sample.time) != clean { expect step.compass == :wrong_heading }
+    if sample.time >= 10s { expect error(step) <= 1.0 }
+  }
+}
+
+test "a short swing is left out while the heading is on its way back" {
+  // The heading is 27 degrees off when the steel goes at 90 s, and starts back at 100 s.
+  start = each(98s, 101s, 104s)
+  var filter = Filter()
+  for sample in Scene.steel.samples(:wobble).first_items(12_000) {
+    if start <= sample.time < start + 4s {
+      swung = sample.compass.map(field => pose(40.0, 0.0, 0.0).rotate(field))
+      expect filter.update(Sample { ..sample, compass: swung }).compass == :wrong_heading
+    } else {
+      _ = filter.update(sample)
+    }
+  }
+}
+
+test "a wobbling compass leaves the tilt exactly as it is with none" {
+  var sighted = Filter(), blind = Filter()
+  for sample in each(Scene.steel, Scene.bias).samples(:wobble) {
+    a = sighted.update(sample)
+    b = blind.update(Sample { ..sample, compass: none })
+    expect sighted.up() == blind.up() and a.linear_acceleration == b.linear_acceleration
+  }
+}
