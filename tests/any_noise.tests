@@ -1,0 +1,124 @@
+// The rules that have to hold for any compass with ordinary noise, wherever it is.
+import fusion { Step, Vector }
+import random
+import vectors { vec3 }
+import ./rig { Rig, noise, pose, up }
+
+// In microtesla. The less of a field is level, the further noise moves its north.
+table Place | field: Vector {
+  temperate | vec3(0.0, 20.0, -45.0)
+  equator   | vec3(0.0, 40.0, 0.0)
+  far_north | vec3(0.0, 10.0, -55.0)
+  weakest   | vec3(0.0, 18.0, 15.0)
+}
+
+table Pace | period: Duration {
+  fast     | 10ms
+  slow     | 100ms
+}
+
+type Degrees = Int where -180 <= it <= 180
+
+// In milliradians per second, up to the default max_bias.
+type Bias = Int where -100 <= it <= 100
+
+type Seconds = Int where 0 <= it <= 40
+
+// A rig whose compass has `size` microtesla of noise on each axis.
+type Device { rig: Rig, rng: random.Rng, size: F64 = 1.0 }
+
+fn Device.step(edit self, field: Vector) -> Step {
+  @rig.field = field
+  var sample = @rig.next_sample()
+  sample.compass = sample.compass.map(reading => reading + noise(edit @rng, @size))
+  @rig.filter.update(sample)
+}
+
+// Runs in a steady field, and returns how long it took for the error to stay within `limit`
+// degrees.
+fn Device.run(edit self, span: Duration, field: Vector, limit: F64 = 3.0) -> Duration {
+  var taken = 0s
+  for count in 1..=span / @rig.period {
+    _ = @step(field)
+    if @rig.error() > limit { taken = @rig.period * count }
+  }
+
+  taken
+}
+
+fn Device.knock(edit self, degrees: Int) { @rig.truth = pose(F64(degrees), 0.0, 0.0) }
+
+fn swung(field: Vector, degrees: Int) -> Vector { pose(F64(degrees), 0.0, 0.0).rotate(field) }
+
+// The things that can leave a heading wrong.
+data Mishap { bias: Bias, swing: Degrees, swing_time: Seconds, knock: Degrees }
+
+fn Device.suffer(edit self, mishap: Mishap, field: Vector) {
+  @rig.bias = up * (F64(mishap.bias) / 1000.0)
+  _ = @run(20s, field)
+  _ = @run(1s * mishap.swing_time, swung(field, mishap.swing))
+  @knock(mishap.knock)
+}
+
+test "a noisy compass mends any wrong heading about as soon as a perfect one, and keeps it" (
+  place: Place,
+  pace: Pace,
+  mishap: Mishap,
+  seed: u64,
+) {
+  var noisy = Device { rig: Rig { period: pace.period }, rng: random.new(seed) }
+  var perfect = Device { ..noisy, size: 0.0 }
+  noisy.suffer(mishap, place.field)
+  perfect.suffer(mishap, place.field)
+
+  // The limits differ because noise moves even a heading that's right.
+  expect noisy.run(4m, place.field, limit: 5.0) <= perfect.run(4m, place.field, limit: 2.0) + 30s
+  expect noisy.rig.error() <= 5.0
+}
+
+// Twice the tolerance or more, either way, and shorter than recovery_time.
+type PlainDegrees = Int where 30 <= it <= 330
+type ShortTenths = Int where 1 <= it <= 99
+data Swing { degrees: PlainDegrees, tenths: ShortTenths }
+
+fn Device.expect_ignored(edit self, swing: Swing, field: Vector) {
+  for _ in 0..100ms * swing.tenths / @rig.period {
+    expect @step(swung(field, swing.degrees)).compass != :used
+  }
+}
+
+type Swings = List<(Swing, ShortTenths)> where it.size <= 12
+
+test "no short swings drag the heading, however little clean field lies between them" (
+  pace: Pace,
+  swings: Swings,
+  seed: u64,
+) {
+  field = Place.temperate.field
+  var device = Device { rig: Rig { period: pace.period }, rng: random.new(seed) }
+  _ = device.run(20s, field)
+  for (swing, clean_tenths) in swings {
+    device.expect_ignored(swing, field)
+    expect device.run(100ms * clean_tenths, field) == 0s
+  }
+}
+
+test "no short swing drags a heading that's being mended, or keeps it from coming back" (
+  pace: Pace,
+  knock: Degrees,
+  delay: Seconds,
+  swing: Swing,
+  seed: u64,
+) {
+  field = Place.temperate.field
+  var device = Device { rig: Rig { period: pace.period }, rng: random.new(seed) }
+  _ = device.run(20s, field)
+  device.knock(knock)
+  _ = device.run(1s * delay, field)
+
+  // A swing that happens to land near the wrong heading looks just like a clean field.
+  reading = device.rig.filter.orientation().rotate(device.rig.sensed(swung(field, swing.degrees)))
+  if reading.x.atan2(reading.y).abs().to_degrees() >= 30.0 { device.expect_ignored(swing, field) }
+
+  expect device.run(2m, field, limit: 5.0) <= 50s
+}
