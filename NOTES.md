@@ -13,9 +13,15 @@
 5. No reading, however wild, crashes the filter or leaves me with an orientation that isn't a rotation.
 6. A bad timestamp or a disturbance that has passed doesn't lock the filter out for good. (If it started in the disturbance, I have to turn the device.)
 7. The learned bias never goes past the limit that I set.
+8. Once the field is clean, ordinary compass noise doesn't keep my heading from coming back.
+9. A swing of the field that's plainly over the heading tolerance, and shorter than the recovery time, doesn't drag my heading.
 
 ## Other rules
 - An error of more than about 5 degrees teaches the bias no more than one of 5 degrees does.
 - For its first `tilt_time` or `heading_time`, a reference's readings are averaged. Nothing is taught then, and no compass reading is left out as `:wrong_heading`.
+- Readings point the same way if they're within `heading_tolerance` of their mean. That's widened to about 6 degrees if it's less, and to five times the compass's usual change between readings.
+- A reading within `heading_tolerance` is left out while the mean of those that point its way is past it. One that's past it is used once that mean has been within it for 2 s.
+- A swing that interrupts a disagreement pauses its count, and replaces it by lasting as long. So when a swing that was believed ends, the clean field has to wait `recovery_time` too.
+- While the heading is wrong, a swing that lands within `heading_tolerance` of it looks like a clean field, and is used. While the compass is being followed, so is a swing that takes over a second or so to build up.
 - A compass reading stands for the time since the last one, up to a second, or up to `max_gap` if that's longer. So a slower compass corrects more slowly than `heading_time` says.
 - The gyroscope's reading is taken as the mean rate since the last accepted sample, so the first sample turns nothing, and the one after a rejected sample covers its time too.

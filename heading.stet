@@ -5,6 +5,7 @@
 import math { tau }
 import ./bias { lesson, limited }
 import ./blend { Blend }
+import ./dispute { Dispute }
 import ./field { FieldWatch }
 import ./geometry { Rotation, Vector, is_readable, is_unit, renormalized, world_up }
 import ./settings { Settings }
@@ -40,8 +41,8 @@ pub type Heading {
   watch: FieldWatch,
   // A compass is often slower than a gyroscope, so each reading stands for the time since the last.
   since_reading: Duration = 0s,
-  // How long a field that looks like the Earth's has disagreed with the heading.
-  disagreement: Duration = 0s,
+  // How a field that looks like the Earth's has disagreed with the heading.
+  dispute: Dispute = Dispute(),
 }
 
 pub fn Heading.new(settings: Settings) -> Heading {
@@ -54,6 +55,7 @@ pub fn Heading.is_known(self) -> Bool { @blend.has_started() }
 pub fn Heading.restart(edit self) {
   @blend.restart()
   @watch.restart()
+  @dispute.end()
 }
 
 // The whole orientation.
@@ -103,20 +105,17 @@ pub fn Heading.correct(edit self, compass: Vector?, tilt: Tilt, settings: Settin
   }
 
   error = world.x.atan2(world.y)
-  is_surprising = @blend.is_settled() and error.abs() > settings.heading_tolerance
-  @disagreement = if is_surprising { @disagreement + elapsed } else { 0s }
+  is_settled = @blend.is_settled()
+  if is_settled and not @dispute.admit(error, elapsed, settings) { return :wrong_heading }
 
-  // If it goes on, the heading may be what's wrong, so the compass is followed until they agree.
-  if is_surprising and @disagreement < settings.recovery_time { return :wrong_heading }
-
-  is_teaching = @blend.is_settled()
   share = @blend.add(elapsed)
-  if is_teaching {
+  if is_settled {
     change = lesson(tilt.up() * error, share, elapsed, settings)
     @extra_bias = limited(@bias(tilt, settings) + change, settings) - tilt.bias
   }
 
   @turn(error * share)
+  @dispute.allow_for(error * share)
   :used
 }
 

@@ -60,20 +60,41 @@ fn Device.suffer(edit self, mishap: Mishap, field: Vector) {
   @knock(mishap.knock)
 }
 
+fn check_mending(place: Place, pace: Pace, mishap: Mishap, seed: u64) {
+  var noisy = Device { rig: Rig { period: pace.period }, rng: random.new(seed) }
+  noisy.suffer(mishap, place.field)
+
+  // Near half a turn, a degree decides which way round the heading comes back, and one way teaches
+  // the wrong bias. So the perfect compass is tried from just either side of the same heading.
+  var perfect_time = 0s
+  for nudge in [-3, 3] {
+    var perfect = Device { ..noisy, size: 0.0 }
+    perfect.knock(mishap.knock + nudge)
+    perfect_time = max(perfect_time, perfect.run(4m, place.field, limit: 2.0))
+  }
+
+  // The limits differ because noise moves even a heading that's right.
+  expect noisy.run(4m, place.field, limit: 5.0) <= perfect_time + 30s
+  expect noisy.rig.error() <= 5.0
+}
+
 test "a noisy compass mends any wrong heading about as soon as a perfect one, and keeps it" (
   place: Place,
   pace: Pace,
   mishap: Mishap,
   seed: u64,
 ) {
-  var noisy = Device { rig: Rig { period: pace.period }, rng: random.new(seed) }
-  var perfect = Device { ..noisy, size: 0.0 }
-  noisy.suffer(mishap, place.field)
-  perfect.suffer(mishap, place.field)
+  check_mending(place, pace, mishap, seed)
+}
 
-  // The limits differ because noise moves even a heading that's right.
-  expect noisy.run(4m, place.field, limit: 5.0) <= perfect.run(4m, place.field, limit: 2.0) + 30s
-  expect noisy.rig.error() <= 5.0
+test "a heading that's half a turn off when the compass is believed is mended" {
+  mishap = Mishap { bias: 62, swing: 100, swing_time: 12, knock: -10 }
+  check_mending(:far_north, :fast, mishap, 21453537598751)
+}
+
+test "noise doesn't shut out the compass while a bias holds the heading near the tolerance" {
+  var device = Device { rig: Rig { bias: up * 0.05 }, rng: random.new(each(1, 2, 3)) }
+  expect device.run(2m, Place.temperate.field, limit: 15.0) == 0s
 }
 
 // Twice the tolerance or more, either way, and shorter than recovery_time.
@@ -103,13 +124,7 @@ test "no short swings drag the heading, however little clean field lies between 
   }
 }
 
-test "no short swing drags a heading that's being mended, or keeps it from coming back" (
-  pace: Pace,
-  knock: Degrees,
-  delay: Seconds,
-  swing: Swing,
-  seed: u64,
-) {
+fn check_swing_after_knock(pace: Pace, knock: Degrees, delay: Seconds, swing: Swing, seed: u64) {
   field = Place.temperate.field
   var device = Device { rig: Rig { period: pace.period }, rng: random.new(seed) }
   _ = device.run(20s, field)
@@ -121,4 +136,18 @@ test "no short swing drags a heading that's being mended, or keeps it from comin
   if reading.x.atan2(reading.y).abs().to_degrees() >= 30.0 { device.expect_ignored(swing, field) }
 
   expect device.run(2m, field, limit: 5.0) <= 50s
+}
+
+test "no short swing drags a heading that's being mended, or keeps it from coming back" (
+  pace: Pace,
+  knock: Degrees,
+  delay: Seconds,
+  swing: Swing,
+  seed: u64,
+) {
+  check_swing_after_knock(pace, knock, delay, swing, seed)
+}
+
+test "noise doesn't pass off a swing's reading as one of the field that's being followed" {
+  check_swing_after_knock(:fast, -18, 14, Swing { degrees: 30, tenths: 90 }, 4)
 }

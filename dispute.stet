@@ -1,0 +1,113 @@
+// Tells a passing swing of the field from a heading that's wrong, by how long the compass's north
+// stays away from the filter's. An error here is the turn that a reading asks for, in radians.
+//
+// Noise takes single readings to both sides of any limit. So a reading that's past the tolerance
+// starts a run, which later ones join if they point the same way, and a run is judged by its mean.
+import math { tau }
+import ./blend { Blend }
+import ./settings { Settings }
+
+// How far back a run's mean looks. A longer time would make it slow to notice a clean field.
+const mean_time = 500ms
+
+// Once a mean has been within the tolerance for this long, a reading past it is taken for noise.
+// Any sooner, it could be the start of a gradual swing, which the mean hasn't caught up with.
+const calming_time = 2s
+
+// In radians, about 6 degrees. A drifting heading leaves a run's mean behind, and that mustn't
+// break the run, however small the tolerance.
+const min_swing = 0.1
+
+// About how many readings the jitter is measured over.
+const jitter_readings = 50.0
+
+// Normal noise strays this many jitters from its mean less than once in ten million readings.
+const jitters_in_reach = 5.0
+
+pub type Dispute {
+  // The run that has been past the tolerance for longest.
+  leader: Run? = none,
+  // A run that has interrupted the leader, and takes over if it lasts as long.
+  rival: Run? = none,
+  last_error: F64 = 0.0,
+  // How noisy the compass is, as the mean change from one reading to the next, apart from swings.
+  jitter: F64 = 0.0,
+}
+
+type Run {
+  mean: F64 = 0.0,
+  blend: Blend = Blend(mean_time),
+  // How long the mean has been past the tolerance in all, up to recovery_time.
+  age: Duration = 0s,
+  // How long it has been within it since then, up to calming_time.
+  calm: Duration = 0s,
+}
+
+pub fn Dispute.new() -> Dispute { Dispute {} }
+
+pub fn Dispute.end(edit self) {
+  @leader = none
+  @rival = none
+}
+
+// Judges a reading that stands for `elapsed`, and returns whether to use it.
+pub fn Dispute.admit(edit self, error: F64, elapsed: Duration, settings: Settings) -> Bool {
+  tolerance = settings.heading_tolerance
+  swing = max(tolerance, min_swing)
+  change = wrapped(error - replace(edit @last_error, error)).abs()
+  if change <= swing { @jitter += (change - @jitter) / jitter_readings }
+
+  // A reading that's further than this from a run has left it, and isn't just noisy.
+  reach = max(swing, @jitter * jitters_in_reach)
+  joined = @nearest_run(error, reach)
+  if joined is none and error.abs() <= tolerance {
+    @end()
+    return true
+  }
+
+  var run = joined else Run {}
+  run.add(error, elapsed, settings)
+  if run.mean.abs() <= tolerance / 2.0 {
+    // Ending at the tolerance itself would start the wait again each time the mean wavered there.
+    @end()
+  } else if run.age >= (@leader?.age else 0s) {
+    @leader = run
+    @rival = none
+  } else {
+    @rival = run
+  }
+
+  // If it goes on, the heading may be what's wrong, so the run is followed until they agree.
+  if run.age >= settings.recovery_time { return true }
+  run.mean.abs() <= tolerance and (error.abs() <= tolerance or run.calm >= calming_time)
+}
+
+// Call this when the heading has been corrected, so that the correction isn't taken for a swing.
+pub fn Dispute.allow_for(edit self, correction: F64) {
+  @last_error -= correction
+  if edit @leader is some(leader) { leader.mean = wrapped(leader.mean - correction) }
+}
+
+fn Dispute.nearest_run(self, error: F64, reach: F64) -> Run? {
+  nearest = if distance(@rival, error) < distance(@leader, error) { @rival } else { @leader }
+  if distance(nearest, error) <= reach { nearest } else { none }
+}
+
+fn distance(run: Run?, error: F64) -> F64 {
+  mean = run?.mean else return F64.infinity()
+  wrapped(error - mean).abs()
+}
+
+fn Run.add(edit self, error: F64, elapsed: Duration, settings: Settings) {
+  share = @blend.add(elapsed)
+  @mean = wrapped(@mean + wrapped(error - @mean) * share)
+  if @mean.abs() > settings.heading_tolerance {
+    @age = min(@age + elapsed, settings.recovery_time)
+    @calm = 0s
+  } else {
+    @calm = min(@calm + elapsed, calming_time)
+  }
+}
+
+// The same turn, the shorter way round.
+fn wrapped(angle: F64) -> F64 { angle - tau * (angle / tau).round() }
