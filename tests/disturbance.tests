@@ -1,6 +1,7 @@
 import fusion { CompassUse, Field, Filter, Settings, Vector }
+import random
 import vectors { vec3 }
-import ./rig { Rig, earth, pose, still }
+import ./rig { Rig, earth, noise, pose, still }
 
 const spin: Vector = vec3(0.0, 0.0, 0.5)
 
@@ -119,4 +120,26 @@ test "the real field is learned even with a large bias that the compass hasn't t
   _ = rig.run(2s)
   rig.field = earth
   expect rig.run(12s, spin).compass == :used
+}
+
+test "a noisy compass learns the real field after starting in a disturbance" {
+  (real, disturbance) = each(
+    // Noise takes some readings of the real field to within the disturbed one's tolerance.
+    (vec3(0.0, 20.0, -45.0), vec3(10.0, 0.0, -7.0)),
+    // It takes some readings of a weak field past the tolerance of strength,
+    (vec3(0.0, 18.0, 15.0), magnet),
+    // and some of a steep one past that of heading.
+    (vec3(0.0, 10.0, -55.0), magnet),
+  )
+
+  var rig = Rig { field: real + disturbance }, rng = random.new(each(1, 2, 3))
+  _ = rig.run(10s)
+  rig.field = real
+  for _ in 0..2000 {
+    var sample = rig.next_sample(spin)
+    sample.compass = sample.compass.map(field => field + noise(edit rng, 1.0))
+    _ = rig.filter.update(sample)
+  }
+
+  expect rig.error() < 3.0
 }
