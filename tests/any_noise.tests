@@ -2,7 +2,7 @@
 import fusion { Step, Vector }
 import random
 import vectors { vec3 }
-import ./rig { Rig, noise, pose, up }
+import ./rig { Rig, noise, pose, still, up }
 
 // In microtesla. The less of a field is level, the further noise moves its north.
 table Place | field: Vector {
@@ -24,12 +24,12 @@ type Bias = Int where -100 <= it <= 100
 
 type Seconds = Int where 0 <= it <= 40
 
-// A rig whose compass has `size` microtesla of noise on each axis.
-type Device { rig: Rig, rng: random.Rng, size: F64 = 1.0 }
+// A rig whose compass has `size` microtesla of noise on each axis, and which turns at `rate`.
+type Device { rig: Rig, rng: random.Rng, size: F64 = 1.0, rate: Vector = still }
 
 fn Device.step(edit self, field: Vector) -> Step {
   @rig.field = field
-  var sample = @rig.next_sample()
+  var sample = @rig.next_sample(@rate)
   sample.compass = sample.compass.map(reading => reading + noise(edit @rng, @size))
   @rig.filter.update(sample)
 }
@@ -150,4 +150,23 @@ test "no short swing drags a heading that's being mended, or keeps it from comin
 
 test "noise doesn't pass off a swing's reading as one of the field that's being followed" {
   check_swing_after_knock(:fast, -18, 14, Swing { degrees: 30, tenths: 90 }, 4)
+}
+
+type Percent = Int where 50 <= it <= 200
+type Tip = Int where -30 <= it <= 30
+data Disturbance { strength: Percent, tip: Tip, swing: Degrees }
+
+test "whatever field a noisy compass starts in, turning in a clean one mends its heading" (
+  place: Place,
+  pace: Pace,
+  start: Disturbance,
+  seed: u64,
+) {
+  disturbed = pose(F64(start.swing), 0.0, F64(start.tip)).rotate(place.field)
+  var device = Device { rig: Rig { period: pace.period }, rng: random.new(seed) }
+  _ = device.run(10s, disturbed * (F64(start.strength) / 100.0))
+  device.rate = up * 0.5
+
+  // The slowest is a field at the edge of the tolerances, where noise shuts out some readings.
+  expect device.run(3m, place.field, limit: 5.0) <= 2m
 }
