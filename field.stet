@@ -11,19 +11,32 @@ const first_learning_time = 1s
 // beside a parked device is steady too, and one that's fixed to the device turns with it.
 const confirming_turn = pi / 2.0
 
+// Noise takes the odd reading past a tolerance. A run outlives readings that are within this many
+// tolerances of it, until they've gone on for longer than max_stray_time.
+const stray_leeway = 2.0
+const max_stray_time = 300ms
+
+// If noise let this share of a new field's readings pass for the old one, they've been correcting
+// the heading all along. Finding it afresh would only swap it for one noisy reading.
+const min_share_in_use = 0.25
+
 pub type Mismatch = strength | dip
 
 pub type Verdict = expected | learning | newly_learned | disturbed(Mismatch)
 
 pub type FieldWatch { expected: Field?, candidate: Candidate? = none }
 
-// An unbroken run of readings that agree with each other, but not with the expected field.
+// A run of readings that, apart from strays, agree with each other but not with the expected field.
 type Candidate {
   mean: Field,
   // The readings' sum in the world's axes, which gives their mean direction.
   total: Vector,
   count: F64 = 1.0,
   age: Duration = 0s,
+  // How long its latest readings have been strays.
+  stray_time: Duration = 0s,
+  // How many of its readings passed for the expected field.
+  expected_count: F64 = 0.0,
   first_orientation: Rotation,
   has_turned: Bool = false,
 }
@@ -43,32 +56,35 @@ pub fn FieldWatch.check(
   elapsed: Duration,
   settings: Settings,
 ) -> Verdict {
-  var verdict = Verdict.learning
-  if @expected is some(expected) {
-    reason = mismatch(field_of(reading), expected, settings) else {
-      @candidate = none
-      return :expected
-    }
-
-    verdict = :disturbed(reason)
-  }
+  verdict = @judge(field_of(reading), settings)
 
   // A field that the user gave is never replaced.
   if settings.local_field is not none { return verdict }
 
-  candidate = if @candidate is some(run) and run.agrees_with(reading, settings) {
-    run.extended(reading, orientation, elapsed)
+  is_expected = verdict == :expected
+  candidate = if @candidate is some(run) and run.can_take(reading, is_expected, settings) {
+    run.extended(reading, is_expected, orientation, elapsed, settings)
+  } else if is_expected {
+    @candidate = none
+    return verdict
   } else {
     Candidate { mean: field_of(reading), total: reading, first_orientation: orientation }
   }
 
   if @is_convinced_by(candidate, settings) {
     self = FieldWatch { expected: candidate.mean }
-    return :newly_learned
+    was_in_use = candidate.expected_count >= candidate.count * min_share_in_use
+    return if was_in_use { :expected } else { :newly_learned }
   }
 
   @candidate = candidate
   verdict
+}
+
+fn FieldWatch.judge(self, field: Field, settings: Settings) -> Verdict {
+  expected = @expected else return :learning
+  reason = mismatch(field, expected, settings) else return :expected
+  :disturbed(reason)
 }
 
 fn FieldWatch.is_convinced_by(self, candidate: Candidate, settings: Settings) -> Bool {
@@ -76,20 +92,32 @@ fn FieldWatch.is_convinced_by(self, candidate: Candidate, settings: Settings) ->
   candidate.age >= settings.recovery_time and candidate.has_turned
 }
 
-fn Candidate.agrees_with(self, reading: Vector, settings: Settings) -> Bool {
-  if mismatch(field_of(reading), @mean, settings) is not none { return false }
+fn Candidate.can_take(self, reading: Vector, is_expected: Bool, settings: Settings) -> Bool {
+  not @is_stray(reading, is_expected, settings)
+    or (@stray_time <= max_stray_time and @agrees_with(reading, settings, stray_leeway))
+}
+
+fn Candidate.is_stray(self, reading: Vector, is_expected: Bool, settings: Settings) -> Bool {
+  is_expected or not @agrees_with(reading, settings)
+}
+
+fn Candidate.agrees_with(self, reading: Vector, settings: Settings, leeway: F64 = 1.0) -> Bool {
+  if mismatch(field_of(reading), @mean, settings, leeway) is not none { return false }
 
   // Once it has stayed put through a turn, it may drift. Otherwise a bias that only the compass
   // could teach would keep the compass out for good.
-  @has_turned
-    or space.signed_angle_between(@total.xy(), reading.xy()).abs() <= settings.heading_tolerance
+  if @has_turned { return true }
+  swing = space.signed_angle_between(@total.xy(), reading.xy())
+  swing.abs() <= settings.heading_tolerance * leeway
 }
 
 fn Candidate.extended(
   self,
   reading: Vector,
+  is_expected: Bool,
   orientation: Rotation,
   elapsed: Duration,
+  settings: Settings,
 ) -> Candidate {
   turn = @first_orientation.inverse().times(orientation).to_rotation_vector().length()
   count = @count + 1.0
@@ -103,6 +131,8 @@ fn Candidate.extended(
     total: @total + reading,
     count,
     age: @age + elapsed,
+    stray_time: if @is_stray(reading, is_expected, settings) { @stray_time + elapsed } else { 0s },
+    expected_count: @expected_count + if is_expected { 1.0 } else { 0.0 },
     has_turned: @has_turned or turn >= confirming_turn,
   }
 }
@@ -111,9 +141,9 @@ fn field_of(reading: Vector) -> Field {
   Field { strength: reading.length(), dip: (-reading.z).atan2(reading.xy().length()) }
 }
 
-fn mismatch(measured: Field, expected: Field, settings: Settings) -> Mismatch? {
-  margin = expected.strength * settings.field_tolerance
+fn mismatch(measured: Field, expected: Field, settings: Settings, leeway: F64 = 1.0) -> Mismatch? {
+  margin = expected.strength * settings.field_tolerance * leeway
   if not measured.strength.is_near(expected.strength, margin) { return :strength }
-  if not measured.dip.is_near(expected.dip, settings.dip_tolerance) { return :dip }
+  if not measured.dip.is_near(expected.dip, settings.dip_tolerance * leeway) { return :dip }
   none
 }

@@ -156,12 +156,7 @@ type Percent = Int where 50 <= it <= 200
 type Tip = Int where -30 <= it <= 30
 data Disturbance { strength: Percent, tip: Tip, swing: Degrees }
 
-test "whatever field a noisy compass starts in, turning in a clean one mends its heading" (
-  place: Place,
-  pace: Pace,
-  start: Disturbance,
-  seed: u64,
-) {
+fn check_disturbed_start(place: Place, pace: Pace, start: Disturbance, seed: u64) {
   disturbed = pose(F64(start.swing), 0.0, F64(start.tip)).rotate(place.field)
   var device = Device { rig: Rig { period: pace.period }, rng: random.new(seed) }
   _ = device.run(10s, disturbed * (F64(start.strength) / 100.0))
@@ -169,4 +164,26 @@ test "whatever field a noisy compass starts in, turning in a clean one mends its
 
   // The slowest is a field at the edge of the tolerances, where noise shuts out some readings.
   expect device.run(3m, place.field, limit: 5.0) <= 2m
+}
+
+test "whatever field a noisy compass starts in, turning in a clean one mends its heading" (
+  place: Place,
+  pace: Pace,
+  start: Disturbance,
+  seed: u64,
+) {
+  check_disturbed_start(place, pace, start, seed)
+}
+
+test "learning a field that was already half in use doesn't upset the heading" {
+  check_disturbed_start(:far_north, :fast, Disturbance { strength: 91, tip: 1, swing: 21 }, 65535)
+}
+
+test "a slow compass learns a field though a third of its readings pass for the old one" {
+  start = Disturbance { strength: 111, tip: 3, swing: -139 }
+  check_disturbed_start(:far_north, :slow, start, 18446744073709551615)
+}
+
+test "a noisy field at the edge of both tolerances is learned" {
+  check_disturbed_start(:far_north, :fast, Disturbance { strength: 111, tip: 10, swing: -91 }, 128)
 }

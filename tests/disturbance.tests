@@ -143,3 +143,15 @@ test "a noisy compass learns the real field after starting in a disturbance" {
 
   expect rig.error() < 3.0
 }
+
+test "brief spells of another field don't add up to a new one, however near it is" {
+  var rig = Rig { field: earth }
+  _ = rig.run(10s)
+  (other, clean_time) = each((magnet, 10ms), (earth * 1.12, 400ms))
+  for _ in 0..4 {
+    rig.field = other
+    for _ in 0..900 { expect rig.step(spin).compass == :wrong_strength }
+    rig.field = earth
+    expect rig.run(clean_time, spin).compass == :used
+  }
+}
