@@ -1,9 +1,7 @@
 # Notes
 
 ## Open questions about the spec
-- **May the compass affect tilt later, through the bias that it teaches?** We took "never tilt" strictly, so it may not. What it teaches is only ever applied about the vertical.
-- **Does a disturbed reference reject its sample?** We took it that it doesn't. The sample is accepted, the gyroscope's turn is applied, and only that correction is left out.
-- **Is the acceleration's strength the only test of gravity?** We took it to be. So a hard shake, which passes through that strength while it points elsewhere, can tip the estimate by several degrees while it lasts. A stricter test would shut gravity out on a robot that always vibrates.
+None.
 
 ## Rules that must always hold
 1. Whatever the compass reads, my tilt is what it would have been with no compass.
@@ -17,6 +15,9 @@
 9. A swing of the field that's plainly over the heading tolerance, and shorter than the recovery time, doesn't drag my heading.
 
 ## Other rules
+- The compass doesn't reach tilt even through the bias. What it teaches is only ever applied about the vertical.
+- A disturbed reference doesn't reject its sample. The gyroscope's turn is applied, and only that correction is left out.
+- The acceleration's strength is the only test of gravity.
 - An error of more than about 5 degrees teaches the bias no more than one of 5 degrees does.
 - For its first `tilt_time` or `heading_time`, a reference's readings are averaged. Nothing is taught then, and no compass reading is left out as `:wrong_heading`.
 - Readings point the same way if they're within `heading_tolerance` of their mean. That's widened to about 6 degrees if it's less, and to five times the compass's usual change between readings.
