@@ -79,6 +79,9 @@ pub type Filter {
   tilt: Tilt,
   heading: Heading,
 }
+  claim if @timeline.unconfirmed_jump is some(jump) {
+    @timeline.last_accepted is some(last) and (jump - last).abs() > @settings.max_gap
+  }
 
 pub fn Filter.new(settings: Settings = Settings {}) -> Filter {
   Filter { settings, tilt: Tilt(settings), heading: Heading(settings) }
@@ -104,8 +107,30 @@ pub fn Filter.update(edit self, sample: Sample) -> Step fails Rejection {
   }
 
   claim if is_sound and last is none { succeeds }
-  claim if is_sound and last is some(time) and 0s < sample.time - time <= @settings.max_gap {
-    succeeds
+  claim if is_sound and follows(last, sample.time, @settings) { succeeds }
+  claim (fails :bad_gyroscope) == not is_readable(sample.gyroscope)
+  claim (fails :bad_accelerometer) == (is_readable(sample.gyroscope) and not is_sound)
+
+  // A repeated sample is rejected. So is a late or a jumping one, unless it confirms a jump.
+  spec jump = old @timeline.unconfirmed_jump
+  claim if is_sound and last == sample.time { fails :out_of_order }
+  claim if is_sound and last is some(time) and not follows(last, sample.time, @settings) {
+    if follows(jump, sample.time, @settings) {
+      succeeds
+    } else if (sample.time - time).abs() > @settings.max_gap {
+      fails :time_jump
+    } else {
+      fails :out_of_order
+    }
+  }
+
+  // Only the latest jump can be confirmed, and only until a sample is accepted.
+  claim if succeeds {
+    @timeline.unconfirmed_jump is none
+  } else if fails :time_jump {
+    @timeline.unconfirmed_jump == sample.time
+  } else {
+    @timeline.unconfirmed_jump == jump
   }
 
   claim if succeeds {
@@ -174,6 +199,10 @@ pub fn Filter.alignment(self) -> Alignment {
 }
 
 // The definitions below are only for claims.
+
+spec fn follows(earlier: Duration?, time: Duration, settings: Settings) -> Bool {
+  earlier is some(start) and 0s < time - start <= settings.max_gap
+}
 
 spec fn is_near_gravity(acceleration: Vector, settings: Settings) -> Bool {
   margin = settings.gravity * settings.gravity_tolerance

@@ -12,7 +12,7 @@ pub type Timing =
 
 pub type Timeline {
   pub readonly last_accepted: Duration? = none,
-  unconfirmed_jump: Duration? = none,
+  pub readonly unconfirmed_jump: Duration? = none,
 }
 
 pub fn Timeline.new() -> Timeline { Timeline {} }

@@ -1,4 +1,4 @@
-import fusion { Filter, Settings }
+import fusion { Filter, Sample, Settings }
 import vectors { vec3 }
 import ./rig { Rig, degrees_apart }
 
@@ -39,4 +39,21 @@ test "a gap may be exactly max_gap" {
   _ = rig.run(1s)
   rig.period += 1us
   expect rig.step() fails :time_jump
+}
+
+test "a sample is late up to max_gap, and a jump beyond it" {
+  var rig = Rig {}
+  _ = rig.run(5s)
+  sample = rig.next_sample()
+  expect rig.filter.update(Sample { ..sample, time: 4s }) fails :out_of_order
+  expect rig.filter.update(Sample { ..sample, time: 4s - 1us }) fails :time_jump
+}
+
+test "a late sample can confirm that the clock was set back, and a repeated one can't" {
+  var rig = Rig {}
+  _ = rig.run(5s)
+  sample = rig.next_sample()
+  expect rig.filter.update(Sample { ..sample, time: 4s - 1us }) fails :time_jump
+  expect rig.filter.update(Sample { ..sample, time: 5s }) fails :out_of_order
+  expect rig.filter.update(Sample { ..sample, time: 4010ms }) succeeds
 }
