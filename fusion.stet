@@ -5,7 +5,7 @@ pub module
 
 must only panic explicitly
 
-import ./geometry { is_readable, is_unit }
+import ./geometry { is_readable, is_unit, renormalized }
 import ./heading { Heading }
 import ./settings as options
 import ./tilt { Tilt }
@@ -89,6 +89,7 @@ pub fn Filter.new(settings: Settings = Settings {}) -> Filter {
 
 // Folds in the next sample. If it's rejected, the filter is still ready for the one after it.
 pub fn Filter.update(edit self, sample: Sample) -> Step fails Rejection {
+  claim identical(@settings, old @settings)
   claim @accepted == old @accepted + if succeeds { 1 } else { 0 }
   claim @rejected == old @rejected + if fails { 1 } else { 0 }
   claim if fails { identical(@orientation(), (old self).orientation()) }
@@ -137,6 +138,20 @@ pub fn Filter.update(edit self, sample: Sample) -> Step fails Rejection {
     (result.gravity == :used) == is_near_gravity(sample.accelerometer, @settings)
   }
 
+  // Without gravity, the tilt is as the gyroscope turned it. With neither reference, nothing is
+  // learned.
+  spec span = time_covered(last, sample.time, old @settings)
+  spec turn = measured_turn(sample.gyroscope, old @tilt.bias, span)
+  claim if succeeds and result.gravity != :used {
+    identical(@tilt.rotation, renormalized((old @tilt.rotation).times(turn)))
+      and identical(@tilt.bias, old @tilt.bias)
+  }
+
+  claim if succeeds and result.gravity != :used and result.compass != :used {
+    identical(@bias(), (old self).bias())
+  }
+
+  claim if succeeds { (result.compass == :absent) == (sample.compass is none) }
   claim if succeeds { identical(result.orientation, @orientation()) }
 
   elapsed = @admit(sample) catch reason {
@@ -204,9 +219,18 @@ spec fn follows(earlier: Duration?, time: Duration, settings: Settings) -> Bool 
   earlier is some(start) and 0s < time - start <= settings.max_gap
 }
 
+spec fn time_covered(last: Duration?, time: Duration, settings: Settings) -> Duration {
+  if last is some(start) and follows(last, time, settings) { time - start } else { 0s }
+}
+
 spec fn is_near_gravity(acceleration: Vector, settings: Settings) -> Bool {
   margin = settings.gravity * settings.gravity_tolerance
   settings.gravity - margin <= acceleration.length() <= settings.gravity + margin
+}
+
+// The turn that a gyroscope's reading stands for, once the bias is taken out.
+spec fn measured_turn(rate: Vector, bias: Vector, span: Duration) -> Rotation {
+  Rotation.from_rotation_vector((rate - bias) * span.float_seconds())
 }
 
 // Whether two filters are the same apart from what a compass has told them.

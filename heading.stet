@@ -87,6 +87,10 @@ pub fn Heading.yield_to_gravity(edit self, tilt: Tilt, elapsed: Duration, settin
 
 // Nudges the heading toward the compass's north, if the reading can be trusted.
 pub fn Heading.correct(edit self, compass: Vector?, tilt: Tilt, settings: Settings) -> CompassUse {
+  claim if result != :used {
+    identical((@angle, @extra_bias, @blend), (old @angle, old @extra_bias, old @blend))
+  }
+
   reading = compass else return :absent
   elapsed = replace(edit @since_reading, 0s)
   if not is_readable(reading) { return :unreadable }
