@@ -5,7 +5,7 @@ pub module
 
 must only panic explicitly
 
-import ./geometry { is_readable, is_unit, renormalized }
+import ./geometry { is_readable, is_unit, is_within, renormalized, up_of }
 import ./heading { Heading }
 import ./settings as options
 import ./tilt { Tilt }
@@ -154,6 +154,19 @@ pub fn Filter.update(edit self, sample: Sample) -> Step fails Rejection {
   claim if succeeds { (result.compass == :absent) == (sample.compass is none) }
   claim if succeeds { identical(result.orientation, @orientation()) }
 
+  // The linear acceleration is the reading less gravity, which has its set strength along `up`.
+  claim if succeeds {
+    identical(result.linear_acceleration, sample.accelerometer - @up() * @settings.gravity)
+  }
+
+  // It's always a number.
+  claim if succeeds { is_within(result.linear_acceleration, 3e9) }
+
+  // A reference that was used is reported in the alignment.
+  claim if succeeds { result.alignment == @alignment() }
+  claim if succeeds and result.gravity == :used { result.alignment != :nothing }
+  claim if succeeds and result.compass == :used { result.alignment == :tilt_and_heading }
+
   elapsed = @admit(sample) catch reason {
     @rejected += 1
     fail reason
@@ -194,11 +207,18 @@ fn Filter.admit(edit self, sample: Sample) -> Duration fails Rejection {
 pub fn Filter.orientation(self) -> Rotation {
   claim is_unit(result)
 
+  // It has the tilt of `up`, which no compass reading changes, to within rounding.
+  claim is_within(up_of(result) - @up(), 1e-11)
+
   @heading.apply_to(@tilt)
 }
 
 // The tilt alone, as the unit vector that points up in the device's axes.
-pub fn Filter.up(self) -> Vector { @tilt.up() }
+pub fn Filter.up(self) -> Vector {
+  claim (result.dot(result) - 1.0).abs() <= 1e-12
+
+  @tilt.up()
+}
 
 // What the gyroscope is believed to read at rest, in radians per second.
 pub fn Filter.bias(self) -> Vector {

@@ -7,7 +7,7 @@ import ./bias { lesson, limited }
 import ./blend { Blend }
 import ./dispute { Dispute }
 import ./field { FieldWatch }
-import ./geometry { Rotation, Vector, is_readable, is_unit, renormalized, world_up }
+import ./geometry { Rotation, Vector, is_readable, is_unit, turned_on_level }
 import ./settings { Settings }
 import ./tilt { Tilt }
 
@@ -62,7 +62,7 @@ pub fn Heading.restart(edit self) {
 pub fn Heading.apply_to(self, tilt: Tilt) -> Rotation {
   claim is_unit(result)
 
-  renormalized(Rotation.from_rotation_vector(world_up * @angle).times(tilt.rotation))
+  turned_on_level(tilt.rotation, @angle)
 }
 
 // The gyroscope's whole bias.

@@ -2,7 +2,8 @@
 import ./fusion { Filter, Sample, Settings, Step, Vector }
 
 // Runs two filters side by side, and hides the compass from one. After any history, they give the
-// same tilt and linear acceleration for the next sample, bit for bit.
+// same tilt and linear acceleration for the next sample, bit for bit. `Filter.orientation` claims
+// to have that tilt too.
 pub fn compass_never_changes_tilt(
   settings: Settings,
   history: [Sample],

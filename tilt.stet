@@ -2,7 +2,7 @@
 import vectors { vec3 }
 import ./bias { lesson, limited }
 import ./blend { Blend }
-import ./geometry { Rotation, Vector, is_unit, renormalized, world_up }
+import ./geometry { Rotation, Vector, is_unit, is_within, renormalized, world_up }
 import ./settings { Settings }
 
 // Whether gravity corrected the tilt on a step, or why it didn't.
@@ -27,7 +27,12 @@ pub fn Tilt.is_known(self) -> Bool { @blend.has_started() }
 pub fn Tilt.restart(edit self) { @blend.restart() }
 
 // Which way is up, in the device's axes.
-pub fn Tilt.up(self) -> Vector { @rotation.inverse().rotate(world_up) }
+pub fn Tilt.up(self) -> Vector {
+  claim (result.dot(result) - 1.0).abs() <= 1e-12
+  claim is_within(result, 1.01)
+
+  @rotation.inverse().rotate(world_up)
+}
 
 pub fn Tilt.advance(edit self, rate: Vector, elapsed: Duration) {
   turn = Rotation.from_rotation_vector((rate - @bias) * elapsed.float_seconds())

@@ -53,7 +53,7 @@ fn check_rules(settings: Settings, events: [Event]) {
     expect step.linear_acceleration.is_finite()
     expect filter.bias().is_finite() and filter.bias().max_abs_component() <= settings.max_bias
 
-    // It's proved that `up` ignores the compass, and this ties the orientation to it.
+    // The proof allows for the worst rounding, so this limit is tighter.
     expect is_near(step.orientation.rotate(filter.up()), up, 1e-14)
   }
 }
