@@ -2,14 +2,19 @@
 //
 // At first the estimate is the mean of the readings so far, which finds the reference at once
 // without resting on one noisy reading. Once they cover the time constant, older ones fade.
+import ./settings { Span }
+import ./timeline { Elapsed }
 
 // `memory` is how much time the readings behind the estimate cover, or none before the first.
-pub type Blend { time_constant: Duration, memory: Duration? = none }
+pub type Blend { time_constant: Span, memory: Duration? = none }
+  claim 0s <= (@memory else 0s) <= @time_constant
 
-pub fn Blend.new(time_constant: Duration) -> Blend { Blend { time_constant } }
+pub fn Blend.new(time_constant: Span) -> Blend { Blend { time_constant } }
 
 // Counts a reading that covers `elapsed`, and returns the share of the error that it removes.
-pub fn Blend.add(edit self, elapsed: Duration) -> F64 {
+pub fn Blend.add(edit self, elapsed: Elapsed) -> F64 {
+  claim 0.0 <= result <= 1.0
+
   memory = @memory else 0s
   @memory = min(memory + elapsed, @time_constant)
   if memory == 0s { 1.0 } else { elapsed.float_seconds() / (memory + elapsed).float_seconds() }

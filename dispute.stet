@@ -6,6 +6,7 @@
 import math { tau }
 import ./blend { Blend }
 import ./settings { Settings }
+import ./timeline { Elapsed }
 
 // How far back a run's mean looks. A longer time would make it slow to notice a clean field.
 const mean_time = 500ms
@@ -51,7 +52,7 @@ pub fn Dispute.end(edit self) {
 }
 
 // Judges a reading that stands for `elapsed`, and returns whether to use it.
-pub fn Dispute.admit(edit self, error: F64, elapsed: Duration, settings: Settings) -> Bool {
+pub fn Dispute.admit(edit self, error: F64, elapsed: Elapsed, settings: Settings) -> Bool {
   tolerance = settings.heading_tolerance
   swing = max(tolerance, min_swing)
   change = wrapped(error - replace(edit @last_error, error)).abs()
@@ -98,7 +99,7 @@ fn distance(run: Run?, error: F64) -> F64 {
   wrapped(error - mean).abs()
 }
 
-fn Run.add(edit self, error: F64, elapsed: Duration, settings: Settings) {
+fn Run.add(edit self, error: F64, elapsed: Elapsed, settings: Settings) {
   share = @blend.add(elapsed)
   @mean = wrapped(@mean + wrapped(error - @mean) * share)
   if @mean.abs() > settings.heading_tolerance {

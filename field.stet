@@ -3,6 +3,7 @@ import math { pi }
 import extra/space
 import ./geometry { Rotation, Vector }
 import ./settings { Field, Settings }
+import ./timeline { Elapsed }
 
 // How long the first field has to hold steady before it's taken for the Earth's.
 const first_learning_time = 1s
@@ -53,7 +54,7 @@ pub fn FieldWatch.check(
   edit self,
   reading: Vector,
   orientation: Rotation,
-  elapsed: Duration,
+  elapsed: Elapsed,
   settings: Settings,
 ) -> Verdict {
   verdict = @judge(field_of(reading), settings)
@@ -116,7 +117,7 @@ fn Candidate.extended(
   reading: Vector,
   is_expected: Bool,
   orientation: Rotation,
-  elapsed: Duration,
+  elapsed: Elapsed,
   settings: Settings,
 ) -> Candidate {
   turn = @first_orientation.inverse().times(orientation).to_rotation_vector().length()

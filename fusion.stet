@@ -9,7 +9,7 @@ import ./geometry { is_readable, is_unit, is_within, renormalized, up_of }
 import ./heading { Heading }
 import ./settings as options
 import ./tilt { Tilt }
-import ./timeline { Timeline }
+import ./timeline { Elapsed, Timeline }
 
 // Three axes of a reading. Make one with `vectors.vec3(x, y, z)`.
 pub type Vector = geometry.Vector
@@ -79,6 +79,7 @@ pub type Filter {
   tilt: Tilt,
   heading: Heading,
 }
+  claim is_within(@tilt.bias, @settings.max_bias)
   claim if @timeline.unconfirmed_jump is some(jump) {
     @timeline.last_accepted is some(last) and (jump - last).abs() > @settings.max_gap
   }
@@ -160,7 +161,7 @@ pub fn Filter.update(edit self, sample: Sample) -> Step fails Rejection {
   }
 
   // It's always a number.
-  claim if succeeds { is_within(result.linear_acceleration, 3e9) }
+  claim if succeeds { result.linear_acceleration.is_finite() }
 
   // A reference that was used is reported in the alignment.
   claim if succeeds { result.alignment == @alignment() }
@@ -180,7 +181,7 @@ pub fn Filter.update(edit self, sample: Sample) -> Step fails Rejection {
   compass = @heading.correct(sample.compass, @tilt, @settings)
   Step {
     orientation: @orientation(),
-    linear_acceleration: sample.accelerometer - @up() * @settings.gravity,
+    linear_acceleration: @tilt.without_gravity(sample.accelerometer, @settings),
     gravity,
     compass,
     alignment: @alignment(),
@@ -188,7 +189,7 @@ pub fn Filter.update(edit self, sample: Sample) -> Step fails Rejection {
 }
 
 // Decides whether to accept a sample, and returns the time to advance by.
-fn Filter.admit(edit self, sample: Sample) -> Duration fails Rejection {
+fn Filter.admit(edit self, sample: Sample) -> Elapsed fails Rejection {
   if not is_readable(sample.gyroscope) { fail :bad_gyroscope }
   if not is_readable(sample.accelerometer) { fail :bad_accelerometer }
   match @timeline.place(sample.time, @settings.max_gap) {
@@ -222,8 +223,9 @@ pub fn Filter.up(self) -> Vector {
 
 // What the gyroscope is believed to read at rest, in radians per second.
 pub fn Filter.bias(self) -> Vector {
+  // Each axis is a number, and is within the limit.
   spec limit = @settings.max_bias
-  claim not (result.x.abs() > limit or result.y.abs() > limit or result.z.abs() > limit)
+  claim result.x.abs() <= limit and result.y.abs() <= limit and result.z.abs() <= limit
 
   @heading.bias(@tilt, @settings)
 }

@@ -7,9 +7,12 @@ import ./bias { lesson, limited }
 import ./blend { Blend }
 import ./dispute { Dispute }
 import ./field { FieldWatch }
-import ./geometry { Rotation, Vector, is_readable, is_unit, turned_on_level }
+import ./geometry {
+  Rotation, Vector, is_readable, is_unit, is_within, max_reading, turned_on_level,
+}
 import ./settings { Settings }
 import ./tilt { Tilt }
+import ./timeline { Elapsed }
 
 // A field with less than this share of its strength on the level is within 3 degrees of vertical.
 // Where it seems to point then depends on the error in the tilt, and not on north.
@@ -18,6 +21,10 @@ const min_level_share = 0.05
 // The most time that one reading stands for, so that it can't outweigh the gyroscope after a
 // silence.
 const max_reading_span = 1s
+
+// The difference of two biases is never this long, and fading only shortens it. The limit is there
+// so that rounding can't add up, however long the filter runs.
+const max_extra_bias = 4.0 * max_reading
 
 // Whether the compass corrected the heading on a step, or why it didn't.
 pub type CompassUse =
@@ -40,10 +47,11 @@ pub type Heading {
   blend: Blend,
   watch: FieldWatch,
   // A compass is often slower than a gyroscope, so each reading stands for the time since the last.
-  since_reading: Duration = 0s,
+  since_reading: Elapsed = 0s,
   // How a field that looks like the Earth's has disagreed with the heading.
   dispute: Dispute = Dispute(),
 }
+  claim is_within(@extra_bias, max_extra_bias)
 
 pub fn Heading.new(settings: Settings) -> Heading {
   Heading { blend: Blend(settings.heading_time), watch: FieldWatch(settings) }
@@ -71,7 +79,7 @@ pub fn Heading.bias(self, tilt: Tilt, settings: Settings) -> Vector {
 }
 
 // Takes back the turn about the vertical that the tilt made because it doesn't know the whole bias.
-pub fn Heading.advance(edit self, tilt: Tilt, elapsed: Duration, settings: Settings) {
+pub fn Heading.advance(edit self, tilt: Tilt, elapsed: Elapsed, settings: Settings) {
   drift = (@bias(tilt, settings) - tilt.bias).dot(tilt.up())
   @turn(-drift * elapsed.float_seconds())
   @since_reading = min(@since_reading + elapsed, max(max_reading_span, settings.max_gap))
@@ -79,10 +87,11 @@ pub fn Heading.advance(edit self, tilt: Tilt, elapsed: Duration, settings: Setti
 
 // Call this when gravity has been used. Gravity learns the level part of the bias for itself, so
 // that part fades from here at the same pace, or it would be counted twice.
-pub fn Heading.yield_to_gravity(edit self, tilt: Tilt, elapsed: Duration, settings: Settings) {
+pub fn Heading.yield_to_gravity(edit self, tilt: Tilt, elapsed: Elapsed, settings: Settings) {
   up = tilt.up()
   level = @extra_bias - up * @extra_bias.dot(up)
   @extra_bias -= level * (elapsed.float_seconds() / (settings.bias_time + elapsed).float_seconds())
+  @extra_bias = @extra_bias.map(axis => axis.clamp(-max_extra_bias, max_extra_bias))
 }
 
 // Nudges the heading toward the compass's north, if the reading can be trusted.

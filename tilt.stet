@@ -2,8 +2,11 @@
 import vectors { vec3 }
 import ./bias { lesson, limited }
 import ./blend { Blend }
-import ./geometry { Rotation, Vector, is_unit, is_within, renormalized, world_up }
+import ./geometry {
+  Rotation, Vector, is_readable, is_unit, is_within, max_reading, renormalized, world_up,
+}
 import ./settings { Settings }
+import ./timeline { Elapsed }
 
 // Whether gravity corrected the tilt on a step, or why it didn't.
 pub type GravityUse = used | too_weak | too_strong
@@ -16,6 +19,7 @@ pub type Tilt {
   blend: Blend,
 }
   claim is_unit(@rotation)
+  claim is_within(@bias, max_reading)
 
 pub fn Tilt.new(settings: Settings) -> Tilt {
   Tilt { bias: settings.initial_bias, blend: Blend(settings.tilt_time) }
@@ -34,7 +38,13 @@ pub fn Tilt.up(self) -> Vector {
   @rotation.inverse().rotate(world_up)
 }
 
-pub fn Tilt.advance(edit self, rate: Vector, elapsed: Duration) {
+pub fn Tilt.without_gravity(self, acceleration: Vector, settings: Settings) -> Vector {
+  claim if is_readable(acceleration) { result.is_finite() }
+
+  acceleration - @up() * settings.gravity
+}
+
+pub fn Tilt.advance(edit self, rate: Vector, elapsed: Elapsed) {
   turn = Rotation.from_rotation_vector((rate - @bias) * elapsed.float_seconds())
   @rotation = renormalized(@rotation.times(turn))
 }
@@ -43,7 +53,7 @@ pub fn Tilt.advance(edit self, rate: Vector, elapsed: Duration) {
 pub fn Tilt.correct(
   edit self,
   acceleration: Vector,
-  elapsed: Duration,
+  elapsed: Elapsed,
   settings: Settings,
 ) -> GravityUse {
   claim if result != :used { identical(self, old self) }
@@ -70,6 +80,8 @@ pub fn Tilt.correct(
 fn turn_to_up(direction: Vector) -> Vector {
   sideways = direction.x.hypot(direction.y)
   angle = sideways.atan2(direction.z)
-  if sideways == 0.0 { return vec3(angle, 0.0, 0.0) }
+
+  // A smaller number has too few digits to divide by.
+  if sideways < F64.smallest_normal() { return vec3(angle, 0.0, 0.0) }
   vec3(direction.y / sideways, -direction.x / sideways, 0.0) * angle
 }

@@ -3,9 +3,13 @@
 // One timestamp that's far from the last could be corrupt, or could follow a pause or a reset of
 // the clock. Believing a corrupt one would make every later sample look old, and never believing
 // any would leave the filter stuck. So a jump is believed once the next sample confirms it.
+import ./settings { Span }
+
+// The time that a sample or a reading stands for. No setting lets it be over a day.
+pub type Elapsed = Duration where 0s <= it <= 24h
 
 pub type Timing =
-  | follows(Duration)  // It comes this long after the last accepted sample.
+  | follows(Elapsed)  // It comes this long after the last accepted sample.
   | starts  // It's the first, or it confirms a jump. What the device did before it is unknown.
   | out_of_order
   | jumps
@@ -18,7 +22,7 @@ pub type Timeline {
 pub fn Timeline.new() -> Timeline { Timeline {} }
 
 // Judges a sample's time, and remembers what's needed to judge the next.
-pub fn Timeline.place(edit self, time: Duration, max_gap: Duration) -> Timing {
+pub fn Timeline.place(edit self, time: Duration, max_gap: Span) -> Timing {
   claim if result is :follows(elapsed) { 0s < elapsed <= max_gap }
 
   timing = @judge(time, max_gap)
@@ -31,13 +35,13 @@ pub fn Timeline.place(edit self, time: Duration, max_gap: Duration) -> Timing {
   timing
 }
 
-fn Timeline.judge(self, time: Duration, max_gap: Duration) -> Timing {
+fn Timeline.judge(self, time: Duration, max_gap: Span) -> Timing {
   last = @last_accepted else return :starts
   if comes_next(last, time, max_gap) { return :follows(time - last) }
   if @unconfirmed_jump is some(jump) and comes_next(jump, time, max_gap) { return :starts }
   if (time - last).abs() <= max_gap { :out_of_order } else { :jumps }
 }
 
-fn comes_next(earlier: Duration, time: Duration, max_gap: Duration) -> Bool {
+fn comes_next(earlier: Duration, time: Duration, max_gap: Span) -> Bool {
   0s < time - earlier <= max_gap
 }

@@ -17,6 +17,13 @@ test "a reading that points exactly down turns the estimate over" {
   expect is_near(filter.up(), -up, 1e-12)
 }
 
+test "so does one that's off by the least that a number can be" {
+  var filter = Filter()
+  accelerometer = vec3(5e-324, 5e-324, -g)
+  _ = filter.update(Sample { time: 0s, gyroscope: still, accelerometer })
+  expect is_near(filter.up(), -up, 1e-12)
+}
+
 test "gravity is used up to the edge of its tolerance, and no further" {
   (strength, expected) = each(
     (0.0, GravityUse.too_weak),
