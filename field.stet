@@ -72,7 +72,7 @@ pub fn FieldWatch.check(
     Candidate { mean: field_of(reading), total: reading, first_orientation: orientation }
   }
 
-  if @is_convinced_by(candidate, settings) {
+  if @is_convinced_by(candidate, settings) and candidate.is_borne_out_by(reading, settings) {
     self = FieldWatch { expected: candidate.mean }
     was_in_use = candidate.expected_count >= candidate.count * min_share_in_use
     return if was_in_use { :expected } else { :newly_learned }
@@ -91,6 +91,12 @@ fn FieldWatch.judge(self, field: Field, settings: Settings) -> Verdict {
 fn FieldWatch.is_convinced_by(self, candidate: Candidate, settings: Settings) -> Bool {
   if @expected is none { return candidate.age >= first_learning_time }
   candidate.age >= settings.recovery_time and candidate.has_turned
+}
+
+// The reading that ends the wait sets the heading, so it mustn't be a stray. One of those could
+// also be the clean field, coming back after a disturbance that didn't last.
+fn Candidate.is_borne_out_by(self, latest: Vector, settings: Settings) -> Bool {
+  @stray_time == 0s and mismatch(field_of(latest), @mean, settings) is none
 }
 
 fn Candidate.can_take(self, reading: Vector, is_expected: Bool, settings: Settings) -> Bool {

@@ -155,3 +155,19 @@ test "brief spells of another field don't add up to a new one, however near it i
     expect rig.run(clean_time, spin).compass == :used
   }
 }
+
+test "the clean field doesn't finish the wait of a disturbance that fell just short" {
+  var rig = Rig { field: earth }
+  _ = rig.run(10s)
+  rig.field = pose(40.0, 0.0, 0.0).rotate(earth * 1.15)
+  expect rig.run(9800ms, spin).compass == :wrong_strength
+  rig.field = earth
+  expect rig.run(5m).compass == :used
+}
+
+test "a stray reading doesn't finish the wait for a field, and set the heading" {
+  var rig = Rig { field: earth, period: each(10ms, 1s) }
+  expect rig.run(1s).compass == :learning_field
+  rig.field = each(earth * 1.19, pose(29.0, 0.0, 0.0).rotate(earth))
+  expect rig.step().compass == :learning_field
+}
