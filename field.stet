@@ -25,7 +25,7 @@ pub type Mismatch = strength | dip
 
 pub type Verdict = expected | learning | newly_learned | disturbed(Mismatch)
 
-pub type FieldWatch { expected: Field?, candidate: Candidate? = none }
+pub type FieldWatch { pub readonly expected: Field?, candidate: Candidate? = none }
 
 // A run of readings that, apart from strays, agree with each other but not with the expected field.
 type Candidate {
@@ -57,6 +57,23 @@ pub fn FieldWatch.check(
   elapsed: Elapsed,
   settings: Settings,
 ) -> Verdict {
+  // A reading passes exactly when it's near the field that's expected afterward.
+  claim (result is :expected | :newly_learned) == is_near_field(reading, @expected, settings)
+  claim (result == :learning) == (@expected is none)
+
+  // A field that was given is never replaced, and nor is any on a reading that's near it.
+  spec was_expected = old @expected
+  claim if settings.local_field is not none or is_near_field(reading, was_expected, settings) {
+    identical(@expected, was_expected) and result != :newly_learned
+  }
+
+  // The first field has to hold for a second, and a later one for recovery_time.
+  spec held = (old self).time_held() + elapsed
+  claim @time_held() <= held
+  claim if held < (if was_expected is none { 1s } else { settings.recovery_time }) {
+    identical(@expected, was_expected) and result != :newly_learned
+  }
+
   verdict = @judge(field_of(reading), settings)
 
   // A field that the user gave is never replaced.
@@ -72,7 +89,10 @@ pub fn FieldWatch.check(
     Candidate { mean: field_of(reading), total: reading, first_orientation: orientation }
   }
 
-  if @is_convinced_by(candidate, settings) and candidate.is_borne_out_by(reading, settings) {
+  // The reading that ends the wait sets the heading, so it mustn't be a stray. One of those could
+  // also be the clean field, coming back after a disturbance that didn't last.
+  can_end_wait = not is_expected and candidate.is_borne_out_by(reading, settings)
+  if can_end_wait and @is_convinced_by(candidate, settings) {
     self = FieldWatch { expected: candidate.mean }
     was_in_use = candidate.expected_count >= candidate.count * min_share_in_use
     return if was_in_use { :expected } else { :newly_learned }
@@ -93,8 +113,6 @@ fn FieldWatch.is_convinced_by(self, candidate: Candidate, settings: Settings) ->
   candidate.age >= settings.recovery_time and candidate.has_turned
 }
 
-// The reading that ends the wait sets the heading, so it mustn't be a stray. One of those could
-// also be the clean field, coming back after a disturbance that didn't last.
 fn Candidate.is_borne_out_by(self, latest: Vector, settings: Settings) -> Bool {
   @stray_time == 0s and mismatch(field_of(latest), @mean, settings) is none
 }
@@ -149,8 +167,33 @@ fn field_of(reading: Vector) -> Field {
 }
 
 fn mismatch(measured: Field, expected: Field, settings: Settings, leeway: F64 = 1.0) -> Mismatch? {
+  claim if identical(leeway, 1.0) { (result is none) == are_alike(measured, expected, settings) }
+
+  proof times_one(expected.strength * settings.field_tolerance)
+  proof times_one(settings.dip_tolerance)
   margin = expected.strength * settings.field_tolerance * leeway
   if not measured.strength.is_near(expected.strength, margin) { return :strength }
   if not measured.dip.is_near(expected.dip, settings.dip_tolerance * leeway) { return :dip }
   none
+}
+
+// The definitions below are only for claims.
+
+// Whether a reading in the world's axes has about the strength and the dip of a field.
+pub spec fn is_near_field(reading: Vector, field: Field?, settings: Settings) -> Bool {
+  dip = (-reading.z).atan2(reading.xy().length())
+  field is some(expected)
+    and are_alike(Field { strength: reading.length(), dip }, expected, settings)
+}
+
+spec fn are_alike(measured: Field, expected: Field, settings: Settings) -> Bool {
+  (measured.strength - expected.strength).abs() <= expected.strength * settings.field_tolerance
+    and (measured.dip - expected.dip).abs() <= settings.dip_tolerance
+}
+
+// How long a field other than the expected one has held.
+pub spec fn FieldWatch.time_held(self) -> Duration { max(@candidate?.age else 0s, 0s) }
+
+proof fn times_one(limit: F64) {
+  claim every value: F64 { (value <= limit * 1.0) == (value <= limit) }
 }

@@ -80,6 +80,10 @@ pub type Filter {
   heading: Heading,
 }
   claim is_within(@tilt.bias, @settings.max_bias)
+  // A field that was given is never replaced.
+  claim if @settings.local_field is not none {
+    identical(@heading.expected_field(), @settings.local_field)
+  }
   claim if @timeline.unconfirmed_jump is some(jump) {
     @timeline.last_accepted is some(last) and (jump - last).abs() > @settings.max_gap
   }

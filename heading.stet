@@ -6,11 +6,11 @@ import math { tau }
 import ./bias { lesson, limited }
 import ./blend { Blend }
 import ./dispute { Dispute }
-import ./field { FieldWatch }
+import ./field { FieldWatch, is_near_field }
 import ./geometry {
   Rotation, Vector, is_readable, is_unit, is_within, max_reading, turned_on_level,
 }
-import ./settings { Settings }
+import ./settings { Field, Settings }
 import ./tilt { Tilt }
 import ./timeline { Elapsed }
 
@@ -100,6 +100,12 @@ pub fn Heading.correct(edit self, compass: Vector?, tilt: Tilt, settings: Settin
     identical((@angle, @extra_bias, @blend), (old @angle, old @extra_bias, old @blend))
   }
 
+  // A reading is only used if it's near the expected field, in the axes of the orientation so far.
+  claim if result == :used {
+    compass is some(reading)
+      and is_near_field((old self).apply_to(tilt).rotate(reading), @watch.expected, settings)
+  }
+
   reading = compass else return :absent
   elapsed = replace(edit @since_reading, 0s)
   if not is_readable(reading) { return :unreadable }
@@ -134,3 +140,7 @@ pub fn Heading.correct(edit self, compass: Vector?, tilt: Tilt, settings: Settin
 
 // A quaternion repeats after two full turns. Wrapping at one would flip its sign between steps.
 fn Heading.turn(edit self, angle: F64) { @angle = (@angle + angle).floor_mod(2.0 * tau) }
+
+// The definitions below are only for claims.
+
+pub spec fn Heading.expected_field(self) -> Field? { @watch.expected }
