@@ -3,6 +3,8 @@
 //
 // Noise takes single readings to both sides of any limit. So a reading that's past the tolerance
 // starts a run, which later ones join if they point the same way, and a run is judged by its mean.
+part proofs/dispute
+
 import math { tau }
 import ./blend { Blend }
 import ./settings { Settings }
@@ -53,6 +55,20 @@ pub fn Dispute.end(edit self) {
 
 // Judges a reading that stands for `elapsed`, and returns whether to use it.
 pub fn Dispute.admit(edit self, error: F64, elapsed: Elapsed, settings: Settings) -> Bool {
+  // With nothing in dispute, a reading within the tolerance is used, and starts no dispute.
+  claim if (old self).is_over() and error.abs() <= settings.heading_tolerance {
+    result and @is_over()
+  }
+
+  // The wait runs no faster than time does. Until it's up, every reading of a swing is left out.
+  spec waited = (old self).time_waited() + elapsed
+  claim @time_waited() <= waited
+  claim every side: Side {
+    if (old self).is_only_about(side, settings) and is_swung(error, side, settings) {
+      @is_only_about(side, settings) and (waited >= settings.recovery_time or not result)
+    }
+  }
+
   tolerance = settings.heading_tolerance
   swing = max(tolerance, min_swing)
   change = wrapped(error - replace(edit @last_error, error)).abs()
@@ -100,7 +116,15 @@ fn distance(run: Run?, error: F64) -> F64 {
 }
 
 fn Run.add(edit self, error: F64, elapsed: Elapsed, settings: Settings) {
+  claim every side: Side {
+    if (is_past(old @mean, side, settings) or identical(old self, Run {}))
+        and is_swung(error, side, settings) {
+      is_past(@mean, side, settings)
+    }
+  }
+
   share = @blend.add(elapsed)
+  proof mean_stays_past(@mean, error, share, settings)
   @mean = wrapped(@mean + wrapped(error - @mean) * share)
   if @mean.abs() > settings.heading_tolerance {
     @age = min(@age + elapsed, settings.recovery_time)
@@ -111,4 +135,40 @@ fn Run.add(edit self, error: F64, elapsed: Elapsed, settings: Settings) {
 }
 
 // The same turn, the shorter way round.
-fn wrapped(angle: F64) -> F64 { angle - tau * (angle / tau).round() }
+fn wrapped(angle: F64) -> F64 {
+  claim if angle.abs() <= 3.1415 { result == angle }
+
+  angle - tau * (angle / tau).round()
+}
+
+// The definitions below are only for claims.
+
+// Which side of the filter's north the compass's is on.
+pub type Side = east | west
+
+// Whether a reading is past the tolerance on one side, by more than rounding could undo. It leaves
+// out the last tenth of a degree before half a turn, where the two sides meet.
+pub spec fn is_swung(error: F64, side: Side, settings: Settings) -> Bool {
+  settings.heading_tolerance + 1e-9 <= toward(side, error) <= 3.14
+}
+
+// The same for a run's mean, which rounding may have moved.
+spec fn is_past(mean: F64, side: Side, settings: Settings) -> Bool {
+  settings.heading_tolerance < toward(side, mean) <= 3.141
+}
+
+spec fn toward(side: Side, angle: F64) -> F64 {
+  if side == :east { angle } else { -angle }
+}
+
+pub spec fn Dispute.is_over(self) -> Bool { @leader is none and @rival is none }
+
+// Whether each run, if there are any, is past the tolerance on this side.
+pub spec fn Dispute.is_only_about(self, side: Side, settings: Settings) -> Bool {
+  (if @leader is some(run) { is_past(run.mean, side, settings) })
+    and (if @rival is some(run) { is_past(run.mean, side, settings) })
+}
+
+pub spec fn Dispute.time_waited(self) -> Duration {
+  max(max(@leader?.age else 0s, @rival?.age else 0s), 0s)
+}
