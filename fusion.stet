@@ -5,8 +5,9 @@ pub module
 
 must only panic explicitly
 
+import ./dispute { Side }
 import ./geometry { is_readable, is_unit, is_within, renormalized, up_of }
-import ./heading { Heading }
+import ./heading { Heading, is_swung_or_absent }
 import ./settings as options
 import ./tilt { Tilt }
 import ./timeline { Elapsed, Timeline }
@@ -156,6 +157,24 @@ pub fn Filter.update(edit self, sample: Sample) -> Step fails Rejection {
     identical(@bias(), (old self).bias())
   }
 
+  // A swing's reading is left out until recovery_time is up. It's judged by the orientation that
+  // the sample gives without it. proved.stet has the rule for a whole swing.
+  claim if succeeds and result.compass != :used {
+    @heading.has_same_estimate((old @heading).coasted(@tilt, span, result.gravity, @settings))
+  }
+
+  spec doubt = (old @heading).time_in_doubt() + span
+  claim if succeeds and span > 0s { @heading.time_in_doubt() <= doubt }
+  claim if succeeds and span > 0s and doubt < @settings.recovery_time {
+    orientation = (old @heading).coasted(@tilt, span, result.gravity, @settings).apply_to(@tilt)
+    every side: Side {
+      if (old @heading).can_resist(side, @settings)
+          and is_swung_or_absent(sample.compass, orientation, side, @settings) {
+        result.compass != :used and @heading.can_resist(side, @settings)
+      }
+    }
+  }
+
   claim if succeeds { (result.compass == :absent) == (sample.compass is none) }
   claim if succeeds { identical(result.orientation, @orientation()) }
 
@@ -263,3 +282,22 @@ spec fn measured_turn(rate: Vector, bias: Vector, span: Duration) -> Rotation {
 internal spec fn Filter.differs_only_in_heading(self, other: Filter) -> Bool {
   identical(self, Filter { ..other, heading: @heading })
 }
+
+// Whether two filters are the same apart from what they think of the compass.
+internal spec fn Filter.has_same_estimate(self, other: Filter) -> Bool {
+  @differs_only_in_heading(other) and @heading.has_same_estimate(other.heading)
+}
+
+// Whether the first heading_time is over, no dispute is open but for one about a swing to this
+// side, and at most `spent` of recovery_time has gone.
+internal spec fn Filter.can_resist(self, side: Side, spent: Duration) -> Bool {
+  @heading.can_resist(side, @settings) and @heading.time_in_doubt() <= spent
+}
+
+// The time from the last accepted sample to this one, or none if it doesn't follow on.
+internal spec fn Filter.time_until(self, sample: Sample) -> Duration? {
+  last = @timeline.last_accepted else return none
+  if follows(last, sample.time, @settings) { sample.time - last } else { none }
+}
+
+internal spec fn Filter.given_settings(self) -> Settings { @settings }

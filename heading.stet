@@ -5,13 +5,13 @@
 import math { tau }
 import ./bias { lesson, limited }
 import ./blend { Blend }
-import ./dispute { Dispute }
+import ./dispute { Dispute, Side, is_swung }
 import ./field { FieldWatch, is_near_field }
 import ./geometry {
   Rotation, Vector, is_readable, is_unit, is_within, max_reading, turned_on_level,
 }
 import ./settings { Field, Settings }
-import ./tilt { Tilt }
+import ./tilt { GravityUse, Tilt }
 import ./timeline { Elapsed }
 
 // A field with less than this share of its strength on the level is within 3 degrees of vertical.
@@ -80,6 +80,8 @@ pub fn Heading.bias(self, tilt: Tilt, settings: Settings) -> Vector {
 
 // Takes back the turn about the vertical that the tilt made because it doesn't know the whole bias.
 pub fn Heading.advance(edit self, tilt: Tilt, elapsed: Elapsed, settings: Settings) {
+  claim @time_in_doubt() <= (old self).time_in_doubt() + elapsed
+
   drift = (@bias(tilt, settings) - tilt.bias).dot(tilt.up())
   @turn(-drift * elapsed.float_seconds())
   @since_reading = min(@since_reading + elapsed, max(max_reading_span, settings.max_gap))
@@ -97,13 +99,31 @@ pub fn Heading.yield_to_gravity(edit self, tilt: Tilt, elapsed: Elapsed, setting
 // Nudges the heading toward the compass's north, if the reading can be trusted.
 pub fn Heading.correct(edit self, compass: Vector?, tilt: Tilt, settings: Settings) -> CompassUse {
   claim if result != :used {
-    identical((@angle, @extra_bias, @blend), (old @angle, old @extra_bias, old @blend))
+    @has_same_estimate(old self) and identical(@blend, old @blend)
   }
 
   // A reading is only used if it's near the expected field, in the axes of the orientation so far.
   claim if result == :used {
     compass is some(reading)
       and is_near_field((old self).apply_to(tilt).rotate(reading), @watch.expected, settings)
+  }
+
+  // With nothing in dispute, a reading that's within all the tolerances is used.
+  claim if compass is some(reading) and is_readable(reading) and tilt.is_known() {
+    world = (old self).apply_to(tilt).rotate(reading)
+    if (old @dispute).is_over() and is_clean(world, old @watch.expected, settings) {
+      result == :used
+    }
+  }
+
+  // A swing is left out until it has lasted recovery_time, whatever its strength and dip.
+  claim @time_in_doubt() <= (old self).time_in_doubt()
+  claim every side: Side {
+    if (old self).can_resist(side, settings)
+        and (old self).time_in_doubt() < settings.recovery_time
+        and is_swung_or_absent(compass, (old self).apply_to(tilt), side, settings) {
+      result != :used and @can_resist(side, settings)
+    }
   }
 
   reading = compass else return :absent
@@ -144,3 +164,50 @@ fn Heading.turn(edit self, angle: F64) { @angle = (@angle + angle).floor_mod(2.0
 // The definitions below are only for claims.
 
 pub spec fn Heading.expected_field(self) -> Field? { @watch.expected }
+
+// Whether a reading in the world's axes has a direction, and is within all three tolerances.
+spec fn is_clean(world: Vector, expected: Field?, settings: Settings) -> Bool {
+  world.xy().length() > world.length() * 0.05
+    and is_near_field(world, expected, settings)
+    and world.x.atan2(world.y).abs() <= settings.heading_tolerance
+}
+
+pub spec fn is_swung_or_absent(
+  compass: Vector?,
+  orientation: Rotation,
+  side: Side,
+  settings: Settings,
+) -> Bool {
+  reading = compass else return true
+  world = orientation.rotate(reading)
+  is_swung(world.x.atan2(world.y), side, settings)
+}
+
+// Whether the first heading_time is over, and any dispute is already about a swing to this side.
+pub spec fn Heading.can_resist(self, side: Side, settings: Settings) -> Bool {
+  @blend.is_settled() and @watch.expected is not none and @dispute.is_only_about(side, settings)
+}
+
+// How much of recovery_time has gone. After a reading of a field that has long been clean, it's 0.
+pub spec fn Heading.time_in_doubt(self) -> Duration {
+  max(@dispute.time_waited(), @watch.time_held()) + @since_reading
+}
+
+// The heading after a sample that has no compass reading.
+pub fn Heading.coasted(
+  self,
+  tilt: Tilt,
+  elapsed: Elapsed,
+  gravity: GravityUse,
+  settings: Settings,
+) -> Heading {
+  var heading = copy self
+  heading.advance(tilt, elapsed, settings)
+  if gravity == :used { heading.yield_to_gravity(tilt, elapsed, settings) }
+  heading
+}
+
+// Whether two headings agree in all that the orientation and the bias take from them.
+pub spec fn Heading.has_same_estimate(self, other: Heading) -> Bool {
+  identical(@angle, other.angle) and identical(@extra_bias, other.extra_bias)
+}

@@ -1,5 +1,7 @@
 // Rules about several calls. This file is only here for its proofs, and users can't import it.
+import ./dispute { Side }
 import ./fusion { Filter, Sample, Settings, Step, Vector }
+import ./heading { is_swung_or_absent }
 
 // Runs two filters side by side, and hides the compass from one. After any history, they give the
 // same tilt and linear acceleration for the next sample, bit for bit. `Filter.orientation` claims
@@ -53,6 +55,55 @@ pub fn unused_gravity_leaves_no_trace(
   a = step_or_none(edit first, sample)
   b = step_or_none(edit second, Sample { ..sample, accelerometer: other })
   proof_only(if left_out_gravity(a) and left_out_gravity(b) { identical(first, second) })
+}
+
+// With any settings, and however the device moves, a short swing leaves the orientation and the
+// bias bit for bit as they'd have been with no compass readings at all.
+// - The heading has to have settled, with no dispute open about anything else.
+// - Every reading has to be past heading_tolerance, on the same side, with no jump in time.
+// - The swing has to end within recovery_time, of which `spent` has gone before it starts.
+pub fn short_swing_never_drags_heading(
+  filter: Filter,
+  side: Side,
+  spent: Duration,
+  samples: [Sample],
+) -> ProofOnly<Bool> {
+  claim result
+
+  spec settings = filter.given_settings()
+  spec var is_short_swing = filter.can_resist(side, spent)
+  spec var lasted = spent
+  var sighted = copy filter, blind = copy filter
+  for sample in samples {
+    invariant identical(sighted.given_settings(), settings)
+    invariant if is_short_swing { sighted.has_same_estimate(blind) }
+    invariant if is_short_swing { sighted.can_resist(side, lasted) }
+
+    spec span = blind.time_until(sample)
+    (_, blind_step) = step_both(edit sighted, edit blind, sample)
+    if blind_step is some(step) {
+      spec lasted += span else 0s
+      spec is_short_swing = is_short_swing
+        and span is not none
+        and lasted < settings.recovery_time
+        and is_swung_or_absent(sample.compass, step.orientation, side, settings)
+    }
+  }
+
+  a = (sighted.orientation(), sighted.bias())
+  b = (blind.orientation(), blind.bias())
+  proof_only(if is_short_swing { identical(a, b) })
+}
+
+// Feeds a sample to two filters, and hides its compass reading from one.
+fn step_both(edit sighted: Filter, edit blind: Filter, sample: Sample) -> (Step?, Step?) {
+  spec did_agree = (old sighted).has_same_estimate(old blind)
+  claim if did_agree { sighted.differs_only_in_heading(blind) }
+  claim if did_agree { (result.0 is none) == (result.1 is none) }
+  claim if did_agree and result.0?.compass != :used { sighted.has_same_estimate(blind) }
+
+  a = step_or_none(edit sighted, sample)
+  (a, step_or_none(edit blind, Sample { ..sample, compass: none }))
 }
 
 spec fn left_out_gravity(step: Step?) -> Bool { step is some(taken) and taken.gravity != :used }
