@@ -21,6 +21,9 @@ const calming_time = 2s
 // break the run, however small the tolerance.
 const min_swing = 0.1
 
+// A mended heading overshoots by a few degrees, and has turned back within this many heading_times.
+const overshoot_spans = 4
+
 // About how many readings the jitter is measured over.
 const jitter_readings = 50.0
 
@@ -42,8 +45,10 @@ type Run {
   blend: Blend = Blend(mean_time),
   // How long the mean has been past the tolerance in all, up to recovery_time.
   age: Duration = 0s,
-  // How long it has been within it since then, up to calming_time.
+  // How long it has been within it since then.
   calm: Duration = 0s,
+  // Whether a reading was still past the tolerance once the wait was up. The mean lags behind them.
+  has_overruled: Bool = false,
 }
 
 pub fn Dispute.new() -> Dispute { Dispute {} }
@@ -84,7 +89,7 @@ pub fn Dispute.admit(edit self, error: F64, elapsed: Elapsed, settings: Settings
 
   var run = joined else Run {}
   run.add(error, elapsed, settings)
-  if run.mean.abs() <= tolerance / 2.0 {
+  if run.mean.abs() <= tolerance / 2.0 and not run.may_overshoot(settings) {
     // Ending at the tolerance itself would start the wait again each time the mean wavered there.
     @end()
   } else if run.age >= (@leader?.age else 0s) {
@@ -130,8 +135,20 @@ fn Run.add(edit self, error: F64, elapsed: Elapsed, settings: Settings) {
     @age = min(@age + elapsed, settings.recovery_time)
     @calm = 0s
   } else {
-    @calm = min(@calm + elapsed, calming_time)
+    @calm += elapsed
   }
+
+  if @age >= settings.recovery_time and error.abs() > settings.heading_tolerance {
+    @has_overruled = true
+  }
+}
+
+// Whether a run that's being followed could still pass the tolerance on the other side. Taking that
+// for a swing would leave the heading to drift through another wait, and then overshoot again.
+fn Run.may_overshoot(self, settings: Settings) -> Bool {
+  settings.heading_tolerance < min_swing
+    and @has_overruled
+    and @calm < settings.heading_time * overshoot_spans
 }
 
 // The same turn, the shorter way round.

@@ -1,54 +1,13 @@
 // The rules that have to hold for any compass with ordinary noise, wherever it is.
-import fusion { Step, Vector }
+import fusion { Vector }
 import random
-import vectors { vec3 }
-import ./rig { Rig, noise, pose, still, up }
-
-// In microtesla. The less of a field is level, the further noise moves its north.
-table Place | field: Vector {
-  temperate | vec3(0.0, 20.0, -45.0)
-  equator   | vec3(0.0, 40.0, 0.0)
-  far_north | vec3(0.0, 10.0, -55.0)
-  weakest   | vec3(0.0, 18.0, 15.0)
-}
-
-table Pace | period: Duration {
-  fast     | 10ms
-  slow     | 100ms
-}
-
-type Degrees = Int where -180 <= it <= 180
+import ./noisy_rig { Degrees, Device, Pace, Place, swung }
+import ./rig { Rig, pose, up }
 
 // In milliradians per second, up to the default max_bias.
 type Bias = Int where -100 <= it <= 100
 
 type Seconds = Int where 0 <= it <= 40
-
-// A rig whose compass has `size` microtesla of noise on each axis, and which turns at `rate`.
-type Device { rig: Rig, rng: random.Rng, size: F64 = 1.0, rate: Vector = still }
-
-fn Device.step(edit self, field: Vector) -> Step {
-  @rig.field = field
-  var sample = @rig.next_sample(@rate)
-  sample.compass = sample.compass.map(reading => reading + noise(edit @rng, @size))
-  @rig.filter.update(sample)
-}
-
-// Runs in a steady field, and returns how long it took for the error to stay within `limit`
-// degrees.
-fn Device.run(edit self, span: Duration, field: Vector, limit: F64 = 3.0) -> Duration {
-  var taken = 0s
-  for count in 1..=span / @rig.period {
-    _ = @step(field)
-    if @rig.error() > limit { taken = @rig.period * count }
-  }
-
-  taken
-}
-
-fn Device.knock(edit self, degrees: Int) { @rig.truth = pose(F64(degrees), 0.0, 0.0) }
-
-fn swung(field: Vector, degrees: Int) -> Vector { pose(F64(degrees), 0.0, 0.0).rotate(field) }
 
 // The things that can leave a heading wrong.
 data Mishap { bias: Bias, swing: Degrees, swing_time: Seconds, knock: Degrees }

@@ -1,0 +1,46 @@
+// A rig with a noisy compass, and the places and paces to try it at.
+import fusion { Step, Vector }
+import random
+import vectors { vec3 }
+import ./rig { Rig, noise, pose, still }
+
+// In microtesla. The less of a field is level, the further noise moves its north.
+pub table Place | field: Vector {
+  temperate     | vec3(0.0, 20.0, -45.0)
+  equator       | vec3(0.0, 40.0, 0.0)
+  far_north     | vec3(0.0, 10.0, -55.0)
+  weakest       | vec3(0.0, 18.0, 15.0)
+}
+
+pub table Pace | period: Duration {
+  fast         | 10ms
+  slow         | 100ms
+}
+
+pub type Degrees = Int where -180 <= it <= 180
+
+// A rig whose compass has `size` microtesla of noise on each axis, and which turns at `rate`.
+pub data Device { rig: Rig, rng: random.Rng, size: F64 = 1.0, rate: Vector = still }
+
+pub fn Device.step(edit self, field: Vector) -> Step {
+  @rig.field = field
+  var sample = @rig.next_sample(@rate)
+  sample.compass = sample.compass.map(reading => reading + noise(edit @rng, @size))
+  @rig.filter.update(sample)
+}
+
+// Runs in a steady field, and returns how long it took for the error to stay within `limit`
+// degrees.
+pub fn Device.run(edit self, span: Duration, field: Vector, limit: F64 = 3.0) -> Duration {
+  var taken = 0s
+  for count in 1..=span / @rig.period {
+    _ = @step(field)
+    if @rig.error() > limit { taken = @rig.period * count }
+  }
+
+  taken
+}
+
+pub fn Device.knock(edit self, degrees: Int) { @rig.truth = pose(F64(degrees), 0.0, 0.0) }
+
+pub fn swung(field: Vector, degrees: Int) -> Vector { pose(F64(degrees), 0.0, 0.0).rotate(field) }
