@@ -5,7 +5,7 @@
 // starts a run, which later ones join if they point the same way, and a run is judged by its mean.
 part proofs/dispute
 
-import math { tau }
+import math { pi, tau }
 import ./blend { Blend }
 import ./settings { Settings }
 import ./timeline { Elapsed }
@@ -29,6 +29,10 @@ const jitter_readings = 50.0
 
 // Normal noise strays this many jitters from its mean less than once in ten million readings.
 const jitters_in_reach = 5.0
+
+// A change that's past the tolerance still counts toward the jitter if it's in reach, up to this.
+// Otherwise a tight tolerance would make a noisy compass seem quieter than it is.
+const max_noise = pi / 12.0
 
 pub type Dispute {
   // The run that has been past the tolerance for longest.
@@ -77,7 +81,9 @@ pub fn Dispute.admit(edit self, error: F64, elapsed: Elapsed, settings: Settings
   tolerance = settings.heading_tolerance
   swing = max(tolerance, min_swing)
   change = wrapped(error - replace(edit @last_error, error)).abs()
-  if change <= swing { @jitter += (change - @jitter) / jitter_readings }
+  if change <= max(swing, min(@jitter * jitters_in_reach, max_noise)) {
+    @jitter += (change - @jitter) / jitter_readings
+  }
 
   // A reading that's further than this from a run has left it, and isn't just noisy.
   reach = max(swing, @jitter * jitters_in_reach)
@@ -89,9 +95,15 @@ pub fn Dispute.admit(edit self, error: F64, elapsed: Elapsed, settings: Settings
 
   var run = joined else Run {}
   run.add(error, elapsed, settings)
-  if run.mean.abs() <= tolerance / 2.0 and not run.may_overshoot(settings) {
+  if run.mean.abs() <= tolerance / 2.0 and not run.may_overshoot(@jitter, settings) {
     // Ending at the tolerance itself would start the wait again each time the mean wavered there.
     @end()
+
+    // If noise often passes the tolerance, the readings within it say too little to hold the
+    // heading. So the mean is kept to judge the others by, and only the wait starts again.
+    if tolerance < min(@jitter * 2.0, max_noise) {
+      @leader = Run { ..run, age: 0s, has_overruled: false }
+    }
   } else if run.age >= (@leader?.age else 0s) {
     @leader = run
     @rival = none
@@ -145,8 +157,8 @@ fn Run.add(edit self, error: F64, elapsed: Elapsed, settings: Settings) {
 
 // Whether a run that's being followed could still pass the tolerance on the other side. Taking that
 // for a swing would leave the heading to drift through another wait, and then overshoot again.
-fn Run.may_overshoot(self, settings: Settings) -> Bool {
-  settings.heading_tolerance < min_swing
+fn Run.may_overshoot(self, jitter: F64, settings: Settings) -> Bool {
+  settings.heading_tolerance < min_swing + jitter
     and @has_overruled
     and @calm < settings.heading_time * overshoot_spans
 }

@@ -17,6 +17,10 @@ const confirming_turn = pi / 2.0
 const stray_leeway = 2.0
 const max_stray_time = 300ms
 
+// How far a steady field's north may wander, however tight heading_tolerance is. With much less, a
+// noisy compass would never learn a field at all.
+const min_wander = pi / 12.0
+
 // If noise let this share of a new field's readings pass for the old one, they've been correcting
 // the heading all along. Finding it afresh would only swap it for one noisy reading.
 const min_share_in_use = 0.25
@@ -133,7 +137,7 @@ fn Candidate.agrees_with(self, reading: Vector, settings: Settings, leeway: F64 
   // could teach would keep the compass out for good.
   if @has_turned { return true }
   swing = space.signed_angle_between(@total.xy(), reading.xy())
-  swing.abs() <= settings.heading_tolerance * leeway
+  swing.abs() <= max(settings.heading_tolerance, min_wander) * leeway
 }
 
 fn Candidate.extended(

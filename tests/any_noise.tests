@@ -1,5 +1,5 @@
 // The rules that have to hold for any compass with ordinary noise, wherever it is.
-import fusion { Vector }
+import fusion { Filter, Settings, Vector }
 import random
 import ./noisy_rig { Degrees, Device, Pace, Place, swung }
 import ./rig { Rig, pose, up }
@@ -145,4 +145,108 @@ test "a slow compass learns a field though a third of its readings pass for the 
 
 test "a noisy field at the edge of both tolerances is learned" {
   check_disturbed_start(:far_north, :fast, Disturbance { strength: 111, tip: 10, swing: -91 }, 128)
+}
+
+// Strength and dip are judged a reading at a time, so their tolerances have to cover the noise.
+type HeadingDegrees = Int where 0 <= it <= 150
+type DipDegrees = Int where 10 <= it <= 30
+type StrengthPercent = Int where 10 <= it <= 50
+type RecoverySeconds = Int where 1 <= it <= 120
+
+data Limits {
+  heading: HeadingDegrees,
+  dip: DipDegrees = 10,
+  strength: StrengthPercent = 10,
+  recovery: RecoverySeconds = 10,
+}
+
+fn Limits.device(self, pace: Pace, seed: u64) -> Device {
+  settings = Settings {
+    heading_tolerance: F64(@heading).to_radians(),
+    dip_tolerance: F64(@dip).to_radians(),
+    field_tolerance: F64(@strength) / 100.0,
+    recovery_time: 1s * @recovery,
+  }
+
+  Device { rig: Rig { filter: Filter(settings), period: pace.period }, rng: random.new(seed) }
+}
+
+test "a noisy compass learns its first field, however tight the heading tolerance" {
+  var device = Limits { heading: each(0, 1, 3) }.device(each(Pace.all), 0)
+  device.knock(40)
+  expect device.run(20s, each(Place.all).field, limit: 5.0) <= 5s
+}
+
+test "with any limits, a noisy compass mends a wrong heading, and keeps it" (
+  limits: Limits,
+  place: Place,
+  pace: Pace,
+  knock: Degrees,
+  seed: u64,
+) {
+  var device = limits.device(pace, seed)
+  _ = device.run(20s, place.field)
+  device.knock(knock)
+  deadline = device.rig.time + 1s * limits.recovery + 1m
+  var least = 180.0
+  while device.rig.time < deadline {
+    _ = device.step(place.field)
+    least = min(least, device.rig.error())
+  }
+
+  expect least <= 5.0
+
+  // In the far north, noise is 6 degrees of heading. It can take even a mean past a tolerance of
+  // about that size, and then the rules leave the compass out for another wait.
+  if place != :far_north or limits.heading >= 10 {
+    expect device.run(4m, place.field, limit: 5.0) == 0s
+  }
+}
+
+test "a tolerance that's within the noise doesn't keep the heading from coming back and staying" {
+  (place, pace, limits) = each(
+    // Stray readings mustn't keep starting the wait again.
+    (Place.far_north, Pace.fast, Limits { heading: 0 }),
+    // The readings within the tolerance are too few to hold the heading.
+    (Place.temperate, Pace.slow, Limits { heading: 4, recovery: 120 }),
+    // Noise adds to the overshoot.
+    (Place.temperate, Pace.slow, Limits { heading: 6, recovery: 120 }),
+    (Place.far_north, Pace.slow, Limits { heading: 7, recovery: 120 }),
+  )
+
+  var device = limits.device(pace, each(1, 2, 3, 4))
+  _ = device.run(20s, place.field)
+  device.knock(175)
+  expect device.run(8m, place.field, limit: 5.0) <= 1s * limits.recovery + 1m
+}
+
+test "with any limits, a noisy compass learns the real field by turning in it" (
+  limits: Limits,
+  place: Place,
+  pace: Pace,
+  swing: Degrees,
+  seed: u64,
+) {
+  var device = limits.device(pace, seed)
+  _ = device.run(10s, swung(place.field, swing) * 3.0)
+  device.rate = up * 0.5
+  expect device.run(5m, place.field, limit: 5.0) <= 1s * limits.recovery + 1m
+}
+
+test "with any limits, a swing that's clear of the tolerance and the noise is left out" (
+  limits: Limits,
+  pace: Pace,
+  excess: HeadingDegrees,
+  is_clockwise: Bool,
+  seed: u64,
+) {
+  field = Place.temperate.field
+  var device = limits.device(pace, seed)
+  _ = device.run(20s, field)
+
+  // Noise moves a reading by up to 15 degrees, and one within about 20 of north may pass for noise.
+  degrees = (limits.heading + 15 + excess).clamp(35, 180) * if is_clockwise { -1 } else { 1 }
+  for _ in 0..(1s * limits.recovery - 300ms) / pace.period {
+    expect device.step(swung(field, degrees)).compass != :used
+  }
 }
