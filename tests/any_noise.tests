@@ -69,18 +69,34 @@ fn Device.expect_ignored(edit self, swing: Swing, field: Vector) {
 
 type Swings = List<(Swing, ShortTenths)> where it.size <= 12
 
+fn check_swings(pace: Pace, swings: Swings, seed: u64) {
+  field = Place.temperate.field
+  var device = Device { rig: Rig { period: pace.period }, rng: random.new(seed) }
+  _ = device.run(20s, field)
+
+  // Noise teaches a little false bias, so the heading drifts while the compass is left out.
+  var coasting = Rig { ..device.rig, field: none }
+  for (swing, clean_tenths) in swings {
+    device.expect_ignored(swing, field)
+    _ = coasting.run(100ms * (swing.tenths + clean_tenths))
+    expect device.run(100ms * clean_tenths, field, limit: max(3.0, coasting.error())) == 0s
+  }
+}
+
 test "no short swings drag the heading, however little clean field lies between them" (
   pace: Pace,
   swings: Swings,
   seed: u64,
 ) {
-  field = Place.temperate.field
-  var device = Device { rig: Rig { period: pace.period }, rng: random.new(seed) }
-  _ = device.run(20s, field)
-  for (swing, clean_tenths) in swings {
-    device.expect_ignored(swing, field)
-    expect device.run(100ms * clean_tenths, field) == 0s
-  }
+  check_swings(pace, swings, seed)
+}
+
+test "through 38 s of swings, the heading drifts no further than with no compass" {
+  swings = [(98, 3), (98, 1), (96, 1), (87, 1)].map(((tenths, clean_tenths)) => {
+    (Swing { degrees: 30, tenths }, ShortTenths(clean_tenths))
+  })
+
+  check_swings(:slow, swings, 723941258016777786)
 }
 
 fn check_swing_after_knock(pace: Pace, knock: Degrees, delay: Seconds, swing: Swing, seed: u64) {
