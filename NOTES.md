@@ -1,7 +1,8 @@
 # Notes
 
 ## Open questions about the spec
-None.
+1. Should a swing be left out during the first `heading_time` too? Today it's averaged in, so one of 40 degrees from 2 s until 6 s drags the heading 32. Leaving it out would mean trusting the first second, and waiting `recovery_time` if that was the swing.
+2. Should a gradual swing be undone once it passes the tolerance? Today the part before that stays, so one that rises to 40 degrees and back in 8 s drags the heading 3.
 
 ## Rules that must always hold
 1. Whatever the compass reads, my tilt is what it would have been with no compass.
@@ -12,7 +13,12 @@ None.
 6. A bad timestamp or a disturbance that has passed doesn't lock the filter out for good. (If it started in the disturbance, I have to turn the device.)
 7. The learned bias never goes past the limit that I set.
 8. Once the field is clean, ordinary compass noise doesn't keep my heading from coming back.
-9. A swing of the field that's plainly over the heading tolerance, and shorter than the recovery time, doesn't drag my heading.
+9. A swing of the field that's plainly over the heading tolerance, and shorter than the recovery time, doesn't drag my heading. It stops here:
+   - It begins once the compass has been used for `heading_time`, which by default is 6 s after the start. That time starts again whenever the heading is found afresh, after a jump in time or for a new field.
+   - It covers the readings that are past the tolerance. A gradual swing drags the heading while it's within it, on the way out and on the way back.
+   - With a noisy compass, "plainly" means that noise can't take a reading inside the tolerance, or make it point the same way as the clean field.
+   - A swing's time counts from the reading before it. Two swings count as one unless the clean field between them ends the wait.
+   - While the heading is wrong, it has the exceptions below.
 
 ## Other rules
 - The compass doesn't reach tilt even through the bias. What it teaches is only ever applied about the vertical.
