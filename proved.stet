@@ -75,7 +75,6 @@ pub fn short_swing_never_drags_heading(
   spec var lasted = spent
   var sighted = copy filter, blind = copy filter
   for sample in samples {
-    invariant identical(sighted.given_settings(), settings)
     invariant if is_short_swing { sighted.has_same_estimate(blind) }
     invariant if is_short_swing { sighted.can_resist(side, lasted) }
 

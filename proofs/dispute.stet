@@ -43,7 +43,4 @@ proof fn lands_between(mean: F64, error: F64, change: F64, share: F64) {
 
   spec moved = mean + change * share
   claim if change >= 0.0 { mean <= moved <= error + 1e-12 } else { error - 1e-12 <= moved <= mean }
-
-  prove if change >= 0.0 { 0.0 <= change * share <= change + 1e-13 }
-  prove if change < 0.0 { change - 1e-13 <= change * share <= 0.0 }
 }

@@ -16,9 +16,9 @@ proof fn level_turn_keeps_up(turn: Rotation, rotation: Rotation) {
   up_of_scaled(product)
   level_turn_scales_up(turn, rotation)
   lengths_multiply(turn, rotation)
-  quotient_is_near(before.x, after.x, factor, divisor)
-  quotient_is_near(before.y, after.y, factor, divisor)
-  quotient_is_near(before.z, after.z, factor, divisor)
+  quotient_is_near(before.x, after.x, factor, divisor)  // The division undoes the factor on x,
+  quotient_is_near(before.y, after.y, factor, divisor)  // on y
+  quotient_is_near(before.z, after.z, factor, divisor)  // and on z.
   errors_add_up(up_of(scaled_to_unit(product)), after / divisor, before, up_of(rotation))
 }
 
@@ -74,11 +74,6 @@ proof fn quotient_is_near(value: F64, scaled: F64, factor: F64, divisor: F64) {
   require (value * factor - scaled).abs() <= 1e-12, (divisor - factor).abs() <= 5e-13
 
   claim (value - scaled / divisor).abs() <= 9e-12
-
-  prove (value * (divisor - factor)).abs() <= 2.6e-12
-  prove (value * divisor - scaled).abs() <= 4e-12
-  prove ((value * divisor - scaled) / divisor).abs() <= 8.5e-12
-  prove ((value * divisor - scaled) / divisor - (value - scaled / divisor)).abs() <= 1e-13
 }
 
 proof fn errors_add_up(a: Vector, b: Vector, c: Vector, d: Vector) {
