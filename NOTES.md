@@ -3,6 +3,8 @@
 ## Open questions about the spec
 1. Should a swing be left out during the first `heading_time` too? Today it's averaged in, so one of 40 degrees from 2 s until 6 s drags the heading 32. Leaving it out would mean trusting the first second, and waiting `recovery_time` if that was the swing.
 2. Should a gradual swing be undone once it passes the tolerance? Today the part before that stays, so one that rises to 40 degrees and back in 8 s drags the heading 3.
+3. Does rule 6 reach a steady disturbance that lasts `recovery_time` while the device makes a quarter turn? Today that's learned as the Earth's field, so it takes another turn to get the real one back, as if the device had started in it.
+4. Does rule 8 reach noise that's about as large as `heading_tolerance`? Today the heading comes back, but can drift off again for another `recovery_time`.
 
 ## Rules that must always hold
 1. Whatever the compass reads, my tilt is what it would have been with no compass.
