@@ -171,3 +171,13 @@ test "a stray reading doesn't finish the wait for a field, and set the heading" 
   rig.field = each(earth * 1.19, pose(29.0, 0.0, 0.0).rotate(earth))
   expect rig.step().compass == :learning_field
 }
+
+test "a field is steady within heading_tolerance, or within 15 degrees if that's more" {
+  (tolerance, limit) = each((2.0, 15.0), (15.0, 15.0), (40.0, 40.0))
+  (excess, expected) = each((-1.0, CompassUse.used), (1.0, CompassUse.learning_field))
+  filter = Filter(Settings { heading_tolerance: tolerance.to_radians() })
+  var rig = Rig { filter, field: earth }
+  _ = rig.run(1s)
+  rig.field = pose(limit + excess, 0.0, 0.0).rotate(earth)
+  expect rig.step().compass == expected
+}
