@@ -193,6 +193,23 @@ test "a noisy compass learns its first field, however tight the heading toleranc
   expect device.run(20s, each(Place.all).field, limit: 5.0) <= 5s
 }
 
+fn expect_mended(edit device: Device, limits: Limits, place: Place) {
+  deadline = device.rig.time + 1s * limits.recovery + 1m
+  var least = 180.0
+  while device.rig.time < deadline {
+    if device.step(place.field).compass == :used { least = min(least, device.rig.error()) }
+  }
+
+  expect least <= 5.0
+
+  // Noise can take even a mean past a tolerance of about its own size, and then the rules leave the
+  // compass out for another wait.
+  noise_degrees = (device.size / place.field.y).to_degrees()
+  if F64(limits.heading) >= noise_degrees * 1.7 {
+    expect device.run(4m, place.field, limit: 5.0) == 0s
+  }
+}
+
 test "with any limits, a noisy compass mends a wrong heading, and keeps it" (
   limits: Limits,
   place: Place,
@@ -203,20 +220,7 @@ test "with any limits, a noisy compass mends a wrong heading, and keeps it" (
   var device = limits.device(pace, seed)
   _ = device.run(20s, place.field)
   device.knock(knock)
-  deadline = device.rig.time + 1s * limits.recovery + 1m
-  var least = 180.0
-  while device.rig.time < deadline {
-    _ = device.step(place.field)
-    least = min(least, device.rig.error())
-  }
-
-  expect least <= 5.0
-
-  // In the far north, noise is 6 degrees of heading. It can take even a mean past a tolerance of
-  // about that size, and then the rules leave the compass out for another wait.
-  if place != :far_north or limits.heading >= 10 {
-    expect device.run(4m, place.field, limit: 5.0) == 0s
-  }
+  expect_mended(edit device, limits, place)
 }
 
 test "a tolerance that's within the noise doesn't keep the heading from coming back and staying" {
@@ -236,6 +240,13 @@ test "a tolerance that's within the noise doesn't keep the heading from coming b
   expect device.run(8m, place.field, limit: 5.0) <= 1s * limits.recovery + 1m
 }
 
+fn check_relearning(limits: Limits, place: Place, pace: Pace, swing: Degrees, seed: u64) {
+  var device = limits.device(pace, seed)
+  _ = device.run(10s, swung(place.field, swing) * 3.0)
+  device.rate = up * 0.5
+  expect_mended(edit device, limits, place)
+}
+
 test "with any limits, a noisy compass learns the real field by turning in it" (
   limits: Limits,
   place: Place,
@@ -243,10 +254,12 @@ test "with any limits, a noisy compass learns the real field by turning in it" (
   swing: Degrees,
   seed: u64,
 ) {
-  var device = limits.device(pace, seed)
-  _ = device.run(10s, swung(place.field, swing) * 3.0)
-  device.rate = up * 0.5
-  expect device.run(5m, place.field, limit: 5.0) <= 1s * limits.recovery + 1m
+  check_relearning(limits, place, pace, swing, seed)
+}
+
+test "the real field is learned though its noise is three times the heading tolerance" {
+  check_relearning(Limits { heading: 2, recovery: 7 }, :far_north, :slow, 0, 2576201107169879937)
+  check_relearning(Limits { heading: 1, recovery: 119 }, :weakest, :slow, 0, 3)
 }
 
 test "with any limits, a swing that's clear of the tolerance and the noise is left out" (
