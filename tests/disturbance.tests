@@ -181,3 +181,13 @@ test "a field is steady within heading_tolerance, or within 15 degrees if that's
   rig.field = pose(limit + excess, 0.0, 0.0).rotate(earth)
   expect rig.step().compass == expected
 }
+
+test "with a wide heading_tolerance, drift still doesn't make a parked device learn a magnet" {
+  filter = Filter(Settings { heading_tolerance: (60.0).to_radians() })
+  var rig = Rig { filter, field: earth, bias: vec3(0.0, 0.0, 0.02) }
+  _ = rig.run(2s)
+  rig.field = magnet
+  expect rig.run(2m).compass == :wrong_strength
+  rig.field = earth
+  expect rig.run(2m).compass == :used
+}
