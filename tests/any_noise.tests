@@ -1,11 +1,8 @@
 // The rules that have to hold for any compass with ordinary noise, wherever it is.
 import fusion { Filter, Settings, Vector }
 import random
-import ./noisy_rig { Degrees, Device, Pace, Place, swung }
+import ./noisy_rig { Bias, Degrees, Device, Pace, Place, swung, yawing }
 import ./rig { Rig, pose, up }
-
-// In milliradians per second, up to the default max_bias.
-type Bias = Int where -100 <= it <= 100
 
 type Seconds = Int where 0 <= it <= 40
 
@@ -13,7 +10,7 @@ type Seconds = Int where 0 <= it <= 40
 data Mishap { bias: Bias, swing: Degrees, swing_time: Seconds, knock: Degrees }
 
 fn Device.suffer(edit self, mishap: Mishap, field: Vector) {
-  @rig.bias = up * (F64(mishap.bias) / 1000.0)
+  @rig.bias = yawing(mishap.bias)
   _ = @run(20s, field)
   _ = @run(1s * mishap.swing_time, swung(field, mishap.swing))
   @knock(mishap.knock)

@@ -1,8 +1,8 @@
 // The rules about disturbances, swings and recovery, at their edges, for limits that a user sets.
 // The compass here is perfect.
-import fusion { CompassUse, Filter, Settings, Vector }
+import fusion { CompassUse, Filter, Sample, Settings, Vector }
 import vectors { vec3 }
-import ./noisy_rig { Pace, swung }
+import ./noisy_rig { Bias, Pace, swung, yawing }
 import ./rig { Rig, earth, pose, still, up }
 
 type HeadingDegrees = Int where 0 <= it <= 170
@@ -111,16 +111,32 @@ test "a new field waits for just the recovery_time that's set, and then sets the
   expect rig.error().is_near(F64(offset.degrees(limits).abs()), 1e-6)
 }
 
-test "a new field is never learned with less than a quarter turn" (
+test "a new field is never learned with less than a quarter turn, however the gyroscope drifts" (
   limits: Limits,
   aspect: Aspect,
   way: Way,
+  bias: Bias,
 ) {
   var rig = limits.settled_rig(:slow)
+  rig.bias = yawing(bias)
   rig.field = limits.field_off_by(1.05, aspect, way)
   _ = rig.step()
   _ = rig.run(1s, up * (89.0).to_radians())
   expect rig.run(limits.recovery_time() * 2).compass == aspect.reason()
+}
+
+test "a field that goes round with the device on the level is never learned" (
+  limits: Limits,
+  aspect: Aspect,
+  way: Way,
+  rate: i16,
+) {
+  var rig = limits.settled_rig(:slow)
+  compass = limits.field_off_by(1.05, aspect, way)
+  for _ in 0..limits.recovery_time() * 2 / rig.period {
+    sample = rig.next_sample(yawing(rate))
+    expect rig.filter.update(Sample { ..sample, compass }).compass == aspect.reason()
+  }
 }
 
 // A swing may take the strength or the dip out of tolerance too. It ends `early` samples sooner

@@ -2,7 +2,7 @@
 import fusion { Step, Vector }
 import random
 import vectors { vec3 }
-import ./rig { Rig, noise, pose, still }
+import ./rig { Rig, noise, pose, still, up }
 
 // In microtesla. The less of a field is level, the further noise moves its north.
 pub table Place | field: Vector {
@@ -18,6 +18,9 @@ pub table Pace | period: Duration {
 }
 
 pub type Degrees = Int where -180 <= it <= 180
+
+// In milliradians per second, up to the default max_bias.
+pub type Bias = Int where -100 <= it <= 100
 
 // A rig whose compass has `size` microtesla of noise on each axis, and which turns at `rate`.
 pub data Device { rig: Rig, rng: random.Rng, size: F64 = 1.0, rate: Vector = still }
@@ -44,3 +47,6 @@ pub fn Device.run(edit self, span: Duration, field: Vector, limit: F64 = 3.0) ->
 pub fn Device.knock(edit self, degrees: Int) { @rig.truth = pose(F64(degrees), 0.0, 0.0) }
 
 pub fn swung(field: Vector, degrees: Int) -> Vector { pose(F64(degrees), 0.0, 0.0).rotate(field) }
+
+// A rate about the vertical, from milliradians per second.
+pub fn yawing(milliradians: Int) -> Vector { up * (F64(milliradians) / 1000.0) }
