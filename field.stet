@@ -1,7 +1,7 @@
 // Tells the Earth's magnetic field from a disturbed one, by its strength and its dip.
 import math { pi }
 import extra/space
-import ./geometry { Rotation, Vector }
+import ./geometry { Rotation, Vector, world_up }
 import ./settings { Field, Settings }
 import ./timeline { Elapsed }
 
@@ -42,9 +42,12 @@ type Candidate {
   stray_time: Duration = 0s,
   // How many of its readings passed for the expected field.
   expected_count: F64 = 0.0,
-  first_orientation: Rotation,
+  first_pose: Pose,
   has_turned: Bool = false,
 }
+
+// How the device lies, by the filter's own north and by a reading's.
+type Pose { by_gyroscope: Rotation, by_compass: Rotation }
 
 pub fn FieldWatch.new(settings: Settings) -> FieldWatch {
   FieldWatch { expected: settings.local_field }
@@ -90,7 +93,7 @@ pub fn FieldWatch.check(
     @candidate = none
     return verdict
   } else {
-    Candidate { mean: field_of(reading), total: reading, first_orientation: orientation }
+    Candidate { mean: field_of(reading), total: reading, first_pose: Pose(orientation, reading) }
   }
 
   // The reading that ends the wait sets the heading, so it mustn't be a stray. One of those could
@@ -148,7 +151,7 @@ fn Candidate.extended(
   elapsed: Elapsed,
   settings: Settings,
 ) -> Candidate {
-  turn = @first_orientation.inverse().times(orientation).to_rotation_vector().length()
+  turn = @first_pose.turn_to(Pose(orientation, reading))
   count = @count + 1.0
   Field { strength, dip } = field_of(reading)
   Candidate {
@@ -164,6 +167,21 @@ fn Candidate.extended(
     expected_count: @expected_count + if is_expected { 1.0 } else { 0.0 },
     has_turned: @has_turned or turn >= confirming_turn,
   }
+}
+
+fn Pose.new(orientation: Rotation, reading: Vector) -> Pose {
+  to_north = Rotation.from_rotation_vector(world_up * reading.x.atan2(reading.y))
+  Pose { by_gyroscope: orientation, by_compass: to_north.times(orientation) }
+}
+
+// How far both sensors agree that the device has turned. A gyroscope alone may only have drifted,
+// and a compass alone may only have been swung.
+fn Pose.turn_to(self, later: Pose) -> F64 {
+  min(angle_apart(@by_gyroscope, later.by_gyroscope), angle_apart(@by_compass, later.by_compass))
+}
+
+fn angle_apart(a: Rotation, b: Rotation) -> F64 {
+  a.inverse().times(b).to_rotation_vector().length()
 }
 
 fn field_of(reading: Vector) -> Field {
