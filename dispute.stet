@@ -39,6 +39,8 @@ pub type Dispute {
   leader: Run? = none,
   // A run that has interrupted the leader, and takes over if it lasts as long.
   rival: Run? = none,
+  // How long the leader has been interrupted for, by one rival after another.
+  interruption: Duration = 0s,
   last_error: F64 = 0.0,
   // How noisy the compass is, as the mean change from one reading to the next, apart from swings.
   jitter: F64 = 0.0,
@@ -104,11 +106,8 @@ pub fn Dispute.admit(edit self, error: F64, elapsed: Elapsed, settings: Settings
     if tolerance < min(@jitter * 2.0, max_noise) {
       @leader = Run { ..run, age: 0s, has_overruled: false }
     }
-  } else if run.age >= (@leader?.age else 0s) {
-    @leader = run
-    @rival = none
   } else {
-    @rival = run
+    @rank(run, elapsed, settings)
   }
 
   // If it goes on, the heading may be what's wrong, so the run is followed until they agree.
@@ -120,6 +119,19 @@ pub fn Dispute.admit(edit self, error: F64, elapsed: Elapsed, settings: Settings
 pub fn Dispute.allow_for(edit self, correction: F64) {
   @last_error -= correction
   if edit @leader is some(leader) { leader.mean = wrapped(leader.mean - correction) }
+}
+
+// Keeps the latest reading's run, as the leader or as its rival. A leader that has been gone for
+// recovery_time gives way to any run, or it would outlast rivals that keep cutting each other
+// short.
+fn Dispute.rank(edit self, take run: Run, elapsed: Elapsed, settings: Settings) {
+  @interruption = if @rival is none { elapsed } else { @interruption + elapsed }
+  if run.age >= (@leader?.age else 0s) or @interruption >= settings.recovery_time {
+    @leader = run
+    @rival = none
+  } else {
+    @rival = run
+  }
 }
 
 fn Dispute.nearest_run(self, error: F64, reach: F64) -> Run? {

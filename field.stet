@@ -92,6 +92,9 @@ pub fn FieldWatch.check(
   } else if is_expected {
     @candidate = none
     return verdict
+  } else if edit @candidate is some(run) and run.can_pause() {
+    run.stray_time += elapsed
+    return verdict
   } else {
     Candidate { mean: field_of(reading), total: reading, first_pose: Pose(orientation, reading) }
   }
@@ -127,6 +130,11 @@ fn Candidate.is_borne_out_by(self, latest: Vector, settings: Settings) -> Bool {
 fn Candidate.can_take(self, reading: Vector, is_expected: Bool, settings: Settings) -> Bool {
   not @is_stray(reading, is_expected, settings)
     or (@stray_time <= max_stray_time and @agrees_with(reading, settings, stray_leeway))
+}
+
+// A field that has proved steady waits out a blip of a third one, however far off that is.
+fn Candidate.can_pause(self) -> Bool {
+  @age >= first_learning_time and @stray_time <= max_stray_time
 }
 
 fn Candidate.is_stray(self, reading: Vector, is_expected: Bool, settings: Settings) -> Bool {
