@@ -191,3 +191,11 @@ test "with a wide heading_tolerance, drift still doesn't make a parked device le
   rig.field = earth
   expect rig.run(2m).compass == :used
 }
+
+test "a slow turn learns the real field, though a bias makes its north drift" {
+  var rig = Rig { field: magnet, bias: vec3(0.0, 0.0, -0.03) }
+  _ = rig.run(2s)
+  rig.field = earth
+  expect rig.run(3m, vec3(0.0, 0.0, 0.1)).compass == :used
+  expect rig.error() < 0.1
+}
