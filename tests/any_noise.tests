@@ -160,6 +160,36 @@ test "a noisy field at the edge of both tolerances is learned" {
   check_disturbed_start(:far_north, :fast, Disturbance { strength: 111, tip: 10, swing: -91 }, 128)
 }
 
+// In milliradians per second.
+type TurnRate = Int where 20 <= it <= 500
+
+test "whatever the bias and what's believed of it, half a turn at any pace learns the real field" (
+  place: Place,
+  pace: Pace,
+  bias: Bias,
+  believed: Bias,
+  rate: TurnRate,
+  is_clockwise: Bool,
+  seed: u64,
+) {
+  filter = Filter(Settings { initial_bias: yawing(believed) })
+  rig = Rig { filter, bias: yawing(bias), period: pace.period }
+  var device = Device { rig, rng: random.new(seed) }
+  _ = device.run(3s, swung(place.field, 90) * 3.0)
+
+  // The slower of the real turn and the one that the filter measures is at `rate`.
+  drift = bias - believed
+  device.rate = yawing(if is_clockwise { -rate - max(drift, 0) } else { rate - min(drift, 0) })
+  _ = device.run(15s + 3142s / rate, place.field)
+
+  // Noise could take any one reading past a tolerance, so this one has none.
+  device.size = 0.0
+  expect device.step(place.field).compass is :used | :wrong_heading
+
+  device.size = 1.0
+  expect device.run(6m, place.field, limit: 5.0) <= 5m
+}
+
 // Strength and dip are judged a reading at a time, so their tolerances have to cover the noise.
 type HeadingDegrees = Int where 0 <= it <= 150
 type DipDegrees = Int where 10 <= it <= 30
