@@ -34,7 +34,7 @@
 - A swing that interrupts a disagreement pauses its count, and replaces it by lasting as long. So when a swing that was believed ends, the clean field has to wait `recovery_time` too. A disagreement that no reading has joined for `recovery_time` gives way to whatever is interrupting it.
 - With a `heading_tolerance` under about 6 degrees plus the compass's usual change between readings, a compass that's believed is followed until its mean has also been within the tolerance for four times `heading_time`, since a mended heading overshoots.
 - While the heading is wrong, a swing that lands within `heading_tolerance` of it looks like a clean field, and is used. While the compass is being followed, so is a swing that takes over a second or so to build up.
-- A field counts as steady while its north stays within `heading_tolerance` of its mean, or within 15 degrees if that's more.
+- A field counts as steady while its north stays within `heading_tolerance` of its mean, or within 15 degrees if that's more. That mean may drift by up to three times `max_bias`, and after the quarter turn only strength and dip count.
 - The quarter turn that confirms a new field has to show in both the gyroscope and the compass, so one that an unlearned bias cancels doesn't count.
 - A field that's being learned outlives about 0.3 s of stray readings in a row, if they're within twice the tolerances of it. A reading that passes for the old field is a stray too. Once it has held for a second, it also outlives strays that are further off, unless they pass for the old field. The field is only taken up on a reading that matches it.
 - Learning a new field finds the heading afresh, unless a quarter or more of its readings passed for the old one.

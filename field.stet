@@ -34,7 +34,7 @@ pub type FieldWatch { pub readonly expected: Field?, candidate: Candidate? = non
 // A run of readings that, apart from strays, agree with each other but not with the expected field.
 type Candidate {
   mean: Field,
-  // The readings' sum in the world's axes, which gives their mean direction.
+  // The readings' sum in the world's axes, which gives their mean direction. It moves with drift.
   total: Vector,
   count: F64 = 1.0,
   age: Duration = 0s,
@@ -144,11 +144,21 @@ fn Candidate.is_stray(self, reading: Vector, is_expected: Bool, settings: Settin
 fn Candidate.agrees_with(self, reading: Vector, settings: Settings, leeway: F64 = 1.0) -> Bool {
   if mismatch(field_of(reading), @mean, settings, leeway) is not none { return false }
 
-  // Once it has stayed put through a turn, it may drift. Otherwise a bias that only the compass
-  // could teach would keep the compass out for good.
+  // Once it has stayed put through a turn, it may drift at any rate.
   if @has_turned { return true }
-  swing = space.signed_angle_between(@total.xy(), reading.xy())
-  swing.abs() <= max(settings.heading_tolerance, min_wander) * leeway
+  @swing_to(reading).abs() <= max(settings.heading_tolerance, min_wander) * leeway
+}
+
+fn Candidate.swing_to(self, reading: Vector) -> F64 {
+  space.signed_angle_between(@total.xy(), reading.xy())
+}
+
+// The total, turned toward a reading by as much as the heading could have drifted. Otherwise a bias
+// that only the compass could teach would keep the compass out for good.
+fn Candidate.drifted_total(self, reading: Vector, elapsed: Elapsed, settings: Settings) -> Vector {
+  // The real bias and the learned one may be at opposite limits, and noise needs some room too.
+  most = 3.0 * settings.max_bias * elapsed.float_seconds()
+  Rotation.from_rotation_vector(world_up * @swing_to(reading).clamp(-most, most)).rotate(@total)
 }
 
 fn Candidate.extended(
@@ -168,7 +178,7 @@ fn Candidate.extended(
       strength: @mean.strength + (strength - @mean.strength) / count,
       dip: @mean.dip + (dip - @mean.dip) / count,
     },
-    total: @total + reading,
+    total: @drifted_total(reading, elapsed, settings) + reading,
     count,
     age: @age + elapsed,
     stray_time: if @is_stray(reading, is_expected, settings) { @stray_time + elapsed } else { 0s },

@@ -199,3 +199,13 @@ test "a slow turn learns the real field, though a bias makes its north drift" {
   expect rig.run(3m, vec3(0.0, 0.0, 0.1)).compass == :used
   expect rig.error() < 0.1
 }
+
+test "a field whose north moves faster than any bias could explain isn't learned" {
+  (max_bias, degrees_per_step) = each((0.1, 0.4), (0.01, 0.1))
+  var rig = Rig { filter: Filter(Settings { max_bias }), field: earth }
+  _ = rig.run(10s)
+  for index in 0..6000 {
+    rig.field = pose(-degrees_per_step * F64(index), 0.0, 0.0).rotate(magnet)
+    expect rig.step(vec3(0.0, 0.0, 0.2)).compass == :wrong_strength
+  }
+}
