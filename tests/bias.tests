@@ -97,3 +97,11 @@ test "a large bias is learned though it drags the heading past its tolerance" {
   expect is_near(rig.filter.bias(), rig.bias, 1e-4)
   expect rig.error() < 0.1
 }
+
+test "a bias is learned though it takes the heading past half a turn within recovery_time" {
+  filter = Filter(Settings { recovery_time: each(30s, 2m) })
+  var rig = Rig { filter, field: earth, bias: vec3(0.0, 0.0, 0.1), period: 100ms }
+  _ = rig.run(8m)
+  expect is_near(rig.filter.bias(), rig.bias, 1e-4)
+  expect rig.error() < 0.1
+}
