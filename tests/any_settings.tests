@@ -3,7 +3,7 @@
 import fusion { CompassUse, Filter, Sample, Settings, Vector }
 import vectors { vec3 }
 import ./noisy_rig { Bias, Pace, swung, yawing }
-import ./rig { Rig, earth, pose, still, up }
+import ./rig { Rig, earth, is_near, pose, still, up }
 
 type HeadingDegrees = Int where 0 <= it <= 170
 type DipDegrees = Int where 1 <= it <= 30
@@ -195,4 +195,16 @@ test "one clean reading ends a swing of the north alone, if it's of 6 degrees or
     expect rig.step().compass == :used
     expect rig.error() < 1e-6
   }
+}
+
+test "with any limits, any bias is learned within one recovery_time and a few minutes" (
+  limits: Limits,
+  pace: Pace,
+  bias: Bias,
+) {
+  var rig = limits.settled_rig(pace)
+  rig.bias = yawing(bias)
+  expect rig.run(limits.recovery_time() + 5m).compass == :used
+  expect is_near(rig.filter.bias(), rig.bias, 1e-4)
+  expect rig.error() < 0.1
 }
