@@ -33,6 +33,7 @@
 - With a `heading_tolerance` under 15 degrees, and under twice that usual change, the mean is kept even while it agrees with the heading. So the first readings of a swing that's within noise of it are used.
 - A swing that interrupts a disagreement pauses its count, and replaces it by lasting as long. So when a swing that was believed ends, the clean field has to wait `recovery_time` too. A disagreement that no reading has joined for `recovery_time` gives way to whatever is interrupting it.
 - With a `heading_tolerance` under about 6 degrees plus the compass's usual change between readings, a compass that's believed is followed until its mean has also been within the tolerance for four times `heading_time`, since a mended heading overshoots.
+- A mean that has gone on past half a turn doesn't end its wait, or stop being followed, by coming back from the other side. It has to stay within the tolerance for four times `heading_time`, since a bias would carry it straight on.
 - While the heading is wrong, a swing that lands within `heading_tolerance` of it looks like a clean field, and is used. While the compass is being followed, so is a swing that takes over a second or so to build up.
 - A field counts as steady while its north stays within `heading_tolerance` of its mean, or within 15 degrees if that's more. That mean may drift by up to three times `max_bias`, and after the quarter turn only strength and dip count.
 - The quarter turn that confirms a new field has to show in both the gyroscope and the compass, so one that an unlearned bias cancels doesn't count.

@@ -55,6 +55,8 @@ type Run {
   calm: Duration = 0s,
   // Whether a reading was still past the tolerance once the wait was up. The mean lags behind them.
   has_overruled: Bool = false,
+  // How many times the mean has gone on past half a turn, less the times that it has gone back.
+  laps: F64 = 0.0,
 }
 
 pub fn Dispute.new() -> Dispute { Dispute {} }
@@ -104,7 +106,7 @@ pub fn Dispute.admit(edit self, error: F64, elapsed: Elapsed, settings: Settings
     // If noise often passes the tolerance, the readings within it say too little to hold the
     // heading. So the mean is kept to judge the others by, and only the wait starts again.
     if tolerance < min(@jitter * 2.0, max_noise) {
-      @leader = Run { ..run, age: 0s, has_overruled: false }
+      @leader = Run { mean: run.mean, blend: run.blend, calm: run.calm }
     }
   } else {
     @rank(run, elapsed, settings)
@@ -154,7 +156,9 @@ fn Run.add(edit self, error: F64, elapsed: Elapsed, settings: Settings) {
 
   share = @blend.add(elapsed)
   proof mean_stays_past(@mean, error, share, settings)
-  @mean = wrapped(@mean + wrapped(error - @mean) * share)
+  moved = @mean + wrapped(error - @mean) * share
+  @laps += (moved / tau).round()
+  @mean = wrapped(moved)
   if @mean.abs() > settings.heading_tolerance {
     @age = min(@age + elapsed, settings.recovery_time)
     @calm = 0s
@@ -167,11 +171,12 @@ fn Run.add(edit self, error: F64, elapsed: Elapsed, settings: Settings) {
   }
 }
 
-// Whether a run that's being followed could still pass the tolerance on the other side. Taking that
+// Whether a run that has come back could still pass the tolerance on the other side. Taking that
 // for a swing would leave the heading to drift through another wait, and then overshoot again.
 fn Run.may_overshoot(self, jitter: F64, settings: Settings) -> Bool {
-  settings.heading_tolerance < min_swing + jitter
-    and @has_overruled
+  // Mending overshoots by a little. A bias that took the heading round carries it on much further.
+  is_tight = settings.heading_tolerance < min_swing + jitter
+  (@laps != 0.0 or (is_tight and @has_overruled))
     and @calm < settings.heading_time * overshoot_spans
 }
 

@@ -78,3 +78,18 @@ test "a swing's time counts from the compass's last reading, but by a second at 
   expect rig.run(9s).compass == :wrong_heading and rig.error() < 1e-6
   expect rig.step().compass == :used
 }
+
+test "swings that go past half a turn and come back the same way don't add up" {
+  var rig = Rig { filter: Filter(Settings { recovery_time: 30s }), field: earth, period: 50ms }
+  _ = rig.run(20s)
+  for _ in 0..3 {
+    for index in -200..=200 {
+      degrees = 200 - index.abs()
+      rig.field = swung(earth, degrees)
+      step = rig.step()
+      if degrees >= 25 { expect step.compass == :wrong_heading }
+    }
+
+    _ = rig.run(1s)
+  }
+}
