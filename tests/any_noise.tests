@@ -267,6 +267,14 @@ test "a tolerance that's within the noise doesn't keep the heading from coming b
   expect device.run(8m, place.field, limit: 5.0) <= 1s * limits.recovery + 1m
 }
 
+test "noise doesn't keep starting the wait again for a heading that's a little wrong" {
+  limits = Limits { heading: 1, recovery: 107 }
+  var device = limits.device(:slow, 5)
+  _ = device.run(20s, Place.far_north.field)
+  device.knock(-6)
+  expect_mended(edit device, limits, :far_north)
+}
+
 fn check_relearning(limits: Limits, place: Place, pace: Pace, swing: Degrees, seed: u64) {
   var device = limits.device(pace, seed)
   _ = device.run(10s, swung(place.field, swing) * 3.0)
