@@ -237,6 +237,13 @@ fn expect_mended(edit device: Device, limits: Limits, place: Place) {
   }
 }
 
+fn check_knock(limits: Limits, place: Place, pace: Pace, knock: Degrees, seed: u64) {
+  var device = limits.device(pace, seed)
+  _ = device.run(20s, place.field)
+  device.knock(knock)
+  expect_mended(edit device, limits, place)
+}
+
 test "with any limits, a noisy compass mends a wrong heading, and keeps it" (
   limits: Limits,
   place: Place,
@@ -244,10 +251,7 @@ test "with any limits, a noisy compass mends a wrong heading, and keeps it" (
   knock: Degrees,
   seed: u64,
 ) {
-  var device = limits.device(pace, seed)
-  _ = device.run(20s, place.field)
-  device.knock(knock)
-  expect_mended(edit device, limits, place)
+  check_knock(limits, place, pace, knock, seed)
 }
 
 test "a tolerance that's within the noise doesn't keep the heading from coming back and staying" {
@@ -268,11 +272,18 @@ test "a tolerance that's within the noise doesn't keep the heading from coming b
 }
 
 test "noise doesn't keep starting the wait again for a heading that's a little wrong" {
-  limits = Limits { heading: 1, recovery: 107 }
-  var device = limits.device(:slow, 5)
-  _ = device.run(20s, Place.far_north.field)
-  device.knock(-6)
-  expect_mended(edit device, limits, :far_north)
+  check_knock(Limits { heading: 1, recovery: 107 }, :far_north, :slow, -6, 5)
+}
+
+type TightDegrees = Int where 1 <= it <= 6
+type SmallDegrees = Int where 4 <= it <= 12
+
+test "where the tolerance and the error are both within the noise, one wait mends the heading" (
+  heading: TightDegrees,
+  knock: SmallDegrees,
+  seed: u64,
+) {
+  check_knock(Limits { heading, recovery: 120 }, :far_north, :slow, knock, seed)
 }
 
 fn check_relearning(limits: Limits, place: Place, pace: Pace, swing: Degrees, seed: u64) {
