@@ -30,7 +30,7 @@
 - For its first `tilt_time` or `heading_time`, a reference's readings are averaged. Nothing is taught then, and no compass reading is left out as `:wrong_heading`.
 - Readings point the same way if they're within `heading_tolerance` of their mean. That's widened to about 6 degrees if it's less, and to five times the compass's usual change between readings.
 - A reading within `heading_tolerance` is left out while the mean of those that point its way is past it. One that's past it is used once that mean has been within it for 2 s.
-- With a `heading_tolerance` under 15 degrees, and under twice that usual change, the mean is kept even while it agrees with the heading. So the first readings of a swing that's within noise of it are used.
+- With a `heading_tolerance` under 15 degrees, and under twice that usual change, the mean is kept even while it agrees with the heading. So the first readings of a swing that's within noise of it are used. If the mean was never clear of the noise, agreeing doesn't start the wait again, but takes 4 s off it for each second.
 - A swing that interrupts a disagreement pauses its count, and replaces it by lasting as long. So when a swing that was believed ends, the clean field has to wait `recovery_time` too. A disagreement that no reading has joined for `recovery_time` gives way to whatever is interrupting it.
 - With a `heading_tolerance` under about 6 degrees plus the compass's usual change between readings, a compass that's believed is followed until its mean has also been within the tolerance for four times `heading_time`, since a mended heading overshoots.
 - A mean that has gone on past half a turn doesn't end its wait, or stop being followed, by coming back from the other side. It has to stay within the tolerance for four times `heading_time`, since a bias would carry it straight on.

@@ -34,6 +34,10 @@ const jitters_in_reach = 5.0
 // Otherwise a tight tolerance would make a noisy compass seem quieter than it is.
 const max_noise = pi / 12.0
 
+// How much of the wait a mean undoes, for each second that noise may be why it agrees. That keeps
+// the wait near nothing for a heading that's right, and hardly slows it for one that's wrong.
+const unwinding_pace = 4
+
 pub type Dispute {
   // The run that has been past the tolerance for longest.
   leader: Run? = none,
@@ -57,6 +61,8 @@ type Run {
   has_overruled: Bool = false,
   // How many times the mean has gone on past half a turn, less the times that it has gone back.
   laps: F64 = 0.0,
+  // The furthest that the mean has been from north.
+  peak: F64 = 0.0,
 }
 
 pub fn Dispute.new() -> Dispute { Dispute {} }
@@ -104,9 +110,11 @@ pub fn Dispute.admit(edit self, error: F64, elapsed: Elapsed, settings: Settings
     @end()
 
     // If noise often passes the tolerance, the readings within it say too little to hold the
-    // heading. So the mean is kept to judge the others by, and only the wait starts again.
+    // heading. So the mean is kept to judge the others by, and only the wait is undone.
     if tolerance < min(@jitter * 2.0, max_noise) {
-      @leader = Run { mean: run.mean, blend: run.blend, calm: run.calm }
+      // A mean that was never clear of the noise may only have dipped, so that takes it a while.
+      age = if run.peak > reach { 0s } else { max(run.age - elapsed * unwinding_pace, 0s) }
+      @leader = Run { mean: run.mean, blend: run.blend, age, calm: run.calm }
     }
   } else {
     @rank(run, elapsed, settings)
@@ -159,6 +167,7 @@ fn Run.add(edit self, error: F64, elapsed: Elapsed, settings: Settings) {
   moved = @mean + wrapped(error - @mean) * share
   @laps += (moved / tau).round()
   @mean = wrapped(moved)
+  @peak = max(@peak, @mean.abs())
   if @mean.abs() > settings.heading_tolerance {
     @age = min(@age + elapsed, settings.recovery_time)
     @calm = 0s

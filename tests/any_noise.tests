@@ -325,3 +325,18 @@ test "with any limits, a swing that's clear of the tolerance and the noise is le
     expect device.step(swung(field, degrees)).compass != :used
   }
 }
+
+test "gradual swings that are clear of the noise don't add up, with a tolerance that's within it" {
+  field = Place.temperate.field
+  var device = Limits { heading: 4, recovery: 60 }.device(:slow, each(1, 2, 3))
+  _ = device.run(2m, field)
+  for _ in 0..2 {
+    for index in -250..=250 {
+      degrees = min(250 - index.abs(), 60)
+      step = device.step(swung(field, degrees))
+      if degrees >= 35 { expect step.compass != :used }
+    }
+
+    _ = device.run(5s, field)
+  }
+}
