@@ -71,12 +71,17 @@ fn check_swings(pace: Pace, swings: Swings, seed: u64) {
   var device = Device { rig: Rig { period: pace.period }, rng: random.new(seed) }
   _ = device.run(20s, field)
 
-  // Noise teaches a little false bias, so the heading drifts while the compass is left out.
-  var coasting = Rig { ..device.rig, field: none }
+  // Noise teaches a little false bias, so the heading drifts while the compass is left out. The
+  // twin has the same noise, and a field that's far too strong in place of each swing.
+  var twin = copy device
   for (swing, clean_tenths) in swings {
     device.expect_ignored(swing, field)
-    _ = coasting.run(100ms * (swing.tenths + clean_tenths))
-    expect device.run(100ms * clean_tenths, field, limit: max(3.0, coasting.error())) == 0s
+    _ = twin.run(100ms * swing.tenths, field * 3.0)
+    for _ in 0..100ms * clean_tenths / pace.period {
+      _ = device.step(field)
+      _ = twin.step(field)
+      expect device.rig.error() <= max(3.0, twin.rig.error())
+    }
   }
 }
 
@@ -88,12 +93,17 @@ test "no short swings drag the heading, however little clean field lies between 
   check_swings(pace, swings, seed)
 }
 
-test "through 38 s of swings, the heading drifts no further than with no compass" {
-  swings = [(98, 3), (98, 1), (96, 1), (87, 1)].map(((tenths, clean_tenths)) => {
+test "through a long row of swings, the heading drifts no further than with them left out" {
+  (times, seed) = each(
+    ([(98, 3), (98, 1), (96, 1), (87, 1)][..], u64(723941258016777786)),
+    ([(89, 1), (88, 1), (44, 1), (83, 1), (83, 1), (69, 1)][..], u64(9999)),
+  )
+
+  swings = times.map(((tenths, clean_tenths)) => {
     (Swing { degrees: 30, tenths }, ShortTenths(clean_tenths))
   })
 
-  check_swings(:slow, swings, 723941258016777786)
+  check_swings(:slow, swings, seed)
 }
 
 fn check_swing_after_knock(pace: Pace, knock: Degrees, delay: Seconds, swing: Swing, seed: u64) {
