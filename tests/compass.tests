@@ -100,3 +100,13 @@ test "one reading after a long silence doesn't overrule the gyroscope" {
   rig.field = pose(40.0, 0.0, 0.0).rotate(earth)
   expect rig.step().compass == :wrong_heading
 }
+
+test "zeros or NaNs between a slow compass's readings don't keep it from holding the heading" {
+  filler = each(still, vec3(F64.nan(), 0.0, 0.0))
+  var rig = Rig { bias: vec3(0.0, 0.0, 0.02) }
+  for index in 0..12_000 {
+    rig.field = if index % 10 == 0 { earth } else { filler }
+    _ = rig.step()
+    expect rig.error() < 5.0
+  }
+}
