@@ -1,6 +1,7 @@
 // Rules about several calls. This file is only here for its proofs, and users can't import it.
 import ./dispute { Side }
 import ./fusion { Filter, Sample, Settings, Step, Vector }
+import ./geometry { is_readable }
 import ./heading { is_swung_or_absent }
 
 // Runs two filters side by side, and hides the compass from one. After any history, they give the
@@ -40,6 +41,17 @@ pub fn unused_compass_corrects_nothing(filter: Filter, sample: Sample) -> ProofO
   a = (sighted.orientation(), sighted.bias(), sighted.alignment())
   b = (blind.orientation(), blind.bias(), blind.alignment())
   proof_only(if step?.compass != :used { identical(a, b) })
+}
+
+// A compass reading that's corrupt or all zeros leaves no trace, then or later. The whole filter is
+// what it would have been without it.
+pub fn empty_compass_leaves_no_trace(filter: Filter, sample: Sample) -> ProofOnly<Bool> {
+  claim result
+
+  var sighted = copy filter, blind = copy filter
+  _ = step_or_none(edit sighted, sample)
+  _ = step_or_none(edit blind, Sample { ..sample, compass: none })
+  proof_only(if sample.compass is some(reading) and is_empty(reading) { identical(sighted, blind) })
 }
 
 // An acceleration that's out of tolerance leaves no trace, then or later. The whole filter is what
@@ -103,6 +115,10 @@ fn step_both(edit sighted: Filter, edit blind: Filter, sample: Sample) -> (Step?
 
   a = step_or_none(edit sighted, sample)
   (a, step_or_none(edit blind, Sample { ..sample, compass: none }))
+}
+
+spec fn is_empty(reading: Vector) -> Bool {
+  not is_readable(reading) or (reading.x == 0.0 and reading.y == 0.0 and reading.z == 0.0)
 }
 
 spec fn left_out_gravity(step: Step?) -> Bool { step is some(taken) and taken.gravity != :used }
