@@ -127,8 +127,11 @@ pub fn Heading.correct(edit self, compass: Vector?, tilt: Tilt, settings: Settin
   }
 
   reading = compass else return :absent
-  elapsed = replace(edit @since_reading, 0s)
   if not is_readable(reading) { return :unreadable }
+  if is_within(reading, 0.0) { return :no_direction }
+
+  // The readings above measured nothing, so their time is left for the next one.
+  elapsed = replace(edit @since_reading, 0s)
   if not tilt.is_known() { return :tilt_unknown }
 
   orientation = @apply_to(tilt)
