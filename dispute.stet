@@ -112,8 +112,9 @@ pub fn Dispute.admit(edit self, error: F64, elapsed: Elapsed, settings: Settings
     // If noise often passes the tolerance, the readings within it say too little to hold the
     // heading. So the mean is kept to judge the others by, and only the wait is undone.
     if tolerance < min(@jitter * 2.0, max_noise) {
-      // A mean that was never clear of the noise may only have dipped, so that takes it a while.
-      age = if run.peak > reach { 0s } else { max(run.age - elapsed * unwinding_pace, 0s) }
+      // A mean that was never clear of the noise may only have dipped, so it undoes just a little.
+      was_clear = run.peak > @jitter * jitters_in_reach
+      age = if was_clear { 0s } else { max(run.age - elapsed * unwinding_pace, 0s) }
       @leader = Run { mean: run.mean, blend: run.blend, age, calm: run.calm }
     }
   } else {

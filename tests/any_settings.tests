@@ -181,6 +181,7 @@ test "a small swing whose mean lingers past recovery_time doesn't let the next o
   }
 
   check_swings(Limits { heading: 0, dip: 1, strength: 1, recovery: 2 }, :fast, [swing, swing])
+  check_swings(Limits { heading: 0, dip: 1, strength: 1, recovery: 85 }, :slow, [swing, swing])
 }
 
 test "one clean reading ends a swing of the north alone, if it's of 6 degrees or more" (
