@@ -3,8 +3,12 @@
 ## Open questions about the spec
 1. Should a swing be left out during the first `heading_time` too? Today it's averaged in, so one of 40 degrees from 2 s until 6 s drags the heading 32. Leaving it out would mean trusting the first second, and waiting `recovery_time` if that was the swing.
 2. Should a gradual swing be undone once it passes the tolerance? Today the part before that stays, so one that rises to 40 degrees and back in 8 s drags the heading 3.
-3. Does rule 6 reach a steady disturbance that lasts `recovery_time` while the device makes a quarter turn? Today that's learned as the Earth's field, so it takes another turn to get the real one back, as if the device had started in it.
-4. Does rule 8 reach noise that's about as large as `heading_tolerance`? Today the heading comes back, but can drift off again for another `recovery_time`.
+3. Does rule 6 reach a steady disturbance that lasts `recovery_time` while the device makes a quarter turn? Today that's learned as the Earth's field, so it takes another turn to get the real one back, as if the device had started in it. So is a magnet on the device, if it's weak or the turn is about its own axis. Taking the old field back with no turn would also take back a magnet that the device had started beside.
+4. Does rule 8 reach noise that's about as large as `heading_tolerance`? Today the heading comes back, but can drift off again for another `recovery_time`. Widening the tolerance to the noise would end that, but would let in swings that are past the one that was set.
+5. Should a first field be replaced with no turn if it was learned with a wrong tilt? Today a push of 2 m/s² for the first 1.5 s teaches a wrong dip, and the clean field is then left out until a quarter turn. Waiting for the tilt to settle would make that rarer, and the first heading later.
+6. Should short swings add up while the heading is wrong? Today, once 10 s of them have pointed the same way, each further one is used and starts the clean field's wait again. One of 0.1 s every 8 s took a heading from 40 degrees off to over 100. Changing that would let a long swing interrupt a heading that's being mended.
+7. Should one compass reading stand for as long as `max_gap`? Today, with a `max_gap` of a minute, one that's 40 degrees off after 30 s of silence drags the heading 34. A lower limit would slow a compass that's seldom read.
+8. Does a compass have to work if the heading drifts 15 degrees between its readings, as at one every 10 s with a bias of 0.05? Today no field is ever learned, and the alignment stays `:tilt`. Allowing for that much drift would pass almost any field as steady.
 
 ## Rules that must always hold
 1. Whatever the compass reads, my tilt is what it would have been with no compass.
