@@ -25,6 +25,12 @@ pub type Bias = Int where -100 <= it <= 100
 // A rig whose compass has `size` microtesla of noise on each axis, and which turns at `rate`.
 pub data Device { rig: Rig, rng: random.Rng, size: F64 = 1.0, rate: Vector = still }
 
+// A still and level device, with a perfect compass and then with three noisy ones.
+pub fn each_device() -> Device {
+  (size, seed) = each((0.0, u64(0)), (1.0, u64(1)), (1.0, u64(2)), (1.0, u64(3)))
+  Device { rig: Rig {}, rng: random.new(seed), size }
+}
+
 pub fn Device.step(edit self, field: Vector) -> Step {
   @rig.field = field
   var sample = @rig.next_sample(@rate)
