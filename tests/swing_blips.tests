@@ -1,5 +1,8 @@
 // Blips that swing the field's north, while the heading waits for the clean field or is mended.
-import ./noisy_rig { Device, Place, each_device, swung }
+import fusion { Vector }
+import random
+import ./noisy_rig { Degrees, Device, Pace, Place, each_device, swung }
+import ./rig { Rig }
 
 const clean = Place.temperate.field
 
@@ -34,4 +37,84 @@ test "a swing that's nearly always there doesn't drag a heading that's right" {
   var device = each_device()
   expect device.run(60s, clean) < 10s
   expect device.run_with_blips(300s, 40, 6s, 6100ms) == 0s
+}
+
+type Tenths = Int where 1 <= it <= 10
+type Percent = Int where 0 <= it <= 100
+type SwingDegrees = Int where 90 <= it <= 270
+type SwingSeconds = Int where 11 <= it <= 14
+
+// The ways that blips point, in turn. None is the way of the swing before them.
+type Ways = List<Degrees?> where 1 <= it.size <= 3
+
+// They last up to a second each, and a tenth of the time at most.
+data Blips { tenths: Tenths, extra_gap: Percent, phase: Percent, ways: Ways }
+
+fn Blips.degrees_at(self, time: Duration, swing: Int) -> Int {
+  interval = 1000 * @tenths + 100 * @extra_gap
+  at = time.ms() + interval * @phase / 100
+  if at % interval >= 100 * @tenths { return 0 }
+  @ways[at / interval % @ways.size] else swing
+}
+
+// Whether a field is within the tolerance of the filter's north, or noise could take it there.
+fn Device.could_pass_for_clean(self, field: Vector) -> Bool {
+  reading = @rig.filter.orientation().rotate(@rig.sensed(field))
+  reading.x.atan2(reading.y).abs().to_degrees() <= 16.0 + 14.0 * @size
+}
+
+// Expects the clean field to be used once it has been there for 10 s in all, and to mend the
+// heading. Blips that would look like a clean field to the wrong heading are skipped.
+fn Device.expect_one_wait(edit self, blips: Blips, swing: Int) {
+  var clean_time = 0s
+  for count in 0..2m / @rig.period {
+    field = swung(clean, blips.degrees_at(@rig.period * count, swing))
+    if field != clean and not @could_pass_for_clean(field) {
+      _ = @step(field)
+      continue
+    }
+
+    clean_time += @rig.period
+    is_due = clean_time >= 10s and not @could_pass_for_clean(clean)
+    step = @step(clean)
+    if is_due { expect step.compass == :used }
+  }
+
+  expect @rig.error() <= 3.0
+}
+
+fn settled_device(pace: Pace, is_noisy: Bool, seed: u64) -> Device {
+  size = if is_noisy { 1.0 } else { 0.0 }
+  var device = Device { rig: Rig { period: pace.period }, rng: random.new(seed), size }
+  _ = device.run(20s, clean)
+  device
+}
+
+test "after a swing that was believed, no blips start the clean field's wait again" (
+  pace: Pace,
+  swing: SwingDegrees,
+  seconds: SwingSeconds,
+  blips: Blips,
+  is_noisy: Bool,
+  seed: u64,
+) {
+  var device = settled_device(pace, is_noisy, seed)
+  _ = device.run(1s * seconds, swung(clean, swing))
+
+  // The wait only starts with the clean field's first reading.
+  _ = device.step(clean)
+  device.expect_one_wait(blips, swing)
+}
+
+test "after a knock, no blips start the clean field's wait again" (
+  pace: Pace,
+  knock: SwingDegrees,
+  blips: Blips,
+  is_noisy: Bool,
+  seed: u64,
+) {
+  var device = settled_device(pace, is_noisy, seed)
+  device.knock(knock)
+  _ = device.step(clean)
+  device.expect_one_wait(blips, 90)
 }
