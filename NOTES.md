@@ -6,7 +6,6 @@
 3. Does rule 6 reach a steady disturbance that lasts `recovery_time` while the device makes a quarter turn? Today that's learned as the Earth's field, so it takes another turn to get the real one back, as if the device had started in it. So is a magnet on the device, if it's weak or the turn is about its own axis. Taking the old field back with no turn would also take back a magnet that the device had started beside.
 4. Does rule 8 reach noise that's about as large as `heading_tolerance`? Today the heading comes back, but can drift off again for another `recovery_time`. Widening the tolerance to the noise would end that, but would let in swings that are past the one that was set.
 5. Should a first field be replaced with no turn if it was learned with a wrong tilt? Today a push of 2 m/s² for the first 1.5 s teaches a wrong dip, and the clean field is then left out until a quarter turn. Waiting for the tilt to settle would make that rarer, and the first heading later.
-6. Should short swings add up while the heading is wrong? Today, once 10 s of them have pointed the same way, each further one is used and starts the clean field's wait again. One of 0.1 s every 8 s took a heading from 40 degrees off to over 100. Changing that would let a long swing interrupt a heading that's being mended.
 7. Should one compass reading stand for as long as `max_gap`? Today, with a `max_gap` of a minute, one that's 40 degrees off after 30 s of silence drags the heading 34. A lower limit would slow a compass that's seldom read.
 8. Does a compass have to work if the heading drifts 15 degrees between its readings, as at one every 10 s with a bias of 0.05? Today no field is ever learned, and the alignment stays `:tilt`. Allowing for that much drift would pass almost any field as steady.
 
@@ -36,6 +35,9 @@
 - A reading within `heading_tolerance` is left out while the mean of those that point its way is past it. One that's past it is used once that mean has been within it for 2 s.
 - With a `heading_tolerance` under 15 degrees, and under twice that usual change, the mean is kept even while it agrees with the heading. So the first readings of a swing that's within noise of it are used. If the mean was never clear of the noise, agreeing doesn't start the wait again, but takes 4 s off it for each second.
 - A swing that interrupts a disagreement pauses its count, and replaces it by lasting as long. So when a swing that was believed ends, the clean field has to wait `recovery_time` too. A disagreement that no reading has joined for `recovery_time` gives way to whatever is interrupting it.
+- A wait outlives blips while none is over a second, and their total is at most a second over a tenth of the time. The wait is paused during them. So a swing that starts just after another has to wait up to a second longer.
+- Blips that point the way of a swing that was believed are still used until the clean field's wait is up, so the heading can get worse before it comes back.
+- With a noisy compass, a blip that points almost the way of the clean field can be taken for it, and cost one more wait.
 - With a `heading_tolerance` under about 6 degrees plus the compass's usual change between readings, a compass that's believed is followed until its mean has also been within the tolerance for four times `heading_time`, since a mended heading overshoots.
 - A mean that has gone on past half a turn doesn't end its wait, or stop being followed, by coming back from the other side. It has to stay within the tolerance for four times `heading_time`, since a bias would carry it straight on.
 - While the heading is wrong, a swing that lands within `heading_tolerance` of it looks like a clean field, and is used. While the compass is being followed, so is a swing that takes over a second or so to build up.

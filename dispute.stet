@@ -7,6 +7,7 @@ part proofs/dispute
 
 import math { pi, tau }
 import ./blend { Blend }
+import ./blips { Blips, max_blip_time }
 import ./settings { Settings }
 import ./timeline { Elapsed }
 
@@ -41,7 +42,7 @@ const unwinding_pace = 4
 pub type Dispute {
   // The run that has been past the tolerance for longest.
   leader: Run? = none,
-  // A run that has interrupted the leader, and takes over if it lasts as long.
+  // A run that has interrupted the leader, and takes over if it lasts as long. It outlives blips.
   rival: Run? = none,
   // How long the leader has been interrupted for, by one rival after another.
   interruption: Duration = 0s,
@@ -63,7 +64,12 @@ type Run {
   laps: F64 = 0.0,
   // The furthest that the mean has been from north.
   peak: F64 = 0.0,
+  // The readings that have interrupted it as a rival.
+  blips: Blips = Blips(),
 }
+
+// Which run a reading joins.
+type Role = leader | rival | newcomer
 
 pub fn Dispute.new() -> Dispute { Dispute {} }
 
@@ -97,13 +103,13 @@ pub fn Dispute.admit(edit self, error: F64, elapsed: Elapsed, settings: Settings
 
   // A reading that's further than this from a run has left it, and isn't just noisy.
   reach = max(swing, @jitter * jitters_in_reach)
-  joined = @nearest_run(error, reach)
-  if joined is none and error.abs() <= tolerance {
+  role = @role_of(error, reach)
+  if role == :newcomer and error.abs() <= tolerance {
     @end()
     return true
   }
 
-  var run = joined else Run {}
+  var run = @run_in(role) else Run {}
   run.add(error, elapsed, settings)
   if run.mean.abs() <= tolerance / 2.0 and not run.may_overshoot(@jitter, settings) {
     // Ending at the tolerance itself would start the wait again each time the mean wavered there.
@@ -118,7 +124,9 @@ pub fn Dispute.admit(edit self, error: F64, elapsed: Elapsed, settings: Settings
       @leader = Run { mean: run.mean, blend: run.blend, age, calm: run.calm }
     }
   } else {
-    @rank(run, elapsed, settings)
+    // A rival that points the same way is only noise, and would take half of the run's readings.
+    if role == :leader and distance(@rival, run.mean) <= reach { @rival = none }
+    @rank(run, role, elapsed, settings)
   }
 
   // If it goes on, the heading may be what's wrong, so the run is followed until they agree.
@@ -130,14 +138,20 @@ pub fn Dispute.admit(edit self, error: F64, elapsed: Elapsed, settings: Settings
 pub fn Dispute.allow_for(edit self, correction: F64) {
   @last_error -= correction
   if edit @leader is some(leader) { leader.mean = wrapped(leader.mean - correction) }
+  if edit @rival is some(rival) { rival.mean = wrapped(rival.mean - correction) }
 }
 
-// Keeps the latest reading's run, as the leader or as its rival. A leader that has been gone for
-// recovery_time gives way to any run, or it would outlast rivals that keep cutting each other
-// short.
-fn Dispute.rank(edit self, take run: Run, elapsed: Elapsed, settings: Settings) {
-  @interruption = if @rival is none { elapsed } else { @interruption + elapsed }
-  if run.age >= (@leader?.age else 0s) or @interruption >= settings.recovery_time {
+// Keeps the latest reading's run, as the leader or as its rival.
+fn Dispute.rank(edit self, take run: Run, role: Role, elapsed: Elapsed, settings: Settings) {
+  if role == :leader or @rival is none { @interruption = 0s }
+  if role != :leader { @interruption += elapsed }
+
+  // The rival may be the clean field, unless the heading agrees with these readings.
+  could_be_blip = role != :rival and run.mean.abs() > settings.heading_tolerance / 2.0
+  if could_be_blip and edit @rival is some(rival) and rival.blips.are_brief() {
+    rival.blips.add(elapsed)
+    if role == :leader { @leader = run }
+  } else if role == :leader or @gives_way_to(run, settings) {
     @leader = run
     @rival = none
   } else {
@@ -145,9 +159,24 @@ fn Dispute.rank(edit self, take run: Run, elapsed: Elapsed, settings: Settings) 
   }
 }
 
-fn Dispute.nearest_run(self, error: F64, reach: F64) -> Run? {
-  nearest = if distance(@rival, error) < distance(@leader, error) { @rival } else { @leader }
-  if distance(nearest, error) <= reach { nearest } else { none }
+// A leader that has been gone for recovery_time gives way to any run, or it would outlast rivals
+// that keep cutting each other short.
+fn Dispute.gives_way_to(self, run: Run, settings: Settings) -> Bool {
+  leader = @leader else return true
+  (run.age >= leader.age and run.age > max_blip_time) or @interruption >= settings.recovery_time
+}
+
+fn Dispute.role_of(self, error: F64, reach: F64) -> Role {
+  nearest: Role = if distance(@rival, error) < distance(@leader, error) { :rival } else { :leader }
+  if distance(@run_in(nearest), error) <= reach { nearest } else { :newcomer }
+}
+
+fn Dispute.run_in(self, role: Role) -> Run? {
+  match role {
+    :leader => @leader
+    :rival => @rival
+    :newcomer => none
+  }
 }
 
 fn distance(run: Run?, error: F64) -> F64 {
@@ -169,6 +198,7 @@ fn Run.add(edit self, error: F64, elapsed: Elapsed, settings: Settings) {
   @laps += (moved / tau).round()
   @mean = wrapped(moved)
   @peak = max(@peak, @mean.abs())
+  @blips.resume(elapsed)
   if @mean.abs() > settings.heading_tolerance {
     @age = min(@age + elapsed, settings.recovery_time)
     @calm = 0s

@@ -66,6 +66,11 @@ fn Device.could_pass_for_clean(self, field: Vector) -> Bool {
 // Expects the clean field to be used once it has been there for 10 s in all, and to mend the
 // heading. Blips that would look like a clean field to the wrong heading are skipped.
 fn Device.expect_one_wait(edit self, blips: Blips, swing: Int) {
+  // Noise mixes up the clean field's readings with those of a blip that points almost its way.
+  is_distinct = @size == 0.0 or blips.ways.all(way => (way else swing).abs() >= 35)
+
+  // A wait only runs while the heading is off by more than the tolerance.
+  is_waiting = not @could_pass_for_clean(clean)
   var clean_time = 0s
   for count in 0..2m / @rig.period {
     field = swung(clean, blips.degrees_at(@rig.period * count, swing))
@@ -77,7 +82,7 @@ fn Device.expect_one_wait(edit self, blips: Blips, swing: Int) {
     clean_time += @rig.period
     is_due = clean_time >= 10s and not @could_pass_for_clean(clean)
     step = @step(clean)
-    if is_due { expect step.compass == :used }
+    if is_due and is_waiting and is_distinct { expect step.compass == :used }
   }
 
   expect @rig.error() <= 3.0
@@ -117,4 +122,19 @@ test "after a knock, no blips start the clean field's wait again" (
   device.knock(knock)
   _ = device.step(clean)
   device.expect_one_wait(blips, 90)
+}
+
+test "a noisy blip that's taken for the clean field doesn't keep the heading wrong" {
+  var device = settled_device(:fast, true, 6)
+  _ = device.run(14s, swung(clean, 90))
+  device.expect_one_wait(Blips { tenths: 9, extra_gap: 16, phase: 10, ways: [15] }, 90)
+}
+
+test "a swing that's there for four fifths of the time doesn't interrupt a heading's mending" {
+  var device = each_device()
+  _ = device.run(20s, clean)
+  device.knock(60)
+  _ = device.run(11s, clean)
+  interval = each(500ms, 2s, 5s)
+  expect device.run_with_blips(4m, -90, interval * 4 / 5, interval) < 3m
 }
