@@ -50,6 +50,17 @@ pub fn Device.run(edit self, span: Duration, field: Vector, limit: F64 = 3.0) ->
   taken
 }
 
+// Runs in a steady field, while turning about the vertical at 0.3 radians per second.
+pub fn Device.turn(edit self, span: Duration, field: Vector) {
+  @rate = up * 0.3
+  _ = @run(span, field)
+  @rate = still
+}
+
+pub fn Device.expect_left_out(edit self, span: Duration, field: Vector) {
+  for _ in 0..span / @rig.period { expect @step(field).compass != :used }
+}
+
 pub fn Device.knock(edit self, degrees: Int) { @rig.truth = pose(F64(degrees), 0.0, 0.0) }
 
 pub fn swung(field: Vector, degrees: Int) -> Vector { pose(F64(degrees), 0.0, 0.0).rotate(field) }
