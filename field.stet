@@ -2,6 +2,7 @@
 import math { pi }
 import extra/space
 import ./geometry { Rotation, Vector, world_up }
+import ./likeness { Mismatch, field_of, is_near_field, mismatch }
 import ./settings { Field, Settings }
 import ./timeline { Elapsed }
 
@@ -24,8 +25,6 @@ const min_wander = pi / 12.0
 // If noise let this share of a new field's readings pass for the old one, they've been correcting
 // the heading all along. Finding it afresh would only swap it for one noisy reading.
 const min_share_in_use = 0.25
-
-pub type Mismatch = strength | dip
 
 pub type Verdict = expected | learning | newly_learned | disturbed(Mismatch)
 
@@ -202,38 +201,7 @@ fn angle_apart(a: Rotation, b: Rotation) -> F64 {
   a.inverse().times(b).to_rotation_vector().length()
 }
 
-fn field_of(reading: Vector) -> Field {
-  Field { strength: reading.length(), dip: (-reading.z).atan2(reading.xy().length()) }
-}
-
-fn mismatch(measured: Field, expected: Field, settings: Settings, leeway: F64 = 1.0) -> Mismatch? {
-  claim if identical(leeway, 1.0) { (result is none) == are_alike(measured, expected, settings) }
-
-  proof times_one(expected.strength * settings.field_tolerance)
-  proof times_one(settings.dip_tolerance)
-  margin = expected.strength * settings.field_tolerance * leeway
-  if not measured.strength.is_near(expected.strength, margin) { return :strength }
-  if not measured.dip.is_near(expected.dip, settings.dip_tolerance * leeway) { return :dip }
-  none
-}
-
 // The definitions below are only for claims.
-
-// Whether a reading in the world's axes has about the strength and the dip of a field.
-pub spec fn is_near_field(reading: Vector, field: Field?, settings: Settings) -> Bool {
-  dip = (-reading.z).atan2(reading.xy().length())
-  field is some(expected)
-    and are_alike(Field { strength: reading.length(), dip }, expected, settings)
-}
-
-spec fn are_alike(measured: Field, expected: Field, settings: Settings) -> Bool {
-  (measured.strength - expected.strength).abs() <= expected.strength * settings.field_tolerance
-    and (measured.dip - expected.dip).abs() <= settings.dip_tolerance
-}
 
 // How long a field other than the expected one has held.
 pub spec fn FieldWatch.time_held(self) -> Duration { max(@candidate?.age else 0s, 0s) }
-
-proof fn times_one(limit: F64) {
-  claim every value: F64 { (value <= limit * 1.0) == (value <= limit) }
-}

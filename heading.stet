@@ -6,10 +6,11 @@ import math { tau }
 import ./bias { lesson, limited }
 import ./blend { Blend }
 import ./dispute { Dispute, Side, is_swung }
-import ./field { FieldWatch, is_near_field }
+import ./field { FieldWatch }
 import ./geometry {
   Rotation, Vector, is_readable, is_unit, is_within, max_reading, turned_on_level,
 }
+import ./likeness { is_near_field }
 import ./settings { Field, Settings }
 import ./tilt { GravityUse, Tilt }
 import ./timeline { Elapsed }

@@ -1,0 +1,43 @@
+// Compares magnetic fields by their strength and their dip.
+import ./geometry { Vector }
+import ./settings { Field, Settings }
+
+pub type Mismatch = strength | dip
+
+pub fn field_of(reading: Vector) -> Field {
+  Field { strength: reading.length(), dip: (-reading.z).atan2(reading.xy().length()) }
+}
+
+pub fn mismatch(
+  measured: Field,
+  expected: Field,
+  settings: Settings,
+  leeway: F64 = 1.0,
+) -> Mismatch? {
+  claim if identical(leeway, 1.0) { (result is none) == are_alike(measured, expected, settings) }
+
+  proof times_one(expected.strength * settings.field_tolerance)
+  proof times_one(settings.dip_tolerance)
+  margin = expected.strength * settings.field_tolerance * leeway
+  if not measured.strength.is_near(expected.strength, margin) { return :strength }
+  if not measured.dip.is_near(expected.dip, settings.dip_tolerance * leeway) { return :dip }
+  none
+}
+
+// The definitions below are only for claims.
+
+// Whether a reading in the world's axes has about the strength and the dip of a field.
+pub spec fn is_near_field(reading: Vector, field: Field?, settings: Settings) -> Bool {
+  dip = (-reading.z).atan2(reading.xy().length())
+  field is some(expected)
+    and are_alike(Field { strength: reading.length(), dip }, expected, settings)
+}
+
+spec fn are_alike(measured: Field, expected: Field, settings: Settings) -> Bool {
+  (measured.strength - expected.strength).abs() <= expected.strength * settings.field_tolerance
+    and (measured.dip - expected.dip).abs() <= settings.dip_tolerance
+}
+
+proof fn times_one(limit: F64) {
+  claim every value: F64 { (value <= limit * 1.0) == (value <= limit) }
+}
