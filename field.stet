@@ -2,16 +2,13 @@
 import math { pi }
 import extra/space
 import ./geometry { Rotation, Vector, world_up }
-import ./likeness { Mismatch, field_of, is_near_field, mismatch }
+import ./likeness { Mismatch, field_of, is_near_field, mean_with, mismatch }
 import ./settings { Field, Settings }
 import ./timeline { Elapsed }
+import ./turn { by_compass, confirming_turn }
 
 // How long the first field has to hold steady before it's taken for the Earth's.
 const first_learning_time = 1s
-
-// How far the device has to turn in a steady field before that replaces the expected one. A magnet
-// beside a parked device is steady too, and one that's fixed to the device turns with it.
-const confirming_turn = pi / 2.0
 
 // Noise takes the odd reading past a tolerance. A run outlives readings that are within this many
 // tolerances of it, until they've gone on for longer than max_stray_time.
@@ -168,27 +165,22 @@ fn Candidate.extended(
   elapsed: Elapsed,
   settings: Settings,
 ) -> Candidate {
-  turn = @first_pose.turn_to(Pose(orientation, reading))
+  turned = @first_pose.turn_to(Pose(orientation, reading))
   count = @count + 1.0
-  Field { strength, dip } = field_of(reading)
   Candidate {
     ..self,
-    mean: Field {
-      strength: @mean.strength + (strength - @mean.strength) / count,
-      dip: @mean.dip + (dip - @mean.dip) / count,
-    },
+    mean: mean_with(@mean, field_of(reading), count),
     total: @drifted_total(reading, elapsed, settings) + reading,
     count,
     age: @age + elapsed,
     stray_time: if @is_stray(reading, is_expected, settings) { @stray_time + elapsed } else { 0s },
     expected_count: @expected_count + if is_expected { 1.0 } else { 0.0 },
-    has_turned: @has_turned or turn >= confirming_turn,
+    has_turned: @has_turned or turned >= confirming_turn,
   }
 }
 
 fn Pose.new(orientation: Rotation, reading: Vector) -> Pose {
-  to_north = Rotation.from_rotation_vector(world_up * reading.x.atan2(reading.y))
-  Pose { by_gyroscope: orientation, by_compass: to_north.times(orientation) }
+  Pose { by_gyroscope: orientation, by_compass: by_compass(orientation, reading) }
 }
 
 // How far both sensors agree that the device has turned. A gyroscope alone may only have drifted,

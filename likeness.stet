@@ -8,6 +8,14 @@ pub fn field_of(reading: Vector) -> Field {
   Field { strength: reading.length(), dip: (-reading.z).atan2(reading.xy().length()) }
 }
 
+// The mean of `count` fields, from the latest and the mean of the others.
+pub fn mean_with(mean: Field, latest: Field, count: F64) -> Field {
+  Field {
+    strength: mean.strength + (latest.strength - mean.strength) / count,
+    dip: mean.dip + (latest.dip - mean.dip) / count,
+  }
+}
+
 pub fn mismatch(
   measured: Field,
   expected: Field,
