@@ -3,7 +3,6 @@
 ## Open questions about the spec
 1. Should a swing be left out during the first `heading_time` too? Today it's averaged in, so one of 40 degrees from 2 s until 6 s drags the heading 32. Leaving it out would mean trusting the first second, and waiting `recovery_time` if that was the swing.
 2. Should a gradual swing be undone once it passes the tolerance? Today the part before that stays, so one that rises to 40 degrees and back in 8 s drags the heading 3.
-3. Does rule 6 reach a steady disturbance that lasts `recovery_time` while the device makes a quarter turn? Today that's learned as the Earth's field, so it takes another turn to get the real one back, as if the device had started in it. So is a magnet on the device, if it's weak or the turn is about its own axis. Taking the old field back with no turn would also take back a magnet that the device had started beside.
 4. Does rule 8 reach noise that's about as large as `heading_tolerance`? Today the heading comes back, but can drift off again for another `recovery_time`. Widening the tolerance to the noise would end that, but would let in swings that are past the one that was set.
 5. Should a first field be replaced with no turn if it was learned with a wrong tilt? Today a push of 2 m/s² for the first 1.5 s teaches a wrong dip, and the clean field is then left out until a quarter turn. Waiting for the tilt to settle would make that rarer, and the first heading later.
 7. Should one compass reading stand for as long as `max_gap`? Today, with a `max_gap` of a minute, one that's 40 degrees off after 30 s of silence drags the heading 34. A lower limit would slow a compass that's seldom read.
@@ -15,7 +14,7 @@
 3. Every sample that I feed in is counted once, as accepted or as rejected.
 4. A rejected sample leaves my orientation and bias untouched.
 5. No reading, however wild, crashes the filter or leaves me with an orientation that isn't a rotation.
-6. A bad timestamp or a disturbance that has passed doesn't lock the filter out for good. (If it started in the disturbance, I have to turn the device.)
+6. A bad timestamp or a disturbance that has passed doesn't lock the filter out for good. (If the device hasn't yet made a quarter turn in the Earth's field, or has spent longer in a disturbance, I may have to turn it.)
 7. The learned bias never goes past the limit that I set.
 8. Once the field is clean, ordinary compass noise doesn't keep my heading from coming back.
 9. A swing of the field that's plainly over the heading tolerance, and shorter than the recovery time, doesn't drag my heading. It stops here:
@@ -24,6 +23,7 @@
    - With a noisy compass, "plainly" means that noise can't take a reading inside the tolerance, or make it point the same way as the clean field.
    - A swing's time counts from the reading before it. Two swings count as one unless the clean field between them ends the wait.
    - While the heading is wrong, it has the exceptions below.
+10. Once my device has made a quarter turn in the Earth's field, disturbances that add up to less than my time in that field never make me turn it again.
 
 ## Other rules
 - The compass doesn't reach tilt even through the bias. What it teaches is only ever applied about the vertical.
@@ -44,6 +44,10 @@
 - A field counts as steady while its north stays within `heading_tolerance` of its mean, or within 15 degrees if that's more. That mean may drift by up to three times `max_bias`, and after the quarter turn only strength and dip count.
 - The quarter turn that confirms a new field has to show in both the gyroscope and the compass, so one that an unlearned bias cancels doesn't count.
 - A field that's being learned outlives about 0.3 s of stray readings in a row, if they're within twice the tolerances of it. A reading that passes for the old field is a stray too. Once it has held for a second, it also outlives strays that are further off, unless they pass for the old field. The field is only taken up on a reading that matches it.
-- Learning a new field finds the heading afresh, unless a quarter or more of its readings passed for the old one.
+- A quarter turn in the expected field is measured between any two ways that the device has lain there. The compass has to show all of it, and the gyroscope half, since its bias may hide some. So on a drifting gyroscope, a field that swings a quarter turn gradually passes for one.
+- That turn has to be made in one stay. A stay ends after about a second of other fields or of a jump in north, or if over a third of its readings are strays.
+- A field's time counts while it's expected, while it's remembered, and during the wait in which it's learned. Besides the one that can come back, the filter keeps the time of the longest field that has had no turn, in case it gets one.
+- A field that comes back with no turn has the strength and dip that it had before.
+- Learning a new field, or taking one back, finds the heading afresh, unless a quarter or more of its readings passed for the old one.
 - A compass reading stands for the time since the last one, up to a second, or up to `max_gap` if that's longer. So a slower compass corrects more slowly than `heading_time` says. One that's corrupt or all zeros doesn't count as a reading.
 - The gyroscope's reading is taken as the mean rate since the last accepted sample, so the first sample turns nothing, and the one after a rejected sample covers its time too.

@@ -3,9 +3,10 @@ import math { pi }
 import extra/space
 import ./geometry { Rotation, Vector, world_up }
 import ./likeness { Mismatch, field_of, is_near_field, mean_with, mismatch }
+import ./memory { Memory, Tally }
 import ./settings { Field, Settings }
 import ./timeline { Elapsed }
-import ./turn { by_compass, confirming_turn }
+import ./turn { TurnWatch, by_compass, confirming_turn }
 
 // How long the first field has to hold steady before it's taken for the Earth's.
 const first_learning_time = 1s
@@ -25,7 +26,12 @@ const min_share_in_use = 0.25
 
 pub type Verdict = expected | learning | newly_learned | disturbed(Mismatch)
 
-pub type FieldWatch { pub readonly expected: Field?, candidate: Candidate? = none }
+pub type FieldWatch {
+  pub readonly expected: Field?,
+  candidate: Candidate? = none,
+  memory: Memory = Memory(),
+  turns: TurnWatch = TurnWatch(),
+}
 
 // A run of readings that, apart from strays, agree with each other but not with the expected field.
 type Candidate {
@@ -49,8 +55,33 @@ pub fn FieldWatch.new(settings: Settings) -> FieldWatch {
   FieldWatch { expected: settings.local_field }
 }
 
-// Forgets a run of readings that a jump in time has broken.
-pub fn FieldWatch.restart(edit self) { @candidate = none }
+// Ends the runs of readings that a jump in time has broken.
+pub fn FieldWatch.restart(edit self, settings: Settings) {
+  @drop_candidate(settings)
+  @turns = TurnWatch()
+}
+
+// Call this when the heading has been corrected, as a stray that passes for the expected field can
+// do, so that the correction isn't taken for a swing.
+pub fn FieldWatch.allow_for(edit self, correction: F64) {
+  if edit @candidate is some(run) {
+    run.total = Rotation.from_rotation_vector(world_up * correction).rotate(run.total)
+  }
+}
+
+// Looks for a quarter turn in the expected field. The reading is in the device's axes.
+pub fn FieldWatch.follow_turn(
+  edit self,
+  compass: Vector,
+  tilt: Rotation,
+  elapsed: Elapsed,
+  settings: Settings,
+) {
+  if settings.local_field is not none { return }
+  if @turns.follow(compass, tilt, elapsed, settings) is some(field) {
+    @memory.note_turn(field, settings)
+  }
+}
 
 // Judges a reading in the world's axes, which stands for `elapsed`.
 pub fn FieldWatch.check(
@@ -77,29 +108,36 @@ pub fn FieldWatch.check(
     identical(@expected, was_expected) and result != :newly_learned
   }
 
-  verdict = @judge(field_of(reading), settings)
+  field = field_of(reading)
+  verdict = @judge(field, settings)
 
   // A field that the user gave is never replaced.
   if settings.local_field is not none { return verdict }
 
+  @memory.count(field, elapsed, settings)
   is_expected = verdict == :expected
   candidate = if @candidate is some(run) and run.can_take(reading, is_expected, settings) {
     run.extended(reading, is_expected, orientation, elapsed, settings)
   } else if is_expected {
-    @candidate = none
+    @drop_candidate(settings)
     return verdict
   } else if edit @candidate is some(run) and run.can_pause() {
     run.stray_time += elapsed
     return verdict
   } else {
-    Candidate { mean: field_of(reading), total: reading, first_pose: Pose(orientation, reading) }
+    @drop_candidate(settings)
+    Candidate { mean: field, total: reading, first_pose: Pose(orientation, reading) }
   }
 
   // The reading that ends the wait sets the heading, so it mustn't be a stray. One of those could
   // also be the clean field, coming back after a disturbance that didn't last.
-  can_end_wait = not is_expected and candidate.is_borne_out_by(reading, settings)
-  if can_end_wait and @is_convinced_by(candidate, settings) {
-    self = FieldWatch { expected: candidate.mean }
+  can_end_wait = not is_expected and candidate.stray_time == 0s
+  if can_end_wait
+      and @field_earned_by(candidate, settings) is some(learned)
+      and mismatch(field, learned, settings) is none {
+    @expected = learned
+    @candidate = none
+    @memory.learn(Tally { ..candidate.tally(), field: learned }, settings)
     was_in_use = candidate.expected_count >= candidate.count * min_share_in_use
     return if was_in_use { :expected } else { :newly_learned }
   }
@@ -114,14 +152,24 @@ fn FieldWatch.judge(self, field: Field, settings: Settings) -> Verdict {
   :disturbed(reason)
 }
 
-fn FieldWatch.is_convinced_by(self, candidate: Candidate, settings: Settings) -> Bool {
-  if @expected is none { return candidate.age >= first_learning_time }
-  candidate.age >= settings.recovery_time and candidate.has_turned
+// The field to expect from now on, if a candidate has done enough to change it.
+fn FieldWatch.field_earned_by(self, candidate: Candidate, settings: Settings) -> Field? {
+  is_first = @expected is none
+  wait = if is_first { first_learning_time } else { settings.recovery_time }
+  if candidate.age < wait { return none }
+  if is_first or candidate.has_turned { return candidate.mean }
+  @memory.due_back(candidate.mean, settings)
 }
 
-fn Candidate.is_borne_out_by(self, latest: Vector, settings: Settings) -> Bool {
-  @stray_time == 0s and mismatch(field_of(latest), @mean, settings) is none
+// A field that held steady is worth remembering, or a disturbance could undo a turn that was made
+// in it before its wait was up.
+fn FieldWatch.drop_candidate(edit self, settings: Settings) {
+  if @candidate.take() is some(run) and run.age >= first_learning_time {
+    @memory.pass_over(run.tally(), settings)
+  }
 }
+
+fn Candidate.tally(self) -> Tally { Tally { field: @mean, time: @age, has_turned: @has_turned } }
 
 fn Candidate.can_take(self, reading: Vector, is_expected: Bool, settings: Settings) -> Bool {
   not @is_stray(reading, is_expected, settings)

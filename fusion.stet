@@ -219,7 +219,7 @@ fn Filter.admit(edit self, sample: Sample) -> Elapsed fails Rejection {
     :follows(elapsed) => elapsed
     :starts => {
       @tilt.restart()
-      @heading.restart()
+      @heading.restart(@settings)
       0s
     }
     :out_of_order => fail :out_of_order

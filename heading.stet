@@ -60,10 +60,15 @@ pub fn Heading.new(settings: Settings) -> Heading {
 
 pub fn Heading.is_known(self) -> Bool { @blend.has_started() }
 
+// Call this after a jump in time.
+pub fn Heading.restart(edit self, settings: Settings) {
+  @watch.restart(settings)
+  @find_afresh()
+}
+
 // Has the next trustworthy reading set the heading outright.
-pub fn Heading.restart(edit self) {
+fn Heading.find_afresh(edit self) {
   @blend.restart()
-  @watch.restart()
   @dispute.end()
 }
 
@@ -139,11 +144,12 @@ pub fn Heading.correct(edit self, compass: Vector?, tilt: Tilt, settings: Settin
   world = orientation.rotate(reading)
   if world.xy().length() <= world.length() * min_level_share { return :no_direction }
 
+  @watch.follow_turn(reading, tilt.rotation, elapsed, settings)
   match @watch.check(world, orientation, elapsed, settings) {
     :learning => return :learning_field
     :disturbed(:strength) => return :wrong_strength
     :disturbed(:dip) => return :wrong_dip
-    :newly_learned => @restart()
+    :newly_learned => @find_afresh()
     :expected => {}
   }
 
@@ -159,6 +165,7 @@ pub fn Heading.correct(edit self, compass: Vector?, tilt: Tilt, settings: Settin
 
   @turn(error * share)
   @dispute.allow_for(error * share)
+  @watch.allow_for(error * share)
   :used
 }
 

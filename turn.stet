@@ -3,7 +3,6 @@
 // It goes by the tilt's rotation, which no compass reading changes. The whole orientation follows
 // a field that swings, so by that a parked device could seem to have turned.
 import math { pi }
-import extra/space
 import ./blend { Blend }
 import ./blips { max_blip_time }
 import ./geometry { Rotation, Vector, world_up }
@@ -18,9 +17,16 @@ pub const confirming_turn = pi / 2.0
 // The tilt's rotation keeps any bias about the vertical, which can hide part of a real turn.
 const min_felt_turn = confirming_turn / 2.0
 
+// The sweeps are slow to update, so they wait for the device to move by a quarter of a degree.
+const min_step = pi / 720.0
+
 // A reading whose north is further than this from the recent ones' has swung.
 const max_wander = pi / 12.0
 const recent_time = 500ms
+
+// It takes this many of a field's readings to make up for a stray. Noise can pass off almost half
+// of a nearby field's readings, and those would often be a majority by chance.
+const readings_per_stray = 2
 
 pub type TurnWatch {
   visit: Visit? = none,
@@ -38,10 +44,12 @@ type Visit {
   // The mean of the latest readings, which keeps up with drift.
   recent: Vector,
   blend: Blend = Blend(recent_time),
-  // How far its strays have lately outnumbered its own readings.
+  // The time of its strays, less what its own readings have since made up for.
   absence: Duration = 0s,
+  last_swept: Rotation,
   by_gyroscope: Sweep,
   by_compass: Sweep,
+  has_turned: Bool = false,
 }
 
 // Two rotations that are about as far apart as any that the device has had. Counting from the first
@@ -64,7 +72,7 @@ pub fn TurnWatch.follow(
   if edit @visit is some(visit) and visit.can_take(sighting, settings) {
     visit.add(sighting)
     if visit.absence == 0s { @next = none }
-    return if visit.has_turned() { visit.mean } else { none }
+    return if visit.has_turned { visit.mean } else { none }
   }
 
   if edit @next is some(next) and next.can_take(sighting, settings) {
@@ -87,32 +95,37 @@ fn Visit.new(first: Sighting) -> Visit {
   Visit {
     mean: first.field,
     recent: first.reading,
+    last_swept: first.rotation,
     by_gyroscope: Sweep { from: first.rotation, to: first.rotation },
     by_compass: Sweep { from: pose, to: pose },
   }
 }
 
 fn Visit.can_take(self, sighting: Sighting, settings: Settings) -> Bool {
+  (north, latest) = (@recent.xy(), sighting.reading.xy())
   mismatch(sighting.field, @mean, settings) is none
-    and space.signed_angle_between(@recent.xy(), sighting.reading.xy()).abs() <= max_wander
+    and north.dot(latest) >= north.length() * latest.length() * max_wander.cos()
 }
 
 fn Visit.add(edit self, sighting: Sighting) {
   @recent += (sighting.reading - @recent) * @blend.add(sighting.elapsed)
-  @absence = max(@absence - sighting.elapsed, 0s)
+  @absence = max(@absence - sighting.elapsed / readings_per_stray, 0s)
 
   // A few readings that pass for this field, among those of another, show no turn in it. And once
   // it has had its turn, later readings mustn't move the credit to a field nearby.
-  if @absence > 0s or @has_turned() { return }
+  if @absence > 0s or @has_turned { return }
   @count += 1.0
   @mean = mean_with(@mean, sighting.field, @count)
-  @by_gyroscope.add(sighting.rotation)
-  @by_compass.add(by_compass(sighting.rotation, @recent))
+  if are_apart(@last_swept, sighting.rotation, min_step) { @sweep_to(sighting.rotation) }
 }
 
-// A gyroscope alone may only have drifted, and a compass alone may only have been swung.
-fn Visit.has_turned(self) -> Bool {
-  @by_compass.covers(confirming_turn) and @by_gyroscope.covers(min_felt_turn)
+fn Visit.sweep_to(edit self, rotation: Rotation) {
+  @last_swept = rotation
+  @by_gyroscope.add(rotation)
+  @by_compass.add(by_compass(rotation, @recent))
+
+  // A gyroscope alone may only have drifted, and a compass alone may only have been swung.
+  @has_turned = @by_compass.covers(confirming_turn) and @by_gyroscope.covers(min_felt_turn)
 }
 
 fn Sweep.add(edit self, latest: Rotation) {
@@ -120,10 +133,17 @@ fn Sweep.add(edit self, latest: Rotation) {
   if closeness(far, latest) < closeness(@from, @to) { self = Sweep { from: far, to: latest } }
 }
 
-fn Sweep.covers(self, angle: F64) -> Bool { closeness(@from, @to) <= (angle / 2.0).cos() }
+fn Sweep.covers(self, angle: F64) -> Bool { are_apart(@from, @to, angle) }
+
+fn are_apart(a: Rotation, b: Rotation, angle: F64) -> Bool {
+  closeness(a, b) <= (angle / 2.0).cos()
+}
 
 // The cosine of half the angle between two rotations, which is much cheaper than the angle.
-fn closeness(a: Rotation, b: Rotation) -> F64 { a.inverse().times(b).parts[3].abs() }
+fn closeness(a: Rotation, b: Rotation) -> F64 {
+  [x, y, z, w] = a.parts
+  (x * b.parts[0] + y * b.parts[1] + z * b.parts[2] + w * b.parts[3]).abs()
+}
 
 // How the device lies if a reading points north. The reading is in the axes that `rotation` gives.
 pub fn by_compass(rotation: Rotation, reading: Vector) -> Rotation {

@@ -48,6 +48,78 @@ test "a disturbance that was matched for less time than the clean field isn't ta
   expect device.run(120s, clean) == 0s
 }
 
+test "the clean field outlives a jump in time, and then waits for just recovery_time" {
+  var device = misled_device()
+  device.rig.time += 1h
+  expect device.rig.step() fails :time_jump
+  _ = device.run(5s, clean)
+
+  // A stray reading that passes for the steel's field sets the heading, but isn't a swing.
+  expect device.step(clean * 1.1).compass == :used
+  _ = device.run(4900ms, clean)
+  device.size = 0.0
+  expect device.step(clean).compass == :wrong_strength
+  _ = device.run(200ms, clean)
+  expect device.step(clean).compass == :used
+}
+
+test "a field that was matched for less time comes back once it has been matched for more" {
+  var device = misled_device()
+  _ = device.run(108s, steel)
+  device.size = 0.0
+  device.expect_left_out(55s, clean)
+  expect device.run(1m, clean) < 10s
+}
+
+test "a field that comes back by a turn keeps its time, and the one it replaces is remembered" {
+  var device = misled_device()
+  device.turn(12s, clean)
+  device.size = 0.0
+  device.expect_left_out(55s, steel)
+  _ = device.run(10s, steel)
+  expect device.step(steel).compass == :used
+}
+
+test "the time in a field counts from before its quarter turn, even if it was replaced then" {
+  var device = each_device()
+  _ = device.run(100s, clean)
+  device.turn(30s, steel)
+  device.turn(12s, clean)
+  device.size = 0.0
+  device.expect_left_out(60s, steel)
+}
+
+test "a field that the device never turned in still needs its turn" {
+  var device = each_device()
+  _ = device.run(60s, clean)
+  device.turn(12s, steel)
+  device.size = 0.0
+  device.expect_left_out(2m, clean)
+}
+
+test "a disturbance doesn't undo a quarter turn that was made before the field's wait was up" {
+  var device = each_device()
+  _ = device.run(5s, steel)
+  device.turn(7s, clean)
+  _ = device.run(2s, other_steel)
+  expect device.run(1m, clean) < 12s
+}
+
+test "runs that blur two fields together don't move the clean field's time to a disturbance" {
+  var device = each_device()
+  _ = device.run(30s, other_steel)
+  _ = device.run(40s, clean)
+  for factor in [1.08, 1.16] {
+    _ = device.run(1s, other_steel)
+    _ = device.run(2s, clean * factor)
+  }
+
+  _ = device.run(1s, other_steel)
+  device.turn(7s, clean)
+  _ = device.run(1s, other_steel)
+  expect device.run(1m, clean) < 12s
+}
+
 table Source | field: Vector {
   earth      | clean
   strong     | steel
@@ -91,18 +163,20 @@ test "after a quarter turn in the Earth's field, no shorter disturbances call fo
   before: Legs,
   rate: TurnRate,
   after: Legs,
-  bias: Bias,
+  bias: Bias?,
   is_noisy: Bool,
   seed: u64,
 ) {
-  rig = Rig { period: 50ms, bias: yawing(bias / 4) }
+  rig = Rig { period: 50ms, bias: yawing((bias else 0) / 4) }
   size = if is_noisy { 1.0 } else { 0.0 }
   var journey = Journey { device: Device { rig, rng: random.new(seed), size } }
   journey.spend(1s * start_seconds, start, still)
   journey.spend(1s * start_seconds + 2s, :earth, still)
   journey.travel(before)
   journey.spend(2s, :earth, still)
-  journey.spend(2000s / rate, :earth, yawing(rate))
+
+  // A new field's turn has to show in the gyroscope, so it has to make up for any drift there.
+  journey.spend((if bias is none { 2000s } else { 3600s }) / rate, :earth, yawing(rate))
   journey.travel(after)
 
   // It takes recovery_time, and up to a second to tell the last disturbance's end from a blip.
@@ -116,7 +190,7 @@ type Percent = Int where 112 <= it <= 200
 type ShortTurn = Int where -70 <= it <= 70
 
 // The nearest magnets are so like the clean field that noise passes a third of its readings off.
-test "no magnet is taken back without a quarter turn in it, whatever else happened beside it" (
+fn check_magnet(
   pace: Pace,
   strength: Percent,
   turn: ShortTurn,
@@ -126,14 +200,40 @@ test "no magnet is taken back without a quarter turn in it, whatever else happen
 ) {
   magnet = clean * (F64(strength) / 100.0)
   rig = Rig { period: pace.period, bias: yawing(bias) }
-  var device = Device { rig, rng: random.new(seed) }
+
+  // Noise in the first second could leave the clean field within tolerance of what's learned.
+  var device = Device { rig, rng: random.new(seed), size: 0.0 }
+  _ = device.run(2s, magnet)
+  device.size = 1.0
   _ = device.run(30s, magnet)
   device.rate = up * F64(turn).to_radians() / 5.0
   _ = device.run(5s, magnet)
   device.rate = still
   _ = device.run(60s, swung(magnet, if swing.abs() >= 35 { swing } else { 0 }))
+
+  // Where noise blurs the two fields, it takes a second or two to tell that one has ended. That
+  // much of a turn could finish one that was begun beside the magnet.
+  if strength < 120 and turn.abs() > 30 { _ = device.run(5s, clean) }
   device.turn(40s, clean)
 
+  // That many strays can keep a slow compass from learning the clean field in time.
   device.size = 0.0
+  device.turn(12s, clean)
   device.expect_left_out(100s, magnet)
+}
+
+test "no magnet is taken back without a quarter turn in it, whatever else happened beside it" (
+  pace: Pace,
+  strength: Percent,
+  turn: ShortTurn,
+  swing: Degrees,
+  bias: Bias,
+  seed: u64,
+) {
+  check_magnet(pace, strength, turn, swing, bias, seed)
+}
+
+test "a turn in the clean field isn't credited to a magnet that many of its readings pass for" {
+  check_magnet(:slow, 112, 0, 0, 0, 10)
+  check_magnet(:slow, 112, 64, 0, 0, 33088)
 }
