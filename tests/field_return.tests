@@ -237,3 +237,28 @@ test "a turn in the clean field isn't credited to a magnet that many of its read
   check_magnet(:slow, 112, 0, 0, 0, 10)
   check_magnet(:slow, 112, 64, 0, 0, 33088)
 }
+
+type Tenths = Int where 1 <= it <= 10
+type Phase = Int where 0 <= it <= 99
+
+// A blip of the steel's own field would look clean to the filter, and start the wait again.
+test "no blips of another field start the wait for the clean one again" (
+  tenths: Tenths,
+  phase: Phase,
+  source: Source,
+  swing: Degrees,
+) {
+  var device = Device { rig: Rig { period: 50ms }, rng: random.new(0), size: 0.0 }
+  device.turn(60s, clean)
+  device.turn(12s, steel)
+  blip = swung(if source == :strong { clean * 3.0 } else { source.field }, swing)
+  var clean_time = 0s, at = 10 * tenths * phase
+  while clean_time < 11500ms {
+    is_blip = at % (1000 * tenths) >= 900 * tenths
+    _ = device.step(if is_blip { blip } else { clean })
+    if not is_blip { clean_time += 50ms }
+    at += 50
+  }
+
+  expect device.step(clean).compass is :used | :wrong_heading
+}
