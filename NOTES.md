@@ -47,6 +47,7 @@
 - A quarter turn in the expected field is measured between any two ways that the device has lain there. The compass has to show all of it, and the gyroscope half, since its bias may hide some. So on a drifting gyroscope, a field that swings a quarter turn gradually passes for one.
 - That turn has to be made in one stay. A stay ends after about a second of other fields or of a jump in north, or if over a third of its readings are strays.
 - A field's time counts while it's expected, while it's remembered, and during the wait in which it's learned. Besides the one that can come back, the filter keeps the time of the longest field that has had no turn, in case it gets one.
+- The wait of a field that needs no turn outlives blips as the heading's does, unless they pass for the expected field. So a field that follows it starts its own wait up to a second late.
 - A field that comes back with no turn has the strength and dip that it had before.
 - Learning a new field, or taking one back, finds the heading afresh, unless a quarter or more of its readings passed for the old one.
 - A compass reading stands for the time since the last one, up to a second, or up to `max_gap` if that's longer. So a slower compass corrects more slowly than `heading_time` says. One that's corrupt or all zeros doesn't count as a reading.

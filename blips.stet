@@ -26,7 +26,6 @@ pub fn Blips.add(edit self, elapsed: Elapsed) {
 }
 
 // Counts a reading of the field that's waited for.
-pub fn Blips.resume(edit self, elapsed: Elapsed) {
-  @latest = 0s
-  @excess -= elapsed / waiting_per_blip
+pub fn Blips.resumed(self, elapsed: Elapsed) -> Blips {
+  Blips { excess: @excess - elapsed / waiting_per_blip }
 }

@@ -198,7 +198,7 @@ fn Run.add(edit self, error: F64, elapsed: Elapsed, settings: Settings) {
   @laps += (moved / tau).round()
   @mean = wrapped(moved)
   @peak = max(@peak, @mean.abs())
-  @blips.resume(elapsed)
+  @blips = @blips.resumed(elapsed)
   if @mean.abs() > settings.heading_tolerance {
     @age = min(@age + elapsed, settings.recovery_time)
     @calm = 0s

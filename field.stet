@@ -1,6 +1,7 @@
 // Tells the Earth's magnetic field from a disturbed one, by its strength and its dip.
 import math { pi }
 import extra/space
+import ./blips { Blips }
 import ./geometry { Rotation, Vector, world_up }
 import ./likeness { Mismatch, field_of, is_near_field, mean_with, mismatch }
 import ./memory { Memory, Tally }
@@ -42,6 +43,8 @@ type Candidate {
   age: Duration = 0s,
   // How long its latest readings have been strays.
   stray_time: Duration = 0s,
+  // The readings that it has been paused for.
+  blips: Blips = Blips(),
   // How many of its readings passed for the expected field.
   expected_count: F64 = 0.0,
   first_pose: Pose,
@@ -121,8 +124,9 @@ pub fn FieldWatch.check(
   } else if is_expected {
     @drop_candidate(settings)
     return verdict
-  } else if edit @candidate is some(run) and run.can_pause() {
+  } else if @can_pause(settings) and edit @candidate is some(run) {
     run.stray_time += elapsed
+    run.blips.add(elapsed)
     return verdict
   } else {
     @drop_candidate(settings)
@@ -161,6 +165,14 @@ fn FieldWatch.field_earned_by(self, candidate: Candidate, settings: Settings) ->
   @memory.due_back(candidate.mean, settings)
 }
 
+// A field that has proved steady waits out a blip of a third one, however far off that is. One that
+// needs no turn waits out longer blips, as the heading does.
+fn FieldWatch.can_pause(self, settings: Settings) -> Bool {
+  run = @candidate else return false
+  (run.age >= first_learning_time and run.stray_time <= max_stray_time)
+    or (run.blips.are_brief() and @memory.due_back(run.mean, settings) is not none)
+}
+
 // A field that held steady is worth remembering, or a disturbance could undo a turn that was made
 // in it before its wait was up.
 fn FieldWatch.drop_candidate(edit self, settings: Settings) {
@@ -174,11 +186,6 @@ fn Candidate.tally(self) -> Tally { Tally { field: @mean, time: @age, has_turned
 fn Candidate.can_take(self, reading: Vector, is_expected: Bool, settings: Settings) -> Bool {
   not @is_stray(reading, is_expected, settings)
     or (@stray_time <= max_stray_time and @agrees_with(reading, settings, stray_leeway))
-}
-
-// A field that has proved steady waits out a blip of a third one, however far off that is.
-fn Candidate.can_pause(self) -> Bool {
-  @age >= first_learning_time and @stray_time <= max_stray_time
 }
 
 fn Candidate.is_stray(self, reading: Vector, is_expected: Bool, settings: Settings) -> Bool {
@@ -222,6 +229,7 @@ fn Candidate.extended(
     count,
     age: @age + elapsed,
     stray_time: if @is_stray(reading, is_expected, settings) { @stray_time + elapsed } else { 0s },
+    blips: @blips.resumed(elapsed),
     expected_count: @expected_count + if is_expected { 1.0 } else { 0.0 },
     has_turned: @has_turned or turned >= confirming_turn,
   }

@@ -253,7 +253,9 @@ test "no blips of another field start the wait for the clean one again" (
   device.turn(12s, steel)
   blip = swung(if source == :strong { clean * 3.0 } else { source.field }, swing)
   var clean_time = 0s, at = 10 * tenths * phase
-  while clean_time < 11500ms {
+
+  // A blip that comes before the clean field has held for a second can delay the start of its wait.
+  while clean_time < 12500ms {
     is_blip = at % (1000 * tenths) >= 900 * tenths
     _ = device.step(if is_blip { blip } else { clean })
     if not is_blip { clean_time += 50ms }
