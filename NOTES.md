@@ -4,7 +4,6 @@
 1. Should a swing be left out during the first `heading_time` too? Today it's averaged in, so one of 40 degrees from 2 s until 6 s drags the heading 32. Leaving it out would mean trusting the first second, and waiting `recovery_time` if that was the swing.
 2. Should a gradual swing be undone once it passes the tolerance? Today the part before that stays, so one that rises to 40 degrees and back in 8 s drags the heading 3.
 4. Does rule 8 reach noise that's about as large as `heading_tolerance`? Today the heading comes back, but can drift off again for another `recovery_time`. Widening the tolerance to the noise would end that, but would let in swings that are past the one that was set.
-5. Should a first field be replaced with no turn if it was learned with a wrong tilt? Today a push of 2 m/s² for the first 1.5 s teaches a wrong dip, and the clean field is then left out until a quarter turn. Waiting for the tilt to settle would make that rarer, and the first heading later.
 7. Should one compass reading stand for as long as `max_gap`? Today, with a `max_gap` of a minute, one that's 40 degrees off after 30 s of silence drags the heading 34. A lower limit would slow a compass that's seldom read.
 8. Does a compass have to work if the heading drifts 15 degrees between its readings, as at one every 10 s with a bias of 0.05? Today no field is ever learned, and the alignment stays `:tilt`. Allowing for that much drift would pass almost any field as steady.
 
@@ -49,6 +48,7 @@
 - A field's time counts while it's expected, while it's remembered, and during the wait in which it's learned. Besides the one that can come back, the filter keeps the time of the longest field that has had no turn, in case it gets one.
 - The wait of a field that needs no turn outlives blips as the heading's does, unless they pass for the expected field. So a field that follows it starts its own wait up to a second late.
 - A field that comes back with no turn has the strength and dip that it had before.
-- Learning a new field, or taking one back, finds the heading afresh, unless a quarter or more of its readings passed for the old one.
+- A provisional dip is replaced alone, and the expected strength stays. If the device also makes a quarter turn in the wait, the whole field is replaced.
+- Learning a new field or a new dip, or taking a field back, finds the heading afresh, unless a quarter or more of its readings passed for the old one.
 - A compass reading stands for the time since the last one, up to a second, or up to `max_gap` if that's longer. So a slower compass corrects more slowly than `heading_time` says. One that's corrupt or all zeros doesn't count as a reading.
 - The gyroscope's reading is taken as the mean rate since the last accepted sample, so the first sample turns nothing, and the one after a rejected sample covers its time too.

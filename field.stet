@@ -162,7 +162,7 @@ fn FieldWatch.field_earned_by(self, candidate: Candidate, settings: Settings) ->
   wait = if is_first { first_learning_time } else { settings.recovery_time }
   if candidate.age < wait { return none }
   if is_first or candidate.has_turned { return candidate.mean }
-  @memory.due_back(candidate.mean, settings)
+  @memory.field_without_turn(candidate.mean, settings)
 }
 
 // A field that has proved steady waits out a blip of a third one, however far off that is. One that
@@ -170,7 +170,7 @@ fn FieldWatch.field_earned_by(self, candidate: Candidate, settings: Settings) ->
 fn FieldWatch.can_pause(self, settings: Settings) -> Bool {
   run = @candidate else return false
   (run.age >= first_learning_time and run.stray_time <= max_stray_time)
-    or (run.blips.are_brief() and @memory.due_back(run.mean, settings) is not none)
+    or (run.blips.are_brief() and @memory.field_without_turn(run.mean, settings) is not none)
 }
 
 // A field that held steady is worth remembering, or a disturbance could undo a turn that was made

@@ -5,6 +5,10 @@ import ./likeness { mismatch }
 import ./settings { Field, Settings }
 import ./timeline { Elapsed }
 
+// A push tips the estimate, so the first field's dip may be wrong. It's believed once readings have
+// matched it for this long.
+const dip_confirming_time = 20s
+
 pub data Tally { field: Field, time: Duration, has_turned: Bool }
 
 pub type Memory {
@@ -13,6 +17,8 @@ pub type Memory {
   turned: Tally? = none,
   // The longest of the rest, so that its time counts if it gets its turn later.
   unturned: Tally? = none,
+  // Whether the expected field has replaced another.
+  has_replaced: Bool = false,
 }
 
 pub fn Memory.new() -> Memory { Memory {} }
@@ -31,17 +37,25 @@ pub fn Memory.note_turn(edit self, field: Field, settings: Settings) {
   }
 }
 
-// The remembered field that a steady one matches, if that needs no turn to come back.
-pub fn Memory.due_back(self, steady: Field, settings: Settings) -> Field? {
-  turned = try @turned
-  is_due = turned.time > (try @expected).time
-    and is_about(turned, steady, settings)
-    and not is_about(@expected, steady, settings)
-  if is_due { turned.field } else { none }
+// The field to expect if a steady one holds for long enough, or none if that needs a turn as well.
+pub fn Memory.field_without_turn(self, steady: Field, settings: Settings) -> Field? {
+  expected = try @expected
+  reason = try mismatch(steady, expected.field, settings)
+  if @turned is some(turned)
+      and turned.time > expected.time
+      and is_about(turned, steady, settings) {
+    return turned.field
+  }
+
+  // Time alone doesn't confirm a dip that has replaced another, or a magnet could keep it.
+  is_provisional =
+    not expected.has_turned and (@has_replaced or expected.time < dip_confirming_time)
+  if reason == :dip and is_provisional { Field { ..expected.field, dip: steady.dip } } else { none }
 }
 
 // Call this when a field is learned. The one that it replaces may be remembered.
 pub fn Memory.learn(edit self, learned: Tally, settings: Settings) {
+  @has_replaced = @expected is not none
   var tally = learned
   tally.absorb(edit @expected, settings)
   tally.absorb(edit @turned, settings)

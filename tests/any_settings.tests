@@ -29,6 +29,13 @@ fn Limits.settled_rig(self, pace: Pace) -> Rig {
   rig
 }
 
+// The same, once its first dip is no longer provisional.
+fn Limits.sure_rig(self, pace: Pace) -> Rig {
+  var rig = @settled_rig(pace)
+  _ = rig.run(15s)
+  rig
+}
+
 table Way | sign: Int {
   more    | 1
   less    | -1
@@ -117,7 +124,7 @@ test "a new field is never learned with less than a quarter turn, however the gy
   way: Way,
   bias: Bias,
 ) {
-  var rig = limits.settled_rig(:slow)
+  var rig = limits.sure_rig(:slow)
   rig.bias = yawing(bias)
   rig.field = limits.field_off_by(1.05, aspect, way)
   _ = rig.step()
@@ -131,7 +138,7 @@ test "a field that goes round with the device on the level is never learned" (
   way: Way,
   rate: i16,
 ) {
-  var rig = limits.settled_rig(:slow)
+  var rig = limits.sure_rig(:slow)
   compass = limits.field_off_by(1.05, aspect, way)
   for _ in 0..limits.recovery_time() * 2 / rig.period {
     sample = rig.next_sample(yawing(rate))

@@ -1,5 +1,5 @@
 // The first field's dip, which is wrong if the device was being pushed when it was learned.
-import fusion { Vector }
+import fusion { Field, Filter, Settings, Vector }
 import random
 import vectors { vec3 }
 import ./noisy_rig { Bias, Degrees, Device, Pace, Place, each_device, swung, yawing }
@@ -39,6 +39,50 @@ test "the clean field takes the dip back from one that came early" {
   expect device.run(235s, clean) < 35s
 }
 
+test "the first dip is provisional until it has been matched for 20 s in all, or has had a turn" {
+  (first, second, turn, is_replaced) = each(
+    (10s, 9500ms, 0s, true),
+    (10s, 10500ms, 0s, false),
+    (1s, 0s, 4500ms, true),
+    (0s, 0s, 5700ms, false),
+  )
+
+  var device = each_device()
+  _ = device.run(first, clean)
+  device.turn(turn, clean)
+  device.expect_left_out(30s, clean * 2.0)
+  _ = device.run(second, clean)
+  device.size = 0.0
+  device.expect_left_out(9900ms, tipped)
+  _ = device.run(1500ms, tipped)
+  expect (device.step(tipped).compass == :used) == is_replaced
+}
+
+test "a dip that was taken with no turn is confirmed by one, even if that began in its wait" {
+  var device = each_device()
+  _ = device.run(5s, tipped)
+  _ = device.run(each(7s, 1m), clean)
+  device.turn(6s, clean)
+  device.expect_left_out(2m, tipped)
+}
+
+test "only the dip is provisional, and replacing it leaves the expected strength as it was" {
+  var device = Device { rig: Rig {}, rng: random.new(0), size: 0.0 }
+  _ = device.run(5s, clean)
+  device.expect_left_out(1m, each(clean, tipped) * 1.15)
+  _ = device.run(1s, clean)
+  _ = device.run(12s, tipped * 1.08)
+  expect device.step(tipped * 0.92).compass == :used
+}
+
+test "the dip of a field that was given isn't provisional" {
+  local_field = Field { strength: clean.length(), dip: (66.0).to_radians() }
+  var device = each_device()
+  device.rig.filter = Filter(Settings { local_field })
+  device.expect_left_out(1m, tipped)
+  expect device.run(10s, clean) < 1s
+}
+
 // In tenths of a meter per second squared, up to the most that passes for gravity.
 type Push = Int where 0 <= it <= 44
 type Tenths = Int where 1 <= it <= 120
@@ -73,5 +117,9 @@ test "whatever dips a parked device is given before its first is sure, the clean
     _ = device.run(1s * seconds, pose(F64(swing), 0.0, F64(tip)).rotate(clean))
   }
 
-  expect device.run(2m, clean) < 15s
+  _ = device.run(12s, clean)
+  expect device.step(clean).compass is :used | :wrong_heading
+
+  // A spell that was believed may have taught a false bias, which takes longer to go.
+  expect device.run(3m, clean) < 90s
 }
