@@ -104,12 +104,13 @@ pub fn Dispute.admit(edit self, error: F64, elapsed: Elapsed, settings: Settings
   // A reading that's further than this from a run has left it, and isn't just noisy.
   reach = max(swing, @jitter * jitters_in_reach)
   role = @role_of(error, reach)
-  if role == :newcomer and error.abs() <= tolerance {
+  joined = @run_in(role)
+  if joined is none and error.abs() <= tolerance {
     @end()
     return true
   }
 
-  var run = @run_in(role) else Run {}
+  var run = joined else Run {}
   run.add(error, elapsed, settings)
   if run.mean.abs() <= tolerance / 2.0 and not run.may_overshoot(@jitter, settings) {
     // Ending at the tolerance itself would start the wait again each time the mean wavered there.
