@@ -1,11 +1,7 @@
 # Notes
 
 ## Open questions about the spec
-1. Should a swing be left out during the first `heading_time` too? Today it's averaged in, so one of 40 degrees from 2 s until 6 s drags the heading 32. Leaving it out would mean trusting the first second, and waiting `recovery_time` if that was the swing.
-2. Should a gradual swing be undone once it passes the tolerance? Today the part before that stays, so one that rises to 40 degrees and back in 8 s drags the heading 3.
-4. Does rule 8 reach noise that's about as large as `heading_tolerance`? Today the heading comes back, but can drift off again for another `recovery_time`. Widening the tolerance to the noise would end that, but would let in swings that are past the one that was set.
-7. Should one compass reading stand for as long as `max_gap`? Today, with a `max_gap` of a minute, one that's 40 degrees off after 30 s of silence drags the heading 34. A lower limit would slow a compass that's seldom read.
-8. Does a compass have to work if the heading drifts 15 degrees between its readings, as at one every 10 s with a bias of 0.05? Today no field is ever learned, and the alignment stays `:tilt`. Allowing for that much drift would pass almost any field as steady.
+- Should a field that was never expected be remembered, if the device made a quarter turn in it and a disturbance then cut its wait short? Today it is, since rule 10 fails otherwise. It comes back as a replaced field does, so only once it has been matched for longer than the expected one. The cost is that a magnet which the device once turned beside for a few seconds is learned if it then parks there for longer than it has ever been in the Earth's field.
 
 ## Rules that must always hold
 1. Whatever the compass reads, my tilt is what it would have been with no compass.
@@ -15,7 +11,7 @@
 5. No reading, however wild, crashes the filter or leaves me with an orientation that isn't a rotation.
 6. A bad timestamp or a disturbance that has passed doesn't lock the filter out for good. (If the device hasn't yet made a quarter turn in the Earth's field, or has spent longer in a disturbance, I may have to turn it.)
 7. The learned bias never goes past the limit that I set.
-8. Once the field is clean, ordinary compass noise doesn't keep my heading from coming back.
+8. Once the field is clean, ordinary compass noise doesn't keep my heading from coming back. (With a `heading_tolerance` that's within the noise, it can drift off again.)
 9. A swing of the field that's plainly over the heading tolerance, and shorter than the recovery time, doesn't drag my heading. It stops here:
    - It begins once the compass has been used for `heading_time`, which by default is 6 s after the start. That time starts again whenever the heading is found afresh, after a jump in time or for a new field.
    - It covers the readings that are past the tolerance. A gradual swing drags the heading while it's within it, on the way out and on the way back.
@@ -33,7 +29,7 @@
 - Readings point the same way if they're within `heading_tolerance` of their mean. That's widened to about 6 degrees if it's less, and to five times the compass's usual change between readings.
 - A reading within `heading_tolerance` is left out while the mean of those that point its way is past it. One that's past it is used once that mean has been within it for 2 s.
 - With a `heading_tolerance` under 15 degrees, and under twice that usual change, the mean is kept even while it agrees with the heading. So the first readings of a swing that's within noise of it are used. If the mean was never clear of the noise, agreeing doesn't start the wait again, but takes 4 s off it for each second.
-- A swing that interrupts a disagreement pauses its count, and replaces it by lasting as long. So when a swing that was believed ends, the clean field has to wait `recovery_time` too. A disagreement that no reading has joined for `recovery_time` gives way to whatever is interrupting it.
+- A swing that interrupts a disagreement pauses its count, and replaces it by lasting as long, and over a second. So when a swing that was believed ends, the clean field has to wait `recovery_time` too. A disagreement that no reading has joined for `recovery_time` gives way to whatever is interrupting it.
 - A wait outlives blips while none is over a second, and their total is at most a second over a tenth of the time. The wait is paused during them. So a swing that starts just after another has to wait up to a second longer.
 - Blips that point the way of a swing that was believed are still used until the clean field's wait is up, so the heading can get worse before it comes back.
 - With a noisy compass, a blip that points almost the way of the clean field can be taken for it, and cost one more wait.
@@ -44,9 +40,10 @@
 - The quarter turn that confirms a new field has to show in both the gyroscope and the compass, so one that an unlearned bias cancels doesn't count.
 - A field that's being learned outlives about 0.3 s of stray readings in a row, if they're within twice the tolerances of it. A reading that passes for the old field is a stray too. Once it has held for a second, it also outlives strays that are further off, unless they pass for the old field. The field is only taken up on a reading that matches it.
 - A quarter turn in the expected field is measured between any two ways that the device has lain there. The compass has to show all of it, and the gyroscope half, since its bias may hide some. So on a drifting gyroscope, a field that swings a quarter turn gradually passes for one.
-- That turn has to be made in one stay. A stay ends after about a second of other fields or of a jump in north, or if over a third of its readings are strays.
+- That turn has to be made in one stay. A stay ends after about a second of other fields or of a jump in north, or if over a third of its readings are strays. A bias that drifts 15 degrees between readings ends it too, even one that the compass has taught.
 - A field's time counts while it's expected, while it's remembered, and during the wait in which it's learned. Besides the one that can come back, the filter keeps the time of the longest field that has had no turn, in case it gets one.
 - The wait of a field that needs no turn outlives blips as the heading's does, unless they pass for the expected field. So a field that follows it starts its own wait up to a second late.
+- A field is judged by the mean of its wait. So one that noise blurs with the field before it can take longer to come back.
 - A field that comes back with no turn has the strength and dip that it had before.
 - A provisional dip is replaced alone, and the expected strength stays. If the device also makes a quarter turn in the wait, the whole field is replaced.
 - Learning a new field or a new dip, or taking a field back, finds the heading afresh, unless a quarter or more of its readings passed for the old one.

@@ -49,7 +49,8 @@ pub data Settings {
   dip_tolerance: Angle = pi / 18.0,
   // How far the compass's north may be from the filter's, and still be believed at once.
   heading_tolerance: Angle = pi / 12.0,
-  // How long the compass's mean north has to stay further off than that before it's believed.
+  // How long the compass's mean north has to stay further off than that before it's believed, and
+  // how long another field has to hold before it replaces the expected one.
   recovery_time: Span = 10s,
 } where is_within(initial_bias, max_bias) and is_possible(local_field)
 

@@ -2,7 +2,7 @@
 import fusion { CompassUse, Filter, Settings }
 import math { pi }
 import ./noisy_rig { Pace, swung }
-import ./rig { Rig, earth, pose, still }
+import ./rig { Rig, earth, pose, still, up }
 
 type ToleranceDegrees = Int where 1 <= it <= 60
 type PeakDegrees = Int where -180 <= it <= 180
@@ -91,5 +91,24 @@ test "swings that go past half a turn and come back the same way don't add up" {
     }
 
     _ = rig.run(1s)
+  }
+}
+
+test "with a long max_gap, one reading after a silence stands for all of it" {
+  var rig = Rig { filter: Filter(Settings { max_gap: 1m }), field: earth }
+  _ = rig.run(20s)
+  rig.field = none
+  _ = rig.run(30s)
+  rig.field = swung(earth, 40)
+  expect rig.step().compass == :used and rig.error().is_near(34.0, 0.5)
+}
+
+test "a compass that's read too seldom for the drift never learns a field" {
+  var rig = Rig { bias: up * 0.05 }
+  for _ in 0..30 {
+    rig.field = none
+    _ = rig.run(9990ms)
+    rig.field = earth
+    expect rig.step().alignment == :tilt
   }
 }
