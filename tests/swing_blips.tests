@@ -82,7 +82,10 @@ fn Device.expect_one_wait(edit self, blips: Blips, swing: Int) {
     clean_time += @rig.period
     is_due = clean_time >= 10s and not @could_pass_for_clean(clean)
     step = @step(clean)
-    if is_due and is_waiting and is_distinct { expect step.compass == :used }
+
+    // Once in a million readings, noise takes one past the tolerance of strength.
+    is_stray = @size > 0.0 and step.compass == :wrong_strength
+    if is_due and is_waiting and is_distinct { expect step.compass == :used or is_stray }
   }
 
   expect @rig.error() <= 3.0
@@ -137,4 +140,11 @@ test "a swing that's there for four fifths of the time doesn't interrupt a headi
   _ = device.run(11s, clean)
   interval = each(500ms, 2s, 5s)
   expect device.run_with_blips(4m, -90, interval * 4 / 5, interval) < 3m
+}
+
+test "a reading that noise takes past the tolerance of strength doesn't start the wait again" {
+  var device = settled_device(:slow, true, 2558200131825101490)
+  device.knock(152)
+  _ = device.step(clean)
+  device.expect_one_wait(Blips { tenths: 1, extra_gap: 0, phase: 0, ways: [none] }, 90)
 }
