@@ -1,10 +1,10 @@
 # Notes
 
 ## Open questions about the spec
-- Should a field that was never expected be remembered, if the device made a quarter turn in it and a disturbance then cut its wait short? Today it is, since rule 10 fails otherwise. It comes back as a replaced field does, so only once it has been matched for longer than the expected one. The cost is that a magnet which the device once turned beside for a few seconds is learned if it then parks there for longer than it has ever been in the Earth's field.
+- Should a turn that builds up very gradually count as rest? Today it does, if its rate rises by less than about 0.002 rad/s each second, since the stretch's recent mean and the bias keep up with it, as they have to with a bias that warms up. It can then pass 0.01 rad/s after the first rest and within a minute, which the limits that were asked for don't list. README.md gives it as one more.
 
 ## Rules that must always hold
-1. Whatever the compass reads, my tilt is what it would have been with no compass.
+1. Whatever the compass reads, my tilt and whether I'm at rest are what they would have been with no compass.
 2. Gravity corrects my orientation only when the acceleration is near its expected strength.
 3. Every sample that I feed in is counted once, as accepted or as rejected.
 4. A rejected sample leaves my orientation and bias untouched.
@@ -19,13 +19,15 @@
    - A swing's time counts from the reading before it. Two swings count as one unless the clean field between them ends the wait.
    - While the heading is wrong, it has the exceptions below.
 10. Once my device has made a quarter turn in the Earth's field, disturbances that add up to less than my time in that field never make me turn it again.
+11. It never says that it's at rest until `rest_time` has passed since the last accepted sample that I marked `moving`, or whose gravity was left out.
+12. While it's at rest with no compass, my heading doesn't drift.
 
 ## Other rules
 - The compass doesn't reach tilt even through the bias. What it teaches is only ever applied about the vertical.
 - A disturbed reference doesn't reject its sample. The gyroscope's turn is applied, and only that correction is left out.
 - The acceleration's strength is the only test of gravity.
 - An error of more than about 5 degrees teaches the bias no more than one of 5 degrees does.
-- For its first `tilt_time` or `heading_time`, a reference's readings are averaged. Nothing is taught then, and no compass reading is left out as `:wrong_heading`.
+- For its first `tilt_time` or `heading_time`, a reference's readings are averaged. That reference teaches nothing then, and no compass reading is left out as `:wrong_heading`.
 - Readings point the same way if they're within `heading_tolerance` of their mean. That's widened to about 6 degrees if it's less, and to five times the compass's usual change between readings.
 - A reading within `heading_tolerance` is left out while the mean of those that point its way is past it. One that's past it is used once that mean has been within it for 2 s.
 - With a `heading_tolerance` under 15 degrees, and under twice that usual change, the mean is kept even while it agrees with the heading. So the first readings of a swing that's within noise of it are used. If the mean was never clear of the noise, agreeing doesn't start the wait again, but takes 4 s off it for each second.
@@ -49,3 +51,11 @@
 - Learning a new field or a new dip, or taking a field back, finds the heading afresh, unless a quarter or more of its readings passed for the old one.
 - A compass reading stands for the time since the last one, up to a second, or up to `max_gap` if that's longer. So a slower compass corrects more slowly than `heading_time` says. One that's corrupt or all zeros doesn't count as a reading.
 - The gyroscope's reading is taken as the mean rate since the last accepted sample, so the first sample turns nothing, and the one after a rejected sample covers its time too.
+- A stretch's time counts from its first sample. One that ends a stretch only by being too far from the mean, or by confirming a jump in time, is the first of the next.
+- A stretch's recent mean covers its latest 10 s. The mean rate over a second is compared with the 10 s before that second, so that a turn can't hide by pulling the mean along.
+- Tilting is measured between the mean accelerations of the latest two seconds. That and the mean rate are looked at about ten times a second, from 2 s into a stretch.
+- The mean rate that's held against `max_bias`, and against what rests have taught, is the one that the stretch would teach. If it passes either during a rest, the rest ends and the stretch goes on.
+- A slow turn has to last a minute or `rest_time`, whichever is longer, and not their sum.
+- What rests have taught is kept apart from the bias, so what gravity and the compass teach between rests doesn't change which stretches are slow turns.
+- Only a turn that the rest held back is made up, so a rest of under a second makes up less. A jump in time makes up nothing.
+- What the heading drifted during the wait for a rest isn't undone.
