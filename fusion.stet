@@ -8,9 +8,11 @@ must only panic explicitly
 import ./dispute { Side }
 import ./geometry { is_readable, is_unit, is_within, renormalized, up_of }
 import ./heading { Heading, is_swung_or_absent }
+import ./rest { Rest }
 import ./settings as options
-import ./tilt { Tilt }
+import ./tilt { Tilt, judge_gravity }
 import ./timeline { Elapsed, Timeline }
+import ./window { Mean }
 
 // Three axes of a reading. Make one with `vectors.vec3(x, y, z)`.
 pub type Vector = geometry.Vector
@@ -24,6 +26,7 @@ pub type Settings = options.Settings
 pub type Angle = options.Angle
 pub type Field = options.Field
 pub type Rate = options.Rate
+pub type RestTime = options.RestTime
 pub type Span = options.Span
 pub type Strength = options.Strength
 pub type Tolerance = options.Tolerance
@@ -44,6 +47,8 @@ pub data Sample {
   accelerometer: Vector,
   // The magnetic field in any unit, if there's a new reading. It has to be calibrated already.
   compass: Vector? = none,
+  // Whether you know that the device is moving, as when its wheels turn. It only rules out rest.
+  moving: Bool = false,
 }
 
 // What the filter made of a sample that it accepted.
@@ -54,6 +59,8 @@ pub data Step {
   gravity: GravityUse,
   compass: CompassUse,
   alignment: Alignment,
+  // Whether the device is at rest. That takes a `Settings.rest_time`.
+  at_rest: Bool,
 }
 
 // How much of the orientation has been set by a reference since the start, or since a jump in time.
@@ -79,6 +86,7 @@ pub type Filter {
   timeline: Timeline = Timeline(),
   tilt: Tilt,
   heading: Heading,
+  rest: Rest = Rest(),
 }
   claim is_within(@tilt.bias, @settings.max_bias)
   // A field that was given is never replaced.
@@ -197,6 +205,8 @@ pub fn Filter.update(edit self, sample: Sample) -> Step fails Rejection {
   }
 
   @accepted += 1
+  at_rest = @settings.rest_time is not none
+    and @rest.follow(readings_for_rest(sample, elapsed, @settings), @settings)
   @tilt.advance(sample.gyroscope, elapsed)
   gravity = @tilt.correct(sample.accelerometer, elapsed, @settings)
   @heading.advance(@tilt, elapsed, @settings)
@@ -208,7 +218,14 @@ pub fn Filter.update(edit self, sample: Sample) -> Step fails Rejection {
     gravity,
     compass,
     alignment: @alignment(),
+    at_rest,
   }
+}
+
+// A sample's readings, or none if it rules out rest by itself.
+fn readings_for_rest(sample: Sample, elapsed: Elapsed, settings: Settings) -> Mean? {
+  if sample.moving or judge_gravity(sample.accelerometer, settings) != :used { return none }
+  Mean { span: elapsed, rate: sample.gyroscope, acceleration: sample.accelerometer }
 }
 
 // Decides whether to accept a sample, and returns the time to advance by.
@@ -220,6 +237,7 @@ fn Filter.admit(edit self, sample: Sample) -> Elapsed fails Rejection {
     :starts => {
       @tilt.restart()
       @heading.restart(@settings)
+      @rest.restart()
       0s
     }
     :out_of_order => fail :out_of_order

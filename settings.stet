@@ -5,6 +5,9 @@ import ./geometry { Vector, is_within, max_reading }
 // At most a day, which keeps the turn in one step small enough to have a sine.
 pub type Span = Duration where 0s < it <= 24h
 
+// A rest's first and last second say nothing of the bias, so this leaves a second that does.
+pub type RestTime = Duration where it >= 3s
+
 // The size of a reference, in whatever unit its sensor uses.
 pub type Strength = F64 where 1.0 / max_reading <= it <= max_reading
 
@@ -52,6 +55,12 @@ pub data Settings {
   // How long the compass's mean north has to stay further off than that before it's believed, and
   // how long another field has to hold before it replaces the expected one.
   recovery_time: Span = 10s,
+  // How long the readings have to be quiet for the device to be at rest. With none, it never is.
+  rest_time: RestTime? = none,
+  // How far one of the gyroscope's readings may be from their recent mean, and still be quiet.
+  rest_gyroscope_noise: Rate = 0.03,
+  // The same for the accelerometer's, as a share of `gravity`.
+  rest_accelerometer_noise: Tolerance = 0.05,
 } where is_within(initial_bias, max_bias) and is_possible(local_field)
 
 // This also catches most dips that were given in degrees.

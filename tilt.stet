@@ -58,10 +58,8 @@ pub fn Tilt.correct(
 ) -> GravityUse {
   claim if result != :used { identical(self, old self) }
 
-  strength = acceleration.length()
-  margin = settings.gravity * settings.gravity_tolerance
-  if strength < settings.gravity - margin { return :too_weak }
-  if strength > settings.gravity + margin { return :too_strong }
+  verdict = judge_gravity(acceleration, settings)
+  if verdict != :used { return verdict }
 
   error = turn_to_up(@rotation.rotate(acceleration))
   is_teaching = @blend.is_settled()
@@ -72,6 +70,14 @@ pub fn Tilt.correct(
   }
 
   @rotation = renormalized(Rotation.from_rotation_vector(error * share).times(@rotation))
+  :used
+}
+
+pub fn judge_gravity(acceleration: Vector, settings: Settings) -> GravityUse {
+  strength = acceleration.length()
+  margin = settings.gravity * settings.gravity_tolerance
+  if strength < settings.gravity - margin { return :too_weak }
+  if strength > settings.gravity + margin { return :too_strong }
   :used
 }
 
