@@ -205,9 +205,12 @@ pub fn Filter.update(edit self, sample: Sample) -> Step fails Rejection {
   }
 
   @accepted += 1
-  at_rest = @settings.rest_time is not none
-    and @rest.follow(readings_for_rest(sample, elapsed, @settings), @settings)
   @tilt.advance(sample.gyroscope, elapsed)
+  if @settings.rest_time is not none
+      and @rest.follow(readings_for_rest(sample, elapsed, @settings), @settings) is some(bias) {
+    @tilt.rest(bias, @settings)
+  }
+
   gravity = @tilt.correct(sample.accelerometer, elapsed, @settings)
   @heading.advance(@tilt, elapsed, @settings)
   if gravity == :used { @heading.yield_to_gravity(@tilt, elapsed, @settings) }
@@ -218,7 +221,7 @@ pub fn Filter.update(edit self, sample: Sample) -> Step fails Rejection {
     gravity,
     compass,
     alignment: @alignment(),
-    at_rest,
+    at_rest: @tilt.is_at_rest,
   }
 }
 

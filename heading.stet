@@ -88,6 +88,8 @@ pub fn Heading.bias(self, tilt: Tilt, settings: Settings) -> Vector {
 pub fn Heading.advance(edit self, tilt: Tilt, elapsed: Elapsed, settings: Settings) {
   claim @time_in_doubt() <= (old self).time_in_doubt() + elapsed
 
+  // A rest shows the whole bias.
+  if tilt.is_at_rest { @extra_bias = Vector.zero() }
   drift = (@bias(tilt, settings) - tilt.bias).dot(tilt.up())
   @turn(-drift * elapsed.float_seconds())
   @since_reading = min(@since_reading + elapsed, max(max_reading_span, settings.max_gap))
@@ -158,7 +160,7 @@ pub fn Heading.correct(edit self, compass: Vector?, tilt: Tilt, settings: Settin
   if is_settled and not @dispute.admit(error, elapsed, settings) { return :wrong_heading }
 
   share = @blend.add(elapsed)
-  if is_settled {
+  if is_settled and not tilt.is_at_rest {
     change = lesson(tilt.up() * error, share, elapsed, settings)
     @extra_bias = limited(@bias(tilt, settings) + change, settings) - tilt.bias
   }

@@ -1,21 +1,37 @@
-// Decides when the device is at rest. Nothing here sees the compass, or what it has taught.
-import ./geometry { is_within }
+// Decides when the device is at rest, and what that shows of the gyroscope's bias. Nothing here
+// sees the compass, or what it has taught.
+import ./geometry { Vector, is_within }
 import ./settings { Settings }
-import ./stretch { Stretch }
-import ./window { Mean }
+import ./stretch { Stretch, max_rate_change, mean_time }
+import ./window { Mean, Window }
 
-pub type Rest { stretch: Stretch? = none }
+// A slow turn becomes a rest by lasting this long, so that a wrong lesson isn't kept for good.
+const slow_turn_time = 1m
+
+pub type Rest {
+  stretch: Stretch? = none,
+  // The latest readings from this rest and earlier ones, and their mean rate.
+  lessons: Window = Window(mean_time),
+  taught: Vector? = none,
+}
 
 pub fn Rest.new() -> Rest { Rest {} }
 
 // Call this after a jump in time.
 pub fn Rest.restart(edit self) { @stretch = none }
 
-// Takes an accepted sample's readings, and returns whether the device is at rest. They're none if
-// the sample is marked as moving, or its gravity is left out.
-pub fn Rest.follow(edit self, readings: Mean?, settings: Settings) -> Bool {
+// Takes an accepted sample's readings, and returns the bias if the device is at rest. They're none
+// if the sample is marked as moving, or its gravity is left out.
+pub fn Rest.follow(edit self, readings: Mean?, settings: Settings) -> Vector? {
   @extend_stretch(readings, settings)
-  @stretch is some(stretch) and is_rest(stretch, settings)
+  edit stretch = @stretch else return none
+  if not is_rest(stretch, @taught, settings) { return none }
+  if stretch.take_lesson() is some(lesson) {
+    _ = @lessons.add(lesson)
+    @taught = @lessons.mean(mean_time).rate
+  }
+
+  @taught
 }
 
 fn Rest.extend_stretch(edit self, readings: Mean?, settings: Settings) {
@@ -26,7 +42,12 @@ fn Rest.extend_stretch(edit self, readings: Mean?, settings: Settings) {
   @stretch = readings.map(first => Stretch(first))
 }
 
-fn is_rest(stretch: Stretch, settings: Settings) -> Bool {
+// A steady turn about the vertical is quiet too, so only its rate can tell it from a rest.
+fn is_rest(stretch: Stretch, taught: Vector?, settings: Settings) -> Bool {
   rest_time = settings.rest_time else return false
-  stretch.age >= rest_time and is_within(stretch.inner.rate, settings.max_bias)
+  rate = stretch.inner.rate
+  is_slow_turn = taught is some(bias) and (rate - bias).length() > max_rate_change
+  stretch.age >= rest_time
+    and is_within(rate, settings.max_bias)
+    and (not is_slow_turn or stretch.age >= slow_turn_time)
 }

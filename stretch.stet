@@ -21,6 +21,9 @@ pub type Stretch {
   pub readonly age: Duration = 0s,
   // The recent mean, leaving out the first and the last second.
   pub readonly inner: Mean = Mean {},
+  // The ages at which that mean ends, and up to which the bias has been taught.
+  inner_end: Duration = edge_time,
+  taught_end: Duration = edge_time,
   recent: Mean,
   window: Window = Window(mean_time + edge_time),
 }
@@ -38,10 +41,21 @@ pub fn Stretch.extend(edit self, reading: Mean, settings: Settings) -> Bool {
   if not @window.add(Mean { ..reading, time: @age.float_seconds() }) { return true }
   @recent = @window.mean(mean_time)
   if @age < edge_time * 2 { return true }
-  @inner = @window.mean(min(@age - edge_time * 2, mean_time), ago: edge_time)
+  @inner_end = @age - edge_time
+  @inner = @inner_since(edge_time)
 
   // A reading that covers more than a second can only be compared with those before it.
   @has_been_steady(max(1s, reading.span))
+}
+
+// The part of the inner mean that hasn't been taken yet. The first lesson covers the wait.
+pub fn Stretch.take_lesson(edit self) -> Mean? {
+  if @taught_end == @inner_end { return none }
+  @inner_since(replace(edit @taught_end, @inner_end))
+}
+
+fn Stretch.inner_since(self, start: Duration) -> Mean {
+  @window.mean(min(@inner_end - start, mean_time), ago: @age - @inner_end)
 }
 
 fn Stretch.is_within_noise(self, reading: Mean, settings: Settings) -> Bool {

@@ -14,8 +14,9 @@ pub type GravityUse = used | too_weak | too_strong
 pub type Tilt {
   // Takes the device's axes to a level frame, whose z is up and whose heading is arbitrary.
   pub readonly rotation: Rotation = Rotation.identity(),
-  // The gyroscope's bias, as far as gravity has shown it.
+  // The gyroscope's bias, as far as gravity or a rest has shown it.
   pub readonly bias: Vector,
+  pub readonly is_at_rest: Bool = false,
   blend: Blend,
 }
   claim is_unit(@rotation)
@@ -45,8 +46,17 @@ pub fn Tilt.without_gravity(self, acceleration: Vector, settings: Settings) -> V
 }
 
 pub fn Tilt.advance(edit self, rate: Vector, elapsed: Elapsed) {
+  @is_at_rest = false
   turn = Rotation.from_rotation_vector((rate - @bias) * elapsed.float_seconds())
   @rotation = renormalized(@rotation.times(turn))
+}
+
+// Takes the bias that a rest has shown.
+pub fn Tilt.rest(edit self, bias: Vector, settings: Settings) {
+  // It takes a check to show that a mean of readings is a number.
+  if not bias.is_finite() { panic("a mean of readings is a number") }
+  @bias = limited(bias, settings)
+  @is_at_rest = true
 }
 
 // Nudges the tilt toward the measured acceleration, if that looks like gravity alone.
@@ -62,7 +72,7 @@ pub fn Tilt.correct(
   if verdict != :used { return verdict }
 
   error = turn_to_up(@rotation.rotate(acceleration))
-  is_teaching = @blend.is_settled()
+  is_teaching = @blend.is_settled() and not @is_at_rest
   share = @blend.add(elapsed)
   if is_teaching {
     change = lesson(@rotation.inverse().rotate(error), share, elapsed, settings)

@@ -55,3 +55,14 @@ pub fn Robot.time_at_rest(edit self, span: Duration, rate: Vector = still) -> Du
 
   total
 }
+
+// How far the bias is from the truth, on its worst axis.
+pub fn Robot.bias_error(self) -> F64 { (@rig.filter.bias() - @rig.bias).max_abs_component() }
+
+pub fn Robot.has_right_bias(self) -> Bool { @bias_error() <= 0.001 }
+
+// Drives on for one sample, which ends any rest.
+pub fn Robot.nudge(edit self) {
+  sample = Sample { ..@next_sample(), moving: true }
+  expect not @rig.filter.update(sample).at_rest
+}
