@@ -8,7 +8,7 @@ must only panic explicitly
 import ./dispute { Side }
 import ./geometry { is_readable, is_unit, is_within, renormalized, up_of }
 import ./heading { Heading, is_swung_or_absent }
-import ./rest { Rest }
+import ./rest { Motion, Rest }
 import ./settings as options
 import ./tilt { Tilt, judge_gravity }
 import ./timeline { Elapsed, Timeline }
@@ -205,10 +205,13 @@ pub fn Filter.update(edit self, sample: Sample) -> Step fails Rejection {
   }
 
   @accepted += 1
-  @tilt.advance(sample.gyroscope, elapsed)
-  if @settings.rest_time is not none
-      and @rest.follow(readings_for_rest(sample, elapsed, @settings), @settings) is some(bias) {
-    @tilt.rest(bias, @settings)
+  match @judge_motion(sample, elapsed) {
+    :resting(bias) => @tilt.rest(bias, @settings)
+    :setting_off(held) => {
+      @tilt.advance(held.rate, held.span)
+      @tilt.advance(sample.gyroscope, elapsed)
+    }
+    :moving => @tilt.advance(sample.gyroscope, elapsed)
   }
 
   gravity = @tilt.correct(sample.accelerometer, elapsed, @settings)
@@ -225,10 +228,11 @@ pub fn Filter.update(edit self, sample: Sample) -> Step fails Rejection {
   }
 }
 
-// A sample's readings, or none if it rules out rest by itself.
-fn readings_for_rest(sample: Sample, elapsed: Elapsed, settings: Settings) -> Mean? {
-  if sample.moving or judge_gravity(sample.accelerometer, settings) != :used { return none }
-  Mean { span: elapsed, rate: sample.gyroscope, acceleration: sample.accelerometer }
+fn Filter.judge_motion(edit self, sample: Sample, elapsed: Elapsed) -> Motion {
+  if @settings.rest_time is none { return :moving }
+  could_rest = not sample.moving and judge_gravity(sample.accelerometer, @settings) == :used
+  readings = Mean { span: elapsed, rate: sample.gyroscope, acceleration: sample.accelerometer }
+  @rest.follow(if could_rest { readings } else { none }, @settings)
 }
 
 // Decides whether to accept a sample, and returns the time to advance by.

@@ -88,10 +88,14 @@ pub fn Heading.bias(self, tilt: Tilt, settings: Settings) -> Vector {
 pub fn Heading.advance(edit self, tilt: Tilt, elapsed: Elapsed, settings: Settings) {
   claim @time_in_doubt() <= (old self).time_in_doubt() + elapsed
 
-  // A rest shows the whole bias.
-  if tilt.is_at_rest { @extra_bias = Vector.zero() }
-  drift = (@bias(tilt, settings) - tilt.bias).dot(tilt.up())
-  @turn(-drift * elapsed.float_seconds())
+  if tilt.is_at_rest {
+    // A rest has shown the tilt all of it.
+    @extra_bias = Vector.zero()
+  } else {
+    drift = (@bias(tilt, settings) - tilt.bias).dot(tilt.up())
+    @turn(-drift * elapsed.float_seconds())
+  }
+
   @since_reading = min(@since_reading + elapsed, max(max_reading_span, settings.max_gap))
 }
 

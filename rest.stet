@@ -2,28 +2,50 @@
 // sees the compass, or what it has taught.
 import ./geometry { Vector, is_within }
 import ./settings { Settings }
-import ./stretch { Stretch, max_rate_change, mean_time }
+import ./stretch { Stretch, edge_time, max_rate_change, mean_time }
 import ./window { Mean, Window }
 
 // A slow turn becomes a rest by lasting this long, so that a wrong lesson isn't kept for good.
 const slow_turn_time = 1m
+
+pub type Motion =
+  | resting(Vector)    // It's at rest, and this is the bias.
+  | setting_off(Mean)  // Movement has just ended a rest, and may have begun in these readings.
+  | moving
 
 pub type Rest {
   stretch: Stretch? = none,
   // The latest readings from this rest and earlier ones, and their mean rate.
   lessons: Window = Window(mean_time),
   taught: Vector? = none,
+  // During a rest, the latest of the readings that it has kept from turning the orientation.
+  held: Window? = none,
 }
 
 pub fn Rest.new() -> Rest { Rest {} }
 
 // Call this after a jump in time.
-pub fn Rest.restart(edit self) { @stretch = none }
+pub fn Rest.restart(edit self) {
+  @stretch = none
+  @held = none
+}
 
-// Takes an accepted sample's readings, and returns the bias if the device is at rest. They're none
-// if the sample is marked as moving, or its gravity is left out.
-pub fn Rest.follow(edit self, readings: Mean?, settings: Settings) -> Vector? {
+// Takes an accepted sample's readings. They're none if it's marked as moving, or its gravity is
+// left out.
+pub fn Rest.follow(edit self, readings: Mean?, settings: Settings) -> Motion {
   @extend_stretch(readings, settings)
+  if readings is some(latest) and @learn_bias(settings) is some(bias) {
+    if @held is none { @held = Window(edge_time) }
+    if edit @held is some(window) { _ = window.add(latest) }
+    return :resting(bias)
+  }
+
+  held = @held.take() else return :moving
+  :setting_off(held.mean(edge_time))
+}
+
+// Returns the bias, if the stretch is a rest.
+fn Rest.learn_bias(edit self, settings: Settings) -> Vector? {
   edit stretch = @stretch else return none
   if not is_rest(stretch, @taught, settings) { return none }
   if stretch.take_lesson() is some(lesson) {

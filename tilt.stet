@@ -45,13 +45,13 @@ pub fn Tilt.without_gravity(self, acceleration: Vector, settings: Settings) -> V
   acceleration - @up() * settings.gravity
 }
 
-pub fn Tilt.advance(edit self, rate: Vector, elapsed: Elapsed) {
+pub fn Tilt.advance(edit self, rate: Vector, elapsed: Duration) {
   @is_at_rest = false
   turn = Rotation.from_rotation_vector((rate - @bias) * elapsed.float_seconds())
   @rotation = renormalized(@rotation.times(turn))
 }
 
-// Takes the bias that a rest has shown.
+// Call this in place of `advance` during a rest, with the bias that the rest has shown.
 pub fn Tilt.rest(edit self, bias: Vector, settings: Settings) {
   // It takes a check to show that a mean of readings is a number.
   if not bias.is_finite() { panic("a mean of readings is a number") }

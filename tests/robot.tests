@@ -1,5 +1,6 @@
 // A level robot with a biased gyroscope, whose filter looks for rest.
 import fusion { Filter, Sample, Settings, Step, Vector }
+import math { pi, tau }
 import random
 import vectors { vec3 }
 import ./rig { Rig, noise, still, up }
@@ -65,4 +66,15 @@ pub fn Robot.has_right_bias(self) -> Bool { @bias_error() <= 0.001 }
 pub fn Robot.nudge(edit self) {
   sample = Sample { ..@next_sample(), moving: true }
   expect not @rig.filter.update(sample).at_rest
+}
+
+// How far the heading is to the left of the truth, in degrees.
+pub fn Robot.heading_error(self) -> F64 {
+  (yaw, _, _) = @rig.filter.orientation().times(@rig.truth.inverse()).to_euler(:zyx)
+  yaw.to_degrees()
+}
+
+// How far that has moved from an earlier one, the shorter way round.
+pub fn Robot.drift_from(self, earlier: F64) -> F64 {
+  ((@heading_error() - earlier + 180.0).floor_mod(360.0) - 180.0).abs()
 }
