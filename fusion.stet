@@ -224,7 +224,7 @@ pub fn Filter.update(edit self, sample: Sample) -> Step fails Rejection {
     gravity,
     compass,
     alignment: @alignment(),
-    at_rest: @tilt.is_at_rest,
+    at_rest: @tilt.is_at_rest(),
   }
 }
 

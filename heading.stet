@@ -88,7 +88,7 @@ pub fn Heading.bias(self, tilt: Tilt, settings: Settings) -> Vector {
 pub fn Heading.advance(edit self, tilt: Tilt, elapsed: Elapsed, settings: Settings) {
   claim @time_in_doubt() <= (old self).time_in_doubt() + elapsed
 
-  if tilt.is_at_rest {
+  if tilt.is_at_rest() {
     // A rest has shown the tilt all of it.
     @extra_bias = Vector.zero()
   } else {
@@ -164,7 +164,7 @@ pub fn Heading.correct(edit self, compass: Vector?, tilt: Tilt, settings: Settin
   if is_settled and not @dispute.admit(error, elapsed, settings) { return :wrong_heading }
 
   share = @blend.add(elapsed)
-  if is_settled and not tilt.is_at_rest {
+  if is_settled and not tilt.is_at_rest() {
     change = lesson(tilt.up() * error, share, elapsed, settings)
     @extra_bias = limited(@bias(tilt, settings) + change, settings) - tilt.bias
   }

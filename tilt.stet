@@ -3,7 +3,8 @@ import vectors { vec3 }
 import ./bias { lesson, limited }
 import ./blend { Blend }
 import ./geometry {
-  Rotation, Vector, is_readable, is_unit, is_within, max_reading, renormalized, world_up,
+  Rotation, Vector, is_readable, is_unit, is_within, max_reading, renormalized, turned_on_level,
+  world_up,
 }
 import ./settings { Settings }
 import ./timeline { Elapsed }
@@ -16,7 +17,8 @@ pub type Tilt {
   pub readonly rotation: Rotation = Rotation.identity(),
   // The gyroscope's bias, as far as gravity or a rest has shown it.
   pub readonly bias: Vector,
-  pub readonly is_at_rest: Bool = false,
+  // During a rest, the rotation that it began with.
+  parked: Rotation? = none,
   blend: Blend,
 }
   claim is_unit(@rotation)
@@ -27,6 +29,8 @@ pub fn Tilt.new(settings: Settings) -> Tilt {
 }
 
 pub fn Tilt.is_known(self) -> Bool { @blend.has_started() }
+
+pub fn Tilt.is_at_rest(self) -> Bool { @parked is not none }
 
 // Has the next trustworthy reading set the tilt outright.
 pub fn Tilt.restart(edit self) { @blend.restart() }
@@ -46,7 +50,7 @@ pub fn Tilt.without_gravity(self, acceleration: Vector, settings: Settings) -> V
 }
 
 pub fn Tilt.advance(edit self, rate: Vector, elapsed: Duration) {
-  @is_at_rest = false
+  @parked = none
   turn = Rotation.from_rotation_vector((rate - @bias) * elapsed.float_seconds())
   @rotation = renormalized(@rotation.times(turn))
 }
@@ -56,7 +60,7 @@ pub fn Tilt.rest(edit self, bias: Vector, settings: Settings) {
   // It takes a check to show that a mean of readings is a number.
   if not bias.is_finite() { panic("a mean of readings is a number") }
   @bias = limited(bias, settings)
-  @is_at_rest = true
+  @parked = @parked else @rotation
 }
 
 // Nudges the tilt toward the measured acceleration, if that looks like gravity alone.
@@ -72,7 +76,7 @@ pub fn Tilt.correct(
   if verdict != :used { return verdict }
 
   error = turn_to_up(@rotation.rotate(acceleration))
-  is_teaching = @blend.is_settled() and not @is_at_rest
+  is_teaching = @blend.is_settled() and not @is_at_rest()
   share = @blend.add(elapsed)
   if is_teaching {
     change = lesson(@rotation.inverse().rotate(error), share, elapsed, settings)
@@ -80,7 +84,19 @@ pub fn Tilt.correct(
   }
 
   @rotation = renormalized(Rotation.from_rotation_vector(error * share).times(@rotation))
+
+  // Corrections that go round in a circle, as a vibration's can, add up to a turn on the level.
+  if @parked is some(start) {
+    @rotation = turned_on_level(@rotation, -level_turn(start, @rotation))
+  }
+
   :used
+}
+
+// How much of the turn from one rotation to another is about the world's vertical, in radians.
+fn level_turn(from: Rotation, to: Rotation) -> F64 {
+  [_, _, z, w] = to.times(from.inverse()).parts
+  2.0 * z.atan2(w)
 }
 
 pub fn judge_gravity(acceleration: Vector, settings: Settings) -> GravityUse {

@@ -1,7 +1,8 @@
 // How a rest holds the heading, and what's made up when it ends.
 import fusion { Sample }
+import math { tau }
 import vectors { vec3 }
-import ./rig { degrees_apart, earth, g, pose, up }
+import ./rig { degrees_apart, earth, g, pose, still, up }
 import ./robot { Robot }
 
 // Its bias is learned and its tilt has settled, and it has been at rest for a while.
@@ -77,4 +78,22 @@ test "a jump in time makes up nothing, and keeps the bias" {
   expect robot.step() fails :time_jump
   expect degrees_apart(robot.run(1s).orientation, orientation) < 1e-6
   expect robot.rig.filter.bias() == bias
+}
+
+// An engine with an unbalanced mass shakes it this way. Each correction is about a level axis, but
+// corrections that go round in a circle add up to a turn about the vertical.
+test "a vibration that goes round in a circle doesn't turn the heading" {
+  var robot = parked_robot()
+  before = robot.heading_error()
+  hertz = each(1.0, -5.0)
+  while robot.now() < 660.0 {
+    phase = tau * hertz * robot.now()
+    robot.rig.push = vec3(phase.cos(), phase.sin(), 0.0) * min((robot.now() - 60.0) / 100.0, 0.4)
+    expect robot.step().at_rest
+  }
+
+  // The estimate wobbles a little with the vibration, and nothing is left once that stops.
+  expect robot.drift_from(before) < 0.01
+  robot.rig.push = still
+  expect robot.time_at_rest(1m) == 1m and robot.drift_from(before) < 1e-6
 }
