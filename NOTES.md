@@ -59,3 +59,4 @@
 - What rests have taught is kept apart from the bias, so what gravity and the compass teach between rests doesn't change which stretches are slow turns.
 - Only a turn that the rest held back is made up, so a rest of under a second makes up less. A jump in time makes up nothing.
 - What the heading drifted during the wait for a rest isn't undone.
+- A slow turn that's taken for a rest still counts toward a quarter turn in a field, for rule 10. It's measured by the bias from before that rest.

@@ -32,6 +32,8 @@ pub type FieldWatch {
   candidate: Candidate? = none,
   memory: Memory = Memory(),
   turns: TurnWatch = TurnWatch(),
+  // In radians, how far the gyroscope has turned on the level while rests held the orientation.
+  held_turn: F64 = 0.0,
 }
 
 // A run of readings that, apart from strays, agree with each other but not with the expected field.
@@ -72,6 +74,16 @@ pub fn FieldWatch.allow_for(edit self, correction: F64) {
   }
 }
 
+// Call this when a rest keeps the gyroscope from turning the orientation. The rest may really be a
+// slow turn, which has to count toward a quarter turn like any other.
+pub fn FieldWatch.note_held_turn(edit self, angle: F64) { @held_turn += angle }
+
+// How the device would lie if rests hadn't held it.
+fn FieldWatch.unheld(self, rotation: Rotation) -> Rotation {
+  if @held_turn == 0.0 { return rotation }
+  Rotation.from_rotation_vector(world_up * @held_turn).times(rotation)
+}
+
 // Looks for a quarter turn in the expected field. The reading is in the device's axes.
 pub fn FieldWatch.follow_turn(
   edit self,
@@ -81,7 +93,7 @@ pub fn FieldWatch.follow_turn(
   settings: Settings,
 ) {
   if settings.local_field is not none { return }
-  if @turns.follow(compass, tilt, elapsed, settings) is some(field) {
+  if @turns.follow(compass, @unheld(tilt), elapsed, settings) is some(field) {
     @memory.note_turn(field, settings)
   }
 }
@@ -120,7 +132,7 @@ pub fn FieldWatch.check(
   @memory.count(field, elapsed, settings)
   is_expected = verdict == :expected
   candidate = if @candidate is some(run) and run.can_take(reading, is_expected, settings) {
-    run.extended(reading, is_expected, orientation, elapsed, settings)
+    run.extended(reading, is_expected, @pose(orientation, reading), elapsed, settings)
   } else if is_expected {
     @drop_candidate(settings)
     return verdict
@@ -130,7 +142,7 @@ pub fn FieldWatch.check(
     return verdict
   } else {
     @drop_candidate(settings)
-    Candidate { mean: field, total: reading, first_pose: Pose(orientation, reading) }
+    Candidate { mean: field, total: reading, first_pose: @pose(orientation, reading) }
   }
 
   // The reading that ends the wait sets the heading, so it mustn't be a stray. One of those could
@@ -216,11 +228,11 @@ fn Candidate.extended(
   self,
   reading: Vector,
   is_expected: Bool,
-  orientation: Rotation,
+  pose: Pose,
   elapsed: Elapsed,
   settings: Settings,
 ) -> Candidate {
-  turned = @first_pose.turn_to(Pose(orientation, reading))
+  turned = @first_pose.turn_to(pose)
   count = @count + 1.0
   Candidate {
     ..self,
@@ -235,8 +247,8 @@ fn Candidate.extended(
   }
 }
 
-fn Pose.new(orientation: Rotation, reading: Vector) -> Pose {
-  Pose { by_gyroscope: orientation, by_compass: by_compass(orientation, reading) }
+fn FieldWatch.pose(self, orientation: Rotation, reading: Vector) -> Pose {
+  Pose { by_gyroscope: @unheld(orientation), by_compass: by_compass(orientation, reading) }
 }
 
 // How far both sensors agree that the device has turned. A gyroscope alone may only have drifted,

@@ -206,7 +206,10 @@ pub fn Filter.update(edit self, sample: Sample) -> Step fails Rejection {
 
   @accepted += 1
   match @judge_motion(sample, elapsed) {
-    :resting(bias) => @tilt.rest(bias, @settings)
+    :resting(bias) => {
+      @heading.note_rest(sample.gyroscope, @tilt, elapsed, @settings)
+      @tilt.rest(bias, @settings)
+    }
     :setting_off(held) => {
       @tilt.advance(held.rate, held.span)
       @tilt.advance(sample.gyroscope, elapsed)

@@ -51,6 +51,8 @@ pub type Heading {
   since_reading: Elapsed = 0s,
   // How a field that looks like the Earth's has disagreed with the heading.
   dispute: Dispute = Dispute(),
+  // The whole bias as it was when the latest rest began.
+  bias_before_rest: Vector = Vector.zero(),
 }
   claim is_within(@extra_bias, max_extra_bias)
 
@@ -97,6 +99,19 @@ pub fn Heading.advance(edit self, tilt: Tilt, elapsed: Elapsed, settings: Settin
   }
 
   @since_reading = min(@since_reading + elapsed, max(max_reading_span, settings.max_gap))
+}
+
+// Call this for each sample of a rest, before the tilt is told of it. If the rest is really a slow
+// turn, its own bias hides that, so the turn is measured by the one from before.
+pub fn Heading.note_rest(
+  edit self,
+  rate: Vector,
+  tilt: Tilt,
+  elapsed: Elapsed,
+  settings: Settings,
+) {
+  if not tilt.is_at_rest() { @bias_before_rest = @bias(tilt, settings) }
+  @watch.note_held_turn((rate - @bias_before_rest).dot(tilt.up()) * elapsed.float_seconds())
 }
 
 // Call this when gravity has been used. Gravity learns the level part of the bias for itself, so

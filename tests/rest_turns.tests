@@ -1,0 +1,45 @@
+// A slow turn that's taken for a rest still shows which field is the Earth's.
+import fusion { Vector }
+import vectors { vec3 }
+import ./noisy_rig { Place, swung }
+import ./rig { up }
+import ./robot { Robot, each_robot }
+
+const clean = Place.temperate.field
+const steel: Vector = vec3(-12.0, 20.0, -53.0)
+
+fn Robot.stay(edit self, span: Duration, field: Vector, rate: F64 = 0.0) -> Bool {
+  @rig.field = field
+  @run(span, up * rate).compass == :used
+}
+
+// Turns by about 110 degrees, and is taken to be at rest for nearly all of it.
+fn Robot.turn_slowly(edit self, field: Vector) {
+  (span, rate) = each((40s, 0.05), (4m, -0.008))
+  @rig.field = field
+  expect @time_at_rest(span, up * rate) > span - 4s
+}
+
+test "after a slow quarter turn in the clean field, it comes back with no other" {
+  var robot = each_robot()
+  robot.turn_slowly(clean)
+  expect robot.stay(15s, steel, 0.3)
+  expect robot.stay(15s, clean)
+}
+
+test "a slow quarter turn confirms the clean field, after a start beside steel" {
+  var robot = each_robot()
+  robot.is_marked = true
+  expect robot.stay(2s, steel)
+  robot.is_marked = false
+  robot.turn_slowly(clean)
+  expect robot.stay(10ms, clean)
+}
+
+test "a disturbance that swings round a parked device is no turn" {
+  var robot = each_robot()
+  robot.is_marked = true
+  expect robot.stay(3m, clean)
+  robot.is_marked = false
+  for degrees in 0..360 { expect not robot.stay(1s, swung(steel * 1.2, degrees)) }
+}
