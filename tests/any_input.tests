@@ -86,6 +86,24 @@ test "the extremes of the settings don't break the rules" {
   check_rules(settings, [calm, calm, calm, calm, wild, wild, calm, wild, calm])
 }
 
+test "the extremes of the settings don't break the rules at rest" (events: List<Event>) {
+  gravity: Strength = each(1e-9, 1e9)
+  settings = Settings {
+    max_gap: each(1s, 24h),
+    gravity,
+    gravity_tolerance: 0.99,
+    tilt_time: each(1us, 24h),
+    max_bias: 1e9,
+    rest_time: 3s,
+    rest_gyroscope_noise: 1e9,
+    rest_accelerometer_noise: 0.99,
+  }
+
+  calm = Event { wait: :longest, gyroscope: :usual, accelerometer: :usual, compass: :usual }
+  wild = Event { ..calm, gyroscope: :extreme(true, false, true) }
+  for parked in [calm, wild] { check_rules(settings, List.filled(6, parked) + events) }
+}
+
 test "good readings bring the filter back from any history" (events: List<Event>) {
   var rig = Rig { field: earth, period: 250ms }
   for event in events {

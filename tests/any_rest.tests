@@ -1,0 +1,109 @@
+// The rules of rest that have to hold on any journey.
+import fusion { Filter, Rotation, Sample, Settings }
+import random
+import vectors { vec3 }
+import ./noisy_rig { Bias, Degrees, Pace, Place, swung }
+import ./rig { pose, still, up }
+import ./robot { Robot }
+
+// Half of these park, so that most journeys have rests in them.
+type Leg { action: Action?, tenths: Int where 1 <= it <= 80, compass: Compass }
+type Action = turning(i8) | rolling(i8) | marked | pushed(i8) | corrupt | paused | set_back
+type Compass = absent | clean | swung_by(Degrees) | magnet | unreadable
+type RestSeconds = Int where 3 <= it <= 6
+
+fn Robot.sample_for(edit self, leg: Leg, is_first: Bool) -> Sample {
+  clean = Place.temperate.field
+  @rig.field = match leg.compass {
+    :absent => none
+    :clean => clean
+    :swung_by(degrees) => swung(clean, degrees)
+    :magnet => vec3(60.0, 0.0, -80.0)
+    :unreadable => clean * F64.nan()
+  }
+
+  var rate = still
+  (@is_marked, @rig.push) = (false, still)
+  action = leg.action else return @next_sample()
+  match action {
+    :turning(pace) => rate = @rig.sensed(up) * (F64(pace) / 500.0)
+    :rolling(pace) => rate.x = F64(pace) / 500.0
+    :marked => @is_marked = true
+    :pushed(strength) => @rig.push = vec3(0.0, 0.6, 0.8) * (F64(strength) / 20.0)
+    :corrupt => return Sample { ..@next_sample(), gyroscope: up * F64.nan(), moving: true }
+    :paused => if is_first { @rig.time += 1m }
+    :set_back => if is_first { @rig.time -= 1m }
+  }
+
+  @next_sample(rate)
+}
+
+fn journey(legs: [Leg], pace: Pace, bias: Bias, seed: u64?) -> List<Sample> {
+  var robot = Robot { rng: seed.map(number => random.new(number)) }, samples = List<Sample>()
+  robot.rig.period = pace.period
+  robot.rig.bias.z = F64(bias) / 1000.0
+  robot.rig.truth = pose(20.0, F64(bias), 0.0)
+  for leg in legs {
+    for count in 0..100ms * leg.tenths / pace.period {
+      samples.push(robot.sample_for(leg, count == 0))
+    }
+  }
+
+  samples
+}
+
+// How far a device has turned about the vertical, in radians.
+fn turned(from: Rotation, to: Rotation) -> F64 {
+  to.times(from.inverse()).to_rotation_vector().z.abs()
+}
+
+test "on any journey, a rest waits for rest_time, holds the heading and ignores the compass" (
+  legs: [Leg; 8],
+  pace: Pace,
+  bias: Bias,
+  seed: u64?,
+  seconds: RestSeconds,
+) {
+  settings = Settings { rest_time: 1s * seconds, max_bias: 0.05 }
+  var sighted = Filter(settings), blind = Filter(settings)
+  var unquiet = 0s, last: Duration? = none, parked: Rotation? = none
+  for sample in journey(legs, pace, bias, seed) {
+    seen = sighted.update(sample) catch _ { none }
+    step = blind.update(Sample { ..sample, compass: none }) catch _ { continue }
+    expect seen?.at_rest == step.at_rest and sighted.up() == blind.up()
+    expect sighted.bias().max_abs_component() <= 0.05
+
+    follows_on = last is some(time) and 0s < sample.time - time <= 1s
+    last = sample.time
+    if sample.moving or step.gravity != :used or not follows_on { unquiet = sample.time }
+    parked = if step.at_rest { parked else step.orientation } else { none }
+    start = parked else continue
+    expect sample.time - unquiet >= 1s * seconds
+    expect sighted.bias() == blind.bias()
+
+    // A rest begins one correction before its first step, which tips what counts as level.
+    expect turned(start, step.orientation) < 1e-3
+  }
+}
+
+test "after any journey, a parked device comes to rest and has the right bias" (
+  legs: [Leg; 8],
+  bias: Bias,
+) {
+  var robot = Robot {}
+  for sample in journey(legs, :slow, bias, none) {
+    _ = robot.rig.filter.update(sample) catch _ { continue }
+  }
+
+  (robot.rig.time, robot.rig.period) = (1h, 100ms)
+  _ = robot.step() catch _ {}
+  expect robot.run(61s).at_rest and robot.bias_error() < 1e-12
+}
+
+test "with no rest_time, marks change nothing" (legs: [Leg; 4], bias: Bias, seed: u64?) {
+  var marked = Filter(), plain = Filter()
+  for sample in journey(legs, :slow, bias, seed) {
+    step = marked.update(sample) catch _ { none }
+    expect step == (plain.update(Sample { ..sample, moving: false }) catch _ { none })
+  }
+}
