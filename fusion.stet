@@ -93,6 +93,7 @@ pub type Filter {
   claim if @settings.local_field is not none {
     identical(@heading.expected_field(), @settings.local_field)
   }
+  claim if @settings.rest_time is none { @rest.held_back() is none }
   claim if @timeline.unconfirmed_jump is some(jump) {
     @timeline.last_accepted is some(last) and (jump - last).abs() > @settings.max_gap
   }
@@ -152,17 +153,35 @@ pub fn Filter.update(edit self, sample: Sample) -> Step fails Rejection {
     (result.gravity == :used) == is_near_gravity(sample.accelerometer, @settings)
   }
 
-  // Without gravity, the tilt is as the gyroscope turned it. With neither reference, nothing is
-  // learned.
+  // Without gravity, the tilt is as the gyroscope turned it, counting what a rest had held back.
+  // With neither reference, nothing is learned.
   spec span = time_covered(last, sample.time, old @settings)
   spec turn = measured_turn(sample.gyroscope, old @tilt.bias, span)
+  spec owed = if span > 0s { (old @rest).held_back() } else { none }
   claim if succeeds and result.gravity != :used {
-    identical(@tilt.rotation, renormalized((old @tilt.rotation).times(turn)))
+    identical(@tilt.rotation, renormalized(made_up(old @tilt, owed).times(turn)))
       and identical(@tilt.bias, old @tilt.bias)
   }
 
   claim if succeeds and result.gravity != :used and result.compass != :used {
     identical(@bias(), (old self).bias())
+  }
+
+  // Only a rest holds anything back.
+  claim if succeeds { (@rest.held_back() is not none) == result.at_rest }
+  claim if succeeds { result.at_rest == @tilt.is_at_rest() }
+
+  // At rest, the compass has no part in the bias.
+  claim if succeeds and result.at_rest { @heading.adds_no_bias() }
+
+  // A rest takes rest_time of samples that follow on, are unmarked and have their gravity used.
+  claim if succeeds and result.at_rest {
+    @settings.rest_time is some(wait) and @rest.quiet_time() >= wait
+  }
+
+  claim if succeeds and @settings.rest_time is not none {
+    is_quiet = span > 0s and not sample.moving and result.gravity == :used
+    @rest.quiet_time() <= if is_quiet { (old @rest).quiet_time() + span } else { 0s }
   }
 
   // A swing's reading is left out until recovery_time is up. It's judged by the orientation that
@@ -196,6 +215,10 @@ pub fn Filter.update(edit self, sample: Sample) -> Step fails Rejection {
 
   // A reference that was used is reported in the alignment.
   claim if succeeds { result.alignment == @alignment() }
+  claim if succeeds and result.compass != :used {
+    @heading.is_known() == (span > 0s and (old @heading).is_known())
+  }
+
   claim if succeeds and result.gravity == :used { result.alignment != :nothing }
   claim if succeeds and result.compass == :used { result.alignment == :tilt_and_heading }
 
@@ -205,18 +228,12 @@ pub fn Filter.update(edit self, sample: Sample) -> Step fails Rejection {
   }
 
   @accepted += 1
-  match @judge_motion(sample, elapsed) {
-    :resting(bias) => {
-      @heading.note_rest(sample.gyroscope, @tilt, elapsed, @settings)
-      @tilt.rest(bias, @settings)
-    }
-    :setting_off(held) => {
-      @tilt.advance(held.rate, held.span)
-      @tilt.advance(sample.gyroscope, elapsed)
-    }
-    :moving => @tilt.advance(sample.gyroscope, elapsed)
+  motion = @rest.follow(readings_for_rest(sample, elapsed, @settings), @settings)
+  if motion is :resting(_) {
+    @heading.note_rest(sample.gyroscope, @tilt, elapsed, @settings)
   }
 
+  @tilt.follow(motion, sample.gyroscope, elapsed, @settings)
   gravity = @tilt.correct(sample.accelerometer, elapsed, @settings)
   @heading.advance(@tilt, elapsed, @settings)
   if gravity == :used { @heading.yield_to_gravity(@tilt, elapsed, @settings) }
@@ -231,11 +248,11 @@ pub fn Filter.update(edit self, sample: Sample) -> Step fails Rejection {
   }
 }
 
-fn Filter.judge_motion(edit self, sample: Sample, elapsed: Elapsed) -> Motion {
-  if @settings.rest_time is none { return :moving }
-  could_rest = not sample.moving and judge_gravity(sample.accelerometer, @settings) == :used
-  readings = Mean { span: elapsed, rate: sample.gyroscope, acceleration: sample.accelerometer }
-  @rest.follow(if could_rest { readings } else { none }, @settings)
+// A sample's readings, or none if it can't be part of a rest.
+fn readings_for_rest(sample: Sample, elapsed: Elapsed, settings: Settings) -> Mean? {
+  if settings.rest_time is none or sample.moving { return none }
+  if judge_gravity(sample.accelerometer, settings) != :used { return none }
+  Mean { span: elapsed, rate: sample.gyroscope, acceleration: sample.accelerometer }
 }
 
 // Decides whether to accept a sample, and returns the time to advance by.
@@ -306,6 +323,12 @@ spec fn measured_turn(rate: Vector, bias: Vector, span: Duration) -> Rotation {
   Rotation.from_rotation_vector((rate - bias) * span.float_seconds())
 }
 
+// A tilt's rotation, once it has made the turn of any readings that a rest held back.
+spec fn made_up(tilt: Tilt, owed: Mean?) -> Rotation {
+  held = owed else return tilt.rotation
+  renormalized(tilt.rotation.times(measured_turn(held.rate, tilt.bias, held.span)))
+}
+
 // Whether two filters are the same apart from what a compass has told them.
 internal spec fn Filter.differs_only_in_heading(self, other: Filter) -> Bool {
   identical(self, Filter { ..other, heading: @heading })
@@ -326,6 +349,23 @@ internal spec fn Filter.can_resist(self, side: Side, spent: Duration) -> Bool {
 internal spec fn Filter.time_until(self, sample: Sample) -> Duration? {
   last = @timeline.last_accepted else return none
   if follows(last, sample.time, @settings) { sample.time - last } else { none }
+}
+
+// Whether the stretch of quiet samples, if there is one, began no earlier than `start`.
+internal spec fn Filter.has_been_quiet_at_most_since(self, start: Duration) -> Bool {
+  last = @timeline.last_accepted else return true
+  @rest.quiet_time() <= last - start
+}
+
+// The orientation that the latest sample would have given with no compass reading.
+internal spec fn Filter.coasted_from(
+  self,
+  before: Filter,
+  span: Duration,
+  gravity: GravityUse,
+) -> Rotation {
+  elapsed = Elapsed.of(span) else 0s
+  before.heading.coasted(@tilt, elapsed, gravity, @settings).apply_to(@tilt)
 }
 
 internal spec fn Filter.given_settings(self) -> Settings { @settings }

@@ -117,6 +117,7 @@ pub fn Heading.note_rest(
 // Call this when gravity has been used. Gravity learns the level part of the bias for itself, so
 // that part fades from here at the same pace, or it would be counted twice.
 pub fn Heading.yield_to_gravity(edit self, tilt: Tilt, elapsed: Elapsed, settings: Settings) {
+  if tilt.is_at_rest() { return }
   up = tilt.up()
   level = @extra_bias - up * @extra_bias.dot(up)
   @extra_bias -= level * (elapsed.float_seconds() / (settings.bias_time + elapsed).float_seconds())
@@ -128,6 +129,8 @@ pub fn Heading.correct(edit self, compass: Vector?, tilt: Tilt, settings: Settin
   claim if result != :used {
     @has_same_estimate(old self) and identical(@blend, old @blend)
   }
+
+  claim if tilt.is_at_rest() { identical(@extra_bias, old @extra_bias) }
 
   // A reading is only used if it's near the expected field, in the axes of the orientation so far.
   claim if result == :used {
@@ -196,6 +199,8 @@ fn Heading.turn(edit self, angle: F64) { @angle = (@angle + angle).floor_mod(2.0
 // The definitions below are only for claims.
 
 pub spec fn Heading.expected_field(self) -> Field? { @watch.expected }
+
+pub spec fn Heading.adds_no_bias(self) -> Bool { identical(@extra_bias, Vector.zero()) }
 
 // Whether a reading in the world's axes has a direction, and is within all three tolerances.
 spec fn is_clean(world: Vector, expected: Field?, settings: Settings) -> Bool {

@@ -5,8 +5,9 @@ import ./geometry { is_readable }
 import ./heading { is_swung_or_absent }
 
 // Runs two filters side by side, and hides the compass from one. After any history, they give the
-// same tilt and linear acceleration for the next sample, bit for bit. `Filter.orientation` claims
-// to have that tilt too.
+// same tilt and linear acceleration for the next sample, bit for bit, and agree on whether the
+// device is at rest. If it is, they have the same bias. `Filter.orientation` claims to have that
+// tilt too.
 pub fn compass_never_changes_tilt(
   settings: Settings,
   history: [Sample],
@@ -27,6 +28,8 @@ pub fn compass_never_changes_tilt(
   proof_only(
     identical(sighted.up(), blind.up())
       and identical(a?.linear_acceleration, b?.linear_acceleration)
+      and a?.at_rest == b?.at_rest
+      and (if is_at_rest(a) { identical(sighted.bias(), blind.bias()) })
   )
 }
 
@@ -36,8 +39,7 @@ pub fn unused_compass_corrects_nothing(filter: Filter, sample: Sample) -> ProofO
   claim result
 
   var sighted = copy filter, blind = copy filter
-  step = step_or_none(edit sighted, sample)
-  _ = step_or_none(edit blind, Sample { ..sample, compass: none })
+  (step, _) = step_both(edit sighted, edit blind, sample)
   a = (sighted.orientation(), sighted.bias(), sighted.alignment())
   b = (blind.orientation(), blind.bias(), blind.alignment())
   proof_only(if step?.compass != :used { identical(a, b) })
@@ -106,12 +108,62 @@ pub fn short_swing_never_drags_heading(
   proof_only(if is_short_swing { identical(a, b) })
 }
 
+// After any history, a device isn't at rest until rest_time has passed since the first sample, the
+// latest jump in time, and the last accepted sample that was marked or had its gravity left out.
+pub fn rest_waits_for_rest_time(settings: Settings, samples: [Sample]) -> ProofOnly<Bool> {
+  claim result
+
+  spec var since = 0s
+  spec var was_early = false
+  var filter = Filter(settings)
+  for sample in samples {
+    invariant not was_early and identical(filter.given_settings(), settings)
+    invariant if settings.rest_time is not none { filter.has_been_quiet_at_most_since(since) }
+
+    spec follows_on = filter.time_until(sample) is not none
+    if step_or_none(edit filter, sample) is some(step) {
+      spec since = if sample.moving or step.gravity != :used or not follows_on {
+        sample.time
+      } else {
+        since
+      }
+
+      spec has_waited = settings.rest_time is some(wait) and sample.time - since >= wait
+      spec was_early = step.at_rest and not has_waited
+    }
+  }
+
+  proof_only(not was_early)
+}
+
+// Any two rates that leave the device at rest give the same orientation, bit for bit.
+pub fn gyroscope_turns_nothing_at_rest(
+  filter: Filter,
+  sample: Sample,
+  other: Vector,
+) -> ProofOnly<Bool> {
+  claim result
+
+  var first = copy filter, second = copy filter
+  a = step_or_none(edit first, Sample { ..sample, compass: none })
+  b = step_or_none(edit second, Sample { ..sample, gyroscope: other, compass: none })
+  proof_only(if is_at_rest(a) and is_at_rest(b) { identical(a?.orientation, b?.orientation) })
+}
+
 // Feeds a sample to two filters, and hides its compass reading from one.
 fn step_both(edit sighted: Filter, edit blind: Filter, sample: Sample) -> (Step?, Step?) {
   spec did_agree = (old sighted).has_same_estimate(old blind)
   claim if did_agree { sighted.differs_only_in_heading(blind) }
   claim if did_agree { (result.0 is none) == (result.1 is none) }
   claim if did_agree and result.0?.compass != :used { sighted.has_same_estimate(blind) }
+  claim if identical(old sighted, old blind) and result.0?.compass != :used {
+    sighted.alignment() == blind.alignment()
+  }
+
+  claim if did_agree and result.1 is some(step) and (old blind).time_until(sample) is some(span) {
+    result.0?.gravity == step.gravity
+      and identical(step.orientation, sighted.coasted_from(old sighted, span, step.gravity))
+  }
 
   a = step_or_none(edit sighted, sample)
   (a, step_or_none(edit blind, Sample { ..sample, compass: none }))
@@ -122,6 +174,8 @@ spec fn is_empty(reading: Vector) -> Bool {
 }
 
 spec fn left_out_gravity(step: Step?) -> Bool { step is some(taken) and taken.gravity != :used }
+
+spec fn is_at_rest(step: Step?) -> Bool { step is some(taken) and taken.at_rest }
 
 fn step_or_none(edit filter: Filter, sample: Sample) -> Step? {
   filter.update(sample) catch _ { none }

@@ -30,8 +30,7 @@ pub fn Rest.restart(edit self) {
   @held = none
 }
 
-// Takes an accepted sample's readings. They're none if it's marked as moving, or its gravity is
-// left out.
+// Takes an accepted sample's readings. They're none if it can't be part of a rest.
 pub fn Rest.follow(edit self, readings: Mean?, settings: Settings) -> Motion {
   @extend_stretch(readings, settings)
   if readings is some(latest) and @learn_bias(settings) is some(bias) {
@@ -72,4 +71,14 @@ fn is_rest(stretch: Stretch, taught: Vector?, settings: Settings) -> Bool {
   stretch.age >= rest_time
     and is_within(rate, settings.max_bias)
     and (not is_slow_turn or stretch.age >= slow_turn_time)
+}
+
+// The definitions below are only for claims.
+
+pub spec fn Rest.quiet_time(self) -> Duration { max(@stretch?.age else 0s, 0s) }
+
+// The readings that would be made up if movement ended a rest now.
+pub spec fn Rest.held_back(self) -> Mean? {
+  held = try @held
+  held.mean(1s)
 }

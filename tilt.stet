@@ -6,6 +6,7 @@ import ./geometry {
   Rotation, Vector, is_readable, is_unit, is_within, max_reading, renormalized, turned_on_level,
   world_up,
 }
+import ./rest { Motion }
 import ./settings { Settings }
 import ./timeline { Elapsed }
 
@@ -49,14 +50,27 @@ pub fn Tilt.without_gravity(self, acceleration: Vector, settings: Settings) -> V
   acceleration - @up() * settings.gravity
 }
 
-pub fn Tilt.advance(edit self, rate: Vector, elapsed: Duration) {
+// Turns by a sample's rate, unless the device is at rest.
+pub fn Tilt.follow(edit self, motion: Motion, rate: Vector, elapsed: Elapsed, settings: Settings) {
+  claim if is_within(old @bias, settings.max_bias) { is_within(@bias, settings.max_bias) }
+
+  match motion {
+    :resting(bias) => @rest(bias, settings)
+    :setting_off(held) => {
+      @advance(held.rate, held.span)
+      @advance(rate, elapsed)
+    }
+    :moving => @advance(rate, elapsed)
+  }
+}
+
+fn Tilt.advance(edit self, rate: Vector, elapsed: Duration) {
   @parked = none
   turn = Rotation.from_rotation_vector((rate - @bias) * elapsed.float_seconds())
   @rotation = renormalized(@rotation.times(turn))
 }
 
-// Call this in place of `advance` during a rest, with the bias that the rest has shown.
-pub fn Tilt.rest(edit self, bias: Vector, settings: Settings) {
+fn Tilt.rest(edit self, bias: Vector, settings: Settings) {
   // It takes a check to show that a mean of readings is a number.
   if not bias.is_finite() { panic("a mean of readings is a number") }
   @bias = limited(bias, settings)
@@ -71,6 +85,7 @@ pub fn Tilt.correct(
   settings: Settings,
 ) -> GravityUse {
   claim if result != :used { identical(self, old self) }
+  claim if is_within(old @bias, settings.max_bias) { is_within(@bias, settings.max_bias) }
 
   verdict = judge_gravity(acceleration, settings)
   if verdict != :used { return verdict }
