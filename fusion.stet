@@ -8,7 +8,7 @@ must only panic explicitly
 import ./dispute { Side }
 import ./geometry { is_readable, is_unit, is_within, renormalized, up_of }
 import ./heading { Heading, is_swung_or_absent }
-import ./rest { Motion, Rest }
+import ./rest { Rest }
 import ./settings as options
 import ./tilt { Tilt, judge_gravity }
 import ./timeline { Elapsed, Timeline }

@@ -117,6 +117,7 @@ pub fn Heading.note_rest(
 // Call this when gravity has been used. Gravity learns the level part of the bias for itself, so
 // that part fades from here at the same pace, or it would be counted twice.
 pub fn Heading.yield_to_gravity(edit self, tilt: Tilt, elapsed: Elapsed, settings: Settings) {
+  // A rest leaves nothing to fade.
   if tilt.is_at_rest() { return }
   up = tilt.up()
   level = @extra_bias - up * @extra_bias.dot(up)

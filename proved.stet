@@ -117,7 +117,6 @@ pub fn rest_waits_for_rest_time(settings: Settings, samples: [Sample]) -> ProofO
   spec var was_early = false
   var filter = Filter(settings)
   for sample in samples {
-    invariant not was_early and identical(filter.given_settings(), settings)
     invariant if settings.rest_time is not none { filter.has_been_quiet_at_most_since(since) }
 
     spec follows_on = filter.time_until(sample) is not none
