@@ -2,6 +2,7 @@
 
 ## Open questions about the spec
 - Should a turn that builds up very gradually count as rest? Today it does, if its rate rises by less than about 0.002 rad/s each second, since the stretch's recent mean and the bias keep up with it, as they have to with a bias that warms up. It can then pass 0.01 rad/s after the first rest and within a minute, which the limits that were asked for don't list. README.md gives it as one more.
+- Should a slow turn that's taken for a rest count as rule 10's quarter turn? Today it does, since the rule fails otherwise. It's measured by the bias from before that rest, which has two costs. A wrong bias from an earlier rest can hide it, as an unlearned one can. And during a first rest the gyroscope still seems to drift, so a disturbance that swings 90 degrees gradually can pass for a turn.
 
 ## Rules that must always hold
 1. Whatever the compass reads, my tilt and whether I'm at rest are what they would have been with no compass.
@@ -51,7 +52,7 @@
 - Learning a new field or a new dip, or taking a field back, finds the heading afresh, unless a quarter or more of its readings passed for the old one.
 - A compass reading stands for the time since the last one, up to a second, or up to `max_gap` if that's longer. So a slower compass corrects more slowly than `heading_time` says. One that's corrupt or all zeros doesn't count as a reading.
 - The gyroscope's reading is taken as the mean rate since the last accepted sample, so the first sample turns nothing, and the one after a rejected sample covers its time too.
-- A stretch's time counts from its first sample. One that ends a stretch only by being too far from the mean, or by confirming a jump in time, is the first of the next.
+- A stretch's time counts from its first sample. One that ends a stretch is the first of the next, unless it's marked or its gravity is left out.
 - A stretch's recent mean covers its latest 10 s. The mean rate over a second is compared with the 10 s before that second, so that a turn can't hide by pulling the mean along.
 - Tilting is measured between the mean accelerations of the latest two seconds. That and the mean rate are looked at about ten times a second, from 2 s into a stretch.
 - The mean rate that's held against `max_bias`, and against what rests have taught, is the one that the stretch would teach. If it passes either during a rest, the rest ends and the stretch goes on.
@@ -59,4 +60,5 @@
 - What rests have taught is kept apart from the bias, so what gravity and the compass teach between rests doesn't change which stretches are slow turns.
 - Only a turn that the rest held back is made up, so a rest of under a second makes up less. A jump in time makes up nothing.
 - What the heading drifted during the wait for a rest isn't undone.
-- A slow turn that's taken for a rest still counts toward a quarter turn in a field, for rule 10. It's measured by the bias from before that rest.
+- During a rest, gravity's corrections never add up to a turn about the vertical, even under a vibration that goes round in a circle.
+- A magnet that the device once turned beside for a few seconds is learned if it then parks there for longer than it has ever been in the Earth's field.
