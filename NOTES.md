@@ -1,8 +1,7 @@
 # Notes
 
 ## Open questions about the spec
-- Should a turn that builds up very gradually count as rest? Today it does, if its rate rises by less than about 0.002 rad/s each second, since the stretch's recent mean and the bias keep up with it, as they have to with a bias that warms up. It can then pass 0.01 rad/s after the first rest and within a minute, which the limits that were asked for don't list. README.md gives it as one more.
-- Should a slow turn that's taken for a rest count as rule 10's quarter turn? Today it does, since the rule fails otherwise. It's measured by the bias from before that rest, which has two costs. A wrong bias from an earlier rest can hide it, as an unlearned one can. And during a first rest the gyroscope still seems to drift, so a disturbance that swings 90 degrees gradually can pass for a turn.
+- When a saturated sample ends a rest, may the rest's last second be made up on the next accepted sample? Today it is, even if that one follows a jump in time. It was asked for with the saturated sample itself, but that one is rejected, so rule 4 and SPEC.md forbid it to turn the orientation. Only a call of `orientation()` or `up()` between the two can tell.
 
 ## Rules that must always hold
 1. Whatever the compass reads, my tilt and whether I'm at rest are what they would have been with no compass.
@@ -14,14 +13,16 @@
 7. The learned bias never goes past the limit that I set.
 8. Once the field is clean, ordinary compass noise doesn't keep my heading from coming back. (With a `heading_tolerance` that's within the noise, it can drift off again.)
 9. A swing of the field that's plainly over the heading tolerance, and shorter than the recovery time, doesn't drag my heading. It stops here:
-   - It begins once the compass has been used for `heading_time`, which by default is 6 s after the start. That time starts again whenever the heading is found afresh, after a jump in time or for a new field.
+   - It begins once the compass has been used for `heading_time`, which by default is 6 s after the start. That time starts again whenever the heading is found afresh, after a jump in time or a saturated sample, or for a new field.
    - It covers the readings that are past the tolerance. A gradual swing drags the heading while it's within it, on the way out and on the way back.
    - With a noisy compass, "plainly" means that noise can't take a reading inside the tolerance, or make it point the same way as the clean field.
    - A swing's time counts from the reading before it. Two swings count as one unless the clean field between them ends the wait.
    - While the heading is wrong, it has the exceptions below.
 10. Once my device has made a quarter turn in the Earth's field, disturbances that add up to less than my time in that field never make me turn it again.
-11. It never says that it's at rest until `rest_time` has passed since the last accepted sample that I marked `moving`, or whose gravity was left out.
+11. It never says that it's at rest until `rest_time` has passed since the last accepted sample that I marked `moving`, or whose gravity was left out, or that was the first after a saturated one.
 12. While it's at rest with no compass, my heading doesn't drift.
+13. No reading at or past the `gyroscope_range` that I set ever turns my orientation or teaches my bias.
+14. After a saturated sample, no step's `alignment` says that my tilt or heading is known until its reference has been used again.
 
 ## Other rules
 - The compass doesn't reach tilt even through the bias. What it teaches is only ever applied about the vertical.
@@ -52,13 +53,16 @@
 - Learning a new field or a new dip, or taking a field back, finds the heading afresh, unless a quarter or more of its readings passed for the old one.
 - A compass reading stands for the time since the last one, up to a second, or up to `max_gap` if that's longer. So a slower compass corrects more slowly than `heading_time` says. One that's corrupt or all zeros doesn't count as a reading.
 - The gyroscope's reading is taken as the mean rate since the last accepted sample, so the first sample turns nothing, and the one after a rejected sample covers its time too.
+- After a saturated sample, only the gyroscope's reading covers the time that was missed. As with a jump in time, it adds nothing to the weight of a reference's reading, or to a field's time.
+- `Filter.alignment()` is `:nothing` from the saturated sample itself.
+- Unlike a jump in time, saturation doesn't itself end a field's wait or a stay, so a glitch doesn't undo a quarter turn or keep a field from coming back. A lost turn that makes north jump ends them as any such jump does.
 - A stretch's time counts from its first sample. One that ends a stretch is the first of the next, unless it's marked or its gravity is left out.
 - A stretch's recent mean covers its latest 10 s. The mean rate over a second is compared with the 10 s before that second, so that a turn can't hide by pulling the mean along.
 - Tilting is measured between the mean accelerations of the latest two seconds. That and the mean rate are looked at about ten times a second, from 2 s into a stretch.
 - The mean rate that's held against `max_bias`, and against what rests have taught, is the one that the stretch would teach. If it passes either during a rest, the rest ends and the stretch goes on.
 - A slow turn has to last a minute or `rest_time`, whichever is longer, and not their sum.
 - What rests have taught is kept apart from the bias, so what gravity and the compass teach between rests doesn't change which stretches are slow turns.
-- Only a turn that the rest held back is made up, so a rest of under a second makes up less. A jump in time makes up nothing.
+- Only a turn that the rest held back is made up, so a rest of under a second makes up less. A rest that a jump in time ends makes up nothing.
 - What the heading drifted during the wait for a rest isn't undone.
 - During a rest, gravity's corrections never add up to a turn about the vertical, even under a vibration that goes round in a circle.
 - A magnet that the device once turned beside for a few seconds is learned if it then parks there for longer than it has ever been in the Earth's field.
