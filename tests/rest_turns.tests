@@ -43,3 +43,22 @@ test "a disturbance that swings round a parked device is no turn" {
   robot.is_marked = false
   for degrees in 0..360 { expect not robot.stay(1s, swung(steel * 1.2, degrees)) }
 }
+
+// The next two are limits that README.md gives.
+test "a wrong bias from an earlier rest hides a slow quarter turn" {
+  var robot = each_robot()
+  expect robot.run(10s, up * 0.05).at_rest
+  robot.nudge()
+  robot.rig.field = clean
+  expect robot.time_at_rest(40s, up * 0.05) > 36s
+  expect robot.stay(15s, steel, 0.3)
+  expect not robot.stay(15s, clean)
+}
+
+test "in a first rest, a disturbance that swings round gradually passes for a turn" {
+  var robot = each_robot()
+  expect robot.stay(30s, clean)
+  for degrees in 0..180 { _ = robot.stay(1s, swung(steel * 1.2, degrees)) }
+  expect robot.stay(1s, swung(steel * 1.2, 180))
+  expect not robot.stay(15s, clean)
+}
