@@ -25,6 +25,7 @@ pub type Rotation = geometry.Rotation
 pub type Settings = options.Settings
 pub type Angle = options.Angle
 pub type Field = options.Field
+pub type GyroscopeRange = options.GyroscopeRange
 pub type Rate = options.Rate
 pub type RestTime = options.RestTime
 pub type Span = options.Span
@@ -71,6 +72,7 @@ pub type Alignment = nothing | tilt | tilt_and_heading
 pub table Rejection | message: Str {
   bad_gyroscope     | "the gyroscope reading isn't a number, or is over a billion"
   bad_accelerometer | "the accelerometer reading isn't a number, or is over a billion"
+  saturated         | "the gyroscope reading is at or past gyroscope_range"
   out_of_order      | "the sample isn't later than the last one that was accepted"
   time_jump         | "the sample is more than max_gap from the last one that was accepted"
 }
@@ -259,6 +261,7 @@ fn readings_for_rest(sample: Sample, elapsed: Elapsed, settings: Settings) -> Me
 fn Filter.admit(edit self, sample: Sample) -> Elapsed fails Rejection {
   if not is_readable(sample.gyroscope) { fail :bad_gyroscope }
   if not is_readable(sample.accelerometer) { fail :bad_accelerometer }
+  if is_saturated(sample.gyroscope, @settings) { fail :saturated }
   match @timeline.place(sample.time, @settings.max_gap) {
     :follows(elapsed) => elapsed
     :starts => {
@@ -270,6 +273,10 @@ fn Filter.admit(edit self, sample: Sample) -> Elapsed fails Rejection {
     :out_of_order => fail :out_of_order
     :jumps => fail :time_jump
   }
+}
+
+fn is_saturated(rate: Vector, settings: Settings) -> Bool {
+  settings.gyroscope_range is some(range) and rate.max_abs_component() >= range
 }
 
 // The orientation after the last sample that was accepted.

@@ -17,6 +17,9 @@ pub type Tolerance = F64 where 0.0 <= it <= 0.99
 // In radians per second.
 pub type Rate = F64 where 0.0 <= it <= max_reading
 
+// In radians per second. With 0, every reading would be saturated.
+pub type GyroscopeRange = F64 where it > 0.0
+
 // In radians.
 pub type Angle = F64 where 0.0 <= it <= pi
 
@@ -61,6 +64,9 @@ pub data Settings {
   rest_gyroscope_noise: Rate = 0.03,
   // The same for the accelerometer's, as a share of `gravity`.
   rest_accelerometer_noise: Tolerance = 0.05,
+  // A sample is rejected if any axis of its raw gyroscope reading is at or past this, either way.
+  // Set it a little under the sensor's limit. With none, clipped readings are believed.
+  gyroscope_range: GyroscopeRange? = none,
 } where is_within(initial_bias, max_bias) and is_possible(local_field)
 
 // This also catches most dips that were given in degrees.
