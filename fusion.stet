@@ -261,7 +261,11 @@ fn readings_for_rest(sample: Sample, elapsed: Elapsed, settings: Settings) -> Me
 fn Filter.admit(edit self, sample: Sample) -> Elapsed fails Rejection {
   if not is_readable(sample.gyroscope) { fail :bad_gyroscope }
   if not is_readable(sample.accelerometer) { fail :bad_accelerometer }
-  if is_saturated(sample.gyroscope, @settings) { fail :saturated }
+  if is_saturated(sample.gyroscope, @settings) {
+    @rest.interrupt()
+    fail :saturated
+  }
+
   match @timeline.place(sample.time, @settings.max_gap) {
     :follows(elapsed) => elapsed
     :starts => {

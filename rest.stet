@@ -18,7 +18,7 @@ pub type Rest {
   // The latest readings from this rest and earlier ones, and their mean rate.
   lessons: Window = Window(mean_time),
   taught: Vector? = none,
-  // During a rest, the latest of the readings that it has kept from turning the orientation.
+  // The latest readings that a rest has kept from turning the orientation, until they're made up.
   held: Window? = none,
 }
 
@@ -26,9 +26,14 @@ pub fn Rest.new() -> Rest { Rest {} }
 
 // Call this after a jump in time.
 pub fn Rest.restart(edit self) {
+  // With no stretch, saturation has already ended the rest, and its last second is still owed.
+  if @stretch is not none { @held = none }
   @stretch = none
-  @held = none
 }
+
+// Call this for a saturated sample. That's rejected, so it mustn't turn the orientation, and what a
+// rest has held back is left for the next accepted one to make up.
+pub fn Rest.interrupt(edit self) { @stretch = none }
 
 // Takes an accepted sample's readings. They're none if it can't be part of a rest.
 pub fn Rest.follow(edit self, readings: Mean?, settings: Settings) -> Motion {
