@@ -64,8 +64,8 @@ pub data Step {
   at_rest: Bool,
 }
 
-// How much of the orientation has been set by a reference since the start, or since a jump in time.
-// The rest is only a guess, and with `:nothing` so is the linear acceleration.
+// How much of the orientation has been set by a reference since the start, a jump in time or a
+// saturated sample. The rest is only a guess, and with `:nothing` so is the linear acceleration.
 pub type Alignment = nothing | tilt | tilt_and_heading
 
 // Why a sample was rejected.
@@ -89,6 +89,8 @@ pub type Filter {
   tilt: Tilt,
   heading: Heading,
   rest: Rest = Rest(),
+  // Whether a sample has been saturated since the last one that was accepted.
+  was_saturated: Bool = false,
 }
   claim is_within(@tilt.bias, @settings.max_bias)
   // A field that was given is never replaced.
@@ -188,14 +190,16 @@ pub fn Filter.update(edit self, sample: Sample) -> Step fails Rejection {
 
   // A swing's reading is left out until recovery_time is up. It's judged by the orientation that
   // the sample gives without it. proved.stet has the rule for a whole swing.
+  spec seen = if old @was_saturated { 0s } else { span }
   claim if succeeds and result.compass != :used {
-    @heading.has_same_estimate((old @heading).coasted(@tilt, span, result.gravity, @settings))
+    @heading.has_same_estimate((old @heading).coasted(@tilt, span, seen, result.gravity, @settings))
   }
 
   spec doubt = (old @heading).time_in_doubt() + span
   claim if succeeds and span > 0s { @heading.time_in_doubt() <= doubt }
   claim if succeeds and span > 0s and doubt < @settings.recovery_time {
-    orientation = (old @heading).coasted(@tilt, span, result.gravity, @settings).apply_to(@tilt)
+    orientation =
+      (old @heading).coasted(@tilt, span, seen, result.gravity, @settings).apply_to(@tilt)
     every side: Side {
       if (old @heading).can_resist(side, @settings)
           and is_swung_or_absent(sample.compass, orientation, side, @settings) {
@@ -236,9 +240,13 @@ pub fn Filter.update(edit self, sample: Sample) -> Step fails Rejection {
   }
 
   @tilt.follow(motion, sample.gyroscope, elapsed, @settings)
-  gravity = @tilt.correct(sample.accelerometer, elapsed, @settings)
-  @heading.advance(@tilt, elapsed, @settings)
-  if gravity == :used { @heading.yield_to_gravity(@tilt, elapsed, @settings) }
+
+  // The references' readings don't stand for time that was lost to saturation, or the first would
+  // outweigh those that it's averaged with.
+  observed: Elapsed = if replace(edit @was_saturated, false) { 0s } else { elapsed }
+  gravity = @tilt.correct(sample.accelerometer, observed, @settings)
+  @heading.advance(@tilt, elapsed, observed, @settings)
+  if gravity == :used { @heading.yield_to_gravity(@tilt, observed, @settings) }
   compass = @heading.correct(sample.compass, @tilt, @settings)
   Step {
     orientation: @orientation(),
@@ -262,7 +270,10 @@ fn Filter.admit(edit self, sample: Sample) -> Elapsed fails Rejection {
   if not is_readable(sample.gyroscope) { fail :bad_gyroscope }
   if not is_readable(sample.accelerometer) { fail :bad_accelerometer }
   if is_saturated(sample.gyroscope, @settings) {
+    @tilt.restart()
+    @heading.find_afresh()
     @rest.interrupt()
+    @was_saturated = true
     fail :saturated
   }
 
@@ -376,7 +387,8 @@ internal spec fn Filter.coasted_from(
   gravity: GravityUse,
 ) -> Rotation {
   elapsed = Elapsed.of(span) else 0s
-  before.heading.coasted(@tilt, elapsed, gravity, @settings).apply_to(@tilt)
+  observed: Elapsed = if before.was_saturated { 0s } else { elapsed }
+  before.heading.coasted(@tilt, elapsed, observed, gravity, @settings).apply_to(@tilt)
 }
 
 internal spec fn Filter.given_settings(self) -> Settings { @settings }

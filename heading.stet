@@ -69,7 +69,7 @@ pub fn Heading.restart(edit self, settings: Settings) {
 }
 
 // Has the next trustworthy reading set the heading outright.
-fn Heading.find_afresh(edit self) {
+pub fn Heading.find_afresh(edit self) {
   @blend.restart()
   @dispute.end()
 }
@@ -87,8 +87,15 @@ pub fn Heading.bias(self, tilt: Tilt, settings: Settings) -> Vector {
 }
 
 // Takes back the turn about the vertical that the tilt made because it doesn't know the whole bias.
-pub fn Heading.advance(edit self, tilt: Tilt, elapsed: Elapsed, settings: Settings) {
-  claim @time_in_doubt() <= (old self).time_in_doubt() + elapsed
+// The next compass reading stands for the `observed` part of that time.
+pub fn Heading.advance(
+  edit self,
+  tilt: Tilt,
+  elapsed: Elapsed,
+  observed: Elapsed,
+  settings: Settings,
+) {
+  claim @time_in_doubt() <= (old self).time_in_doubt() + observed
 
   if tilt.is_at_rest() {
     // A rest has shown the tilt all of it.
@@ -98,7 +105,7 @@ pub fn Heading.advance(edit self, tilt: Tilt, elapsed: Elapsed, settings: Settin
     @turn(-drift * elapsed.float_seconds())
   }
 
-  @since_reading = min(@since_reading + elapsed, max(max_reading_span, settings.max_gap))
+  @since_reading = min(@since_reading + observed, max(max_reading_span, settings.max_gap))
 }
 
 // Call this for each sample of a rest, before the tilt is told of it. If the rest is really a slow
@@ -236,12 +243,13 @@ pub fn Heading.coasted(
   self,
   tilt: Tilt,
   elapsed: Elapsed,
+  observed: Elapsed,
   gravity: GravityUse,
   settings: Settings,
 ) -> Heading {
   var heading = copy self
-  heading.advance(tilt, elapsed, settings)
-  if gravity == :used { heading.yield_to_gravity(tilt, elapsed, settings) }
+  heading.advance(tilt, elapsed, observed, settings)
+  if gravity == :used { heading.yield_to_gravity(tilt, observed, settings) }
   heading
 }
 

@@ -1,5 +1,6 @@
 // A level device with a compass, and an unbiased gyroscope that clips at 4 radians per second.
 import fusion { Sample, Settings, Step, Vector }
+import math { pi }
 import ./noisy_rig { Place }
 import ./rig { still }
 import ./robot { Robot, each_robot }
@@ -18,6 +19,17 @@ pub fn step_clipped(edit device: Robot, rate: Vector) -> Step {
   var sample = device.next_sample(rate)
   sample.gyroscope = sample.gyroscope.map(axis => axis.clamp(-4.0, 4.0))
   device.rig.filter.update(sample)
+}
+
+// Turns it by 109 degrees in a quarter of a second, and returns the saturated samples' times.
+pub fn flick(edit device: Robot, axis: Vector) -> List<Duration> {
+  var saturated = List<Duration>()
+  for tick in 0..=25 {
+    rate = axis * (12.0 * (4.0 * pi * F64(tick) / 100.0).sin())
+    _ = step_clipped(edit device, rate) catch :saturated { saturated.push(device.rig.time) }
+  }
+
+  saturated
 }
 
 // Has its gyroscope give exactly `reading`, while it really turns at `rate`.
