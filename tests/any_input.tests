@@ -105,9 +105,10 @@ test "the extremes of the settings don't break the rules at rest" (events: List<
 }
 
 test "good readings bring the filter back from any history" (events: List<Event>) {
-  var rig = Rig { field: earth, period: 250ms }
+  settings = each(Settings {}, Settings { gyroscope_range: 4.0 })
+  var rig = Rig { filter: Filter(settings), field: earth, period: 250ms }
   for event in events {
-    sample = event.sample(rig.time, Settings {})
+    sample = event.sample(rig.time, settings)
 
     // The rig's clock has to be able to run on.
     rig.time = sample.time.clamp(-100_000_000h, 100_000_000h)

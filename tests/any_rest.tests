@@ -1,4 +1,4 @@
-// The rules of rest that have to hold on any journey.
+// The rules of rest and saturation that have to hold on any journey.
 import fusion { Filter, Rotation, Sample, Settings }
 import random
 import vectors { vec3 }
@@ -8,7 +8,7 @@ import ./robot { Robot }
 
 // Half of these park, so that most journeys have rests in them.
 type Leg { action: Action?, tenths: Int where 1 <= it <= 80, compass: Compass }
-type Action = turning(i8) | rolling(i8) | marked | pushed(i8) | corrupt | paused | set_back
+type Action = turning(i8) | rolling(i8) | marked | pushed(i8) | corrupt | spun | paused | set_back
 type Compass = absent | clean | swung_by(Degrees) | magnet | unreadable
 type RestSeconds = Int where 3 <= it <= 6
 
@@ -31,6 +31,7 @@ fn Robot.sample_for(edit self, leg: Leg, is_first: Bool) -> Sample {
     :marked => @is_marked = true
     :pushed(strength) => @rig.push = vec3(0.0, 0.6, 0.8) * (F64(strength) / 20.0)
     :corrupt => return Sample { ..@next_sample(), gyroscope: up * F64.nan(), moving: true }
+    :spun => rate = vec3(1.0, 0.0, 6.0)
     :paused => if is_first { @rig.time += 1m }
     :set_back => if is_first { @rig.time -= 1m }
   }
@@ -63,13 +64,19 @@ test "on any journey, a rest waits for rest_time, holds the heading and ignores 
   bias: Bias,
   seed: u64?,
   seconds: RestSeconds,
+  has_range: Bool,
 ) {
-  settings = Settings { rest_time: 1s * seconds, max_bias: 0.05 }
+  var settings = Settings { rest_time: 1s * seconds, max_bias: 0.05 }
+  if has_range { settings.gyroscope_range = 4.0 }
   var sighted = Filter(settings), blind = Filter(settings)
   var unquiet = 0s, last: Duration? = none, parked: Rotation? = none
   for sample in journey(legs, pace, bias, seed) {
     seen = sighted.update(sample) catch _ { none }
-    step = blind.update(Sample { ..sample, compass: none }) catch _ { continue }
+    step = blind.update(Sample { ..sample, compass: none }) catch reason {
+      if reason == :saturated { last = none }
+      continue
+    }
+
     expect seen?.at_rest == step.at_rest and sighted.up() == blind.up()
     expect sighted.bias().max_abs_component() <= 0.05
 
@@ -105,5 +112,33 @@ test "with no rest_time, marks change nothing" (legs: [Leg; 4], bias: Bias, seed
   for sample in journey(legs, :slow, bias, seed) {
     step = marked.update(sample) catch _ { none }
     expect step == (plain.update(Sample { ..sample, moving: false }) catch _ { none })
+  }
+}
+
+test "on any journey, a saturated reading leaves no trace, and nothing is known until it's used" (
+  legs: [Leg; 8],
+  bias: Bias,
+  seed: u64?,
+) {
+  settings = Settings { rest_time: 3s, gyroscope_range: 4.0, max_gap: each(1s, 10s) }
+  var filter = Filter(settings), twin = Filter(settings)
+  var has_gravity = false, has_compass = false
+  for sample in journey(legs, :slow, bias, seed) {
+    if sample.gyroscope.z >= 4.0 {
+      before = (filter.orientation(), filter.bias())
+      expect filter.update(sample) fails :saturated
+      expect twin.update(Sample { ..sample, gyroscope: vec3(-35.0, 2.0, 0.0) }) fails :saturated
+      expect (filter.orientation(), filter.bias()) == before
+      (has_gravity, has_compass) = (false, false)
+      continue
+    }
+
+    other = twin.update(sample) catch _ { none }
+    step = filter.update(sample) catch _ { continue }
+    expect step == other and filter.bias() == twin.bias()
+    has_gravity = has_gravity or step.gravity == :used
+    has_compass = has_compass or step.compass == :used
+    expect has_gravity or step.alignment == :nothing
+    expect has_compass or step.alignment != :tilt_and_heading
   }
 }
