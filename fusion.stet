@@ -98,6 +98,13 @@ pub type Filter {
     identical(@heading.expected_field(), @settings.local_field)
   }
   claim if @settings.rest_time is none { @rest.held_back() is none }
+  claim if @settings.gyroscope_range is none { not @was_saturated }
+  // Saturation ends a stretch, and nothing else that ends one leaves anything held back.
+  claim if @was_saturated {
+    not @rest.has_stretch()
+  } else {
+    @rest.has_stretch() or @rest.held_back() is none
+  }
   claim if @timeline.unconfirmed_jump is some(jump) {
     @timeline.last_accepted is some(last) and (jump - last).abs() > @settings.max_gap
   }
@@ -113,12 +120,13 @@ pub fn Filter.update(edit self, sample: Sample) -> Step fails Rejection {
   claim @rejected == old @rejected + if fails { 1 } else { 0 }
   claim if fails { identical(@orientation(), (old self).orientation()) }
   claim if fails { identical(@bias(), (old self).bias()) }
-  claim if fails {
+  claim if fails and not (fails :saturated) {
     identical(self, Filter { ..old self, rejected: @rejected, timeline: @timeline })
   }
 
   // The compass has no say in whether a sample is accepted.
-  spec is_sound = is_readable(sample.gyroscope) and is_readable(sample.accelerometer)
+  spec is_intact = is_readable(sample.gyroscope) and is_readable(sample.accelerometer)
+  spec is_sound = is_intact and not reaches_range(sample.gyroscope, old @settings)
   spec last = old @timeline.last_accepted
   claim if succeeds {
     is_sound and @timeline.last_accepted == sample.time
@@ -129,7 +137,19 @@ pub fn Filter.update(edit self, sample: Sample) -> Step fails Rejection {
   claim if is_sound and last is none { succeeds }
   claim if is_sound and follows(last, sample.time, @settings) { succeeds }
   claim (fails :bad_gyroscope) == not is_readable(sample.gyroscope)
-  claim (fails :bad_accelerometer) == (is_readable(sample.gyroscope) and not is_sound)
+  claim (fails :bad_accelerometer) == (is_readable(sample.gyroscope) and not is_intact)
+  claim (fails :saturated) == (is_intact and not is_sound)
+
+  // Saturation ends a quiet stretch, and leaves neither tilt nor heading known. It keeps the
+  // expected field, and what a rest had held back.
+  claim @was_saturated == ((fails :saturated) or (fails and old @was_saturated))
+  claim if fails :saturated {
+    not @tilt.is_known()
+      and not @heading.is_known()
+      and not @rest.has_stretch()
+      and identical(@heading.expected_field(), (old @heading).expected_field())
+      and identical(@rest.held_back(), (old @rest).held_back())
+  }
 
   // A repeated sample is rejected. So is a late or a jumping one, unless it confirms a jump.
   spec jump = old @timeline.unconfirmed_jump
@@ -161,7 +181,7 @@ pub fn Filter.update(edit self, sample: Sample) -> Step fails Rejection {
   // With neither reference, nothing is learned.
   spec span = time_covered(last, sample.time, old @settings)
   spec turn = measured_turn(sample.gyroscope, old @tilt.bias, span)
-  spec owed = if span > 0s { (old @rest).held_back() } else { none }
+  spec owed = if span > 0s or old @was_saturated { (old @rest).held_back() } else { none }
   claim if succeeds and result.gravity != :used {
     identical(@tilt.rotation, renormalized(made_up(old @tilt, owed).times(turn)))
       and identical(@tilt.bias, old @tilt.bias)
@@ -184,7 +204,8 @@ pub fn Filter.update(edit self, sample: Sample) -> Step fails Rejection {
   }
 
   claim if succeeds and @settings.rest_time is not none {
-    is_quiet = span > 0s and not sample.moving and result.gravity == :used
+    is_quiet =
+      span > 0s and not old @was_saturated and not sample.moving and result.gravity == :used
     @rest.quiet_time() <= if is_quiet { (old @rest).quiet_time() + span } else { 0s }
   }
 
@@ -221,6 +242,10 @@ pub fn Filter.update(edit self, sample: Sample) -> Step fails Rejection {
 
   // A reference that was used is reported in the alignment.
   claim if succeeds { result.alignment == @alignment() }
+  claim if succeeds and result.gravity != :used {
+    @tilt.is_known() == (span > 0s and (old @tilt).is_known())
+  }
+
   claim if succeeds and result.compass != :used {
     @heading.is_known() == (span > 0s and (old @heading).is_known())
   }
@@ -233,6 +258,8 @@ pub fn Filter.update(edit self, sample: Sample) -> Step fails Rejection {
     fail reason
   }
 
+  prove elapsed == span
+  prove identical(@rest.held_back(), owed)
   @accepted += 1
   motion = @rest.follow(readings_for_rest(sample, elapsed, @settings), @settings)
   if motion is :resting(_) {
@@ -240,6 +267,9 @@ pub fn Filter.update(edit self, sample: Sample) -> Step fails Rejection {
   }
 
   @tilt.follow(motion, sample.gyroscope, elapsed, @settings)
+  prove if motion is not :resting(_) {
+    identical(@tilt.rotation, renormalized(made_up(old @tilt, owed).times(turn)))
+  }
 
   // The references' readings don't stand for time that was lost to saturation, or the first would
   // outweigh those that it's averaged with.
@@ -291,7 +321,10 @@ fn Filter.admit(edit self, sample: Sample) -> Elapsed fails Rejection {
 }
 
 fn is_saturated(rate: Vector, settings: Settings) -> Bool {
-  settings.gyroscope_range is some(range) and rate.max_abs_component() >= range
+  claim if is_readable(rate) { result == reaches_range(rate, settings) }
+
+  range = settings.gyroscope_range else return false
+  rate.x.abs() >= range or rate.y.abs() >= range or rate.z.abs() >= range
 }
 
 // The orientation after the last sample that was accepted.
@@ -333,6 +366,11 @@ spec fn follows(earlier: Duration?, time: Duration, settings: Settings) -> Bool 
 
 spec fn time_covered(last: Duration?, time: Duration, settings: Settings) -> Duration {
   if last is some(start) and follows(last, time, settings) { time - start } else { 0s }
+}
+
+internal spec fn reaches_range(rate: Vector, settings: Settings) -> Bool {
+  settings.gyroscope_range is some(range)
+    and not (-range < rate.x < range and -range < rate.y < range and -range < rate.z < range)
 }
 
 spec fn is_near_gravity(acceleration: Vector, settings: Settings) -> Bool {
@@ -379,6 +417,11 @@ internal spec fn Filter.has_been_quiet_at_most_since(self, start: Duration) -> B
   @rest.quiet_time() <= last - start
 }
 
+// Whether the tilt and the heading are each unknown, unless its reference has been used.
+internal spec fn Filter.knows_at_most(self, has_gravity: Bool, has_compass: Bool) -> Bool {
+  (has_gravity or not @tilt.is_known()) and (has_compass or not @heading.is_known())
+}
+
 // The orientation that the latest sample would have given with no compass reading.
 internal spec fn Filter.coasted_from(
   self,
@@ -390,5 +433,7 @@ internal spec fn Filter.coasted_from(
   observed: Elapsed = if before.was_saturated { 0s } else { elapsed }
   before.heading.coasted(@tilt, elapsed, observed, gravity, @settings).apply_to(@tilt)
 }
+
+internal spec fn Filter.was_just_saturated(self) -> Bool { @was_saturated }
 
 internal spec fn Filter.given_settings(self) -> Settings { @settings }

@@ -1,6 +1,6 @@
 // Rules about several calls. This file is only here for its proofs, and users can't import it.
 import ./dispute { Side }
-import ./fusion { Filter, Sample, Settings, Step, Vector }
+import ./fusion { Filter, Sample, Settings, Step, Vector, reaches_range }
 import ./geometry { is_readable }
 import ./heading { is_swung_or_absent }
 
@@ -74,7 +74,8 @@ pub fn unused_gravity_leaves_no_trace(
 // With any settings, and however the device moves, a short swing leaves the orientation and the
 // bias bit for bit as they'd have been with no compass readings at all.
 // - The heading has to have settled, with no dispute open about anything else.
-// - Every reading has to be past heading_tolerance, on the same side, with no jump in time.
+// - Every reading has to be past heading_tolerance, on the same side.
+// - There can be no jump in time, and no saturated sample.
 // - The swing has to end within recovery_time, of which `spent` has gone before it starts.
 pub fn short_swing_never_drags_heading(
   filter: Filter,
@@ -94,6 +95,7 @@ pub fn short_swing_never_drags_heading(
 
     spec span = blind.time_until(sample)
     (_, blind_step) = step_both(edit sighted, edit blind, sample)
+    spec is_short_swing = is_short_swing and not is_saturated(sample, settings)
     if blind_step is some(step) {
       spec lasted += span else 0s
       spec is_short_swing = is_short_swing
@@ -109,17 +111,21 @@ pub fn short_swing_never_drags_heading(
 }
 
 // After any history, a device isn't at rest until rest_time has passed since the first sample, the
-// latest jump in time, and the last accepted sample that was marked or had its gravity left out.
+// latest jump in time, and the last accepted sample that was marked, had its gravity left out or
+// was the first after a saturated one.
 pub fn rest_waits_for_rest_time(settings: Settings, samples: [Sample]) -> ProofOnly<Bool> {
   claim result
 
   spec var since = 0s
   spec var was_early = false
+  spec var was_saturated = false
   var filter = Filter(settings)
   for sample in samples {
     invariant if settings.rest_time is not none { filter.has_been_quiet_at_most_since(since) }
+    invariant filter.was_just_saturated() == was_saturated
 
-    spec follows_on = filter.time_until(sample) is not none
+    spec follows_on = filter.time_until(sample) is not none and not was_saturated
+    spec was_saturated = was_saturated or is_saturated(sample, settings)
     if step_or_none(edit filter, sample) is some(step) {
       spec since = if sample.moving or step.gravity != :used or not follows_on {
         sample.time
@@ -127,6 +133,7 @@ pub fn rest_waits_for_rest_time(settings: Settings, samples: [Sample]) -> ProofO
         since
       }
 
+      spec was_saturated = false
       spec has_waited = settings.rest_time is some(wait) and sample.time - since >= wait
       spec was_early = step.at_rest and not has_waited
     }
@@ -147,6 +154,51 @@ pub fn gyroscope_turns_nothing_at_rest(
   a = step_or_none(edit first, Sample { ..sample, compass: none })
   b = step_or_none(edit second, Sample { ..sample, gyroscope: other, compass: none })
   proof_only(if is_at_rest(a) and is_at_rest(b) { identical(a?.orientation, b?.orientation) })
+}
+
+// A gyroscope reading that's at or past the range is rejected, and leaves no trace, then or later.
+// The whole filter is what it would have been with any other such reading, if both or neither are
+// corrupt.
+pub fn saturated_reading_leaves_no_trace(
+  filter: Filter,
+  sample: Sample,
+  other: Vector,
+) -> ProofOnly<Bool> {
+  claim result
+
+  spec settings = filter.given_settings()
+  spec are_alike = reaches_range(sample.gyroscope, settings)
+    and reaches_range(other, settings)
+    and is_readable(sample.gyroscope) == is_readable(other)
+  var first = copy filter, second = copy filter
+  step = step_or_none(edit first, sample)
+  _ = step_or_none(edit second, Sample { ..sample, gyroscope: other })
+  proof_only(if are_alike { step is none and identical(first, second) })
+}
+
+// After any history, no step says that the tilt or the heading is known unless its reference has
+// been used since the latest saturated sample.
+pub fn alignment_waits_for_references(settings: Settings, samples: [Sample]) -> ProofOnly<Bool> {
+  claim result
+
+  spec var has_gravity = false
+  spec var has_compass = false
+  spec var was_early = false
+  var filter = Filter(settings)
+  for sample in samples {
+    invariant filter.knows_at_most(has_gravity, has_compass)
+
+    spec has_gravity = has_gravity and not is_saturated(sample, settings)
+    spec has_compass = has_compass and not is_saturated(sample, settings)
+    if step_or_none(edit filter, sample) is some(step) {
+      spec has_gravity = has_gravity or step.gravity == :used
+      spec has_compass = has_compass or step.compass == :used
+      spec was_early = (step.alignment != :nothing and not has_gravity)
+        or (step.alignment == :tilt_and_heading and not has_compass)
+    }
+  }
+
+  proof_only(not was_early)
 }
 
 // Feeds a sample to two filters, and hides its compass reading from one.
@@ -170,6 +222,12 @@ fn step_both(edit sighted: Filter, edit blind: Filter, sample: Sample) -> (Step?
 
 spec fn is_empty(reading: Vector) -> Bool {
   not is_readable(reading) or (reading.x == 0.0 and reading.y == 0.0 and reading.z == 0.0)
+}
+
+spec fn is_saturated(sample: Sample, settings: Settings) -> Bool {
+  is_readable(sample.gyroscope)
+    and is_readable(sample.accelerometer)
+    and reaches_range(sample.gyroscope, settings)
 }
 
 spec fn left_out_gravity(step: Step?) -> Bool { step is some(taken) and taken.gravity != :used }

@@ -80,6 +80,8 @@ fn is_rest(stretch: Stretch, taught: Vector?, settings: Settings) -> Bool {
 
 // The definitions below are only for claims.
 
+pub spec fn Rest.has_stretch(self) -> Bool { @stretch is not none }
+
 pub spec fn Rest.quiet_time(self) -> Duration { max(@stretch?.age else 0s, 0s) }
 
 // The readings that would be made up if movement ended a rest now.
