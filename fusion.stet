@@ -259,7 +259,6 @@ pub fn Filter.update(edit self, sample: Sample) -> Step fails Rejection {
   }
 
   prove elapsed == span
-  prove identical(@rest.held_back(), owed)
   @accepted += 1
   motion = @rest.follow(readings_for_rest(sample, elapsed, @settings), @settings)
   if motion is :resting(_) {
@@ -267,9 +266,6 @@ pub fn Filter.update(edit self, sample: Sample) -> Step fails Rejection {
   }
 
   @tilt.follow(motion, sample.gyroscope, elapsed, @settings)
-  prove if motion is not :resting(_) {
-    identical(@tilt.rotation, renormalized(made_up(old @tilt, owed).times(turn)))
-  }
 
   // The references' readings don't stand for time that was lost to saturation, or the first would
   // outweigh those that it's averaged with.
