@@ -1,7 +1,7 @@
 # Notes
 
 ## Open questions about the spec
-- When a saturated sample ends a rest, may the rest's last second be made up on the next accepted sample? Today it is, even if that one follows a jump in time. It was asked for with the saturated sample itself, but that one is rejected, so rule 4 and SPEC.md forbid it to turn the orientation. Only a call of `orientation()` or `up()` between the two can tell.
+None.
 
 ## Rules that must always hold
 1. Whatever the compass reads, my tilt and whether I'm at rest are what they would have been with no compass.
