@@ -1,0 +1,62 @@
+// A level device that travels through fields, and how well its compass serves it on the way.
+import fusion { Settings, Vector }
+import vectors { vec3 }
+import ./noisy_rig { Degrees, Place }
+import ./rig { pose, still, up }
+import ./robot { Robot, each_robot }
+
+pub const clean = Place.temperate.field
+pub const magnet: Vector = vec3(-12.0, 20.0, -53.0)
+
+pub data Trip { robot: Robot }
+
+pub data Report {
+  // The shares of the readings that were used, and whose strength and dip were believed.
+  used: F64,
+  believed: F64,
+  // In degrees.
+  worst_error: F64,
+}
+
+// One with perfect sensors, and then three with noisy ones. It starts `yaw` degrees left of east.
+pub fn each_trip(settings: Settings = Settings {}, yaw: Degrees = 0) -> Trip {
+  var robot = each_robot(settings)
+  (robot.rig.bias, robot.rig.truth) = (still, pose(F64(yaw), 0.0, 0.0))
+  Trip { robot }
+}
+
+// Spends a while in a field, turning about the vertical. In a bend, it's pushed to its left too.
+pub fn Trip.go(edit self, span: Duration, field: Vector, rate: F64 = 0.0, push: F64 = 0.0) {
+  _ = @report(span, field, up * rate, push)
+}
+
+// The same, with a rate about the device's own axes. It's marked `moving` while it turns.
+pub fn Trip.report(
+  edit self,
+  span: Duration,
+  field: Vector,
+  rate: Vector = still,
+  push: F64 = 0.0,
+) -> Report {
+  (@robot.rig.field, @robot.is_marked) = (field, rate != still)
+  count = span / @robot.rig.period
+  var used = 0.0, believed = 0.0, worst_error = 0.0
+  for _ in 0..count {
+    var sample = @robot.next_sample(rate)
+    sample.accelerometer.y += push
+    step = @robot.rig.filter.update(sample)
+    if step.compass == :used { used += 1.0 }
+    if step.compass is :used | :wrong_heading { believed += 1.0 }
+    worst_error = max(worst_error, @robot.heading_error().abs())
+  }
+
+  Report { used: used / F64(count), believed: believed / F64(count), worst_error }
+}
+
+// Stays still until the second time, and expects the compass to be back from the first.
+pub fn Trip.expect_back(edit self, from: Duration, until: Duration, field: Vector = clean) {
+  @go(from - @robot.rig.time - @robot.rig.period, field)
+  report = @report(until - from, field)
+  expect report.used >= 0.95
+  expect report.worst_error <= 5.0
+}
