@@ -1,9 +1,10 @@
 // A level device that travels through fields, and how well its compass serves it on the way.
-import fusion { Settings, Vector }
+import fusion { Filter, Settings, Vector }
+import random
 import vectors { vec3 }
-import ./noisy_rig { Degrees, Place }
-import ./rig { pose, still, up }
-import ./robot { Robot, each_robot }
+import ./noisy_rig { Degrees, Place, yawing }
+import ./rig { Rig, pose, still, up }
+import ./robot { Robot, each_robot, resting }
 
 pub const clean = Place.temperate.field
 pub const magnet: Vector = vec3(-12.0, 20.0, -53.0)
@@ -23,6 +24,23 @@ pub fn each_trip(settings: Settings = Settings {}, yaw: Degrees = 0) -> Trip {
   var robot = each_robot(settings)
   (robot.rig.bias, robot.rig.truth) = (still, pose(F64(yaw), 0.0, 0.0))
   Trip { robot }
+}
+
+// In milliradians per second.
+pub type SmallBias = Int where -20 <= it <= 20
+
+// How a generated trip starts. With no seed, its sensors are perfect.
+pub data Start { yaw: Degrees, bias: SmallBias, can_rest: Bool, seed: u64? }
+
+pub fn Start.trip(self) -> Trip {
+  rig = Rig {
+    filter: Filter(if @can_rest { resting } else { Settings {} }),
+    truth: pose(F64(@yaw), 0.0, 0.0),
+    period: 50ms,
+    bias: yawing(@bias),
+  }
+
+  Trip { robot: Robot { rig, rng: @seed.map(seed => random.new(seed)) } }
 }
 
 // Spends a while in a field, turning about the vertical. In a bend, it's pushed to its left too.
@@ -59,4 +77,12 @@ pub fn Trip.expect_back(edit self, from: Duration, until: Duration, field: Vecto
   report = @report(until - from, field)
   expect report.used >= 0.95
   expect report.worst_error <= 5.0
+}
+
+// Stays still for `wait`, and then expects a field to be believed in full.
+pub fn Trip.expect_believed(edit self, wait: Duration, field: Vector) {
+  @go(wait, field)
+
+  // Noise can take the odd reading of a weak field past a tolerance.
+  expect @report(30s, field).believed >= 0.99
 }
