@@ -23,6 +23,7 @@ None.
 12. While it's at rest with no compass, my heading doesn't drift.
 13. No reading at or past the `gyroscope_range` that I set ever turns my orientation or teaches my bias.
 14. After a saturated sample, no step's `alignment` says that my tilt or heading is known until its reference has been used again.
+15. A quarter turn in a clean field counts, however the device turned or rested before it, unless a wrong bias or saturation hides the turn itself.
 
 ## Other rules
 - The compass doesn't reach tilt even through the bias. What it teaches is only ever applied about the vertical.
@@ -41,7 +42,8 @@ None.
 - A mean that has gone on past half a turn doesn't end its wait, or stop being followed, by coming back from the other side. It has to stay within the tolerance for four times `heading_time`, since a bias would carry it straight on.
 - While the heading is wrong, a swing that lands within `heading_tolerance` of it looks like a clean field, and is used. While the compass is being followed, so is a swing that takes over a second or so to build up.
 - A field counts as steady while its north stays within `heading_tolerance` of its mean, or within 15 degrees if that's more. That mean may drift by up to three times `max_bias`, and after the quarter turn only strength and dip count.
-- The quarter turn that confirms a new field has to show in both the gyroscope and the compass, so one that an unlearned bias cancels doesn't count.
+- The quarter turn that confirms a new field has to show in both the gyroscope and the compass, so one that an unlearned bias cancels doesn't count. Each may show it between any two ways that the device has lain there. The compass's corrections of the heading aren't part of it.
+- The compass has to show a turn both in single readings and in their mean over about half a second.
 - A field that's being learned outlives about 0.3 s of stray readings in a row, if they're within twice the tolerances of it. A reading that passes for the old field is a stray too. Once it has held for a second, it also outlives strays that are further off, unless they pass for the old field. The field is only taken up on a reading that matches it.
 - A quarter turn in the expected field is measured between any two ways that the device has lain there. The compass has to show all of it, and the gyroscope half, since its bias may hide some. So on a drifting gyroscope, a field that swings a quarter turn gradually passes for one.
 - That turn has to be made in one stay. A stay ends after about a second of other fields or of a jump in north, or if over a third of its readings are strays. A bias that drifts 15 degrees between readings ends it too, even one that the compass has taught.

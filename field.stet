@@ -7,7 +7,7 @@ import ./likeness { Mismatch, field_of, is_near_field, mean_with, mismatch }
 import ./memory { Memory, Tally }
 import ./settings { Field, Settings }
 import ./timeline { Elapsed }
-import ./turn { TurnWatch, by_compass, confirming_turn }
+import ./turn { Poses, TurnWatch, confirming_turn }
 
 // How long the first field has to hold steady before it's taken for the Earth's.
 const first_learning_time = 1s
@@ -34,6 +34,8 @@ pub type FieldWatch {
   turns: TurnWatch = TurnWatch(),
   // In radians, how far the gyroscope has turned on the level while rests held the orientation.
   held_turn: F64 = 0.0,
+  // In radians, how far the compass has turned the heading.
+  corrected: F64 = 0.0,
 }
 
 // A run of readings that, apart from strays, agree with each other but not with the expected field.
@@ -49,12 +51,8 @@ type Candidate {
   blips: Blips = Blips(),
   // How many of its readings passed for the expected field.
   expected_count: F64 = 0.0,
-  first_pose: Pose,
-  has_turned: Bool = false,
+  poses: Poses,
 }
-
-// How the device lies, by the filter's own north and by a reading's.
-type Pose { by_gyroscope: Rotation, by_compass: Rotation }
 
 pub fn FieldWatch.new(settings: Settings) -> FieldWatch {
   FieldWatch { expected: settings.local_field }
@@ -67,8 +65,9 @@ pub fn FieldWatch.restart(edit self, settings: Settings) {
 }
 
 // Call this when the heading has been corrected, as a stray that passes for the expected field can
-// do, so that the correction isn't taken for a swing.
+// do, so that the correction isn't taken for a swing or a turn.
 pub fn FieldWatch.allow_for(edit self, correction: F64) {
+  @corrected += correction
   if edit @candidate is some(run) {
     run.total = Rotation.from_rotation_vector(world_up * correction).rotate(run.total)
   }
@@ -131,8 +130,11 @@ pub fn FieldWatch.check(
 
   @memory.count(field, elapsed, settings)
   is_expected = verdict == :expected
-  candidate = if @candidate is some(run) and run.can_take(reading, is_expected, settings) {
-    run.extended(reading, is_expected, @pose(orientation, reading), elapsed, settings)
+  if edit @candidate is some(run) and run.can_take(reading, is_expected, settings) {
+    run.extend(reading, is_expected, elapsed, settings)
+    (rotation, seen) = by_gyroscope(orientation, reading, @held_turn - @corrected)
+    run.poses.add_reading(seen, elapsed)
+    run.poses.sweep_to(rotation, seen)
   } else if is_expected {
     @drop_candidate(settings)
     return verdict
@@ -142,23 +144,24 @@ pub fn FieldWatch.check(
     return verdict
   } else {
     @drop_candidate(settings)
-    Candidate { mean: field, total: reading, first_pose: @pose(orientation, reading) }
+    (rotation, seen) = by_gyroscope(orientation, reading, @held_turn - @corrected)
+    @candidate = Candidate { mean: field, total: reading, poses: Poses(rotation, seen) }
   }
 
   // The reading that ends the wait sets the heading, so it mustn't be a stray. One of those could
   // also be the clean field, coming back after a disturbance that didn't last.
-  can_end_wait = not is_expected and candidate.stray_time == 0s
-  if can_end_wait
+  if not is_expected
+      and @candidate is some(candidate)
+      and candidate.stray_time == 0s
       and @field_earned_by(candidate, settings) is some(learned)
       and mismatch(field, learned, settings) is none {
     @expected = learned
-    @candidate = none
     @memory.learn(Tally { ..candidate.tally(), field: learned }, settings)
     was_in_use = candidate.expected_count >= candidate.count * min_share_in_use
+    @candidate = none
     return if was_in_use { :expected } else { :newly_learned }
   }
 
-  @candidate = candidate
   verdict
 }
 
@@ -173,7 +176,7 @@ fn FieldWatch.field_earned_by(self, candidate: Candidate, settings: Settings) ->
   is_first = @expected is none
   wait = if is_first { first_learning_time } else { settings.recovery_time }
   if candidate.age < wait { return none }
-  if is_first or candidate.has_turned { return candidate.mean }
+  if is_first or candidate.has_turned() { return candidate.mean }
   @memory.field_without_turn(candidate.mean, settings)
 }
 
@@ -193,7 +196,11 @@ fn FieldWatch.drop_candidate(edit self, settings: Settings) {
   }
 }
 
-fn Candidate.tally(self) -> Tally { Tally { field: @mean, time: @age, has_turned: @has_turned } }
+fn Candidate.tally(self) -> Tally {
+  Tally { field: @mean, time: @age, has_turned: @has_turned() }
+}
+
+fn Candidate.has_turned(self) -> Bool { @poses.show_turn(confirming_turn) }
 
 fn Candidate.can_take(self, reading: Vector, is_expected: Bool, settings: Settings) -> Bool {
   not @is_stray(reading, is_expected, settings)
@@ -208,7 +215,7 @@ fn Candidate.agrees_with(self, reading: Vector, settings: Settings, leeway: F64 
   if mismatch(field_of(reading), @mean, settings, leeway) is not none { return false }
 
   // Once it has stayed put through a turn, it may drift at any rate.
-  if @has_turned { return true }
+  if @has_turned() { return true }
   @swing_to(reading).abs() <= max(settings.heading_tolerance, min_wander) * leeway
 }
 
@@ -224,41 +231,27 @@ fn Candidate.drifted_total(self, reading: Vector, elapsed: Elapsed, settings: Se
   Rotation.from_rotation_vector(world_up * @swing_to(reading).clamp(-most, most)).rotate(@total)
 }
 
-fn Candidate.extended(
-  self,
+fn Candidate.extend(
+  edit self,
   reading: Vector,
   is_expected: Bool,
-  pose: Pose,
   elapsed: Elapsed,
   settings: Settings,
-) -> Candidate {
-  turned = @first_pose.turn_to(pose)
-  count = @count + 1.0
-  Candidate {
-    ..self,
-    mean: mean_with(@mean, field_of(reading), count),
-    total: @drifted_total(reading, elapsed, settings) + reading,
-    count,
-    age: @age + elapsed,
-    stray_time: if @is_stray(reading, is_expected, settings) { @stray_time + elapsed } else { 0s },
-    blips: @blips.resumed(elapsed),
-    expected_count: @expected_count + if is_expected { 1.0 } else { 0.0 },
-    has_turned: @has_turned or turned >= confirming_turn,
-  }
+) {
+  @stray_time = if @is_stray(reading, is_expected, settings) { @stray_time + elapsed } else { 0s }
+  @count += 1.0
+  @mean = mean_with(@mean, field_of(reading), @count)
+  @total = @drifted_total(reading, elapsed, settings) + reading
+  @age += elapsed
+  @blips = @blips.resumed(elapsed)
+  if is_expected { @expected_count += 1.0 }
 }
 
-fn FieldWatch.pose(self, orientation: Rotation, reading: Vector) -> Pose {
-  Pose { by_gyroscope: @unheld(orientation), by_compass: by_compass(orientation, reading) }
-}
-
-// How far both sensors agree that the device has turned. A gyroscope alone may only have drifted,
-// and a compass alone may only have been swung.
-fn Pose.turn_to(self, later: Pose) -> F64 {
-  min(angle_apart(@by_gyroscope, later.by_gyroscope), angle_apart(@by_compass, later.by_compass))
-}
-
-fn angle_apart(a: Rotation, b: Rotation) -> F64 {
-  a.inverse().times(b).to_rotation_vector().length()
+// An orientation and a reading in its axes, as they'd be if the heading had followed the gyroscope
+// alone. That would have turned it further by `missed` radians.
+fn by_gyroscope(orientation: Rotation, reading: Vector, missed: F64) -> (Rotation, Vector) {
+  turn = Rotation.from_rotation_vector(world_up * missed)
+  (turn.times(orientation), turn.rotate(reading))
 }
 
 // The definitions below are only for claims.

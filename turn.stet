@@ -8,6 +8,7 @@ import ./blips { max_blip_time }
 import ./geometry { Rotation, Vector, world_up }
 import ./likeness { field_of, mean_with, mismatch }
 import ./settings { Field, Settings }
+import ./sweep { Sweep, are_apart }
 import ./timeline { Elapsed }
 
 // How far the device has to turn in a steady field to show that it may be the Earth's. A magnet
@@ -19,6 +20,9 @@ const min_felt_turn = confirming_turn / 2.0
 
 // The sweeps are slow to update, so they wait for the device to move by a quarter of a degree.
 const min_step = pi / 720.0
+
+// A bias can cancel a slow turn, so north moving by a degree updates them too.
+const min_north_step = pi / 180.0
 
 // A reading whose north is further than this from the recent ones' has swung.
 const max_wander = pi / 12.0
@@ -41,20 +45,25 @@ type Sighting { reading: Vector, field: Field, rotation: Rotation, elapsed: Elap
 type Visit {
   mean: Field,
   count: F64 = 1.0,
-  // The mean of the latest readings, which keeps up with drift.
-  recent: Vector,
-  blend: Blend = Blend(recent_time),
   // The time of its strays, less what its own readings have since made up for.
   absence: Duration = 0s,
-  last_swept: Rotation,
-  by_gyroscope: Sweep,
-  by_compass: Sweep,
-  has_turned: Bool = false,
+  poses: Poses,
 }
 
-// Two rotations that are about as far apart as any that the device has had. Counting from the first
-// one would miss a turn that passes through it.
-type Sweep { from: Rotation, to: Rotation }
+// The ways that the device has lain in one field. It's given rotations that follow the gyroscope,
+// and readings in the axes that those give.
+pub type Poses {
+  // The mean of the latest readings, which keeps up with drift.
+  pub readonly recent: Vector,
+  blend: Blend = Blend(recent_time),
+  swept_rotation: Rotation,
+  swept_recent: Vector,
+  by_gyroscope: Sweep,
+  // Noise adds to the turn that single readings show, and drift to the one that their mean shows,
+  // since that lags. So the compass only shows what both do.
+  by_readings: Sweep,
+  by_recent: Sweep,
+}
 
 pub fn TurnWatch.new() -> TurnWatch { TurnWatch {} }
 
@@ -72,7 +81,7 @@ pub fn TurnWatch.follow(
   if edit @visit is some(visit) and visit.can_take(sighting, settings) {
     visit.add(sighting)
     if visit.absence == 0s { @next = none }
-    return if visit.has_turned { visit.mean } else { none }
+    return if visit.has_turned() { visit.mean } else { none }
   }
 
   if edit @next is some(next) and next.can_take(sighting, settings) {
@@ -91,61 +100,67 @@ pub fn TurnWatch.follow(
 }
 
 fn Visit.new(first: Sighting) -> Visit {
-  pose = by_compass(first.rotation, first.reading)
-  Visit {
-    mean: first.field,
-    recent: first.reading,
-    last_swept: first.rotation,
-    by_gyroscope: Sweep { from: first.rotation, to: first.rotation },
-    by_compass: Sweep { from: pose, to: pose },
-  }
+  Visit { mean: first.field, poses: Poses(first.rotation, first.reading) }
 }
 
 fn Visit.can_take(self, sighting: Sighting, settings: Settings) -> Bool {
-  (north, latest) = (@recent.xy(), sighting.reading.xy())
   mismatch(sighting.field, @mean, settings) is none
-    and north.dot(latest) >= north.length() * latest.length() * max_wander.cos()
+    and point_alike(@poses.recent, sighting.reading, max_wander)
 }
 
 fn Visit.add(edit self, sighting: Sighting) {
-  @recent += (sighting.reading - @recent) * @blend.add(sighting.elapsed)
+  @poses.add_reading(sighting.reading, sighting.elapsed)
   @absence = max(@absence - sighting.elapsed / readings_per_stray, 0s)
 
   // A few readings that pass for this field, among those of another, show no turn in it. And once
   // it has had its turn, later readings mustn't move the credit to a field nearby.
-  if @absence > 0s or @has_turned { return }
+  if @absence > 0s or @has_turned() { return }
   @count += 1.0
   @mean = mean_with(@mean, sighting.field, @count)
-  if are_apart(@last_swept, sighting.rotation, min_step) { @sweep_to(sighting.rotation) }
+  @poses.sweep_to(sighting.rotation, sighting.reading)
 }
 
-fn Visit.sweep_to(edit self, rotation: Rotation) {
-  @last_swept = rotation
+fn Visit.has_turned(self) -> Bool { @poses.show_turn(min_felt_turn) }
+
+pub fn Poses.new(rotation: Rotation, reading: Vector) -> Poses {
+  Poses {
+    recent: reading,
+    swept_rotation: rotation,
+    swept_recent: reading,
+    by_gyroscope: Sweep(rotation),
+    by_readings: Sweep(by_compass(rotation, reading)),
+    by_recent: Sweep(by_compass(rotation, reading)),
+  }
+}
+
+pub fn Poses.add_reading(edit self, reading: Vector, elapsed: Elapsed) {
+  @recent += (reading - @recent) * @blend.add(elapsed)
+}
+
+pub fn Poses.sweep_to(edit self, rotation: Rotation, reading: Vector) {
+  has_moved = are_apart(@swept_rotation, rotation, min_step)
+    or not point_alike(@swept_recent, @recent, min_north_step)
+  if not has_moved or @show_turn(confirming_turn) { return }
+  (@swept_rotation, @swept_recent) = (rotation, @recent)
   @by_gyroscope.add(rotation)
-  @by_compass.add(by_compass(rotation, @recent))
-
-  // A gyroscope alone may only have drifted, and a compass alone may only have been swung.
-  @has_turned = @by_compass.covers(confirming_turn) and @by_gyroscope.covers(min_felt_turn)
+  @by_readings.add(by_compass(rotation, reading))
+  @by_recent.add(by_compass(rotation, @recent))
 }
 
-fn Sweep.add(edit self, latest: Rotation) {
-  far = if closeness(@from, latest) <= closeness(@to, latest) { @from } else { @to }
-  if closeness(far, latest) < closeness(@from, @to) { self = Sweep { from: far, to: latest } }
+// Whether the compass has shown a quarter turn, and the gyroscope one of `felt` radians. A
+// gyroscope alone may only have drifted, and a compass alone may only have been swung.
+pub fn Poses.show_turn(self, felt: F64) -> Bool {
+  @by_recent.covers(confirming_turn)
+    and @by_readings.covers(confirming_turn)
+    and @by_gyroscope.covers(felt)
 }
 
-fn Sweep.covers(self, angle: F64) -> Bool { are_apart(@from, @to, angle) }
-
-fn are_apart(a: Rotation, b: Rotation, angle: F64) -> Bool {
-  closeness(a, b) <= (angle / 2.0).cos()
-}
-
-// The cosine of half the angle between two rotations, which is much cheaper than the angle.
-fn closeness(a: Rotation, b: Rotation) -> F64 {
-  [x, y, z, w] = a.parts
-  (x * b.parts[0] + y * b.parts[1] + z * b.parts[2] + w * b.parts[3]).abs()
+// Whether two readings' norths are within an angle of each other.
+fn point_alike(a: Vector, b: Vector, angle: F64) -> Bool {
+  a.xy().dot(b.xy()) >= a.xy().length() * b.xy().length() * angle.cos()
 }
 
 // How the device lies if a reading points north. The reading is in the axes that `rotation` gives.
-pub fn by_compass(rotation: Rotation, reading: Vector) -> Rotation {
+fn by_compass(rotation: Rotation, reading: Vector) -> Rotation {
   Rotation.from_rotation_vector(world_up * reading.x.atan2(reading.y)).times(rotation)
 }
