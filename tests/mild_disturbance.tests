@@ -1,7 +1,9 @@
 // Disturbances that are near the Earth's field, or near the edge of its tolerances.
 import fusion { Vector }
 import vectors { vec3 }
-import ./trip { Trip, clean, each_trip }
+import ./noisy_rig { Degrees, Place }
+import ./rig { pose }
+import ./trip { Start, Trip, clean, each_trip }
 
 const strong: Vector = vec3(14.0, 24.0, -63.0)
 
@@ -29,4 +31,104 @@ test "the clean field comes back in full after a disturbance at the edge of its 
   var trip = trip_with_good_start()
   for field in [each(strong, weak), weak] { trip.go(12s, field, 0.3) }
   trip.expect_back(660s, 900s)
+}
+
+// In hundredths of a tolerance.
+type Offset = Int where -250 <= it <= 250
+type Edge = Int where 85 <= it <= 115
+type Amount = anywhere(Offset) | over(Edge) | under(Edge)
+
+fn Amount.tolerances(self) -> F64 {
+  match self {
+    :anywhere(offset) => F64(offset) / 100.0
+    :over(edge) => F64(edge) / 100.0
+    :under(edge) => -F64(edge) / 100.0
+  }
+}
+
+type Seconds = Int where 2 <= it <= 40
+
+data Disturbance {
+  strength: Amount,
+  dip: Amount,
+  swing: Degrees,
+  // With none, it's just long enough to be learned.
+  seconds: Seconds?,
+  is_still: Bool,
+}
+
+type Disturbances = List<Disturbance> where it.size <= 8
+
+fn Disturbance.span(self) -> Duration { 1s * (@seconds else 12) }
+
+fn Trip.suffer(edit self, disturbance: Disturbance, earth: Vector) {
+  turned = pose(F64(disturbance.swing), 0.0, 10.0 * disturbance.dip.tolerances()).rotate(earth)
+  field = turned * (1.0 + 0.1 * disturbance.strength.tolerances())
+  @go(disturbance.span(), field, if disturbance.is_still { 0.0 } else { 0.3 })
+}
+
+test "after a quarter turn, the Earth's field comes back in full from any shorter disturbances" (
+  start: Start,
+  place: Place,
+  first: Disturbance?,
+  disturbances: Disturbances,
+) {
+  var trip = start.trip()
+  if first is some(disturbance) {
+    trip.suffer(disturbance, place.field)
+    trip.go(disturbance.span(), place.field)
+  }
+
+  trip.go(4s, place.field, 1.0)
+  trip.go(12s, place.field)
+  for disturbance in disturbances { trip.go(disturbance.span(), place.field) }
+  for disturbance in disturbances { trip.suffer(disturbance, place.field) }
+  trip.go(15s, place.field)
+
+  // A first field that almost every clean reading passes for may be kept, so it never had them all.
+  expect trip.report(30s, place.field).believed >= if first is none { 0.99 } else { 0.95 }
+}
+
+test "a quarter turn counts after a long stay in a field that's near the clean one" {
+  var trip = each_trip()
+  trip.go(60s, clean)
+  trip.go(300s, vec3(0.0, 22.0, -50.0))
+  trip.go(7s, clean, 1.0)
+  trip.go(12s, strong, 0.3)
+  trip.expect_believed(12s, clean)
+}
+
+test "a long stay in a field that's near the clean one doesn't lengthen the clean one's wait" {
+  var trip = trip_with_good_start()
+  trip.go(12s, strong, 0.3)
+  trip.go(300s, clean * 1.11)
+  trip.expect_believed(12s, clean)
+}
+
+test "a first field that most clean readings pass for gives way for good after a quarter turn" {
+  var trip = each_trip()
+  trip.go(20s, clean * 1.1)
+  trip.go(200s, clean)
+  trip.go(2s, clean, 1.0)
+  trip.expect_believed(10s, clean)
+  trip.go(12s, strong, 0.3)
+  trip.expect_believed(12s, clean)
+}
+
+test "a mild disturbance doesn't take the clean field's time from before its quarter turn" {
+  var trip = each_trip()
+  trip.go(200s, clean)
+  for field in [strong, clean * 1.07, clean] { trip.go(12s, field, 0.3) }
+  trip.go(100s, strong, 0.3)
+  trip.expect_believed(12s, clean)
+}
+
+test "a field that the clean one is just inside comes back from one that it's on the edge of" {
+  var trip = Start { yaw: 0, bias: 0, can_rest: false, seed: none }.trip()
+  trip.go(12s, pose(0.0, 0.0, 8.5).rotate(clean) * 0.915, 0.3)
+  trip.go(4s, clean, 1.0)
+  trip.go(1m, clean)
+  trip.go(12s, pose(0.0, 0.0, 10.0).rotate(clean) * 1.007, 0.3)
+  trip.go(each(0s, 12s), clean * 1.085)
+  trip.expect_believed(15s, clean)
 }
