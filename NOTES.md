@@ -18,7 +18,7 @@ None.
    - With a noisy compass, "plainly" means that noise can't take a reading inside the tolerance, or make it point the same way as the clean field.
    - A swing's time counts from the reading before it. Two swings count as one unless the clean field between them ends the wait.
    - While the heading is wrong, it has the exceptions below.
-10. Once my device has made a quarter turn in the Earth's field, disturbances that add up to less than my time in that field never make me turn it again.
+10. Once my device has made a quarter turn in the Earth's field, disturbances that add up to less than my time in that field never make me turn it again, or leave that field less used than before.
 11. It never says that it's at rest until `rest_time` has passed since the last accepted sample that I marked `moving`, or whose gravity was left out, or that was the first after a saturated one.
 12. While it's at rest with no compass, my heading doesn't drift.
 13. No reading at or past the `gyroscope_range` that I set ever turns my orientation or teaches my bias.
@@ -44,13 +44,15 @@ None.
 - A field counts as steady while its north stays within `heading_tolerance` of its mean, or within 15 degrees if that's more. That mean may drift by up to three times `max_bias`, and after the quarter turn only strength and dip count.
 - The quarter turn that confirms a new field has to show in both the gyroscope and the compass, so one that an unlearned bias cancels doesn't count. Each may show it between any two ways that the device has lain there. The compass's corrections of the heading aren't part of it.
 - The compass has to show a turn both in single readings and in their mean over about half a second.
-- A field that's being learned outlives about 0.3 s of stray readings in a row, if they're within twice the tolerances of it. A reading that passes for the old field is a stray too. Once it has held for a second, it also outlives strays that are further off, unless they pass for the old field. The field is only taken up on a reading that matches it.
+- A field that's being learned outlives about 0.3 s of stray readings in a row, if they're within twice the tolerances of it. A reading that passes for the old field is a stray too, unless it's nearer to the new one. So is one of a remembered field that could come back. Once it has held for a second, it also outlives strays that are further off, unless they pass for the old field. The field is only taken up on a reading that matches it.
 - A quarter turn in the expected field is measured between any two ways that the device has lain there. The compass has to show all of it, and the gyroscope half, since its bias may hide some. So on a drifting gyroscope, a field that swings a quarter turn gradually passes for one.
-- That turn has to be made in one stay. A stay ends after about a second of other fields or of a jump in north, or if over a third of its readings are strays. A bias that drifts 15 degrees between readings ends it too, even one that the compass has taught.
-- A field's time counts while it's expected, while it's remembered, and during the wait in which it's learned. Besides the one that can come back, the filter keeps the time of the longest field that has had no turn, in case it gets one.
-- The wait of a field that needs no turn outlives blips as the heading's does, unless they pass for the expected field. So a field that follows it starts its own wait up to a second late.
+- That turn has to be made in one stay. A stay ends after about a second of other fields or of a jump in north, or if over a third of its readings are strays. Readings that are nearer to a known field are strays too. A bias that drifts 15 degrees between readings also ends it, even one that the compass has taught.
+- Fields that are within half of each tolerance are the same field. Any further apart, each has its own time and turn, and a reading that passes for both is nearer to the one whose tolerances it's further inside.
+- A field's time counts while it's expected, while it's remembered and readings are nearer to it than to the expected one, and during the wait in which it's learned. The field that it replaces doesn't keep that wait's time. Besides the one that can come back, the filter keeps the time of the longest field that has had no turn, in case it gets one.
+- The wait of a field that needs no turn outlives blips as the heading's does, unless they pass for the expected field and are nearer to that. So a field that follows it starts its own wait up to a second late.
 - A field is judged by the mean of its wait. So one that noise blurs with the field before it can take longer to come back.
-- A field that comes back with no turn has the strength and dip that it had before.
+- A field that comes back, with a turn or without, has the strength and dip that it had before.
+- If all of a field's readings pass for the expected one, it isn't taken up until one doesn't.
 - A provisional dip is replaced alone, and the expected strength stays. If the device also makes a quarter turn in the wait, the whole field is replaced.
 - Learning a new field or a new dip, or taking a field back, finds the heading afresh, unless a quarter or more of its readings passed for the old one.
 - A compass reading stands for the time since the last one, up to a second, or up to `max_gap` if that's longer. So a slower compass corrects more slowly than `heading_time` says. One that's corrupt or all zeros doesn't count as a reading.

@@ -3,7 +3,7 @@ import math { pi }
 import extra/space
 import ./blips { Blips }
 import ./geometry { Rotation, Vector, world_up }
-import ./likeness { Mismatch, field_of, is_near_field, mean_with, mismatch }
+import ./likeness { Mismatch, favors, field_of, is_near_field, mean_with, mismatch }
 import ./memory { Memory, Tally }
 import ./settings { Field, Settings }
 import ./timeline { Elapsed }
@@ -49,8 +49,8 @@ type Candidate {
   stray_time: Duration = 0s,
   // The readings that it has been paused for.
   blips: Blips = Blips(),
-  // How many of its readings passed for the expected field.
-  expected_count: F64 = 0.0,
+  // How long its readings have passed for the expected field.
+  time_in_use: Duration = 0s,
   poses: Poses,
 }
 
@@ -92,7 +92,7 @@ pub fn FieldWatch.follow_turn(
   settings: Settings,
 ) {
   if settings.local_field is not none { return }
-  if @turns.follow(compass, @unheld(tilt), elapsed, settings) is some(field) {
+  if @turns.follow(compass, @unheld(tilt), elapsed, settings, @memory.creditable()) is some(field) {
     @memory.note_turn(field, settings)
   }
 }
@@ -130,12 +130,15 @@ pub fn FieldWatch.check(
 
   @memory.count(field, elapsed, settings)
   is_expected = verdict == :expected
-  if edit @candidate is some(run) and run.can_take(reading, is_expected, settings) {
-    run.extend(reading, is_expected, elapsed, settings)
+  is_plainly_expected = is_expected and not @doubts(field, settings)
+  is_foreign = is_plainly_expected or @favors_awaited(field, settings)
+  if edit @candidate is some(run) and run.can_take(reading, is_foreign, settings) {
+    run.extend(reading, is_foreign, elapsed, settings)
+    if is_expected { run.time_in_use += elapsed }
     (rotation, seen) = by_gyroscope(orientation, reading, @held_turn - @corrected)
     run.poses.add_reading(seen, elapsed)
     run.poses.sweep_to(rotation, seen)
-  } else if is_expected {
+  } else if is_plainly_expected {
     @drop_candidate(settings)
     return verdict
   } else if @can_pause(settings) and edit @candidate is some(run) {
@@ -156,8 +159,9 @@ pub fn FieldWatch.check(
       and @field_earned_by(candidate, settings) is some(learned)
       and mismatch(field, learned, settings) is none {
     @expected = learned
-    @memory.learn(Tally { ..candidate.tally(), field: learned }, settings)
-    was_in_use = candidate.expected_count >= candidate.count * min_share_in_use
+    @memory.learn(Tally { ..candidate.tally(), field: learned }, candidate.time_in_use, settings)
+    was_in_use =
+      candidate.time_in_use.float_seconds() >= candidate.age.float_seconds() * min_share_in_use
     @candidate = none
     return if was_in_use { :expected } else { :newly_learned }
   }
@@ -171,13 +175,33 @@ fn FieldWatch.judge(self, field: Field, settings: Settings) -> Verdict {
   :disturbed(reason)
 }
 
+// Whether a reading that passes for the expected field is more like one that may replace it.
+fn FieldWatch.doubts(self, field: Field, settings: Settings) -> Bool {
+  @memory.doubts(field, settings)
+    or (@expected is some(expected) and favors(field, @candidate?.mean, expected, settings))
+}
+
+// Whether a reading is of the field that can come back, and the candidate isn't. If it joined the
+// candidate, that field would have to wait until it outweighed all the readings there.
+fn FieldWatch.favors_awaited(self, field: Field, settings: Settings) -> Bool {
+  awaited = @memory.awaited() else return false
+  mean = @candidate?.mean else return false
+  if mismatch(field, awaited, settings) is not none { return false }
+  mismatch(mean, awaited, settings) is not none or favors(field, awaited, mean, settings)
+}
+
 // The field to expect from now on, if a candidate has done enough to change it.
 fn FieldWatch.field_earned_by(self, candidate: Candidate, settings: Settings) -> Field? {
   is_first = @expected is none
   wait = if is_first { first_learning_time } else { settings.recovery_time }
   if candidate.age < wait { return none }
-  if is_first or candidate.has_turned() { return candidate.mean }
-  @memory.field_without_turn(candidate.mean, settings)
+  earned = if is_first or candidate.has_turned() {
+    candidate.mean
+  } else {
+    try @memory.field_without_turn(candidate.mean, settings)
+  }
+
+  @memory.recognized(earned, settings)
 }
 
 // A field that has proved steady waits out a blip of a third one, however far off that is. One that
@@ -202,13 +226,14 @@ fn Candidate.tally(self) -> Tally {
 
 fn Candidate.has_turned(self) -> Bool { @poses.show_turn(confirming_turn) }
 
-fn Candidate.can_take(self, reading: Vector, is_expected: Bool, settings: Settings) -> Bool {
-  not @is_stray(reading, is_expected, settings)
+// A reading is foreign if it's taken to be of another field that's known.
+fn Candidate.can_take(self, reading: Vector, is_foreign: Bool, settings: Settings) -> Bool {
+  not @is_stray(reading, is_foreign, settings)
     or (@stray_time <= max_stray_time and @agrees_with(reading, settings, stray_leeway))
 }
 
-fn Candidate.is_stray(self, reading: Vector, is_expected: Bool, settings: Settings) -> Bool {
-  is_expected or not @agrees_with(reading, settings)
+fn Candidate.is_stray(self, reading: Vector, is_foreign: Bool, settings: Settings) -> Bool {
+  is_foreign or not @agrees_with(reading, settings)
 }
 
 fn Candidate.agrees_with(self, reading: Vector, settings: Settings, leeway: F64 = 1.0) -> Bool {
@@ -234,17 +259,16 @@ fn Candidate.drifted_total(self, reading: Vector, elapsed: Elapsed, settings: Se
 fn Candidate.extend(
   edit self,
   reading: Vector,
-  is_expected: Bool,
+  is_foreign: Bool,
   elapsed: Elapsed,
   settings: Settings,
 ) {
-  @stray_time = if @is_stray(reading, is_expected, settings) { @stray_time + elapsed } else { 0s }
+  @stray_time = if @is_stray(reading, is_foreign, settings) { @stray_time + elapsed } else { 0s }
   @count += 1.0
   @mean = mean_with(@mean, field_of(reading), @count)
   @total = @drifted_total(reading, elapsed, settings) + reading
   @age += elapsed
   @blips = @blips.resumed(elapsed)
-  if is_expected { @expected_count += 1.0 }
 }
 
 // An orientation and a reading in its axes, as they'd be if the heading had followed the gyroscope

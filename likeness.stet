@@ -32,6 +32,29 @@ pub fn mismatch(
   none
 }
 
+// Whether two fields are near enough to be one that was measured twice. Just being within the
+// tolerances isn't enough, since near their edge noise leaves out half of the readings.
+pub fn is_same(measured: Field, known: Field, settings: Settings) -> Bool {
+  mismatch(measured, known, settings, leeway: 0.5) is none
+}
+
+// Whether a measured field matches a known one, and is nearer to it than to a different one.
+pub fn favors(measured: Field, known: Field?, other: Field, settings: Settings) -> Bool {
+  field = known else return false
+  mismatch(measured, field, settings) is none
+    and not is_same(other, field, settings)
+    and (mismatch(measured, other, settings) is not none
+      or remoteness(measured, field, settings) < remoteness(measured, other, settings))
+}
+
+// A measure of how near a field is to the edge of either tolerance. Each part is multiplied by the
+// other's tolerance, and not divided by its own, which may be 0.
+fn remoteness(measured: Field, known: Field, settings: Settings) -> F64 {
+  strength = (measured.strength / known.strength - 1.0) * settings.dip_tolerance
+  dip = (measured.dip - known.dip) * settings.field_tolerance
+  max(strength.abs(), dip.abs())
+}
+
 // The definitions below are only for claims.
 
 // Whether a reading in the world's axes has about the strength and the dip of a field.

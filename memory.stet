@@ -1,7 +1,7 @@
 // Remembers how long readings have matched a few fields, and whether the device has turned in them.
 // Of the fields that it has turned in, the one that it has spent longest in is likeliest the
 // Earth's.
-import ./likeness { mismatch }
+import ./likeness { favors, is_same, mismatch }
 import ./settings { Field, Settings }
 import ./timeline { Elapsed }
 
@@ -23,29 +23,43 @@ pub type Memory {
 
 pub fn Memory.new() -> Memory { Memory {} }
 
-// Adds a reading's time to each field that it matches.
+// Adds a reading's time to the fields that it may be of.
 pub fn Memory.count(edit self, field: Field, elapsed: Elapsed, settings: Settings) {
-  add_time(edit @expected, field, elapsed, settings)
-  add_time(edit @turned, field, elapsed, settings)
-  add_time(edit @unturned, field, elapsed, settings)
+  if is_about(@expected, field, settings) { add_time(edit @expected, elapsed) }
+  if @belongs_to(@turned, field, settings) { add_time(edit @turned, elapsed) }
+  if @belongs_to(@unturned, field, settings) { add_time(edit @unturned, elapsed) }
 }
 
-// Call this when the device has made a quarter turn in a field, in case that's the expected one.
+// Call this when the device has made a quarter turn in a field, in case that passes for the
+// expected one. It may really be a remembered one that's nearby.
 pub fn Memory.note_turn(edit self, field: Field, settings: Settings) {
-  if is_about(@expected, field, settings) and edit @expected is some(tally) {
+  if not is_about(@expected, field, settings) { return }
+  if @belongs_to(@unturned, field, settings) and @unturned.take() is some(tally) {
+    @keep_if_longest(Tally { ..tally, has_turned: true })
+  } else if edit @expected is some(tally) {
     tally.has_turned = true
   }
 }
 
+// The fields that a quarter turn can be credited to.
+pub fn Memory.creditable(self) -> [Field?; 2] { [@expected?.field, @unturned?.field] }
+
+// The remembered field that can come back with no turn.
+pub fn Memory.awaited(self) -> Field? {
+  turned = try @turned
+  if turned.time > (try @expected).time { turned.field } else { none }
+}
+
+// Whether a reading that passes for the expected field may be of one that should replace it.
+pub fn Memory.doubts(self, field: Field, settings: Settings) -> Bool {
+  @awaited() is not none and @belongs_to(@turned, field, settings)
+}
+
 // The field to expect if a steady one holds for long enough, or none if that needs a turn as well.
 pub fn Memory.field_without_turn(self, steady: Field, settings: Settings) -> Field? {
+  if @doubts(steady, settings) { return @awaited() }
   expected = try @expected
   reason = try mismatch(steady, expected.field, settings)
-  if @turned is some(turned)
-      and turned.time > expected.time
-      and is_about(turned, steady, settings) {
-    return turned.field
-  }
 
   // Time alone doesn't confirm a dip that has replaced another, or a magnet could keep it.
   is_provisional =
@@ -53,14 +67,27 @@ pub fn Memory.field_without_turn(self, steady: Field, settings: Settings) -> Fie
   if reason == :dip and is_provisional { Field { ..expected.field, dip: steady.dip } } else { none }
 }
 
-// Call this when a field is learned. The one that it replaces may be remembered.
-pub fn Memory.learn(edit self, learned: Tally, settings: Settings) {
+// The known field that a steady one is the same as, or else the steady one. A tally never moves to
+// a field nearby, or a few mild disturbances could carry its time away from the Earth's.
+pub fn Memory.recognized(self, steady: Field, settings: Settings) -> Field {
+  for slot in [@turned, @expected, @unturned] {
+    if slot is some(tally) and is_same(steady, tally.field, settings) { return tally.field }
+  }
+
+  steady
+}
+
+// Call this when a field is learned. The one that it replaces may be remembered, but not with the
+// `shared` time in which the new field's readings passed for it.
+pub fn Memory.learn(edit self, learned: Tally, shared: Duration, settings: Settings) {
   @has_replaced = @expected is not none
   var tally = learned
   tally.absorb(edit @expected, settings)
   tally.absorb(edit @turned, settings)
   tally.absorb(edit @unturned, settings)
-  if replace(edit @expected, tally) is some(replaced) { @keep_if_longest(replaced) }
+  if replace(edit @expected, tally) is some(replaced) {
+    @keep_if_longest(Tally { ..replaced, time: replaced.time - shared })
+  }
 }
 
 // Call this when a steady field ends without having been learned.
@@ -71,7 +98,7 @@ pub fn Memory.pass_over(edit self, passed: Tally, settings: Settings) {
   if is_about(@turned, passed.field, settings) { return }
   if is_about(@unturned, passed.field, settings) and not passed.has_turned { return }
 
-  var tally = passed
+  var tally = Tally { ..passed, field: @recognized(passed.field, settings) }
   tally.absorb(edit @unturned, settings)
   @keep_if_longest(tally)
 }
@@ -84,14 +111,20 @@ fn Memory.keep_if_longest(edit self, tally: Tally) {
 // Takes over an earlier tally of the same field. That has been counting the same readings, so the
 // two times aren't added.
 fn Tally.absorb(edit self, edit earlier: Tally?, settings: Settings) {
-  if is_about(earlier, @field, settings) and earlier.take() is some(same) {
-    @time = max(@time, same.time)
-    @has_turned = @has_turned or same.has_turned
+  if earlier is some(tally) and is_same(@field, tally.field, settings) {
+    @time = max(@time, tally.time)
+    @has_turned = @has_turned or tally.has_turned
+    earlier = none
   }
 }
 
-fn add_time(edit slot: Tally?, field: Field, elapsed: Elapsed, settings: Settings) {
-  if is_about(slot, field, settings) and edit slot is some(tally) { tally.time += elapsed }
+// Whether a field matches a remembered one, and is more like that than the expected one.
+fn Memory.belongs_to(self, slot: Tally?, field: Field, settings: Settings) -> Bool {
+  @expected is some(expected) and favors(field, slot?.field, expected.field, settings)
+}
+
+fn add_time(edit slot: Tally?, elapsed: Elapsed) {
+  if edit slot is some(tally) { tally.time += elapsed }
 }
 
 fn is_about(slot: Tally?, field: Field, settings: Settings) -> Bool {

@@ -6,7 +6,7 @@ import math { pi }
 import ./blend { Blend }
 import ./blips { max_blip_time }
 import ./geometry { Rotation, Vector, world_up }
-import ./likeness { field_of, mean_with, mismatch }
+import ./likeness { favors, field_of, mean_with, mismatch }
 import ./settings { Field, Settings }
 import ./sweep { Sweep, are_apart }
 import ./timeline { Elapsed }
@@ -39,7 +39,13 @@ pub type TurnWatch {
 }
 
 // A reading in the tilt's level frame, which stands for `elapsed`.
-type Sighting { reading: Vector, field: Field, rotation: Rotation, elapsed: Elapsed }
+type Sighting {
+  reading: Vector,
+  field: Field,
+  rotation: Rotation,
+  elapsed: Elapsed,
+  known: [Field?; 2],
+}
 
 // A stay in one field, whose north doesn't jump.
 type Visit {
@@ -68,16 +74,17 @@ pub type Poses {
 pub fn TurnWatch.new() -> TurnWatch { TurnWatch {} }
 
 // Takes a reading in the device's axes, and returns the field that the device is in if it has made
-// a quarter turn there.
+// a quarter turn there. A known field starts a stay of its own, even after one that it passes for.
 pub fn TurnWatch.follow(
   edit self,
   compass: Vector,
   rotation: Rotation,
   elapsed: Elapsed,
   settings: Settings,
+  known: [Field?; 2] = [none, none],
 ) -> Field? {
   reading = rotation.rotate(compass)
-  sighting = Sighting { reading, field: field_of(reading), rotation, elapsed }
+  sighting = Sighting { reading, field: field_of(reading), rotation, elapsed, known }
   if edit @visit is some(visit) and visit.can_take(sighting, settings) {
     visit.add(sighting)
     if visit.absence == 0s { @next = none }
@@ -105,6 +112,7 @@ fn Visit.new(first: Sighting) -> Visit {
 
 fn Visit.can_take(self, sighting: Sighting, settings: Settings) -> Bool {
   mismatch(sighting.field, @mean, settings) is none
+    and not sighting.known.any(known => favors(sighting.field, known, @mean, settings))
     and point_alike(@poses.recent, sighting.reading, max_wander)
 }
 
