@@ -1,10 +1,86 @@
 // A vehicle's bends, whose sideways push passes for gravity and gives the field a wrong dip.
-import ./rig { earth }
-import ./trip { each_trip }
+import fusion { Settings, Vector }
+import vectors { vec3 }
+import ./noisy_rig { Place }
+import ./rig { earth, g }
+import ./trip { Start, Trip, clean, each_trip, time_to_turn }
 
 test "the compass comes back after one long bend" {
   var trip = each_trip(yaw: each(-90, 0, 90, 180))
   trip.go(60s, earth)
   trip.go(21s, earth, 0.15, 3.5)
   trip.expect_back(130s, 300s, earth)
+}
+
+// In hundredths of a radian per second.
+type BendRate = Int where 8 <= it <= 60
+
+// In tenths of a meter per second squared, under the most that passes for gravity.
+type Ease = Int where 0 <= it <= 40
+
+type Arc = Int where 0 <= it <= 500
+type Seconds = Int where 0 <= it <= 60
+
+data Bend { rate: BendRate, ease: Ease, degrees: Arc, is_clockwise: Bool }
+
+// Each bend comes after that many seconds of going straight.
+type Road = List<(Seconds, Bend)> where it.size <= 3
+
+fn Trip.drive(edit self, bend: Bend, field: Vector, extra_degrees: Int = 0) {
+  sign = if bend.is_clockwise { -1.0 } else { 1.0 }
+  (rate, push) = (sign * F64(bend.rate) / 100.0, sign * F64(44 - bend.ease) / 10.0)
+  @go(time_to_turn(bend.degrees + extra_degrees, rate), field, rate, push)
+}
+
+test "no bends shut out a field that was never disturbed, even from the first sample" (
+  start: Start,
+  place: Place,
+  road: Road,
+) {
+  var trip = start.trip()
+  for (seconds, bend) in road {
+    trip.go(1s * seconds, place.field)
+    trip.drive(bend, place.field)
+  }
+
+  trip.expect_believed(50s, place.field)
+}
+
+// It has the clean field's strength, and 28 degrees less dip.
+const tipped: Vector = vec3(25.0, 30.0, -30.0)
+
+test "a magnet that only changes the dip stays out, once the bends are two minutes past" (
+  start: Start,
+  road: Road,
+) {
+  var trip = start.trip()
+  trip.go(25s, clean)
+  for (seconds, bend) in road {
+    trip.go(1s * seconds, clean)
+    trip.drive(bend, clean)
+  }
+
+  trip.go(2m, clean)
+  expect trip.report(5m, tipped).believed == 0.0
+}
+
+test "the clean field takes the dip back from a magnet that came just after a bend" {
+  var trip = each_trip(yaw: each(-90, 90))
+  trip.go(each(0s, 60s), clean)
+  trip.go(21s, clean, 0.15, 3.5)
+  trip.go(18s, tipped)
+  trip.expect_believed(15s, clean)
+}
+
+test "the compass comes back after a bend, though the accelerometer is 3% off" {
+  var trip = each_trip(Settings { gravity: g * each(0.97, 1.03) }, yaw: -90)
+  trip.go(60s, earth)
+  trip.go(21s, earth, 0.15, 3.5)
+  trip.expect_back(130s, 160s, earth)
+}
+
+test "a push that's over before the first field is learned doesn't leave its dip at the edge" {
+  var trip = Start { yaw: 0, bias: 0, can_rest: false, seed: 1 }.trip()
+  trip.go(50ms * each(1..10), Place.equator.field, 0.09, 4.4)
+  trip.expect_believed(50s, Place.equator.field)
 }

@@ -86,3 +86,8 @@ pub fn Trip.expect_believed(edit self, wait: Duration, field: Vector) {
   // Noise can take the odd reading of a weak field past a tolerance.
   expect @report(30s, field).believed >= 0.99
 }
+
+// How long it takes to turn by `degrees`, at a rate in radians per second.
+pub fn time_to_turn(degrees: Int, rate: F64) -> Duration {
+  1ms * ((F64(degrees).to_radians() / rate * 1000.0).abs().to_int() else panic("it turns"))
+}
