@@ -24,6 +24,7 @@ None.
 13. No reading at or past the `gyroscope_range` that I set ever turns my orientation or teaches my bias.
 14. After a saturated sample, no step's `alignment` says that my tilt or heading is known until its reference has been used again.
 15. A quarter turn in a clean field counts, however the device turned or rested before it, unless a wrong bias or saturation hides the turn itself.
+16. A bend in a field that was never disturbed never makes me turn the device to get my compass back.
 
 ## Other rules
 - The compass doesn't reach tilt even through the bias. What it teaches is only ever applied about the vertical.
@@ -51,9 +52,11 @@ None.
 - A field's time counts while it's expected, while it's remembered and readings are nearer to it than to the expected one, and during the wait in which it's learned. The field that it replaces doesn't keep that wait's time. Besides the one that can come back, the filter keeps the time of the longest field that has had no turn, in case it gets one.
 - The wait of a field that needs no turn outlives blips as the heading's does, unless they pass for the expected field and are nearer to that. So a field that follows it starts its own wait up to a second late.
 - A field is judged by the mean of its wait. So one that noise blurs with the field before it can take longer to come back.
-- A field that comes back, with a turn or without, has the strength and dip that it had before.
+- A field that comes back, with a turn or without, has the strength and dip that it had before, unless that dip was learned in a push.
 - If all of a field's readings pass for the expected one, it isn't taken up until one doesn't.
 - A provisional dip is replaced alone, and the expected strength stays. If the device also makes a quarter turn in the wait, the whole field is replaced.
+- A push is measured by the strength of the mean acceleration over `tilt_time`, or by that strength's mean over `bias_time` if it's more. Only samples whose gravity is used count. One push is harder than another if the difference could tip the estimate by half of `dip_tolerance`, or by 2.5 degrees if that's more.
+- A dip that was learned in a push is confirmed gradually, while readings stay within half of each tolerance under a lighter one. The dip that replaces it only gets its time once it has a quarter turn, which may be the bend's own.
 - Learning a new field or a new dip, or taking a field back, finds the heading afresh, unless a quarter or more of its readings passed for the old one.
 - A compass reading stands for the time since the last one, up to a second, or up to `max_gap` if that's longer. So a slower compass corrects more slowly than `heading_time` says. One that's corrupt or all zeros doesn't count as a reading.
 - The gyroscope's reading is taken as the mean rate since the last accepted sample, so the first sample turns nothing, and the one after a rejected sample covers its time too.

@@ -41,6 +41,9 @@ pub type FieldWatch {
 // A run of readings that, apart from strays, agree with each other but not with the expected field.
 type Candidate {
   mean: Field,
+  // The load at its latest reading, and the mean at all of them.
+  load: F64,
+  mean_load: F64,
   // The readings' sum in the world's axes, which gives their mean direction. It moves with drift.
   total: Vector,
   count: F64 = 1.0,
@@ -88,20 +91,22 @@ pub fn FieldWatch.follow_turn(
   edit self,
   compass: Vector,
   tilt: Rotation,
+  load: F64,
   elapsed: Elapsed,
   settings: Settings,
 ) {
   if settings.local_field is not none { return }
   if @turns.follow(compass, @unheld(tilt), elapsed, settings, @memory.creditable()) is some(field) {
-    @memory.note_turn(field, settings)
+    @memory.note_turn(field, load, settings)
   }
 }
 
-// Judges a reading in the world's axes, which stands for `elapsed`.
+// Judges a reading in the world's axes, which stands for `elapsed`. The load is the tilt's.
 pub fn FieldWatch.check(
   edit self,
   reading: Vector,
   orientation: Rotation,
+  load: F64,
   elapsed: Elapsed,
   settings: Settings,
 ) -> Verdict {
@@ -128,12 +133,14 @@ pub fn FieldWatch.check(
   // A field that the user gave is never replaced.
   if settings.local_field is not none { return verdict }
 
-  @memory.count(field, elapsed, settings)
+  @memory.count(field, load, elapsed, settings)
   is_expected = verdict == :expected
-  is_plainly_expected = is_expected and not @doubts(field, settings)
+  is_plainly_expected = is_expected and not @doubts(field, load, settings)
   is_foreign = is_plainly_expected or @favors_awaited(field, settings)
   if edit @candidate is some(run) and run.can_take(reading, is_foreign, settings) {
     run.extend(reading, is_foreign, elapsed, settings)
+    run.load = load
+    run.mean_load += (load - run.mean_load) / run.count
     if is_expected { run.time_in_use += elapsed }
     (rotation, seen) = by_gyroscope(orientation, reading, @held_turn - @corrected)
     run.poses.add_reading(seen, elapsed)
@@ -148,7 +155,13 @@ pub fn FieldWatch.check(
   } else {
     @drop_candidate(settings)
     (rotation, seen) = by_gyroscope(orientation, reading, @held_turn - @corrected)
-    @candidate = Candidate { mean: field, total: reading, poses: Poses(rotation, seen) }
+    @candidate = Candidate {
+      mean: field,
+      load,
+      mean_load: load,
+      total: reading,
+      poses: Poses(rotation, seen),
+    }
   }
 
   // The reading that ends the wait sets the heading, so it mustn't be a stray. One of those could
@@ -176,8 +189,8 @@ fn FieldWatch.judge(self, field: Field, settings: Settings) -> Verdict {
 }
 
 // Whether a reading that passes for the expected field is more like one that may replace it.
-fn FieldWatch.doubts(self, field: Field, settings: Settings) -> Bool {
-  @memory.doubts(field, settings)
+fn FieldWatch.doubts(self, field: Field, load: F64, settings: Settings) -> Bool {
+  @memory.doubts(field, load, settings)
     or (@expected is some(expected) and favors(field, @candidate?.mean, expected, settings))
 }
 
@@ -198,7 +211,7 @@ fn FieldWatch.field_earned_by(self, candidate: Candidate, settings: Settings) ->
   earned = if is_first or candidate.has_turned() {
     candidate.mean
   } else {
-    try @memory.field_without_turn(candidate.mean, settings)
+    try @memory.field_without_turn(candidate.mean, candidate.load, settings)
   }
 
   @memory.recognized(earned, settings)
@@ -209,7 +222,8 @@ fn FieldWatch.field_earned_by(self, candidate: Candidate, settings: Settings) ->
 fn FieldWatch.can_pause(self, settings: Settings) -> Bool {
   run = @candidate else return false
   (run.age >= first_learning_time and run.stray_time <= max_stray_time)
-    or (run.blips.are_brief() and @memory.field_without_turn(run.mean, settings) is not none)
+    or (run.blips.are_brief()
+      and @memory.field_without_turn(run.mean, run.load, settings) is not none)
 }
 
 // A field that held steady is worth remembering, or a disturbance could undo a turn that was made
@@ -221,7 +235,7 @@ fn FieldWatch.drop_candidate(edit self, settings: Settings) {
 }
 
 fn Candidate.tally(self) -> Tally {
-  Tally { field: @mean, time: @age, has_turned: @has_turned() }
+  Tally { field: @mean, load: max(@load, @mean_load), time: @age, has_turned: @has_turned() }
 }
 
 fn Candidate.has_turned(self) -> Bool { @poses.show_turn(confirming_turn) }

@@ -2,6 +2,7 @@
 // Of the fields that it has turned in, the one that it has spent longest in is likeliest the
 // Earth's.
 import ./likeness { favors, is_same, mismatch }
+import ./push { is_heavier }
 import ./settings { Field, Settings }
 import ./timeline { Elapsed }
 
@@ -9,7 +10,13 @@ import ./timeline { Elapsed }
 // matched it for this long.
 const dip_confirming_time = 20s
 
-pub data Tally { field: Field, time: Duration, has_turned: Bool }
+pub data Tally {
+  field: Field,
+  // The lightest load under which its dip has held. The heavier that is, the further off it may be.
+  load: F64,
+  time: Duration,
+  has_turned: Bool,
+}
 
 pub type Memory {
   expected: Tally? = none,
@@ -24,15 +31,25 @@ pub type Memory {
 pub fn Memory.new() -> Memory { Memory {} }
 
 // Adds a reading's time to the fields that it may be of.
-pub fn Memory.count(edit self, field: Field, elapsed: Elapsed, settings: Settings) {
+pub fn Memory.count(edit self, field: Field, load: F64, elapsed: Elapsed, settings: Settings) {
   if is_about(@expected, field, settings) { add_time(edit @expected, elapsed) }
   if @belongs_to(@turned, field, settings) { add_time(edit @turned, elapsed) }
   if @belongs_to(@unturned, field, settings) { add_time(edit @unturned, elapsed) }
+
+  edit expected = @expected else return
+  if load < expected.load and is_same(field, expected.field, settings) {
+    share = elapsed.float_seconds() / (dip_confirming_time + elapsed).float_seconds()
+    expected.load += (load - expected.load) * share
+  }
+
+  // That may have shown that a remembered field was only this one, seen in a bend.
+  expected.absorb(edit @turned, settings)
+  expected.absorb(edit @unturned, settings)
 }
 
 // Call this when the device has made a quarter turn in a field, in case that passes for the
 // expected one. It may really be a remembered one that's nearby.
-pub fn Memory.note_turn(edit self, field: Field, settings: Settings) {
+pub fn Memory.note_turn(edit self, field: Field, load: F64, settings: Settings) {
   if not is_about(@expected, field, settings) { return }
   if @belongs_to(@unturned, field, settings) and @unturned.take() is some(tally) {
     @keep_if_longest(Tally { ..tally, has_turned: true })
@@ -51,13 +68,22 @@ pub fn Memory.awaited(self) -> Field? {
 }
 
 // Whether a reading that passes for the expected field may be of one that should replace it.
-pub fn Memory.doubts(self, field: Field, settings: Settings) -> Bool {
+pub fn Memory.doubts(self, field: Field, load: F64, settings: Settings) -> Bool {
+  @is_returning(field, settings) or untipped(@expected, field, load, settings) is not none
+}
+
+fn Memory.is_returning(self, field: Field, settings: Settings) -> Bool {
   @awaited() is not none and @belongs_to(@turned, field, settings)
 }
 
 // The field to expect if a steady one holds for long enough, or none if that needs a turn as well.
-pub fn Memory.field_without_turn(self, steady: Field, settings: Settings) -> Field? {
-  if @doubts(steady, settings) { return @awaited() }
+pub fn Memory.field_without_turn(self, steady: Field, load: F64, settings: Settings) -> Field? {
+  if @awaited() is not none and untipped(@turned, steady, load, settings) is some(field) {
+    return field
+  }
+
+  if @is_returning(steady, settings) { return @awaited() }
+  if untipped(@expected, steady, load, settings) is some(field) { return field }
   expected = try @expected
   reason = try mismatch(steady, expected.field, settings)
 
@@ -111,11 +137,27 @@ fn Memory.keep_if_longest(edit self, tally: Tally) {
 // Takes over an earlier tally of the same field. That has been counting the same readings, so the
 // two times aren't added.
 fn Tally.absorb(edit self, edit earlier: Tally?, settings: Settings) {
-  if earlier is some(tally) and is_same(@field, tally.field, settings) {
+  if earlier is some(tally) and @stands_for(tally, settings) {
+    @load = min(@load, tally.load)
     @time = max(@time, tally.time)
     @has_turned = @has_turned or tally.has_turned
     earlier = none
   }
+}
+
+// It takes a turn to stand for a field with another dip. Otherwise a magnet that came just after a
+// bend would get the Earth's time.
+fn Tally.stands_for(self, other: Tally, settings: Settings) -> Bool {
+  corrected = if @has_turned { untipped(other, @field, @load, settings) } else { none }
+  is_same(@field, corrected else other.field, settings)
+}
+
+// A tally's field with the dip of another, if that has its strength and a plainly lighter load.
+fn untipped(slot: Tally?, field: Field, load: F64, settings: Settings) -> Field? {
+  tally = try slot
+  if not is_heavier(tally.load, load, settings) { return none }
+  if mismatch(field, tally.field, settings) == :strength { return none }
+  Field { ..tally.field, dip: field.dip }
 }
 
 // Whether a field matches a remembered one, and is more like that than the expected one.

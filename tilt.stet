@@ -6,6 +6,7 @@ import ./geometry {
   Rotation, Vector, is_readable, is_unit, is_within, max_reading, renormalized, turned_on_level,
   world_up,
 }
+import ./push { PushWatch }
 import ./rest { Motion }
 import ./settings { Settings }
 import ./timeline { Elapsed }
@@ -21,6 +22,7 @@ pub type Tilt {
   // During a rest, the rotation that it began with.
   parked: Rotation? = none,
   blend: Blend,
+  pushes: PushWatch = PushWatch(),
 }
   claim is_unit(@rotation)
   claim is_within(@bias, max_reading)
@@ -32,6 +34,9 @@ pub fn Tilt.new(settings: Settings) -> Tilt {
 pub fn Tilt.is_known(self) -> Bool { @blend.has_started() }
 
 pub fn Tilt.is_at_rest(self) -> Bool { @parked is not none }
+
+// How strong the accelerations behind it were, which says how far a push may have tipped it.
+pub fn Tilt.load(self) -> F64 { @pushes.load() }
 
 // Has the next trustworthy reading set the tilt outright.
 pub fn Tilt.restart(edit self) { @blend.restart() }
@@ -90,9 +95,11 @@ pub fn Tilt.correct(
   verdict = judge_gravity(acceleration, settings)
   if verdict != :used { return verdict }
 
-  error = turn_to_up(@rotation.rotate(acceleration))
+  felt = @rotation.rotate(acceleration)
+  error = turn_to_up(felt)
   is_teaching = @blend.is_settled() and not @is_at_rest()
   share = @blend.add(elapsed)
+  @pushes.add(felt, share, elapsed, settings)
   if is_teaching {
     change = lesson(@rotation.inverse().rotate(error), share, elapsed, settings)
     @bias = limited(@bias + change, settings)
