@@ -3,7 +3,7 @@ import fusion { Settings, Vector }
 import vectors { vec3 }
 import ./noisy_rig { Place }
 import ./rig { earth, g }
-import ./trip { Start, Trip, clean, each_trip, time_to_turn }
+import ./trip { Start, Trip, clean, each_trip, magnet, time_to_turn }
 
 test "the compass comes back after one long bend" {
   var trip = each_trip(yaw: each(-90, 0, 90, 180))
@@ -83,4 +83,13 @@ test "a push that's over before the first field is learned doesn't leave its dip
   var trip = Start { yaw: 0, bias: 0, can_rest: false, seed: 1 }.trip()
   trip.go(50ms * each(1..10), Place.equator.field, 0.09, 4.4)
   trip.expect_believed(50s, Place.equator.field)
+}
+
+test "the clean field comes back with no turn, after a circle was driven in it" {
+  var trip = each_trip(yaw: each(-90, 0, 90, 180))
+  trip.go(30s, clean)
+  trip.go(21s, clean, 0.3, 3.0)
+  trip.go(99s, clean)
+  trip.go(12s, magnet, 0.3)
+  trip.expect_back(175s, 300s)
 }
