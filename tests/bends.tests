@@ -2,7 +2,7 @@
 import fusion { Settings, Vector }
 import vectors { vec3 }
 import ./noisy_rig { Place }
-import ./rig { earth, g }
+import ./rig { earth, g, pose }
 import ./trip { Start, Trip, clean, each_trip, magnet, time_to_turn }
 
 test "the compass comes back after one long bend" {
@@ -92,4 +92,58 @@ test "the clean field comes back with no turn, after a circle was driven in it" 
   trip.go(99s, clean)
   trip.go(12s, magnet, 0.3)
   trip.expect_back(175s, 300s)
+}
+
+// In a steeper field, a bend can tip the estimate so far that north is lost. README.md says so.
+type Dip = Int where -60 <= it <= 60
+
+fn field_with(dip: Dip) -> Vector { pose(0.0, 0.0, -F64(dip)).rotate(vec3(0.0, 50.0, 0.0)) }
+
+test "any bend of over a quarter turn counts as the Earth's field's quarter turn" (
+  start: Start,
+  dip: Dip,
+  before: Seconds,
+  bend: Bend,
+  after: Seconds,
+) {
+  var trip = start.trip()
+  field = field_with(dip)
+  trip.go(2s + 1s * before, field)
+  trip.drive(bend, field, extra_degrees: 135)
+  trip.go(15s + 1s * after, field)
+  trip.go(12s, field * 1.5, 0.3)
+  trip.expect_believed(15s, field)
+}
+
+test "any bend of half a turn or more learns the Earth's field, after a start beside a magnet" (
+  start: Start,
+  dip: Dip,
+  before: Seconds,
+  bend: Bend,
+) {
+  var trip = start.trip()
+  field = field_with(dip)
+  trip.go(5s, field * 1.5)
+  trip.go(1s * before, field)
+  trip.drive(bend, field, extra_degrees: 180)
+  trip.expect_believed(50s, field)
+}
+
+test "the time spent circling counts as time in the Earth's field" {
+  var trip = each_trip()
+  trip.go(10s, clean)
+  trip.go(100s, clean, 0.3, 3.0)
+  trip.go(90s, magnet, 0.3)
+  trip.go(12s, clean * 2.0, 0.3)
+  trip.expect_believed(12s, clean)
+}
+
+test "a bend counts though it replaced the first dip before it had made a quarter turn" {
+  var trip = Start { yaw: 3, bias: 0, can_rest: false, seed: 1 }.trip()
+  field = field_with(0)
+  trip.go(2s, field)
+  trip.go(time_to_turn(150, 0.08), field, 0.08, 4.4)
+  trip.go(15s, field)
+  trip.go(12s, field * 1.5, 0.3)
+  trip.expect_believed(15s, field)
 }
