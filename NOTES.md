@@ -48,6 +48,8 @@ None.
 - A field that's being learned outlives about 0.3 s of stray readings in a row, if they're within twice the tolerances of it. A reading that passes for the old field is a stray too, unless it's nearer to the new one. So is one of a remembered field that could come back. Once it has held for a second, it also outlives strays that are further off, unless they pass for the old field. The field is only taken up on a reading that matches it.
 - A quarter turn in the expected field is measured between any two ways that the device has lain there. The compass has to show all of it, and the gyroscope half, since its bias may hide some. So on a drifting gyroscope, a field that swings a quarter turn gradually passes for one.
 - That turn has to be made in one stay. A stay ends after about a second of other fields or of a jump in north, or if over a third of its readings are strays. Readings that are nearer to a known field are strays too. A bias that drifts 15 degrees between readings also ends it, even one that the compass has taught.
+- In a push, a stay goes on while the strength holds and the field's direction doesn't jump by 15 degrees, and the gyroscope has to show 80 degrees of its turn. The time and the turn count for a field of that strength, whatever the dip.
+- In a push, a new field of another strength counts as steady while its dip and north only move gradually, and it's learned with its latest dip.
 - Fields that are within half of each tolerance are the same field. Any further apart, each has its own time and turn, and a reading that passes for both is nearer to the one whose tolerances it's further inside.
 - A field's time counts while it's expected, while it's remembered and readings are nearer to it than to the expected one, and during the wait in which it's learned. The field that it replaces doesn't keep that wait's time. Besides the one that can come back, the filter keeps the time of the longest field that has had no turn, in case it gets one.
 - The wait of a field that needs no turn outlives blips as the heading's does, unless they pass for the expected field and are nearer to that. So a field that follows it starts its own wait up to a second late.

@@ -5,6 +5,7 @@ import ./blips { Blips }
 import ./geometry { Rotation, Vector, world_up }
 import ./likeness { Mismatch, favors, field_of, is_near_field, mean_with, mismatch }
 import ./memory { Memory, Tally }
+import ./push { is_pushed }
 import ./settings { Field, Settings }
 import ./timeline { Elapsed }
 import ./turn { Poses, TurnWatch, confirming_turn }
@@ -96,7 +97,8 @@ pub fn FieldWatch.follow_turn(
   settings: Settings,
 ) {
   if settings.local_field is not none { return }
-  if @turns.follow(compass, @unheld(tilt), elapsed, settings, @memory.creditable()) is some(field) {
+  known = @memory.creditable()
+  if @turns.follow(compass, @unheld(tilt), elapsed, settings, known, load) is some(field) {
     @memory.note_turn(field, load, settings)
   }
 }
@@ -145,6 +147,9 @@ pub fn FieldWatch.check(
     (rotation, seen) = by_gyroscope(orientation, reading, @held_turn - @corrected)
     run.poses.add_reading(seen, elapsed)
     run.poses.sweep_to(rotation, seen)
+
+    // A bend moves dip and north. That mustn't break a run whose strength shows a new field.
+    if verdict == :disturbed(:strength) and is_pushed(load, settings) { run.follow_bend(reading) }
   } else if is_plainly_expected {
     @drop_candidate(settings)
     return verdict
@@ -283,6 +288,11 @@ fn Candidate.extend(
   @total = @drifted_total(reading, elapsed, settings) + reading
   @age += elapsed
   @blips = @blips.resumed(elapsed)
+}
+
+fn Candidate.follow_bend(edit self, reading: Vector) {
+  @mean.dip = field_of(@poses.recent).dip
+  @total = reading
 }
 
 // An orientation and a reading in its axes, as they'd be if the heading had followed the gyroscope

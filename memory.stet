@@ -32,9 +32,9 @@ pub fn Memory.new() -> Memory { Memory {} }
 
 // Adds a reading's time to the fields that it may be of.
 pub fn Memory.count(edit self, field: Field, load: F64, elapsed: Elapsed, settings: Settings) {
-  if is_about(@expected, field, settings) { add_time(edit @expected, elapsed) }
-  if @belongs_to(@turned, field, settings) { add_time(edit @turned, elapsed) }
-  if @belongs_to(@unturned, field, settings) { add_time(edit @unturned, elapsed) }
+  if @may_be_expected(field, load, settings) { add_time(edit @expected, elapsed) }
+  if @may_belong_to(@turned, field, load, settings) { add_time(edit @turned, elapsed) }
+  if @may_belong_to(@unturned, field, load, settings) { add_time(edit @unturned, elapsed) }
 
   edit expected = @expected else return
   if load < expected.load and is_same(field, expected.field, settings) {
@@ -50,7 +50,8 @@ pub fn Memory.count(edit self, field: Field, load: F64, elapsed: Elapsed, settin
 // Call this when the device has made a quarter turn in a field, in case that passes for the
 // expected one. It may really be a remembered one that's nearby.
 pub fn Memory.note_turn(edit self, field: Field, load: F64, settings: Settings) {
-  if not is_about(@expected, field, settings) { return }
+  may_correct = untipped(@expected, field, load, settings) is not none
+  if not may_correct and not @may_be_expected(field, load, settings) { return }
   if @belongs_to(@unturned, field, settings) and @unturned.take() is some(tally) {
     @keep_if_longest(Tally { ..tally, has_turned: true })
   } else if edit @expected is some(tally) {
@@ -163,6 +164,21 @@ fn untipped(slot: Tally?, field: Field, load: F64, settings: Settings) -> Field?
 // Whether a field matches a remembered one, and is more like that than the expected one.
 fn Memory.belongs_to(self, slot: Tally?, field: Field, settings: Settings) -> Bool {
   @expected is some(expected) and favors(field, slot?.field, expected.field, settings)
+}
+
+fn Memory.may_belong_to(self, slot: Tally?, field: Field, load: F64, settings: Settings) -> Bool {
+  @belongs_to(slot, field, settings) or is_tipped_from(slot, field, load, settings)
+}
+
+fn Memory.may_be_expected(self, field: Field, load: F64, settings: Settings) -> Bool {
+  is_about(@expected, field, settings) or is_tipped_from(@expected, field, load, settings)
+}
+
+// Whether a field differs from a tally's in its dip alone, and a heavier load would explain that.
+fn is_tipped_from(slot: Tally?, field: Field, load: F64, settings: Settings) -> Bool {
+  slot is some(tally)
+    and is_heavier(load, tally.load, settings)
+    and mismatch(field, tally.field, settings) == :dip
 }
 
 fn add_time(edit slot: Tally?, elapsed: Elapsed) {

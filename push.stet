@@ -7,7 +7,7 @@ import ./geometry { Vector }
 import ./settings { Settings }
 import ./timeline { Elapsed }
 
-const no_load = 1.0
+pub const no_load = 1.0
 
 // In radians, 2.5 degrees. A push that tips the estimate by less adds no more than noise does.
 const min_noticed_tip = pi / 72.0
@@ -37,6 +37,8 @@ pub fn PushWatch.add(
 }
 
 pub fn PushWatch.load(self) -> F64 { max(max(@recent, @lasting), no_load) }
+
+pub fn is_pushed(load: F64, settings: Settings) -> Bool { is_heavier(load, no_load, settings) }
 
 // Whether one load is over another by enough to tip the estimate by half of dip_tolerance.
 pub fn is_heavier(load: F64, other: F64, settings: Settings) -> Bool {

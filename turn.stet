@@ -3,10 +3,12 @@
 // It goes by the tilt's rotation, which no compass reading changes. The whole orientation follows
 // a field that swings, so by that a parked device could seem to have turned.
 import math { pi }
+import extra/space
 import ./blend { Blend }
 import ./blips { max_blip_time }
 import ./geometry { Rotation, Vector, world_up }
 import ./likeness { favors, field_of, mean_with, mismatch }
+import ./push { is_pushed, no_load }
 import ./settings { Field, Settings }
 import ./sweep { Sweep, are_apart }
 import ./timeline { Elapsed }
@@ -17,6 +19,10 @@ pub const confirming_turn = pi / 2.0
 
 // The tilt's rotation keeps any bias about the vertical, which can hide part of a real turn.
 const min_felt_turn = confirming_turn / 2.0
+
+// By a tipped estimate, the compass can show a quarter turn in a much shorter bend. So there the
+// gyroscope has to show 80 degrees, which leaves room for what the tipping hides from it.
+const min_felt_bend = pi * 4.0 / 9.0
 
 // The sweeps are slow to update, so they wait for the device to move by a quarter of a degree.
 const min_step = pi / 720.0
@@ -43,6 +49,7 @@ type Sighting {
   reading: Vector,
   field: Field,
   rotation: Rotation,
+  load: F64,
   elapsed: Elapsed,
   known: [Field?; 2],
 }
@@ -54,6 +61,8 @@ type Visit {
   // The time of its strays, less what its own readings have since made up for.
   absence: Duration = 0s,
   poses: Poses,
+  // How much of a quarter turn the gyroscope has to show.
+  felt_turn: F64 = min_felt_turn,
 }
 
 // The ways that the device has lain in one field. It's given rotations that follow the gyroscope,
@@ -82,17 +91,18 @@ pub fn TurnWatch.follow(
   elapsed: Elapsed,
   settings: Settings,
   known: [Field?; 2] = [none, none],
+  load: F64 = no_load,
 ) -> Field? {
   reading = rotation.rotate(compass)
-  sighting = Sighting { reading, field: field_of(reading), rotation, elapsed, known }
+  sighting = Sighting { reading, field: field_of(reading), rotation, load, elapsed, known }
   if edit @visit is some(visit) and visit.can_take(sighting, settings) {
-    visit.add(sighting)
+    visit.add(sighting, settings)
     if visit.absence == 0s { @next = none }
     return if visit.has_turned() { visit.mean } else { none }
   }
 
   if edit @next is some(next) and next.can_take(sighting, settings) {
-    next.add(sighting)
+    next.add(sighting, settings)
   } else {
     @next = Visit(sighting)
   }
@@ -111,13 +121,20 @@ fn Visit.new(first: Sighting) -> Visit {
 }
 
 fn Visit.can_take(self, sighting: Sighting, settings: Settings) -> Bool {
+  // As a bend tips the estimate, the dip moves, and so does north, quickly if the field is steep.
+  if is_pushed(sighting.load, settings) {
+    return mismatch(sighting.field, @mean, settings) != :strength
+      and space.angle_between(@poses.recent, sighting.reading) <= max_wander
+  }
+
   mismatch(sighting.field, @mean, settings) is none
     and not sighting.known.any(known => favors(sighting.field, known, @mean, settings))
     and point_alike(@poses.recent, sighting.reading, max_wander)
 }
 
-fn Visit.add(edit self, sighting: Sighting) {
+fn Visit.add(edit self, sighting: Sighting, settings: Settings) {
   @poses.add_reading(sighting.reading, sighting.elapsed)
+  if is_pushed(sighting.load, settings) { @mean.dip = field_of(@poses.recent).dip }
   @absence = max(@absence - sighting.elapsed / readings_per_stray, 0s)
 
   // A few readings that pass for this field, among those of another, show no turn in it. And once
@@ -125,10 +142,11 @@ fn Visit.add(edit self, sighting: Sighting) {
   if @absence > 0s or @has_turned() { return }
   @count += 1.0
   @mean = mean_with(@mean, sighting.field, @count)
+  if is_pushed(sighting.load, settings) { @felt_turn = min_felt_bend }
   @poses.sweep_to(sighting.rotation, sighting.reading)
 }
 
-fn Visit.has_turned(self) -> Bool { @poses.show_turn(min_felt_turn) }
+fn Visit.has_turned(self) -> Bool { @poses.show_turn(@felt_turn) }
 
 pub fn Poses.new(rotation: Rotation, reading: Vector) -> Poses {
   Poses {
