@@ -2,7 +2,8 @@
 import fusion { Settings, Vector }
 import vectors { vec3 }
 import ./noisy_rig { Place }
-import ./rig { earth, g, pose }
+import ./rig { earth, g, pose, up }
+import ./robot { resting }
 import ./trip { Start, Trip, clean, each_trip, magnet, time_to_turn }
 
 test "the compass comes back after one long bend" {
@@ -146,4 +147,24 @@ test "a bend counts though it replaced the first dip before it had made a quarte
   trip.go(15s, field)
   trip.go(12s, field * 1.5, 0.3)
   trip.expect_believed(15s, field)
+}
+
+test "bends of 43 degrees each way don't let a magnet in, though the gyroscope has drifted" {
+  var trip = each_trip(resting, yaw: each(-110, -20, 70, 160))
+  trip.robot.rig.bias = up * 0.05
+  trip.go(30s, clean)
+  trip.go(60s, magnet)
+  for sign in [1.0, -1.0, 1.0, -1.0] {
+    trip.go(5s, magnet, 0.15 * sign, 3.0 * sign)
+    expect trip.report(10s, magnet).believed == 0.0
+  }
+}
+
+test "a bend of 80 degrees left and then one of 160 right make a quarter turn" {
+  var trip = each_trip(yaw: each(-90, 0, 90, 180))
+  trip.go(5s, magnet)
+  trip.go(15s, clean)
+  trip.go(time_to_turn(80, 0.3), clean, 0.3, 2.0)
+  trip.go(time_to_turn(160, 0.3), clean, -0.3, -2.0)
+  trip.expect_believed(30s, clean)
 }
