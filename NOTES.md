@@ -44,7 +44,8 @@ None.
 - While the heading is wrong, a swing that lands within `heading_tolerance` of it looks like a clean field, and is used. While the compass is being followed, so is a swing that takes over a second or so to build up.
 - A field counts as steady while its north stays within `heading_tolerance` of its mean, or within 15 degrees if that's more. That mean may drift by up to three times `max_bias`, and after the quarter turn only strength and dip count.
 - The quarter turn that confirms a new field has to show in both the gyroscope and the compass, so one that an unlearned bias cancels doesn't count. Each may show it between any two ways that the device has lain there. The compass's corrections of the heading aren't part of it.
-- The compass has to show a turn both in single readings and in their mean over about half a second.
+- If the device was being pushed at both ends of a turn, harder than at some other time in that field, the compass has to show 135 degrees of it.
+- Otherwise, the compass has to show a turn both in single readings and in their mean over about half a second.
 - A field that's being learned outlives about 0.3 s of stray readings in a row, if they're within twice the tolerances of it. A reading that passes for the old field is a stray too, unless it's nearer to the new one. So is one of a remembered field that could come back. Once it has held for a second, it also outlives strays that are further off, unless they pass for the old field. The field is only taken up on a reading that matches it.
 - A quarter turn in the expected field is measured between any two ways that the device has lain there. The compass has to show all of it, and the gyroscope half, since its bias may hide some. So on a drifting gyroscope, a field that swings a quarter turn gradually passes for one.
 - That turn has to be made in one stay. A stay ends after about a second of other fields or of a jump in north, or if over a third of its readings are strays. Readings that are nearer to a known field are strays too. A bias that drifts 15 degrees between readings also ends it, even one that the compass has taught.

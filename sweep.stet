@@ -37,8 +37,8 @@ pub fn Sweep.add(edit self, latest: Rotation) {
   if is_extreme { @compare(latest) }
 }
 
-// Measures a rotation against those that are kept.
-fn Sweep.compare(edit self, latest: Rotation) {
+// Measures a rotation against those that are kept, without keeping it.
+pub fn Sweep.compare(edit self, latest: Rotation) {
   turn = latest.times(@first.inverse())
   for index in 0..axis_count {
     [low, high] = @extremes[index]

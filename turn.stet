@@ -8,7 +8,7 @@ import ./blend { Blend }
 import ./blips { max_blip_time }
 import ./geometry { Rotation, Vector, world_up }
 import ./likeness { favors, field_of, mean_with, mismatch }
-import ./push { is_pushed, no_load }
+import ./push { is_heavier, is_pushed, no_load }
 import ./settings { Field, Settings }
 import ./sweep { Sweep, are_apart }
 import ./timeline { Elapsed }
@@ -23,6 +23,9 @@ const min_felt_turn = confirming_turn / 2.0
 // By a tipped estimate, the compass can show a quarter turn in a much shorter bend. So there the
 // gyroscope has to show 80 degrees, which leaves room for what the tipping hides from it.
 const min_felt_bend = pi * 4.0 / 9.0
+
+// How much of a turn the compass has to show if the device was being pushed at both ends of it.
+const min_pushed_turn = confirming_turn * 1.5
 
 // The sweeps are slow to update, so they wait for the device to move by a quarter of a degree.
 const min_step = pi / 720.0
@@ -78,6 +81,7 @@ pub type Poses {
   // since that lags. So the compass only shows what both do.
   by_readings: Sweep,
   by_recent: Sweep,
+  lightest_load: F64,
 }
 
 pub fn TurnWatch.new() -> TurnWatch { TurnWatch {} }
@@ -117,7 +121,7 @@ pub fn TurnWatch.follow(
 }
 
 fn Visit.new(first: Sighting) -> Visit {
-  Visit { mean: first.field, poses: Poses(first.rotation, first.reading) }
+  Visit { mean: first.field, poses: Poses(first.rotation, first.reading, first.load) }
 }
 
 fn Visit.can_take(self, sighting: Sighting, settings: Settings) -> Bool {
@@ -143,12 +147,12 @@ fn Visit.add(edit self, sighting: Sighting, settings: Settings) {
   @count += 1.0
   @mean = mean_with(@mean, sighting.field, @count)
   if is_pushed(sighting.load, settings) { @felt_turn = min_felt_bend }
-  @poses.sweep_to(sighting.rotation, sighting.reading)
+  @poses.sweep_to(sighting.rotation, sighting.reading, sighting.load, settings)
 }
 
 fn Visit.has_turned(self) -> Bool { @poses.show_turn(@felt_turn) }
 
-pub fn Poses.new(rotation: Rotation, reading: Vector) -> Poses {
+pub fn Poses.new(rotation: Rotation, reading: Vector, load: F64) -> Poses {
   Poses {
     recent: reading,
     swept_rotation: rotation,
@@ -156,6 +160,7 @@ pub fn Poses.new(rotation: Rotation, reading: Vector) -> Poses {
     by_gyroscope: Sweep(rotation),
     by_readings: Sweep(by_compass(rotation, reading)),
     by_recent: Sweep(by_compass(rotation, reading)),
+    lightest_load: load,
   }
 }
 
@@ -163,21 +168,35 @@ pub fn Poses.add_reading(edit self, reading: Vector, elapsed: Elapsed) {
   @recent += (reading - @recent) * @blend.add(elapsed)
 }
 
-pub fn Poses.sweep_to(edit self, rotation: Rotation, reading: Vector) {
+pub fn Poses.sweep_to(
+  edit self,
+  rotation: Rotation,
+  reading: Vector,
+  load: F64,
+  settings: Settings,
+) {
+  @lightest_load = min(@lightest_load, load)
   has_moved = are_apart(@swept_rotation, rotation, min_step)
     or not point_alike(@swept_recent, @recent, min_north_step)
   if not has_moved or @show_turn(confirming_turn) { return }
   (@swept_rotation, @swept_recent) = (rotation, @recent)
   @by_gyroscope.add(rotation)
   @by_readings.add(by_compass(rotation, reading))
-  @by_recent.add(by_compass(rotation, @recent))
+
+  // A push moves the compass's north. If both ends of a turn had one, their errors could add up.
+  pose = by_compass(rotation, @recent)
+  if is_heavier(load, @lightest_load, settings) {
+    @by_recent.compare(pose)
+  } else {
+    @by_recent.add(pose)
+  }
 }
 
 // Whether the compass has shown a quarter turn, and the gyroscope one of `felt` radians. A
 // gyroscope alone may only have drifted, and a compass alone may only have been swung.
 pub fn Poses.show_turn(self, felt: F64) -> Bool {
-  @by_recent.covers(confirming_turn)
-    and @by_readings.covers(confirming_turn)
+  @by_readings.covers(confirming_turn)
+    and (@by_recent.covers(confirming_turn) or @by_readings.covers(min_pushed_turn))
     and @by_gyroscope.covers(felt)
 }
 
