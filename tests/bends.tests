@@ -168,3 +168,11 @@ test "a bend of 80 degrees left and then one of 160 right make a quarter turn" {
   trip.go(time_to_turn(160, 0.3), clean, -0.3, -2.0)
   trip.expect_believed(30s, clean)
 }
+
+test "a turn beside a magnet doesn't make the filter forget a field that it learned in a push" {
+  var trip = each_trip(yaw: each(0, 90))
+  trip.go(4s, clean, push: 3.0)
+  trip.go(20s, clean, 0.3)
+  trip.go(12s, tipped, 0.3)
+  trip.expect_believed(12s, clean)
+}
