@@ -59,7 +59,7 @@ None.
 - If all of a field's readings pass for the expected one, it isn't taken up until one doesn't.
 - A provisional dip is replaced alone, and the expected strength stays. If the device also makes a quarter turn in the wait, the whole field is replaced.
 - A push is measured by the strength of the mean acceleration over `tilt_time`, or by that strength's mean over `bias_time` if it's more. Only samples whose gravity is used count. One push is harder than another if the difference could tip the estimate by half of `dip_tolerance`, or by 2.5 degrees if that's more.
-- A dip that was learned in a push is confirmed gradually, while readings stay within half of each tolerance under a lighter one. The dip that replaces it only gets its time once it has a quarter turn, which may be the bend's own.
+- A dip that was learned in a push is confirmed gradually, while readings stay within half of each tolerance under a lighter one. If its field had a quarter turn, any dip of that strength can come in with no turn, until one has had a quarter turn and as much time. Their times aren't added.
 - Learning a new field or a new dip, or taking a field back, finds the heading afresh, unless a quarter or more of its readings passed for the old one.
 - A compass reading stands for the time since the last one, up to a second, or up to `max_gap` if that's longer. So a slower compass corrects more slowly than `heading_time` says. One that's corrupt or all zeros doesn't count as a reading.
 - The gyroscope's reading is taken as the mean rate since the last accepted sample, so the first sample turns nothing, and the one after a rejected sample covers its time too.

@@ -146,10 +146,11 @@ fn Tally.absorb(edit self, edit earlier: Tally?, settings: Settings) {
   }
 }
 
-// It takes a turn to stand for a field with another dip. Otherwise a magnet that came just after a
-// bend would get the Earth's time.
+// It takes a turn, and as much time, to stand for a field with another dip. Otherwise a magnet that
+// came just after a bend would take the Earth's place.
 fn Tally.stands_for(self, other: Tally, settings: Settings) -> Bool {
-  corrected = if @has_turned { untipped(other, @field, @load, settings) } else { none }
+  outranks = @has_turned and @time >= other.time
+  corrected = if outranks { untipped(other, @field, @load, settings) } else { none }
   is_same(@field, corrected else other.field, settings)
 }
 
