@@ -1,7 +1,7 @@
 # Notes
 
 ## Open questions about the spec
-None.
+- Do rules 15 and 16 allow the limits that README.md gives for bends? A bend is noticed by the acceleration being stronger than `gravity`, so it takes a calibrated accelerometer. It also distorts the turn that the compass shows, so a short bend, or any in a very steep field, may not count as a quarter turn. Counting those would let in magnets that the device never turned beside.
 
 ## Rules that must always hold
 1. Whatever the compass reads, my tilt and whether I'm at rest are what they would have been with no compass.

@@ -176,3 +176,13 @@ test "a turn beside a magnet doesn't make the filter forget a field that it lear
   trip.go(12s, tipped, 0.3)
   trip.expect_believed(12s, clean)
 }
+
+// This is a limit that README.md gives.
+test "a magnet that only changes the dip can replace one that was just learned in a push" {
+  (wait, is_believed) = each((5s, true), (1m, false))
+  var trip = each_trip(yaw: 90)
+  trip.go(30s, clean, push: 2.0)
+  trip.go(wait, clean)
+  expect (trip.report(20s, tipped).believed > 0.0) == is_believed
+  trip.expect_believed(12s, clean)
+}
