@@ -234,9 +234,9 @@ fn FieldWatch.can_pause(self, settings: Settings) -> Bool {
 // A field that held steady is worth remembering, or a disturbance could undo a turn that was made
 // in it before its wait was up.
 fn FieldWatch.drop_candidate(edit self, settings: Settings) {
-  if @candidate.take() is some(run) and run.age >= first_learning_time {
-    @memory.pass_over(run.tally(), settings)
-  }
+  run = @candidate else return
+  if run.age >= first_learning_time { @memory.pass_over(run.tally(), settings) }
+  @candidate = none
 }
 
 fn Candidate.tally(self) -> Tally {
