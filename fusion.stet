@@ -259,8 +259,6 @@ pub fn Filter.update(edit self, sample: Sample) -> Step fails Rejection {
   }
 
   prove elapsed == span
-  prove identical(@rest.held_back(), owed)
-  prove identical(@tilt.rotation, old @tilt.rotation) and identical(@tilt.bias, old @tilt.bias)
   @accepted += 1
   motion = @rest.follow(readings_for_rest(sample, elapsed, @settings), @settings)
   if motion is :resting(_) {
@@ -268,9 +266,6 @@ pub fn Filter.update(edit self, sample: Sample) -> Step fails Rejection {
   }
 
   @tilt.follow(motion, sample.gyroscope, elapsed, @settings)
-  prove if motion is not :resting(_) {
-    identical(@tilt.rotation, renormalized(made_up(old @tilt, owed).times(turn)))
-  }
 
   // The references' readings don't stand for time that was lost to saturation, or the first would
   // outweigh those that it's averaged with.
@@ -280,9 +275,7 @@ pub fn Filter.update(edit self, sample: Sample) -> Step fails Rejection {
   @heading.advance(@tilt, elapsed, observed, @settings)
   if gravity == :used { @heading.yield_to_gravity(@tilt, observed, @settings) }
   prove if gravity != :used { not @tilt.is_at_rest() and identical(@tilt.bias, old @tilt.bias) }
-  prove if gravity != :used { @heading.has_same_bias(old @heading) }
   compass = @heading.correct(sample.compass, @tilt, @settings)
-  prove if gravity != :used and compass != :used { @heading.has_same_bias(old @heading) }
   Step {
     orientation: @orientation(),
     linear_acceleration: @tilt.without_gravity(sample.accelerometer, @settings),

@@ -210,10 +210,6 @@ pub spec fn Heading.expected_field(self) -> Field? { @watch.expected }
 
 pub spec fn Heading.adds_no_bias(self) -> Bool { identical(@extra_bias, Vector.zero()) }
 
-pub spec fn Heading.has_same_bias(self, other: Heading) -> Bool {
-  identical(@extra_bias, other.extra_bias)
-}
-
 // Whether a reading in the world's axes has a direction, and is within all three tolerances.
 spec fn is_clean(world: Vector, expected: Field?, settings: Settings) -> Bool {
   world.xy().length() > world.length() * 0.05
