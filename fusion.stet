@@ -274,7 +274,10 @@ pub fn Filter.update(edit self, sample: Sample) -> Step fails Rejection {
   prove if gravity != :used { motion is not :resting(_) }
   @heading.advance(@tilt, elapsed, observed, @settings)
   if gravity == :used { @heading.yield_to_gravity(@tilt, observed, @settings) }
-  prove if gravity != :used { not @tilt.is_at_rest() and identical(@tilt.bias, old @tilt.bias) }
+  prove if gravity != :used {
+    not @tilt.is_at_rest() and identical(@tilt.bias, old @tilt.bias)
+  }
+
   compass = @heading.correct(sample.compass, @tilt, @settings)
   Step {
     orientation: @orientation(),
