@@ -285,6 +285,10 @@ test "noise doesn't keep starting the wait again for a heading that's a little w
   check_knock(Limits { heading: 1, recovery: 107 }, :far_north, :slow, -6, 5)
 }
 
+test "one reading that noise takes inside a tight tolerance doesn't start a long wait again" {
+  check_knock(Limits { heading: 3, recovery: 108 }, :far_north, :fast, -25, 0)
+}
+
 type TightDegrees = Int where 1 <= it <= 6
 type SmallDegrees = Int where 4 <= it <= 12
 
