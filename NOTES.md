@@ -32,7 +32,7 @@
 - The acceleration's strength is the only test of gravity.
 - An error of more than about 5 degrees teaches the bias no more than one of 5 degrees does.
 - For its first `tilt_time` or `heading_time`, a reference's readings are averaged. That reference teaches nothing then, and no compass reading is left out as `:wrong_heading`.
-- Readings point the same way if they're within `heading_tolerance` of their mean. That's widened to about 6 degrees if it's less, and to five times the compass's usual change between readings.
+- Readings point the same way if they're within `heading_tolerance` of their mean. That's widened to about 6 degrees if it's less, and to five times the compass's usual change between readings. If that change is over the tolerance, it's seven times for a reading that's within the tolerance.
 - A reading within `heading_tolerance` is left out while the mean of those that point its way is past it. One that's past it is used once that mean has been within it for 2 s.
 - With a `heading_tolerance` under 15 degrees, and under twice that usual change, the mean is kept even while it agrees with the heading. So the first readings of a swing that's within noise of it are used. If the mean was never clear of the noise, agreeing doesn't start the wait again, but takes 4 s off it for each second.
 - A swing that interrupts a disagreement pauses its count, and replaces it by lasting as long, and over a second. So when a swing that was believed ends, the clean field has to wait `recovery_time` too. A disagreement that no reading has joined for `recovery_time` gives way to whatever is interrupting it.

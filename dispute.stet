@@ -31,6 +31,10 @@ const jitter_readings = 50.0
 // Normal noise strays this many jitters from its mean less than once in ten million readings.
 const jitters_in_reach = 5.0
 
+// A jitter that's over the tolerance leaves out the largest changes, so it understates the noise.
+// A reading then has to be this many jitters from a run to end its wait.
+const jitters_to_end_wait = 7.0
+
 // A change that's past the tolerance still counts toward the jitter if it's in reach, up to this.
 // Otherwise a tight tolerance would make a noisy compass seem quieter than it is.
 const max_noise = pi / 12.0
@@ -102,7 +106,8 @@ pub fn Dispute.admit(edit self, error: F64, elapsed: Elapsed, settings: Settings
   }
 
   // A reading that's further than this from a run has left it, and isn't just noisy.
-  reach = max(swing, @jitter * jitters_in_reach)
+  jitters = if error.abs() <= tolerance < @jitter { jitters_to_end_wait } else { jitters_in_reach }
+  reach = max(swing, @jitter * jitters)
   role = @role_of(error, reach)
   joined = @run_in(role)
   if joined is none and error.abs() <= tolerance {
