@@ -3,7 +3,7 @@ import math { pi }
 import extra/space
 import ./blips { Blips }
 import ./geometry { Rotation, Vector, world_up }
-import ./likeness { Mismatch, favors, field_of, is_near_field, mean_with, mismatch }
+import ./likeness { Mismatch, favors, field_of, is_near_field, is_same, mean_with, mismatch }
 import ./memory { Memory, Tally }
 import ./push { is_pushed }
 import ./settings { Field, Settings }
@@ -204,8 +204,10 @@ fn FieldWatch.doubts(self, field: Field, load: F64, settings: Settings) -> Bool 
 fn FieldWatch.favors_awaited(self, field: Field, settings: Settings) -> Bool {
   awaited = @memory.awaited() else return false
   mean = @candidate?.mean else return false
-  if mismatch(field, awaited, settings) is not none { return false }
-  mismatch(mean, awaited, settings) is not none or favors(field, awaited, mean, settings)
+  favors(field, awaited, mean, settings)
+    or (mismatch(field, awaited, settings) is none
+      and mismatch(mean, awaited, settings) is not none
+      and not is_same(field, mean, settings))
 }
 
 // The field to expect from now on, if a candidate has done enough to change it.

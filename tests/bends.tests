@@ -177,6 +177,15 @@ test "a turn beside a magnet doesn't make the filter forget a field that it lear
   trip.expect_believed(12s, clean)
 }
 
+test "the clean dip is taken up though a bend left one at each edge of it" {
+  var trip = Start { yaw: 1, bias: 0, can_rest: false, seed: 1 }.trip()
+  field = field_with(0)
+  trip.go(5s, field * 1.5)
+  trip.go(19s, field)
+  trip.go(time_to_turn(192, 0.29), field, 0.29, 4.3)
+  trip.expect_believed(20s, field)
+}
+
 // This is a limit that README.md gives.
 test "a magnet that only changes the dip can replace one that was just learned in a push" {
   (wait, is_believed) = each((5s, true), (1m, false))
