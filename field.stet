@@ -237,7 +237,7 @@ fn FieldWatch.can_pause(self, settings: Settings) -> Bool {
 // in it before its wait was up.
 fn FieldWatch.drop_candidate(edit self, settings: Settings) {
   run = @candidate else return
-  if run.age >= first_learning_time { @memory.pass_over(run.tally(), settings) }
+  if run.age >= first_learning_time { @memory.pass_over(run.tally(), run.time_in_use, settings) }
   @candidate = none
 }
 

@@ -117,14 +117,17 @@ pub fn Memory.learn(edit self, learned: Tally, shared: Duration, settings: Setti
   }
 }
 
-// Call this when a steady field ends without having been learned.
-pub fn Memory.pass_over(edit self, passed: Tally, settings: Settings) {
-  // A tally that already has these readings keeps its field. If it moved to each run's, a few runs
-  // could carry it off to a disturbance.
-  if is_about(@expected, passed.field, settings) { return }
-  if is_about(@turned, passed.field, settings) { return }
-  if is_about(@unturned, passed.field, settings) and not passed.has_turned { return }
+// Call this when a steady field ends without having been learned. The expected one loses the
+// `shared` time in which its readings passed for that.
+pub fn Memory.pass_over(edit self, passed: Tally, shared: Duration, settings: Settings) {
+  // With no turn, a run adds nothing to a tally that already has its readings.
+  is_counted = [@expected, @turned, @unturned].any(slot => is_about(slot, passed.field, settings))
+  if is_counted and not passed.has_turned { return }
+  for slot in [@expected, @turned] {
+    if slot is some(known) and is_same(passed.field, known.field, settings) { return }
+  }
 
+  if edit @expected is some(expected) { expected.time -= shared }
   var tally = Tally { ..passed, field: @recognized(passed.field, settings) }
   tally.absorb(edit @unturned, settings)
   @keep_if_longest(tally)

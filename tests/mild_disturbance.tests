@@ -132,3 +132,16 @@ test "a field that the clean one is just inside comes back from one that it's on
   trip.go(each(0s, 12s), clean * 1.085)
   trip.expect_believed(15s, clean)
 }
+
+test "a quarter turn counts though the first field is exactly a tolerance from the clean one" {
+  var trip = Start { yaw: 0, bias: 0, can_rest: false, seed: none }.trip()
+  first = Disturbance { strength: :over(85), dip: :over(100), swing: 0, seconds: 2, is_still: true }
+  second = Disturbance { ..first, dip: :over(85), seconds: none }
+  trip.suffer(first, clean)
+  trip.go(2s, clean)
+  trip.go(4s, clean, 1.0)
+  trip.go(36s, clean)
+  trip.suffer(second, clean)
+  trip.suffer(Disturbance { ..second, strength: :under(91), is_still: false }, clean)
+  trip.expect_believed(15s, clean)
+}
