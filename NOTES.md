@@ -52,7 +52,7 @@
 - In a push, a stay goes on while the strength holds and the field's direction doesn't jump by 15 degrees, and the gyroscope has to show 80 degrees of its turn. The time and the turn count for a field of that strength, whatever the dip.
 - In a push, a new field of another strength counts as steady while its dip and north only move gradually, and it's learned with its latest dip.
 - Fields that are within half of each tolerance are the same field. Any further apart, each has its own time and turn, and a reading that passes for both is nearer to the one whose tolerances it's further inside.
-- A field's time counts while it's expected, while it's remembered and readings are nearer to it than to the expected one, and during the wait in which it's learned. The field that it replaces doesn't keep that wait's time. Besides the one that can come back, the filter keeps the time of the longest field that has had no turn, in case it gets one.
+- A field's time counts while it's expected, while it's remembered and readings are nearer to it than to the expected one, and during the wait in which it's learned. The expected field doesn't keep the time of another's wait, if that one is learned or has had its turn. Besides the one that can come back, the filter keeps the time of the longest field that has had no turn, in case it gets one.
 - The wait of a field that needs no turn outlives blips as the heading's does, unless they pass for the expected field and are nearer to that. So a field that follows it starts its own wait up to a second late.
 - A field is judged by the mean of its wait. So one that noise blurs with the field before it can take longer to come back.
 - A field that comes back, with a turn or without, has the strength and dip that it had before, unless that dip was learned in a push.

@@ -117,8 +117,8 @@ pub fn Memory.learn(edit self, learned: Tally, shared: Duration, settings: Setti
   }
 }
 
-// Call this when a steady field ends without having been learned. The expected one loses the
-// `shared` time in which its readings passed for that.
+// Call this when a steady field ends without having been learned. If it had its turn, the expected
+// one loses the `shared` time in which its readings passed for that.
 pub fn Memory.pass_over(edit self, passed: Tally, shared: Duration, settings: Settings) {
   // With no turn, a run adds nothing to a tally that already has its readings.
   is_counted = [@expected, @turned, @unturned].any(slot => is_about(slot, passed.field, settings))
@@ -127,7 +127,7 @@ pub fn Memory.pass_over(edit self, passed: Tally, shared: Duration, settings: Se
     if slot is some(known) and is_same(passed.field, known.field, settings) { return }
   }
 
-  if edit @expected is some(expected) { expected.time -= shared }
+  if passed.has_turned and edit @expected is some(expected) { expected.time -= shared }
   var tally = Tally { ..passed, field: @recognized(passed.field, settings) }
   tally.absorb(edit @unturned, settings)
   @keep_if_longest(tally)

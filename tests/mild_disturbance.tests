@@ -145,3 +145,24 @@ test "a quarter turn counts though the first field is exactly a tolerance from t
   trip.suffer(Disturbance { ..second, strength: :under(91), is_still: false }, clean)
   trip.expect_believed(15s, clean)
 }
+
+test "a first field that got the clean one's turn keeps the clean one's time too" {
+  var trip = Start { yaw: 0, bias: 0, can_rest: false, seed: none }.trip()
+  earth = Place.far_north.field
+  first = Disturbance {
+    strength: :under(85),
+    dip: :over(100),
+    swing: 0,
+    seconds: none,
+    is_still: false,
+  }
+
+  trip.suffer(first, earth)
+  trip.go(12s, earth)
+  trip.go(4s, earth, 1.0)
+  trip.go(56s, earth)
+  second = Disturbance { ..first, strength: :anywhere(0), dip: :anywhere(200) }
+  trip.suffer(second, earth)
+  trip.suffer(Disturbance { ..second, dip: :anywhere(108), seconds: 32 }, earth)
+  trip.expect_believed(15s, earth)
+}
