@@ -56,6 +56,7 @@
 - The wait of a field that needs no turn outlives blips as the heading's does, unless they pass for the expected field and are nearer to that. So a field that follows it starts its own wait up to a second late.
 - A field is judged by the mean of its wait. So one that noise blurs with the field before it can take longer to come back.
 - A field that comes back, with a turn or without, has the strength and dip that it had before, unless that dip was learned in a push.
+- A first field at the very edge of a tolerance gets the time of the clean readings that pass for it. So the clean field may have to catch up with it before it comes back.
 - If all of a field's readings pass for the expected one, it isn't taken up until one doesn't.
 - A provisional dip is replaced alone, and the expected strength stays. If the device also makes a quarter turn in the wait, the whole field is replaced.
 - A push is measured by the strength of the mean acceleration over `tilt_time`, or by that strength's mean over `bias_time` if it's more. Only samples whose gravity is used count. One push is harder than another if the difference could tip the estimate by half of `dip_tolerance`, or by 2.5 degrees if that's more.
