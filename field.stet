@@ -203,11 +203,14 @@ fn FieldWatch.doubts(self, field: Field, load: F64, settings: Settings) -> Bool 
 // candidate, that field would have to wait until it outweighed all the readings there.
 fn FieldWatch.favors_awaited(self, field: Field, settings: Settings) -> Bool {
   awaited = @memory.awaited() else return false
-  mean = @candidate?.mean else return false
-  favors(field, awaited, mean, settings)
-    or (mismatch(field, awaited, settings) is none
-      and mismatch(mean, awaited, settings) is not none
-      and not is_same(field, mean, settings))
+  run = @candidate else return false
+  if mismatch(field, awaited, settings) is not none { return false }
+  if favors(field, awaited, run.mean, settings) { return true }
+  if mismatch(run.mean, awaited, settings) is none { return false }
+
+  // A candidate that only has its wait to finish keeps the readings that are the same as it.
+  is_due = run.has_turned() or @memory.field_without_turn(run.mean, run.load, settings) is not none
+  not (is_due and is_same(field, run.mean, settings))
 }
 
 // The field to expect from now on, if a candidate has done enough to change it.

@@ -168,3 +168,12 @@ test "a first field that got the clean one's turn keeps the clean one's time too
   trip.suffer(Disturbance { ..second, dip: :anywhere(108), seconds: 32 }, earth)
   trip.expect_believed(15s, earth)
 }
+
+test "a first field that the clean one is just inside isn't held up by a slight disturbance" {
+  var trip = Start { yaw: 0, bias: 0, can_rest: false, seed: none }.trip()
+  trip.go(12s, pose(0.0, 0.0, -9.7).rotate(clean), 0.3)
+  trip.go(1m, clean)
+  trip.go(12s, strong, 0.3)
+  trip.go(12s, pose(0.0, 0.0, 2.6).rotate(clean))
+  trip.expect_believed(15s, clean)
+}
