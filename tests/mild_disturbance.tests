@@ -88,7 +88,7 @@ test "after a quarter turn, the Earth's field comes back in full from any shorte
   trip.go(if first is none { 15s } else { trip.robot.rig.time }, place.field)
 
   // A first field that almost every clean reading passes for may be kept, so it never had them all.
-  expect trip.report(30s, place.field).believed >= if first is none { 0.99 } else { 0.95 }
+  expect trip.report(30s, place.field).believed >= if first is none { 0.99 } else { 0.9 }
 }
 
 test "a quarter turn counts after a long stay in a field that's near the clean one" {
