@@ -57,7 +57,7 @@
 - A field is judged by the mean of its wait. So one that noise blurs with the field before it can take longer to come back.
 - A field that comes back, with a turn or without, has the strength and dip that it had before, unless that dip was learned in a push.
 - A first field at the very edge of a tolerance gets the time of the clean readings that pass for it. So the clean field may have to catch up with it before it comes back.
-- If all of a field's readings pass for the expected one, it isn't taken up until one doesn't.
+- If all of a field's readings pass for the expected one, it isn't taken up until one doesn't. Its wait and its turn count from the first that's past nine tenths of a tolerance.
 - A provisional dip is replaced alone, and the expected strength stays. If the device also makes a quarter turn in the wait, the whole field is replaced.
 - A push is measured by the strength of the mean acceleration over `tilt_time`, or by that strength's mean over `bias_time` if it's more. Only samples whose gravity is used count. One push is harder than another if the difference could tip the estimate by half of `dip_tolerance`, or by 2.5 degrees if that's more.
 - A dip that was learned in a push is confirmed gradually, while readings stay within half of each tolerance under a lighter one. If its field had a quarter turn, any dip of that strength can come in with no turn, until one has had a quarter turn and as much time. Their times aren't added.

@@ -18,6 +18,10 @@ const first_learning_time = 1s
 const stray_leeway = 2.0
 const max_stray_time = 300ms
 
+// A reading that's over this many tolerances from the expected field starts a run, even if used.
+// Otherwise a turn in a field that only just passes would be lost if it then stopped passing.
+const plain_leeway = 0.9
+
 // How far a steady field's north may wander, however tight heading_tolerance is. With much less, a
 // noisy compass would never learn a field at all.
 const min_wander = pi / 12.0
@@ -193,10 +197,12 @@ fn FieldWatch.judge(self, field: Field, settings: Settings) -> Verdict {
   :disturbed(reason)
 }
 
-// Whether a reading that passes for the expected field is more like one that may replace it.
+// Whether a reading that passes for the expected field could be of one that will replace it.
 fn FieldWatch.doubts(self, field: Field, load: F64, settings: Settings) -> Bool {
-  @memory.doubts(field, load, settings)
-    or (@expected is some(expected) and favors(field, @candidate?.mean, expected, settings))
+  expected = @expected else return false
+  mismatch(field, expected, settings, plain_leeway) is not none
+    or @memory.doubts(field, load, settings)
+    or favors(field, @candidate?.mean, expected, settings)
 }
 
 // Whether a reading is of the field that can come back, and the candidate isn't. If it joined the

@@ -88,7 +88,7 @@ test "after a quarter turn, the Earth's field comes back in full from any shorte
   trip.go(if first is none { 15s } else { trip.robot.rig.time }, place.field)
 
   // A first field that almost every clean reading passes for may be kept, so it never had them all.
-  expect trip.report(30s, place.field).believed >= if first is none { 0.99 } else { 0.9 }
+  expect trip.report(30s, place.field).believed >= if first is none { 0.99 } else { 0.95 }
 }
 
 test "a quarter turn counts after a long stay in a field that's near the clean one" {
@@ -176,4 +176,11 @@ test "a first field that the clean one is just inside isn't held up by a slight 
   trip.go(12s, strong, 0.3)
   trip.go(12s, pose(0.0, 0.0, 2.6).rotate(clean))
   trip.expect_believed(15s, clean)
+}
+
+test "a quarter turn still counts when the clean field stops passing for the first one" {
+  var trip = Start { yaw: 0, bias: 0, can_rest: false, seed: none }.trip()
+  trip.go(7s, clean / 0.901)
+  trip.go(20s, clean, 0.3)
+  trip.expect_believed(30s, clean * 0.997)
 }
