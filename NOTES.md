@@ -1,7 +1,7 @@
 # Notes
 
 ## Open questions about the spec
-- Do rules 15 and 16 allow the limits that README.md gives for bends? A bend is noticed by the acceleration being stronger than `gravity`, so it takes a calibrated accelerometer. It also distorts the turn that the compass shows, so a short bend, or any in a very steep field, may not count as a quarter turn. Counting those would let in magnets that the device never turned beside.
+None.
 
 ## Rules that must always hold
 1. Whatever the compass reads, my tilt and whether I'm at rest are what they would have been with no compass.
@@ -23,8 +23,8 @@
 12. While it's at rest with no compass, my heading doesn't drift.
 13. No reading at or past the `gyroscope_range` that I set ever turns my orientation or teaches my bias.
 14. After a saturated sample, no step's `alignment` says that my tilt or heading is known until its reference has been used again.
-15. A quarter turn in a clean field counts, however the device turned or rested before it, unless a wrong bias or saturation hides the turn itself.
-16. A bend in a field that was never disturbed never makes me turn the device to get my compass back.
+15. A quarter turn in a clean field counts, however the device turned or rested before it, unless a wrong bias or saturation hides the turn itself. A bend may not count if it's short, the field is steep or the accelerometer reads low, within the limits that README.md gives.
+16. A bend in a field that was never disturbed never makes me turn the device to get my compass back. This too allows README.md's limits for short bends, steep fields and an accelerometer that reads low.
 
 ## Other rules
 - The compass doesn't reach tilt even through the bias. What it teaches is only ever applied about the vertical.
