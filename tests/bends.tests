@@ -4,10 +4,11 @@ import vectors { vec3 }
 import ./noisy_rig { Place }
 import ./rig { earth, g, pose, up }
 import ./robot { resting }
-import ./trip { Start, Trip, clean, each_trip, magnet, time_to_turn }
+import ./trip { Start, Trip, clean, each_gain, each_trip, magnet, time_to_turn }
 
 test "the compass comes back after one long bend" {
   var trip = each_trip(yaw: each(-90, 0, 90, 180))
+  trip.gain = each_gain()
   trip.go(60s, earth)
   trip.go(21s, earth, 0.15, 3.5)
   trip.expect_back(130s, 300s, earth)
@@ -88,6 +89,7 @@ test "a push that's over before the first field is learned doesn't leave its dip
 
 test "the clean field comes back with no turn, after a circle was driven in it" {
   var trip = each_trip(yaw: each(-90, 0, 90, 180))
+  trip.gain = each_gain()
   trip.go(30s, clean)
   trip.go(21s, clean, 0.3, 3.0)
   trip.go(99s, clean)

@@ -9,7 +9,22 @@ import ./robot { Robot, each_robot, resting }
 pub const clean = Place.temperate.field
 pub const magnet: Vector = vec3(-12.0, 20.0, -53.0)
 
-pub data Trip { robot: Robot }
+pub data Trip {
+  robot: Robot,
+  // Every accelerometer reading is multiplied by this.
+  gain: F64 = 1.0,
+  shake: Shake? = none,
+}
+
+// An acceleration that's a cosine to the east and a sine upward. The pace is in radians per second.
+pub data Shake { east: F64 = 0.0, up: F64, pace: F64, phase: F64 = 0.0 }
+
+fn Shake.at(self, seconds: F64) -> Vector {
+  angle = @pace * seconds + @phase
+  vec3(@east * angle.cos(), 0.0, @up * angle.sin())
+}
+
+pub fn each_gain() -> F64 { each(1.0, 1.01, 1.02) }
 
 pub data Report {
   // The shares of the readings that were used, and whose strength and dip were believed.
@@ -60,8 +75,11 @@ pub fn Trip.report(
   count = span / @robot.rig.period
   var used = 0.0, believed = 0.0, worst_error = 0.0
   for _ in 0..count {
+    shaking = @shake.map(shake => shake.at(@robot.now()))
     var sample = @robot.next_sample(rate)
+    if shaking is some(acceleration) { sample.accelerometer += @robot.rig.sensed(acceleration) }
     sample.accelerometer.y += push
+    sample.accelerometer *= @gain
     step = @robot.rig.filter.update(sample)
     if step.compass == :used { used += 1.0 }
     if step.compass is :used | :wrong_heading { believed += 1.0 }

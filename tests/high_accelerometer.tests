@@ -1,0 +1,48 @@
+// Journeys with no bend, on which an accelerometer that reads high mustn't pass for a push.
+import fusion { Settings, Vector }
+import math { pi }
+import vectors { vec3 }
+import ./rig { pose, up }
+import ./robot { resting }
+import ./trip { Report, Shake, Trip, clean, each_gain, each_trip }
+
+// It has the clean field's strength, and 17 degrees less dip.
+const steel: Vector = vec3(20.0, 25.0, -37.0)
+const strong: Vector = vec3(14.0, 24.0, -63.0)
+
+const walk = Shake { east: 1.0, up: 2.0, pace: 3.6 * pi }
+const motor = Shake { up: 3.0, pace: 145.0 }
+
+fn expect_kept_out(report: Report) { expect report.used == 0.0 and report.worst_error <= 5.0 }
+
+fn Trip.expect_heading(edit self, span: Duration, rate: F64 = 0.0) {
+  expect @report(span, clean, up * rate).worst_error <= 5.0
+}
+
+// One sample of a strong field that has gone round clockwise by `degrees`.
+fn Trip.report_swung(edit self, degrees: F64, rate: F64) -> Report {
+  @report(@robot.rig.period, pose(-degrees, 0.0, 0.0).rotate(strong), up * rate)
+}
+
+test "walking or a running motor doesn't let steel in" {
+  (settings, shake) = each((Settings {}, walk), (resting, motor))
+  var trip = Trip { ..each_trip(settings), gain: each_gain() }
+  trip.go(2s, clean)
+  trip.expect_heading(8s)
+  trip.expect_heading(4s, 1.0)
+  trip.expect_heading(86s)
+  trip.shake = shake
+  trip.expect_heading(60s)
+  expect_kept_out(trip.report(60s, steel))
+  trip.expect_heading(1s)
+  trip.expect_back(221s, 300s)
+}
+
+test "a field that goes round at 40 degrees a second isn't learned" {
+  var trip = Trip { ..each_trip(), gain: each_gain() }
+  trip.go(2s, clean)
+  trip.expect_heading(158s)
+  for tick in 0..6000 { expect_kept_out(trip.report_swung(0.4 * F64(tick), 0.03)) }
+  trip.expect_heading(1s)
+  trip.expect_back(221s, 300s)
+}
