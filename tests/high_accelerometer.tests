@@ -4,7 +4,7 @@ import math { pi }
 import vectors { vec3 }
 import ./rig { pose, up }
 import ./robot { resting }
-import ./trip { Report, Shake, Trip, clean, each_gain, each_trip }
+import ./trip { Report, Shake, Start, Trip, clean, each_gain, each_trip }
 
 // It has the clean field's strength, and 17 degrees less dip.
 const steel: Vector = vec3(20.0, 25.0, -37.0)
@@ -45,4 +45,65 @@ test "a field that goes round at 40 degrees a second isn't learned" {
   for tick in 0..6000 { expect_kept_out(trip.report_swung(0.4 * F64(tick), 0.03)) }
   trip.expect_heading(1s)
   trip.expect_back(221s, 300s)
+}
+
+type Seconds = Int where 0 <= it <= 60
+
+// In tenths of a meter per second squared, and in radians per second.
+type Sway = Int where 0 <= it <= 15
+type Bounce = Int where 0 <= it <= 40
+type Pace = Int where 9 <= it <= 18
+
+type Gait = still | walking(Sway, Bounce, Pace) | idling(Bounce, Pace)
+type Legs = List<(Seconds, Gait)> where it.size <= 3
+
+fn Gait.shake(self) -> Shake? {
+  match self {
+    :still => none
+    :walking(sway, bounce, pace) => Shake {
+      east: F64(sway) / 10.0,
+      up: F64(bounce) / 10.0,
+      pace: F64(pace),
+    }
+    :idling(bounce, pace) => Shake { up: F64(bounce) / 10.0, pace: 14.5 * F64(pace) }
+  }
+}
+
+type Disturbance = steel | going_round
+
+// Returns whether any reading was believed.
+fn Trip.pass(edit self, disturbance: Disturbance) -> Bool {
+  var was_believed = false
+  for tick in 0..1m / @robot.rig.period {
+    report = match disturbance {
+      :steel => @report(@robot.rig.period, steel)
+      :going_round => @report_swung(40.0 * (@robot.rig.period * tick).float_seconds(), 0.05)
+    }
+
+    was_believed = was_believed or report.believed > 0.0
+  }
+
+  was_believed
+}
+
+test "no standing, walking or idling lets a plain disturbance in, at up to 2% high" (
+  start: Start,
+  has_turned: Bool,
+  first: Gait,
+  legs: Legs,
+  last: Gait,
+  disturbance: Disturbance,
+) {
+  var trip = start.trip()
+  trip.go(2s, clean)
+  trip.shake = first.shake()
+  trip.go(25s, clean, if has_turned { 0.2 } else { 0.0 })
+  for (seconds, gait) in legs {
+    trip.shake = gait.shake()
+    trip.go(1s * seconds, clean)
+  }
+
+  trip.shake = last.shake()
+  expect not trip.pass(disturbance)
+  trip.expect_believed(0s, clean)
 }

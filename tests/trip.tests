@@ -44,8 +44,11 @@ pub fn each_trip(settings: Settings = Settings {}, yaw: Degrees = 0) -> Trip {
 // In milliradians per second.
 pub type SmallBias = Int where -20 <= it <= 20
 
+// How much too high an accelerometer reads, in thousandths.
+pub type Excess = Int where 0 <= it <= 20
+
 // How a generated trip starts. With no seed, its sensors are perfect.
-pub data Start { yaw: Degrees, bias: SmallBias, can_rest: Bool, seed: u64? }
+pub data Start { yaw: Degrees, bias: SmallBias, can_rest: Bool, seed: u64?, excess: Excess = 0 }
 
 pub fn Start.trip(self) -> Trip {
   rig = Rig {
@@ -55,7 +58,8 @@ pub fn Start.trip(self) -> Trip {
     bias: yawing(@bias),
   }
 
-  Trip { robot: Robot { rig, rng: @seed.map(seed => random.new(seed)) } }
+  robot = Robot { rig, rng: @seed.map(seed => random.new(seed)) }
+  Trip { robot, gain: 1.0 + F64(@excess) / 1000.0 }
 }
 
 // Spends a while in a field, turning about the vertical. In a bend, it's pushed to its left too.
