@@ -26,3 +26,8 @@ pub fn Blend.has_started(self) -> Bool { @memory is not none }
 
 // Until this is true, a correction says more about the first readings' noise than about drift.
 pub fn Blend.is_settled(self) -> Bool { @memory == @time_constant }
+
+// The share of a mean over `memory` that goes to a reading which covers `elapsed`.
+pub fn fading(elapsed: Elapsed, memory: Duration) -> F64 {
+  if elapsed == 0s { 0.0 } else { elapsed.float_seconds() / (memory + elapsed).float_seconds() }
+}

@@ -5,7 +5,7 @@ import ./blips { Blips }
 import ./geometry { Rotation, Vector, world_up }
 import ./likeness { Mismatch, favors, field_of, is_near_field, is_same, mean_with, mismatch }
 import ./memory { Memory, Tally }
-import ./push { is_pushed }
+import ./push { Load, is_pushed }
 import ./settings { Field, Settings }
 import ./timeline { Elapsed }
 import ./turn { Poses, TurnWatch, confirming_turn }
@@ -46,8 +46,8 @@ pub type FieldWatch {
 // A run of readings that, apart from strays, agree with each other but not with the expected field.
 type Candidate {
   mean: Field,
-  // The load at its latest reading, and the mean at all of them.
-  load: F64,
+  // The load at its latest reading, and its mean strength at all of them.
+  load: Load,
   mean_load: F64,
   // The readings' sum in the world's axes, which gives their mean direction. It moves with drift.
   total: Vector,
@@ -96,7 +96,7 @@ pub fn FieldWatch.follow_turn(
   edit self,
   compass: Vector,
   tilt: Rotation,
-  load: F64,
+  load: Load,
   elapsed: Elapsed,
   settings: Settings,
 ) {
@@ -112,7 +112,7 @@ pub fn FieldWatch.check(
   edit self,
   reading: Vector,
   orientation: Rotation,
-  load: F64,
+  load: Load,
   elapsed: Elapsed,
   settings: Settings,
 ) -> Verdict {
@@ -146,7 +146,7 @@ pub fn FieldWatch.check(
   if edit @candidate is some(run) and run.can_take(reading, is_foreign, settings) {
     run.extend(reading, is_foreign, elapsed, settings)
     run.load = load
-    run.mean_load += (load - run.mean_load) / run.count
+    run.mean_load += (load.strength - run.mean_load) / run.count
     if is_expected { run.time_in_use += elapsed }
     (rotation, seen) = by_gyroscope(orientation, reading, @held_turn - @corrected)
     run.poses.add_reading(seen, elapsed)
@@ -167,7 +167,7 @@ pub fn FieldWatch.check(
     @candidate = Candidate {
       mean: field,
       load,
-      mean_load: load,
+      mean_load: load.strength,
       total: reading,
       poses: Poses(rotation, seen, load),
     }
@@ -181,7 +181,8 @@ pub fn FieldWatch.check(
       and @field_earned_by(candidate, settings) is some(learned)
       and mismatch(field, learned, settings) is none {
     @expected = learned
-    @memory.learn(Tally { ..candidate.tally(), field: learned }, candidate.time_in_use, settings)
+    tally = Tally { ..candidate.tally(), field: learned }
+    @memory.learn(tally, candidate.time_in_use, load, settings)
     was_in_use =
       candidate.time_in_use.float_seconds() >= candidate.age.float_seconds() * min_share_in_use
     @candidate = none
@@ -198,7 +199,7 @@ fn FieldWatch.judge(self, field: Field, settings: Settings) -> Verdict {
 }
 
 // Whether a reading that passes for the expected field could be of one that will replace it.
-fn FieldWatch.doubts(self, field: Field, load: F64, settings: Settings) -> Bool {
+fn FieldWatch.doubts(self, field: Field, load: Load, settings: Settings) -> Bool {
   expected = @expected else return false
   mismatch(field, expected, settings, plain_leeway) is not none
     or @memory.doubts(field, load, settings)
@@ -246,12 +247,20 @@ fn FieldWatch.can_pause(self, settings: Settings) -> Bool {
 // in it before its wait was up.
 fn FieldWatch.drop_candidate(edit self, settings: Settings) {
   run = @candidate else return
-  if run.age >= first_learning_time { @memory.pass_over(run.tally(), run.time_in_use, settings) }
+  if run.age >= first_learning_time {
+    @memory.pass_over(run.tally(), run.time_in_use, run.load, settings)
+  }
+
   @candidate = none
 }
 
 fn Candidate.tally(self) -> Tally {
-  Tally { field: @mean, load: max(@load, @mean_load), time: @age, has_turned: @has_turned() }
+  Tally {
+    field: @mean,
+    load: max(@load.strength, @mean_load),
+    time: @age,
+    has_turned: @has_turned(),
+  }
 }
 
 fn Candidate.has_turned(self) -> Bool { @poses.show_turn(confirming_turn) }

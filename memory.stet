@@ -2,7 +2,7 @@
 // Of the fields that it has turned in, the one that it has spent longest in is likeliest the
 // Earth's.
 import ./likeness { favors, is_same, mismatch }
-import ./push { is_heavier }
+import ./push { Load, is_heavier, is_lighter }
 import ./settings { Field, Settings }
 import ./timeline { Elapsed }
 
@@ -12,7 +12,8 @@ const dip_confirming_time = 20s
 
 pub data Tally {
   field: Field,
-  // The lightest load under which its dip has held. The heavier that is, the further off it may be.
+  // The strength of the lightest load under which its dip has held. The heavier that is, the
+  // further off it may be.
   load: F64,
   time: Duration,
   has_turned: Bool,
@@ -31,25 +32,25 @@ pub type Memory {
 pub fn Memory.new() -> Memory { Memory {} }
 
 // Adds a reading's time to the fields that it may be of.
-pub fn Memory.count(edit self, field: Field, load: F64, elapsed: Elapsed, settings: Settings) {
+pub fn Memory.count(edit self, field: Field, load: Load, elapsed: Elapsed, settings: Settings) {
   if @may_be_expected(field, load, settings) { add_time(edit @expected, elapsed) }
   if @may_belong_to(@turned, field, load, settings) { add_time(edit @turned, elapsed) }
   if @may_belong_to(@unturned, field, load, settings) { add_time(edit @unturned, elapsed) }
 
   edit expected = @expected else return
-  if load < expected.load and is_same(field, expected.field, settings) {
+  if load.strength < expected.load and is_same(field, expected.field, settings) {
     share = elapsed.float_seconds() / (dip_confirming_time + elapsed).float_seconds()
-    expected.load += (load - expected.load) * share
+    expected.load += (load.strength - expected.load) * share
   }
 
   // That may have shown that a remembered field was only this one, seen in a bend.
-  expected.absorb(edit @turned, settings)
-  expected.absorb(edit @unturned, settings)
+  expected.absorb(edit @turned, load, settings)
+  expected.absorb(edit @unturned, load, settings)
 }
 
 // Call this when the device has made a quarter turn in a field, in case that passes for the
 // expected one. It may really be a remembered one that's nearby.
-pub fn Memory.note_turn(edit self, field: Field, load: F64, settings: Settings) {
+pub fn Memory.note_turn(edit self, field: Field, load: Load, settings: Settings) {
   may_correct = untipped(@expected, field, load, settings) is not none
   if not may_correct and not @may_be_expected(field, load, settings) { return }
   if @belongs_to(@unturned, field, settings) and @unturned.take() is some(tally) {
@@ -69,7 +70,7 @@ pub fn Memory.awaited(self) -> Field? {
 }
 
 // Whether a reading that passes for the expected field may be of one that should replace it.
-pub fn Memory.doubts(self, field: Field, load: F64, settings: Settings) -> Bool {
+pub fn Memory.doubts(self, field: Field, load: Load, settings: Settings) -> Bool {
   @is_returning(field, settings) or untipped(@expected, field, load, settings) is not none
 }
 
@@ -78,7 +79,7 @@ fn Memory.is_returning(self, field: Field, settings: Settings) -> Bool {
 }
 
 // The field to expect if a steady one holds for long enough, or none if that needs a turn as well.
-pub fn Memory.field_without_turn(self, steady: Field, load: F64, settings: Settings) -> Field? {
+pub fn Memory.field_without_turn(self, steady: Field, load: Load, settings: Settings) -> Field? {
   if @awaited() is not none and untipped(@turned, steady, load, settings) is some(field) {
     return field
   }
@@ -106,12 +107,12 @@ pub fn Memory.recognized(self, steady: Field, settings: Settings) -> Field {
 
 // Call this when a field is learned. The one that it replaces may be remembered, but not with the
 // `shared` time in which the new field's readings passed for it.
-pub fn Memory.learn(edit self, learned: Tally, shared: Duration, settings: Settings) {
+pub fn Memory.learn(edit self, learned: Tally, shared: Duration, load: Load, settings: Settings) {
   @has_replaced = @expected is not none
   var tally = learned
-  tally.absorb(edit @expected, settings)
-  tally.absorb(edit @turned, settings)
-  tally.absorb(edit @unturned, settings)
+  tally.absorb(edit @expected, load, settings)
+  tally.absorb(edit @turned, load, settings)
+  tally.absorb(edit @unturned, load, settings)
   if replace(edit @expected, tally) is some(replaced) {
     @keep_if_longest(Tally { ..replaced, time: replaced.time - shared })
   }
@@ -119,7 +120,13 @@ pub fn Memory.learn(edit self, learned: Tally, shared: Duration, settings: Setti
 
 // Call this when a steady field ends without having been learned. If it had its turn, the expected
 // one loses the `shared` time in which its readings passed for that.
-pub fn Memory.pass_over(edit self, passed: Tally, shared: Duration, settings: Settings) {
+pub fn Memory.pass_over(
+  edit self,
+  passed: Tally,
+  shared: Duration,
+  load: Load,
+  settings: Settings,
+) {
   // With no turn, a run adds nothing to a tally that already has its readings.
   is_counted = [@expected, @turned, @unturned].any(slot => is_about(slot, passed.field, settings))
   if is_counted and not passed.has_turned { return }
@@ -129,7 +136,7 @@ pub fn Memory.pass_over(edit self, passed: Tally, shared: Duration, settings: Se
 
   if passed.has_turned and edit @expected is some(expected) { expected.time -= shared }
   var tally = Tally { ..passed, field: @recognized(passed.field, settings) }
-  tally.absorb(edit @unturned, settings)
+  tally.absorb(edit @unturned, load, settings)
   @keep_if_longest(tally)
 }
 
@@ -140,8 +147,8 @@ fn Memory.keep_if_longest(edit self, tally: Tally) {
 
 // Takes over an earlier tally of the same field. That has been counting the same readings, so the
 // two times aren't added.
-fn Tally.absorb(edit self, edit earlier: Tally?, settings: Settings) {
-  if earlier is some(tally) and @stands_for(tally, settings) {
+fn Tally.absorb(edit self, edit earlier: Tally?, load: Load, settings: Settings) {
+  if earlier is some(tally) and @stands_for(tally, load, settings) {
     @load = min(@load, tally.load)
     @time = max(@time, tally.time)
     @has_turned = @has_turned or tally.has_turned
@@ -151,16 +158,17 @@ fn Tally.absorb(edit self, edit earlier: Tally?, settings: Settings) {
 
 // It takes a turn, and as much time, to stand for a field with another dip. Otherwise a magnet that
 // came just after a bend would take the Earth's place.
-fn Tally.stands_for(self, other: Tally, settings: Settings) -> Bool {
+fn Tally.stands_for(self, other: Tally, load: Load, settings: Settings) -> Bool {
   outranks = @has_turned and @time >= other.time
-  corrected = if outranks { untipped(other, @field, @load, settings) } else { none }
+  own_load = Load { ..load, strength: @load }
+  corrected = if outranks { untipped(other, @field, own_load, settings) } else { none }
   is_same(@field, corrected else other.field, settings)
 }
 
 // A tally's field with the dip of another, if that has its strength and a plainly lighter load.
-fn untipped(slot: Tally?, field: Field, load: F64, settings: Settings) -> Field? {
+fn untipped(slot: Tally?, field: Field, load: Load, settings: Settings) -> Field? {
   tally = try slot
-  if not is_heavier(tally.load, load, settings) { return none }
+  if not is_lighter(load, tally.load, settings) { return none }
   if mismatch(field, tally.field, settings) == :strength { return none }
   Field { ..tally.field, dip: field.dip }
 }
@@ -170,16 +178,16 @@ fn Memory.belongs_to(self, slot: Tally?, field: Field, settings: Settings) -> Bo
   @expected is some(expected) and favors(field, slot?.field, expected.field, settings)
 }
 
-fn Memory.may_belong_to(self, slot: Tally?, field: Field, load: F64, settings: Settings) -> Bool {
+fn Memory.may_belong_to(self, slot: Tally?, field: Field, load: Load, settings: Settings) -> Bool {
   @belongs_to(slot, field, settings) or is_tipped_from(slot, field, load, settings)
 }
 
-fn Memory.may_be_expected(self, field: Field, load: F64, settings: Settings) -> Bool {
+fn Memory.may_be_expected(self, field: Field, load: Load, settings: Settings) -> Bool {
   is_about(@expected, field, settings) or is_tipped_from(@expected, field, load, settings)
 }
 
 // Whether a field differs from a tally's in its dip alone, and a heavier load would explain that.
-fn is_tipped_from(slot: Tally?, field: Field, load: F64, settings: Settings) -> Bool {
+fn is_tipped_from(slot: Tally?, field: Field, load: Load, settings: Settings) -> Bool {
   slot is some(tally)
     and is_heavier(load, tally.load, settings)
     and mismatch(field, tally.field, settings) == :dip

@@ -6,7 +6,7 @@ import ./geometry {
   Rotation, Vector, is_readable, is_unit, is_within, max_reading, renormalized, turned_on_level,
   world_up,
 }
-import ./push { PushWatch }
+import ./push { Load, PushWatch }
 import ./rest { Motion }
 import ./settings { Settings }
 import ./timeline { Elapsed }
@@ -36,7 +36,10 @@ pub fn Tilt.is_known(self) -> Bool { @blend.has_started() }
 pub fn Tilt.is_at_rest(self) -> Bool { @parked is not none }
 
 // How strong the accelerations behind it were, which says how far a push may have tipped it.
-pub fn Tilt.load(self) -> F64 { @pushes.load() }
+pub fn Tilt.load(self) -> Load { @pushes.load() }
+
+// Call this for a sample whose gravity was left out.
+pub fn Tilt.note_left_out(edit self) { @pushes.skip() }
 
 // Has the next trustworthy reading set the tilt outright.
 pub fn Tilt.restart(edit self) { @blend.restart() }

@@ -8,7 +8,7 @@ import ./blend { Blend }
 import ./blips { max_blip_time }
 import ./geometry { Rotation, Vector, world_up }
 import ./likeness { favors, field_of, mean_with, mismatch }
-import ./push { is_heavier, is_pushed, no_load }
+import ./push { Load, is_heavier, is_pushed, no_load }
 import ./settings { Field, Settings }
 import ./sweep { Sweep, are_apart }
 import ./timeline { Elapsed }
@@ -52,7 +52,7 @@ type Sighting {
   reading: Vector,
   field: Field,
   rotation: Rotation,
-  load: F64,
+  load: Load,
   elapsed: Elapsed,
   known: [Field?; 2],
 }
@@ -95,7 +95,7 @@ pub fn TurnWatch.follow(
   elapsed: Elapsed,
   settings: Settings,
   known: [Field?; 2] = [none, none],
-  load: F64 = no_load,
+  load: Load = no_load,
 ) -> Field? {
   reading = rotation.rotate(compass)
   sighting = Sighting { reading, field: field_of(reading), rotation, load, elapsed, known }
@@ -152,7 +152,7 @@ fn Visit.add(edit self, sighting: Sighting, settings: Settings) {
 
 fn Visit.has_turned(self) -> Bool { @poses.show_turn(@felt_turn) }
 
-pub fn Poses.new(rotation: Rotation, reading: Vector, load: F64) -> Poses {
+pub fn Poses.new(rotation: Rotation, reading: Vector, load: Load) -> Poses {
   Poses {
     recent: reading,
     swept_rotation: rotation,
@@ -160,7 +160,7 @@ pub fn Poses.new(rotation: Rotation, reading: Vector, load: F64) -> Poses {
     by_gyroscope: Sweep(rotation),
     by_readings: Sweep(by_compass(rotation, reading)),
     by_recent: Sweep(by_compass(rotation, reading)),
-    lightest_load: load,
+    lightest_load: load.strength,
   }
 }
 
@@ -172,10 +172,10 @@ pub fn Poses.sweep_to(
   edit self,
   rotation: Rotation,
   reading: Vector,
-  load: F64,
+  load: Load,
   settings: Settings,
 ) {
-  @lightest_load = min(@lightest_load, load)
+  @lightest_load = min(@lightest_load, load.strength)
   has_moved = are_apart(@swept_rotation, rotation, min_step)
     or not point_alike(@swept_recent, @recent, min_north_step)
   if not has_moved or @show_turn(confirming_turn) { return }
