@@ -107,3 +107,29 @@ test "no standing, walking or idling lets a plain disturbance in, at up to 2% hi
   expect not trip.pass(disturbance)
   trip.expect_believed(0s, clean)
 }
+
+test "a motor or a slow bob isn't a push, though it moves the strength of gravity's mean" {
+  var trip = Start { yaw: 0, bias: 0, can_rest: false, seed: none, excess: each(0, 20) }.trip()
+  trip.go(27s, clean)
+  trip.shake = each(Shake { up: 3.4, pace: 203.0 }, Shake { up: 0.7, pace: 2.0 })
+  expect not trip.pass(:going_round)
+}
+
+test "steel stays out though a motor has been running ever since the start" {
+  var trip = Start { yaw: 0, bias: 0, can_rest: true, seed: none, excess: each(0, 10, 20) }.trip()
+  trip.shake = Shake { ..motor, phase: F64(each(0..10)) / 20.0 }
+  trip.go(4s, clean, 1.0)
+  expect not trip.pass(:steel)
+}
+
+test "a ride in a lift lets nothing in" {
+  var trip = Start { yaw: 0, bias: 0, can_rest: false, seed: 1, excess: each(0, 20) }.trip()
+  trip.go(30s, clean)
+  span = each(2s, 12s)
+  for lift in [-0.3, 0.0, 0.3, 0.0] {
+    trip.robot.rig.push = up * lift
+    trip.go(span, clean)
+  }
+
+  expect not trip.pass(each(Disturbance.all))
+}
