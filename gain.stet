@@ -17,7 +17,7 @@ const lighter_time = 5s
 // A heavier one takes this long, so that a wrong gain isn't kept for good.
 const heavier_time = 1m
 
-pub type Gain { learned: F64? = none, spell: Spell = Spell {} }
+pub type Gain { pub readonly learned: F64? = none, spell: Spell = Spell {} }
 
 // A run of samples whose strength is steady, and whose gravity was all used.
 type Spell {

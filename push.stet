@@ -1,6 +1,7 @@
 // Tells when a bend or a push may have tipped the estimate, which gives any field a wrong dip.
 //
-// A level push adds to gravity at a right angle, so their sum is stronger than gravity alone.
+// A level push adds to gravity at a right angle, so their sum is stronger than gravity alone. So is
+// some up-and-down movement, but only a push also tips the estimate.
 import math { pi }
 import ./blend { fading }
 import ./gain { Gain }
@@ -17,6 +18,11 @@ pub const no_load = Load { strength: 1.0, unpushed: 1.0 }
 // In radians, 2.5 degrees. A push that tips the estimate by less adds no more than noise does.
 const min_noticed_tip = pi / 72.0
 
+const min_tip_time = 5s
+
+// When the estimate has been tipped. It counts as `lately` for as long as the load shows a push.
+type Tipping = not_yet | lately | earlier
+
 pub type PushWatch {
   // The mean of the accelerations behind the tilt, in its level frame, where vibration cancels out.
   felt: Vector = Vector.zero(),
@@ -24,9 +30,15 @@ pub type PushWatch {
   // A bend teaches a false bias, which keeps the estimate tipped until it's unlearned.
   lasting: F64 = 1.0,
   gain: Gain = Gain(),
+  // The sum of gravity's latest corrections, as an axis times an angle.
+  tip: Vector = Vector.zero(),
+  tipping: Tipping = :not_yet,
 }
 
 pub fn PushWatch.new() -> PushWatch { PushWatch {} }
+
+// Call this before `add`, with gravity's correction, once the first readings have been averaged.
+pub fn PushWatch.note_correction(edit self, turn: Vector) { @tip += turn }
 
 // Takes an acceleration in the tilt's level frame, which corrects `share` of the tilt's error.
 pub fn PushWatch.add(
@@ -40,13 +52,38 @@ pub fn PushWatch.add(
   @recent = @felt.length() / settings.gravity
   @gain.add(acceleration.z / settings.gravity, @recent, elapsed)
   @lasting += (@recent - @lasting) * fading(elapsed, settings.bias_time)
+
+  @fade_tip(elapsed, settings)
+  if @tipped_angle() > noticed_tip(settings) {
+    @tipping = :lately
+  } else if @tipping == :lately and not is_pushed(@load(), settings) {
+    @tipping = :earlier
+  }
 }
 
 // Call this for a sample whose gravity was left out.
-pub fn PushWatch.skip(edit self) { @gain.interrupt() }
+pub fn PushWatch.skip(edit self, elapsed: Elapsed, settings: Settings) {
+  @gain.interrupt()
+  @fade_tip(elapsed, settings)
+}
+
+fn PushWatch.fade_tip(edit self, elapsed: Elapsed, settings: Settings) {
+  @tip -= @tip * fading(elapsed, max(settings.tilt_time * 2, min_tip_time))
+}
+
+// The sum fades while it grows, so it only reaches about half of a sudden push's angle.
+fn PushWatch.tipped_angle(self) -> F64 { 2.0 * @tip.length() }
 
 pub fn PushWatch.load(self) -> Load {
-  Load { strength: max(max(@recent, @lasting), 1.0), unpushed: @gain.value() }
+  strength = max(max(@recent, @lasting), 1.0)
+  unpushed = match @tipping {
+    :lately => @gain.value()
+    // It has only ever been shaken, which can explain any strength.
+    :not_yet if @gain.learned is none => F64.infinity()
+    :not_yet | :earlier => max(@gain.value(), strength)
+  }
+
+  Load { strength, unpushed }
 }
 
 pub fn is_pushed(load: Load, settings: Settings) -> Bool {
@@ -65,5 +102,7 @@ pub fn is_lighter(load: Load, earlier: F64, settings: Settings) -> Bool {
 
 // Whether one strength is over another by enough to tip the estimate by half of dip_tolerance.
 fn exceeds(strength: F64, other: F64, settings: Settings) -> Bool {
-  strength > other and strength * max(settings.dip_tolerance / 2.0, min_noticed_tip).cos() > other
+  strength > other and strength * noticed_tip(settings).cos() > other
 }
+
+fn noticed_tip(settings: Settings) -> F64 { max(settings.dip_tolerance / 2.0, min_noticed_tip) }

@@ -39,7 +39,9 @@ pub fn Tilt.is_at_rest(self) -> Bool { @parked is not none }
 pub fn Tilt.load(self) -> Load { @pushes.load() }
 
 // Call this for a sample whose gravity was left out.
-pub fn Tilt.note_left_out(edit self) { @pushes.skip() }
+pub fn Tilt.note_left_out(edit self, elapsed: Elapsed, settings: Settings) {
+  @pushes.skip(elapsed, settings)
+}
 
 // Has the next trustworthy reading set the tilt outright.
 pub fn Tilt.restart(edit self) { @blend.restart() }
@@ -102,6 +104,7 @@ pub fn Tilt.correct(
   error = turn_to_up(felt)
   is_teaching = @blend.is_settled() and not @is_at_rest()
   share = @blend.add(elapsed)
+  if @blend.is_settled() { @pushes.note_correction(error * share) }
   @pushes.add(felt, share, elapsed, settings)
   if is_teaching {
     change = lesson(@rotation.inverse().rotate(error), share, elapsed, settings)
