@@ -4,7 +4,7 @@ import vectors { vec3 }
 import ./noisy_rig { Place }
 import ./rig { earth, g, pose, up }
 import ./robot { resting }
-import ./trip { Start, Trip, clean, each_gain, each_trip, magnet, time_to_turn }
+import ./trip { Shake, Start, Trip, clean, each_gain, each_trip, magnet, time_to_turn }
 
 test "the compass comes back after one long bend" {
   var trip = each_trip(yaw: each(-90, 0, 90, 180))
@@ -196,4 +196,30 @@ test "a magnet that only changes the dip can replace one that was just learned i
   trip.go(wait, clean)
   expect (trip.report(20s, tipped).believed > 0.0) == is_believed
   trip.expect_believed(12s, clean)
+}
+
+// Each takes many samples past gravity_tolerance, so the rest hardly show a bend's strength.
+fn each_rattle() -> Shake { Shake { up: each(1.5, 3.0), pace: each(145.0, 178.0) } }
+
+test "the compass comes back after a bend on a rough road" {
+  var trip = Start { yaw: each(-90, 0, 90, 180), bias: 0, can_rest: false, seed: 1 }.trip()
+  trip.gain = each_gain()
+  trip.go(each(0s, 5s), earth)
+  trip.shake = each_rattle()
+  trip.go(30s, earth)
+  trip.go(21s, earth, 0.15, 3.5)
+  trip.expect_believed(70s, earth)
+}
+
+test "a circle on a rough road counts as a quarter turn" {
+  var trip = Start { yaw: each(-90, 0, 90, 180), bias: 0, can_rest: false, seed: 1 }.trip()
+  trip.gain = each_gain()
+  trip.go(each(0s, 5s), clean)
+  trip.shake = each_rattle()
+  trip.go(30s, clean)
+  trip.go(21s, clean, 0.3, 3.0)
+  trip.shake = none
+  trip.go(60s, clean)
+  trip.go(12s, magnet, 0.3)
+  trip.expect_believed(13s, clean)
 }
