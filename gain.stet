@@ -33,6 +33,8 @@ pub fn Gain.new() -> Gain { Gain {} }
 // Until it has been learned, it's the most that it could be.
 pub fn Gain.value(self) -> F64 { @learned else max_gain }
 
+pub fn Gain.is_steady(self) -> Bool { @spell.age >= first_time }
+
 // Call this when a sample's gravity is left out. Shaking doesn't cancel out in what remains.
 pub fn Gain.interrupt(edit self) { @spell = Spell {} }
 

@@ -51,14 +51,15 @@ pub fn PushWatch.add(
   @felt += (acceleration - @felt) * share
   @recent = @felt.length() / settings.gravity
   @gain.add(acceleration.z / settings.gravity, @recent, elapsed)
-  @lasting += (@recent - @lasting) * fading(elapsed, settings.bias_time)
-
   @fade_tip(elapsed, settings)
   if @tipped_angle() > noticed_tip(settings) {
     @tipping = :lately
+    if @hidden_strength(settings) is some(strength) { @recent = max(@recent, strength) }
   } else if @tipping == :lately and not is_pushed(@load(), settings) {
     @tipping = :earlier
   }
+
+  @lasting += (@recent - @lasting) * fading(elapsed, settings.bias_time)
 }
 
 // Call this for a sample whose gravity was left out.
@@ -73,6 +74,14 @@ fn PushWatch.fade_tip(edit self, elapsed: Elapsed, settings: Settings) {
 
 // The sum fades while it grows, so it only reaches about half of a sudden push's angle.
 fn PushWatch.tipped_angle(self) -> F64 { 2.0 * @tip.length() }
+
+// Under hard shaking, the samples that pass for gravity have much the same strength with a push as
+// without. So a plain tip then counts as the push that would give it.
+fn PushWatch.hidden_strength(self, settings: Settings) -> F64? {
+  angle = @tipped_angle()
+  if @gain.is_steady() or angle <= 2.0 * noticed_tip(settings) { return none }
+  min(@gain.value() * angle.hypot(1.0), 1.0 + settings.gravity_tolerance)
+}
 
 pub fn PushWatch.load(self) -> Load {
   strength = max(max(@recent, @lasting), 1.0)
