@@ -2,7 +2,7 @@
 import fusion { Settings, Vector }
 import math { pi }
 import vectors { vec3 }
-import ./rig { pose, up }
+import ./rig { pose, still, up }
 import ./robot { resting }
 import ./trip { Report, Shake, Start, Trip, clean, each_gain, each_trip }
 
@@ -34,6 +34,17 @@ test "walking or a running motor doesn't let steel in" {
   trip.shake = shake
   trip.expect_heading(60s)
   expect_kept_out(trip.report(60s, steel))
+  trip.expect_heading(1s)
+  trip.expect_back(221s, 300s)
+}
+
+test "a strong magnet that's clipped to the device isn't learned" {
+  var trip = Trip { ..each_trip(), gain: each_gain() }
+  trip.go(2s, clean)
+  trip.expect_heading(158s)
+  trip.clipped = vec3(30.0, 0.0, -60.0)
+  expect_kept_out(trip.report(60s, clean, up * 0.5))
+  trip.clipped = still
   trip.expect_heading(1s)
   trip.expect_back(221s, 300s)
 }

@@ -14,6 +14,8 @@ pub data Trip {
   // Every accelerometer reading is multiplied by this.
   gain: F64 = 1.0,
   shake: Shake? = none,
+  // The field of a magnet that's fixed to the device, in the device's axes.
+  clipped: Vector = still,
 }
 
 // An acceleration that's a cosine to the east and a sine upward. The pace is in radians per second.
@@ -84,6 +86,7 @@ pub fn Trip.report(
     if shaking is some(acceleration) { sample.accelerometer += @robot.rig.sensed(acceleration) }
     sample.accelerometer.y += push
     sample.accelerometer *= @gain
+    sample.compass = sample.compass.map(reading => reading + @clipped)
     step = @robot.rig.filter.update(sample)
     if step.compass == :used { used += 1.0 }
     if step.compass is :used | :wrong_heading { believed += 1.0 }
