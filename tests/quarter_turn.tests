@@ -144,3 +144,27 @@ test "a field that spins with the device doesn't seem to turn because its mean l
     expect rig.filter.update(sample).compass == :wrong_strength
   }
 }
+
+// In microtesla. From 30 on the level, the compass shows under 84 degrees of any turn.
+type Sideways = Int where 30 <= it <= 40
+type Downward = Int where 40 <= it <= 100
+
+// In twentieths of a radian per second, and in seconds.
+type SpinRate = Int where -16 <= it <= 16
+type SpinTime = Int where 5 <= it <= 40
+type Spins = List<(SpinRate, SpinTime)> where 1 <= it.size <= 4
+
+test "no turns on the spot make a quarter turn, if a magnet on the device hides it" (
+  start: Start,
+  sideways: Sideways,
+  downward: Downward,
+  spins: Spins,
+) {
+  var trip = start.trip()
+  trip.go(25s, clean)
+  trip.robot.rig.period = 10ms
+  trip.clipped = vec3(F64(sideways), 0.0, -F64(downward))
+  for (rate, seconds) in spins {
+    expect trip.report(1s * seconds, clean, up * (F64(rate) / 20.0)).believed == 0.0
+  }
+}
