@@ -150,7 +150,7 @@ pub fn FieldWatch.check(
     if is_expected { run.time_in_use += elapsed }
     (rotation, seen) = by_gyroscope(orientation, reading, @held_turn - @corrected)
     run.poses.add_reading(seen, elapsed)
-    run.poses.sweep_to(rotation, seen, load, settings)
+    run.poses.sweep_to(rotation, load, settings)
 
     // A bend moves dip and north. That mustn't break a run whose strength shows a new field.
     if verdict == :disturbed(:strength) and is_pushed(load, settings) { run.follow_bend(reading) }

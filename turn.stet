@@ -4,7 +4,7 @@
 // a field that swings, so by that a parked device could seem to have turned.
 import math { pi }
 import extra/space
-import ./blend { Blend }
+import ./blend { Blend, fading }
 import ./blips { max_blip_time }
 import ./geometry { Rotation, Vector, world_up }
 import ./likeness { favors, field_of, mean_with, mismatch }
@@ -36,6 +36,10 @@ const min_north_step = pi / 180.0
 // A reading whose north is further than this from the recent ones' has swung.
 const max_wander = pi / 12.0
 const recent_time = 500ms
+const smoothing_time = 30ms
+
+// In radians, 4 degrees. The recent mean may lag by this much, however small max_bias is.
+const min_allowed_lag = pi / 45.0
 
 // It takes this many of a field's readings to make up for a stray. Noise can pass off almost half
 // of a nearby field's readings, and those would often be a majority by chance.
@@ -73,6 +77,10 @@ type Visit {
 pub type Poses {
   // The mean of the latest readings, which keeps up with drift.
   pub readonly recent: Vector,
+  // How far the latest readings have been ahead of it, on average.
+  lag: Vector = Vector.zero(),
+  // The latest reading, with the worst of a fast compass's noise smoothed away.
+  latest: Vector,
   blend: Blend = Blend(recent_time),
   swept_rotation: Rotation,
   swept_recent: Vector,
@@ -147,7 +155,7 @@ fn Visit.add(edit self, sighting: Sighting, settings: Settings) {
   @count += 1.0
   @mean = mean_with(@mean, sighting.field, @count)
   if is_pushed(sighting.load, settings) { @felt_turn = min_felt_bend }
-  @poses.sweep_to(sighting.rotation, sighting.reading, sighting.load, settings)
+  @poses.sweep_to(sighting.rotation, sighting.load, settings)
 }
 
 fn Visit.has_turned(self) -> Bool { @poses.show_turn(@felt_turn) }
@@ -155,6 +163,7 @@ fn Visit.has_turned(self) -> Bool { @poses.show_turn(@felt_turn) }
 pub fn Poses.new(rotation: Rotation, reading: Vector, load: Load) -> Poses {
   Poses {
     recent: reading,
+    latest: reading,
     swept_rotation: rotation,
     swept_recent: reading,
     by_gyroscope: Sweep(rotation),
@@ -165,23 +174,23 @@ pub fn Poses.new(rotation: Rotation, reading: Vector, load: Load) -> Poses {
 }
 
 pub fn Poses.add_reading(edit self, reading: Vector, elapsed: Elapsed) {
-  @recent += (reading - @recent) * @blend.add(elapsed)
+  share = @blend.add(elapsed)
+  @recent += (reading - @recent) * share
+  @lag += (reading - @recent - @lag) * share
+  @latest += (reading - @latest) * fading(elapsed, smoothing_time)
 }
 
-pub fn Poses.sweep_to(
-  edit self,
-  rotation: Rotation,
-  reading: Vector,
-  load: Load,
-  settings: Settings,
-) {
+pub fn Poses.sweep_to(edit self, rotation: Rotation, load: Load, settings: Settings) {
   @lightest_load = min(@lightest_load, load.strength)
   has_moved = are_apart(@swept_rotation, rotation, min_step)
     or not point_alike(@swept_recent, @recent, min_north_step)
   if not has_moved or @show_turn(confirming_turn) { return }
   (@swept_rotation, @swept_recent) = (rotation, @recent)
   @by_gyroscope.add(rotation)
-  @by_readings.add(by_compass(rotation, reading))
+  @by_readings.add(by_compass(rotation, @latest))
+
+  // A mean that can't keep up shows more of a turn than there was, so it's no check on noise.
+  if not is_pushed(load, settings) and @is_swinging(settings) { return }
 
   // A push moves the compass's north. If both ends of a turn had one, their errors could add up.
   pose = by_compass(rotation, @recent)
@@ -190,6 +199,12 @@ pub fn Poses.sweep_to(
   } else {
     @by_recent.add(pose)
   }
+}
+
+// Whether north is moving plainly faster than a bias could make it drift.
+fn Poses.is_swinging(self, settings: Settings) -> Bool {
+  allowed_lag = 1.4 * settings.max_bias * recent_time.float_seconds()
+  not point_alike(@recent, @recent + @lag, allowed_lag.clamp(min_allowed_lag, pi))
 }
 
 // Whether the compass has shown a quarter turn, and the gyroscope one of `felt` radians. A
