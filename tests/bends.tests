@@ -223,3 +223,22 @@ test "a circle on a rough road counts as a quarter turn" {
   trip.go(12s, magnet, 0.3)
   trip.expect_believed(13s, clean)
 }
+
+// This is a limit that README.md gives.
+test "a mild push from the very start is only told from a high accelerometer by a steady spell" {
+  (push, is_noticed) = each((2.0, false), (3.0, true))
+  var trip = each_trip()
+  trip.go(30s, clean, push: push)
+  trip.shake = Shake { up: 2.0, pace: 11.0 }
+  trip.go(2m, clean)
+  expect (trip.report(20s, clean).believed > 0.5) == is_noticed
+  trip.shake = none
+  trip.expect_believed(20s, clean)
+}
+
+test "a mild bend from the very start gives the compass back, whatever the accelerometer's gain" {
+  var trip = Start { yaw: each(-90, 0, 90, 180), bias: 0, can_rest: false, seed: 1 }.trip()
+  trip.gain = each_gain()
+  trip.go(40s, earth, 0.08, each(1.8, 2.1))
+  trip.expect_believed(50s, earth)
+}
