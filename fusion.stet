@@ -272,7 +272,7 @@ pub fn Filter.update(edit self, sample: Sample) -> Step fails Rejection {
   observed: Elapsed = if replace(edit @was_saturated, false) { 0s } else { elapsed }
   gravity = @tilt.correct(sample.accelerometer, observed, @settings)
   prove if gravity != :used { motion is not :resting(_) }
-  if gravity != :used { @tilt.note_left_out(observed, @settings) }
+  @tilt.note_verdict(gravity, observed, @settings)
   @heading.advance(@tilt, elapsed, observed, @settings)
   if gravity == :used { @heading.yield_to_gravity(@tilt, observed, @settings) }
   prove if gravity != :used {

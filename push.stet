@@ -73,7 +73,7 @@ fn PushWatch.fade_tip(edit self, elapsed: Elapsed, settings: Settings) {
 }
 
 // The sum fades while it grows, so it only reaches about half of a sudden push's angle.
-fn PushWatch.tipped_angle(self) -> F64 { 2.0 * @tip.length() }
+fn PushWatch.tipped_angle(self) -> F64 { 2.0 * @tip.dot(@tip).sqrt() }
 
 // Under hard shaking, the samples that pass for gravity have much the same strength with a push as
 // without. So a plain tip then counts as the push that would give it.

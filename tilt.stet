@@ -38,9 +38,11 @@ pub fn Tilt.is_at_rest(self) -> Bool { @parked is not none }
 // How strong the accelerations behind it were, which says how far a push may have tipped it.
 pub fn Tilt.load(self) -> Load { @pushes.load() }
 
-// Call this for a sample whose gravity was left out.
-pub fn Tilt.note_left_out(edit self, elapsed: Elapsed, settings: Settings) {
-  @pushes.skip(elapsed, settings)
+// Call this with what `correct` returned. That gravity was left out is a sign of shaking.
+pub fn Tilt.note_verdict(edit self, gravity: GravityUse, elapsed: Elapsed, settings: Settings) {
+  claim identical(self, Tilt { ..old self, pushes: @pushes })
+
+  if gravity != :used { @pushes.skip(elapsed, settings) }
 }
 
 // Has the next trustworthy reading set the tilt outright.
