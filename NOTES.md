@@ -1,7 +1,7 @@
 # Notes
 
 ## Open questions about the spec
-None.
+- Do rules 16 to 18 allow README.md's limits for hard shaking? An acceleration that's past `gravity_tolerance` leaves no trace in the filter, so under such shaking a push can only be told by how it tips the estimate. Using those readings' strength would narrow the limits, but would give up that proved rule.
 
 ## Rules that must always hold
 1. Whatever the compass reads, my tilt and whether I'm at rest are what they would have been with no compass.
@@ -25,6 +25,8 @@ None.
 14. After a saturated sample, no step's `alignment` says that my tilt or heading is known until its reference has been used again.
 15. A quarter turn in a clean field counts, however the device turned or rested before it, unless a wrong bias or saturation hides the turn itself. A bend may not count if it's short, the field is steep or the accelerometer reads low, within the limits that README.md gives.
 16. A bend in a field that was never disturbed never makes me turn the device to get my compass back. This too allows README.md's limits for short bends, steep fields and an accelerometer that reads low.
+17. On a device that's parked, shaken, walked with or turned on the spot, an accelerometer that reads up to 2% high never lets in a plain disturbance that an exact one leaves out.
+18. With that same accelerometer, a bend in a field that was never disturbed never makes me turn the device to get my compass back. README.md gives the limit for a push that can't be told from a high reading.
 
 ## Other rules
 - The compass doesn't reach tilt even through the bias. What it teaches is only ever applied about the vertical.
@@ -45,7 +47,7 @@ None.
 - A field counts as steady while its north stays within `heading_tolerance` of its mean, or within 15 degrees if that's more. That mean may drift by up to three times `max_bias`, and after the quarter turn only strength and dip count.
 - The quarter turn that confirms a new field has to show in both the gyroscope and the compass, so one that an unlearned bias cancels doesn't count. Each may show it between any two ways that the device has lain there. The compass's corrections of the heading aren't part of it.
 - If the device was being pushed at both ends of a turn, harder than at some other time in that field, the compass has to show 135 degrees of it.
-- Otherwise, the compass has to show a turn both in single readings and in their mean over about half a second.
+- Otherwise, the compass has to show a turn both in its readings' mean over 30 ms and in their mean over about half a second. Outside a push, the longer mean doesn't count while north moves faster than 8 degrees a second and 1.4 times `max_bias`, so the compass then has to show 135 degrees too.
 - A field that's being learned outlives about 0.3 s of stray readings in a row, if they're within twice the tolerances of it. A reading that passes for the old field is a stray too, unless it's nearer to the new one. So is one of a remembered field that could come back. Once it has held for a second, it also outlives strays that are further off, unless they pass for the old field. The field is only taken up on a reading that matches it.
 - A quarter turn in the expected field is measured between any two ways that the device has lain there. The compass has to show all of it, and the gyroscope half, since its bias may hide some. So on a drifting gyroscope, a field that swings a quarter turn gradually passes for one.
 - That turn has to be made in one stay. A stay ends after about a second of other fields or of a jump in north, or if over a third of its readings are strays. Readings that are nearer to a known field are strays too. A bias that drifts 15 degrees between readings also ends it, even one that the compass has taught.
@@ -60,6 +62,10 @@ None.
 - If all of a field's readings pass for the expected one, it isn't taken up until one doesn't. Its wait and its turn count from the first that's past nine tenths of a tolerance.
 - A provisional dip is replaced alone, and the expected strength stays. If the device also makes a quarter turn in the wait, the whole field is replaced.
 - A push is measured by the strength of the mean acceleration over `tilt_time`, or by that strength's mean over `bias_time` if it's more. Only samples whose gravity is used count. One push is harder than another if the difference could tip the estimate by half of `dip_tolerance`, or by 2.5 degrees if that's more.
+- A push only begins once gravity's corrections over about 5 s, or twice `tilt_time` if that's longer, add up to half of that angle. It lasts for as long as its strength does. Corrections in the first `tilt_time` don't count.
+- While the strength isn't steady, corrections that add up to the whole angle count as a push of twice their sum, whatever the strength.
+- The strength is steady while it stays within 0.3% of its mean and no sample's gravity is left out. The first to hold for a second is what the accelerometer reads with no push. A lighter one replaces it by holding for 5 s, and a heavier one for a minute. It's kept across saturation and a jump in time.
+- Until the strength has been steady or the estimate has been tipped, no change of strength makes a dip give way.
 - A dip that was learned in a push is confirmed gradually, while readings stay within half of each tolerance under a lighter one. If its field had a quarter turn, any dip of that strength can come in with no turn, until one has had a quarter turn and as much time. Their times aren't added.
 - Learning a new field or a new dip, or taking a field back, finds the heading afresh, unless a quarter or more of its readings passed for the old one.
 - A compass reading stands for the time since the last one, up to a second, or up to `max_gap` if that's longer. So a slower compass corrects more slowly than `heading_time` says. One that's corrupt or all zeros doesn't count as a reading.
