@@ -242,3 +242,13 @@ test "a mild bend from the very start gives the compass back, whatever the accel
   trip.go(40s, earth, 0.08, each(1.8, 2.1))
   trip.expect_believed(50s, earth)
 }
+
+test "a bend that's only just noticed counts as a quarter turn" {
+  var trip = Start { yaw: -169, bias: 0, can_rest: false, seed: 10 }.trip()
+  field = field_with(0)
+  trip.go(each(2s, 60s), field)
+  trip.go(time_to_turn(135, 0.08), field, 0.08, each(1.0, 1.1, 1.2))
+  trip.go(15s, field)
+  trip.go(12s, field * 1.5, 0.3)
+  trip.expect_believed(15s, field)
+}
