@@ -62,7 +62,7 @@
 - If all of a field's readings pass for the expected one, it isn't taken up until one doesn't. Its wait and its turn count from the first that's past nine tenths of a tolerance.
 - A provisional dip is replaced alone, and the expected strength stays. If the device also makes a quarter turn in the wait, the whole field is replaced.
 - A push is measured by the strength of the mean acceleration over `tilt_time`, or by that strength's mean over `bias_time` if it's more. Only samples whose gravity is used count. One push is harder than another if the difference could tip the estimate by half of `dip_tolerance`, or by 2.5 degrees if that's more.
-- A push only begins once gravity's corrections over about 5 s, or twice `tilt_time` if that's longer, add up to half of that angle. It lasts for as long as its strength does. Corrections in the first `tilt_time` don't count.
+- A push only begins once gravity's corrections over about 5 s, or twice `tilt_time` if that's longer, add up to half of that angle. It lasts until its strength could only tip the estimate by three quarters of that angle. Corrections in the first `tilt_time` don't count.
 - While the strength isn't steady, corrections that add up to the whole angle count as a push of twice their sum, whatever the strength.
 - The strength is steady while it stays within 0.3% of its mean and no sample's gravity is left out. The first to hold for a second is what the accelerometer reads with no push. A lighter one replaces it by holding for 5 s, and a heavier one for a minute. It's kept across saturation and a jump in time.
 - Until the strength has been steady or the estimate has been tipped, no change of strength makes a dip give way.

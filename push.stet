@@ -20,7 +20,7 @@ const min_noticed_tip = pi / 72.0
 
 const min_tip_time = 5s
 
-// When the estimate has been tipped. It counts as `lately` for as long as the load shows a push.
+// When the estimate has been tipped. It counts as `lately` for as long as the push lasts.
 type Tipping = not_yet | lately | earlier
 
 pub type PushWatch {
@@ -53,9 +53,11 @@ pub fn PushWatch.add(
   @gain.add(acceleration.z / settings.gravity, @recent, elapsed)
   @fade_tip(elapsed, settings)
   if @tipped_angle() > noticed_tip(settings) {
+    // A mild push builds up so slowly that it would otherwise be averaged into the gain.
+    if @tipping != :lately { @gain.interrupt() }
     @tipping = :lately
     if @hidden_strength(settings) is some(strength) { @recent = max(@recent, strength) }
-  } else if @tipping == :lately and not is_pushed(@load(), settings) {
+  } else if @tipping == :lately and @has_eased(settings) {
     @tipping = :earlier
   }
 
@@ -70,6 +72,11 @@ pub fn PushWatch.skip(edit self, elapsed: Elapsed, settings: Settings) {
 
 fn PushWatch.fade_tip(edit self, elapsed: Elapsed, settings: Settings) {
   @tip -= @tip * fading(elapsed, max(settings.tilt_time * 2, min_tip_time))
+}
+
+// This takes a load that's plainly under a push, or noise could end one that's only just noticed.
+fn PushWatch.has_eased(self, settings: Settings) -> Bool {
+  @load().strength * (0.75 * noticed_tip(settings)).cos() <= @gain.value()
 }
 
 // The sum fades while it grows, so it only reaches about half of a sudden push's angle.
