@@ -1,11 +1,8 @@
 # Notes
 
-## Open questions about the spec
-- Do rules 16 to 18 allow README.md's limits for hard shaking? An acceleration that's past `gravity_tolerance` leaves no trace in the filter, so under such shaking a push can only be told by how it tips the estimate. Using those readings' strength would narrow the limits, but would give up that proved rule.
-
 ## Rules that must always hold
 1. Whatever the compass reads, my tilt and whether I'm at rest are what they would have been with no compass.
-2. Gravity corrects my orientation only when the acceleration is near its expected strength.
+2. Gravity corrects my orientation only when the acceleration is near its expected strength. The value of any other acceleration leaves no trace in the filter, though that it was left out is remembered.
 3. Every sample that I feed in is counted once, as accepted or as rejected.
 4. A rejected sample leaves my orientation and bias untouched.
 5. No reading, however wild, crashes the filter or leaves me with an orientation that isn't a rotation.
@@ -24,9 +21,10 @@
 13. No reading at or past the `gyroscope_range` that I set ever turns my orientation or teaches my bias.
 14. After a saturated sample, no step's `alignment` says that my tilt or heading is known until its reference has been used again.
 15. A quarter turn in a clean field counts, however the device turned or rested before it, unless a wrong bias or saturation hides the turn itself. A bend may not count if it's short, the field is steep or the accelerometer reads low, within the limits that README.md gives.
-16. A bend in a field that was never disturbed never makes me turn the device to get my compass back. This too allows README.md's limits for short bends, steep fields and an accelerometer that reads low.
+16. A bend in a field that was never disturbed never makes me turn the device to get my compass back, even if the accelerometer reads up to 2% high. This allows README.md's limits for short bends, steep fields, an accelerometer that reads low and a push that can't be told from a high reading.
 17. On a device that's parked, shaken, walked with or turned on the spot, an accelerometer that reads up to 2% high never lets in a plain disturbance that an exact one leaves out.
-18. With that same accelerometer, a bend in a field that was never disturbed never makes me turn the device to get my compass back. README.md gives the limit for a push that can't be told from a high reading.
+
+Rules 16 and 17 allow README.md's limits for hard shaking. Narrowing those would take the values of accelerations that are left out, and rule 2, which is proved, stays.
 
 ## Other rules
 - The compass doesn't reach tilt even through the bias. What it teaches is only ever applied about the vertical.
