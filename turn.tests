@@ -1,6 +1,4 @@
-import vectors { vec3 }
-
-const clean: Vector = vec3(0.0, 20.0, -45.0)
+import ./tests/fields { clean }
 
 fn yaw(degrees: F64) -> Rotation {
   Rotation.from_rotation_vector(world_up * degrees.to_radians())

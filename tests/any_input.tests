@@ -2,7 +2,8 @@
 import fusion { Filter, Rate, Sample, Settings, Span, Strength, Tolerance, Vector }
 import random
 import vectors { vec3 }
-import ./rig { Rig, earth, g, is_near, noise, pose, up }
+import ./fields { earth }
+import ./rig { Rig, g, is_near, noise, pose, up }
 
 // An arbitrary vector is seldom near a reference, so most of these are.
 type Reading = any_vector(F64, F64, F64) | extreme(Bool, Bool, Bool) | usual | turned(i16, i8)

@@ -1,7 +1,8 @@
 // The rules that have to hold for any compass with ordinary noise, wherever it is.
 import fusion { Filter, Settings, Vector }
 import random
-import ./noisy_rig { Bias, Degrees, Device, Pace, Place, swung, yawing }
+import ./fields { Place, clean, swung }
+import ./noisy_rig { Bias, Degrees, Device, Pace, yawing }
 import ./rig { Rig, pose, up }
 
 type Seconds = Int where 0 <= it <= 40
@@ -50,7 +51,7 @@ test "a heading that's half a turn off when the compass is believed is mended" {
 
 test "noise doesn't shut out the compass while a bias holds the heading near the tolerance" {
   var device = Device { rig: Rig { bias: up * 0.05 }, rng: random.new(each(1, 2, 3)) }
-  expect device.run(2m, Place.temperate.field, limit: 15.0) == 0s
+  expect device.run(2m, clean, limit: 15.0) == 0s
 }
 
 // Twice the tolerance or more, either way, and shorter than recovery_time.
@@ -67,19 +68,18 @@ fn Device.expect_ignored(edit self, swing: Swing, field: Vector) {
 type Swings = List<(Swing, ShortTenths)> where it.size <= 12
 
 fn check_swings(pace: Pace, swings: Swings, seed: u64) {
-  field = Place.temperate.field
   var device = Device { rig: Rig { period: pace.period }, rng: random.new(seed) }
-  _ = device.run(20s, field)
+  _ = device.run(20s, clean)
 
   // Noise teaches a little false bias, so the heading drifts while the compass is left out. The
   // twin has the same noise, and a field that's far too strong in place of each swing.
   var twin = copy device
   for (swing, clean_tenths) in swings {
-    device.expect_ignored(swing, field)
-    _ = twin.run(100ms * swing.tenths, field * 3.0)
+    device.expect_ignored(swing, clean)
+    _ = twin.run(100ms * swing.tenths, clean * 3.0)
     for _ in 0..100ms * clean_tenths / pace.period {
-      _ = device.step(field)
-      _ = twin.step(field)
+      _ = device.step(clean)
+      _ = twin.step(clean)
       expect device.rig.error() <= max(3.0, twin.rig.error())
     }
   }
@@ -107,17 +107,16 @@ test "through a long row of swings, the heading drifts no further than with them
 }
 
 fn check_swing_after_knock(pace: Pace, knock: Degrees, delay: Seconds, swing: Swing, seed: u64) {
-  field = Place.temperate.field
   var device = Device { rig: Rig { period: pace.period }, rng: random.new(seed) }
-  _ = device.run(20s, field)
+  _ = device.run(20s, clean)
   device.knock(knock)
-  _ = device.run(1s * delay, field)
+  _ = device.run(1s * delay, clean)
 
   // A swing that happens to land near the wrong heading looks just like a clean field.
-  reading = device.rig.filter.orientation().rotate(device.rig.sensed(swung(field, swing.degrees)))
-  if reading.x.atan2(reading.y).abs().to_degrees() >= 30.0 { device.expect_ignored(swing, field) }
+  reading = device.rig.filter.orientation().rotate(device.rig.sensed(swung(clean, swing.degrees)))
+  if reading.x.atan2(reading.y).abs().to_degrees() >= 30.0 { device.expect_ignored(swing, clean) }
 
-  expect device.run(2m, field, limit: 5.0) <= 50s
+  expect device.run(2m, clean, limit: 5.0) <= 50s
 }
 
 test "no short swing drags a heading that's being mended, or keeps it from coming back" (
@@ -329,28 +328,26 @@ test "with any limits, a swing that's clear of the tolerance and the noise is le
   is_clockwise: Bool,
   seed: u64,
 ) {
-  field = Place.temperate.field
   var device = limits.device(pace, seed)
-  _ = device.run(20s, field)
+  _ = device.run(20s, clean)
 
   // Noise moves a reading by up to 15 degrees, and one within about 20 of north may pass for noise.
   degrees = (limits.heading + 15 + excess).clamp(35, 180) * if is_clockwise { -1 } else { 1 }
   for _ in 0..(1s * limits.recovery - 300ms) / pace.period {
-    expect device.step(swung(field, degrees)).compass != :used
+    expect device.step(swung(clean, degrees)).compass != :used
   }
 }
 
 test "gradual swings that are clear of the noise don't add up, with a tolerance that's within it" {
-  field = Place.temperate.field
   var device = Limits { heading: 4, recovery: 60 }.device(:slow, each(1, 2, 3))
-  _ = device.run(2m, field)
+  _ = device.run(2m, clean)
   for _ in 0..2 {
     for index in -250..=250 {
       degrees = min(250 - index.abs(), 60)
-      step = device.step(swung(field, degrees))
+      step = device.step(swung(clean, degrees))
       if degrees >= 35 { expect step.compass != :used }
     }
 
-    _ = device.run(5s, field)
+    _ = device.run(5s, clean)
   }
 }

@@ -2,7 +2,8 @@
 import fusion { Filter, Rotation, Sample, Settings }
 import random
 import vectors { vec3 }
-import ./noisy_rig { Bias, Degrees, Pace, Place, swung }
+import ./fields { clean, magnet, swung }
+import ./noisy_rig { Bias, Degrees, Pace }
 import ./rig { pose, still, up }
 import ./robot { Robot }
 
@@ -13,12 +14,11 @@ type Compass = absent | clean | swung_by(Degrees) | magnet | unreadable
 type RestSeconds = Int where 3 <= it <= 6
 
 fn Robot.sample_for(edit self, leg: Leg, is_first: Bool) -> Sample {
-  clean = Place.temperate.field
   @rig.field = match leg.compass {
     :absent => none
     :clean => clean
     :swung_by(degrees) => swung(clean, degrees)
-    :magnet => vec3(60.0, 0.0, -80.0)
+    :magnet => magnet
     :unreadable => clean * F64.nan()
   }
 

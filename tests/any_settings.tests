@@ -2,8 +2,9 @@
 // The compass here is perfect.
 import fusion { CompassUse, Filter, Sample, Settings, Vector }
 import vectors { vec3 }
-import ./noisy_rig { Bias, Pace, swung, yawing }
-import ./rig { Rig, earth, is_near, pose, still, up }
+import ./fields { earth, swung }
+import ./noisy_rig { Bias, Pace, yawing }
+import ./rig { Rig, is_near, pose, still, up }
 
 type HeadingDegrees = Int where 0 <= it <= 170
 type DipDegrees = Int where 1 <= it <= 30

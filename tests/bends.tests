@@ -1,10 +1,10 @@
 // A vehicle's bends, whose sideways push passes for gravity and gives the field a wrong dip.
 import fusion { Settings, Vector }
 import vectors { vec3 }
-import ./noisy_rig { Place }
-import ./rig { earth, g, pose, up }
+import ./fields { Place, clean, earth, steel }
+import ./rig { g, pose, up }
 import ./robot { resting }
-import ./trip { Shake, Start, Trip, clean, each_gain, each_trip, magnet, time_to_turn }
+import ./trip { Shake, Start, Trip, each_gain, each_trip, time_to_turn }
 
 test "the compass comes back after one long bend" {
   var trip = each_trip(yaw: each(-90, 0, 90, 180))
@@ -49,7 +49,7 @@ test "no bends shut out a field that was never disturbed, even from the first sa
 }
 
 // It has the clean field's strength, and 28 degrees less dip.
-const tipped: Vector = vec3(25.0, 30.0, -30.0)
+const far_tipped: Vector = vec3(25.0, 30.0, -30.0)
 
 test "a magnet that only changes the dip stays out, once the bends are two minutes past" (
   start: Start,
@@ -63,14 +63,14 @@ test "a magnet that only changes the dip stays out, once the bends are two minut
   }
 
   trip.go(2m, clean)
-  expect trip.report(5m, tipped).believed == 0.0
+  expect trip.report(5m, far_tipped).believed == 0.0
 }
 
 test "the clean field takes the dip back from a magnet that came just after a bend" {
   var trip = each_trip(yaw: each(-90, 90))
   trip.go(each(0s, 60s), clean)
   trip.go(21s, clean, 0.15, 3.5)
-  trip.go(18s, tipped)
+  trip.go(18s, far_tipped)
   trip.expect_believed(15s, clean)
 }
 
@@ -93,7 +93,7 @@ test "the clean field comes back with no turn, after a circle was driven in it" 
   trip.go(30s, clean)
   trip.go(21s, clean, 0.3, 3.0)
   trip.go(99s, clean)
-  trip.go(12s, magnet, 0.3)
+  trip.go(12s, steel, 0.3)
   trip.expect_back(175s, 300s)
 }
 
@@ -136,7 +136,7 @@ test "the time spent circling counts as time in the Earth's field" {
   var trip = each_trip()
   trip.go(10s, clean)
   trip.go(100s, clean, 0.3, 3.0)
-  trip.go(90s, magnet, 0.3)
+  trip.go(90s, steel, 0.3)
   trip.go(12s, clean * 2.0, 0.3)
   trip.expect_believed(12s, clean)
 }
@@ -155,16 +155,16 @@ test "bends of 43 degrees each way don't let a magnet in, though the gyroscope h
   var trip = each_trip(resting, yaw: each(-110, -20, 70, 160))
   trip.robot.rig.bias = up * 0.05
   trip.go(30s, clean)
-  trip.go(60s, magnet)
+  trip.go(60s, steel)
   for sign in [1.0, -1.0, 1.0, -1.0] {
-    trip.go(5s, magnet, 0.15 * sign, 3.0 * sign)
-    expect trip.report(10s, magnet).believed == 0.0
+    trip.go(5s, steel, 0.15 * sign, 3.0 * sign)
+    expect trip.report(10s, steel).believed == 0.0
   }
 }
 
 test "a bend of 80 degrees left and then one of 160 right make a quarter turn" {
   var trip = each_trip(yaw: each(-90, 0, 90, 180))
-  trip.go(5s, magnet)
+  trip.go(5s, steel)
   trip.go(15s, clean)
   trip.go(time_to_turn(80, 0.3), clean, 0.3, 2.0)
   trip.go(time_to_turn(160, 0.3), clean, -0.3, -2.0)
@@ -175,7 +175,7 @@ test "a turn beside a magnet doesn't make the filter forget a field that it lear
   var trip = each_trip(yaw: each(0, 90))
   trip.go(4s, clean, push: 3.0)
   trip.go(20s, clean, 0.3)
-  trip.go(12s, tipped, 0.3)
+  trip.go(12s, far_tipped, 0.3)
   trip.expect_believed(12s, clean)
 }
 
@@ -194,7 +194,7 @@ test "a magnet that only changes the dip can replace one that was just learned i
   var trip = each_trip(yaw: 90)
   trip.go(30s, clean, push: 2.0)
   trip.go(wait, clean)
-  expect (trip.report(20s, tipped).believed > 0.0) == is_believed
+  expect (trip.report(20s, far_tipped).believed > 0.0) == is_believed
   trip.expect_believed(12s, clean)
 }
 
@@ -220,7 +220,7 @@ test "a circle on a rough road counts as a quarter turn" {
   trip.go(21s, clean, 0.3, 3.0)
   trip.shake = none
   trip.go(60s, clean)
-  trip.go(12s, magnet, 0.3)
+  trip.go(12s, steel, 0.3)
   trip.expect_believed(13s, clean)
 }
 

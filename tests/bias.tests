@@ -1,6 +1,7 @@
 import fusion { Filter, Settings }
 import vectors { vec3 }
-import ./rig { Rig, earth, is_near, pose, still }
+import ./fields { earth }
+import ./rig { Rig, is_near, pose, still }
 
 test "at rest, gravity teaches the bias of the two level axes" {
   var rig = Rig { bias: vec3(0.02, -0.05, 0.03), period: each(5ms, 20ms, 500ms) }

@@ -1,7 +1,8 @@
 // A field that's clean but for a blip now and then, as from a relay or a glitch in the compass.
 import fusion { Vector }
-import ./noisy_rig { Degrees, Pace, swung }
-import ./rig { Rig, earth, pose, still, up }
+import ./fields { earth, swung }
+import ./noisy_rig { Degrees, Pace }
+import ./rig { Rig, pose, still, up }
 
 // Runs in the Earth's field for `span`, with one reading of `blip` after each `interval`.
 fn run_with_blips(edit rig: Rig, span: Duration, interval: Duration, blip: Vector, rate: Vector) {

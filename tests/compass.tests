@@ -1,6 +1,7 @@
 import fusion { CompassUse, Filter, Settings }
 import vectors { vec3 }
-import ./rig { Rig, earth, g, is_near, pose, still, up }
+import ./fields { earth }
+import ./rig { Rig, g, is_near, pose, still, up }
 
 test "the compass finds north, however the device lies" {
   truth = pose(each(0.0, 75.0, 180.0, -120.0), each(0.0, 50.0, 90.0), each(0.0, -140.0, 180.0))

@@ -1,12 +1,10 @@
 import fusion { CompassUse, Field, Filter, Settings, Vector }
 import random
 import vectors { vec3 }
-import ./rig { Rig, earth, noise, pose, still }
+import ./fields { earth, magnet }
+import ./rig { Rig, noise, pose, still }
 
 const spin: Vector = vec3(0.0, 0.0, 0.5)
-
-// Twice as strong as the Earth's, and pointing east.
-const magnet: Vector = vec3(60.0, 0.0, -80.0)
 
 fn rig_that_knows_the_field() -> Rig {
   local_field = Field { strength: 50.0, dip: (53.13).to_radians() }

@@ -2,12 +2,12 @@
 import fusion { Vector }
 import random
 import vectors { vec3 }
-import ./noisy_rig { Bias, Degrees, Device, Pace, Place, each_device, swung, yawing }
+import ./fields { clean, magnet, steel, swung, tipped }
+import ./noisy_rig { Bias, Degrees, Device, Pace, each_device, yawing }
 import ./rig { Rig, still, up }
 
-const clean = Place.temperate.field
-const steel: Vector = vec3(-12.0, 20.0, -53.0)
-const other_steel: Vector = vec3(10.0, 15.0, -35.0)
+// It's 20% weaker than the clean field.
+const weak_steel: Vector = vec3(10.0, 15.0, -35.0)
 
 // It has had a minute in the clean field, with a turn, and has then turned beside steel for 12 s.
 fn misled_device() -> Device {
@@ -27,7 +27,7 @@ test "the clean field comes back after a turn beside steel" {
 
 test "the clean field comes back after turns in two disturbances" {
   var device = misled_device()
-  device.turn(12s, other_steel)
+  device.turn(12s, weak_steel)
   expect device.run(216s, clean) < 36s
 }
 
@@ -101,31 +101,31 @@ test "a disturbance doesn't undo a quarter turn that was made before the field's
   var device = each_device()
   _ = device.run(5s, steel)
   device.turn(7s, clean)
-  _ = device.run(2s, other_steel)
+  _ = device.run(2s, weak_steel)
   expect device.run(1m, clean) < 12s
 }
 
 test "runs that blur two fields together don't move the clean field's time to a disturbance" {
   var device = each_device()
-  _ = device.run(30s, other_steel)
+  _ = device.run(30s, weak_steel)
   _ = device.run(40s, clean)
   for factor in [1.08, 1.16] {
-    _ = device.run(1s, other_steel)
+    _ = device.run(1s, weak_steel)
     _ = device.run(2s, clean * factor)
   }
 
-  _ = device.run(1s, other_steel)
+  _ = device.run(1s, weak_steel)
   device.turn(7s, clean)
-  _ = device.run(1s, other_steel)
+  _ = device.run(1s, weak_steel)
   expect device.run(1m, clean) < 12s
 }
 
 table Source | field: Vector {
-  earth      | clean
-  strong     | steel
-  weak       | other_steel
-  magnet     | vec3(60.0, 0.0, -80.0)
-  tipped     | vec3(20.0, 25.0, -37.0)
+  clean      | clean
+  steel      | steel
+  weak_steel | weak_steel
+  magnet     | magnet
+  tipped     | tipped
 }
 
 type Seconds = Int where 1 <= it <= 40
@@ -138,7 +138,7 @@ type Journey { device: Device, lead: Duration = 0s }
 fn Journey.spend(edit self, span: Duration, source: Source, rate: Vector) {
   @device.rate = rate
   _ = @device.run(span, source.field)
-  @lead += if source == :earth { span } else { -span }
+  @lead += if source == :clean { span } else { -span }
 }
 
 // A disturbance is cut short before it takes the lead.
@@ -146,7 +146,7 @@ fn Journey.travel(edit self, legs: Legs) {
   for leg in legs {
     span = 1s * leg.seconds
     rate = if leg.is_turning { up * 0.3 } else { still }
-    @spend(if leg.source == :earth { span } else { span.clamp(0s, @lead - 1s) }, leg.source, rate)
+    @spend(if leg.source == :clean { span } else { span.clamp(0s, @lead - 1s) }, leg.source, rate)
     if leg.ends_in_jump {
       @device.rig.time += 1h
       expect @device.rig.step() fails :time_jump
@@ -171,16 +171,16 @@ test "after a quarter turn in the Earth's field, no shorter disturbances call fo
   size = if is_noisy { 1.0 } else { 0.0 }
   var journey = Journey { device: Device { rig, rng: random.new(seed), size } }
   journey.spend(1s * start_seconds, start, still)
-  journey.spend(1s * start_seconds + 2s, :earth, still)
+  journey.spend(1s * start_seconds + 2s, :clean, still)
   journey.travel(before)
-  journey.spend(2s, :earth, still)
+  journey.spend(2s, :clean, still)
 
   // A new field's turn has to show in the gyroscope, so it has to make up for any drift there.
-  journey.spend((if bias is none { 2000s } else { 3600s }) / rate, :earth, yawing(rate))
+  journey.spend((if bias is none { 2000s } else { 3600s }) / rate, :clean, yawing(rate))
   journey.travel(after)
 
   // It takes recovery_time, and up to a second to tell the last disturbance's end from a blip.
-  journey.spend(11500ms, :earth, still)
+  journey.spend(11500ms, :clean, still)
   journey.device.size = 0.0
   expect journey.device.step(clean).compass is :used | :wrong_heading
   expect journey.device.run(3m, clean) < 2m
@@ -198,18 +198,18 @@ fn check_magnet(
   bias: Bias,
   seed: u64,
 ) {
-  magnet = clean * (F64(strength) / 100.0)
+  stronger = clean * (F64(strength) / 100.0)
   rig = Rig { period: pace.period, bias: yawing(bias) }
 
   // Noise in the first second could leave the clean field within tolerance of what's learned.
   var device = Device { rig, rng: random.new(seed), size: 0.0 }
-  _ = device.run(2s, magnet)
+  _ = device.run(2s, stronger)
   device.size = 1.0
-  _ = device.run(30s, magnet)
+  _ = device.run(30s, stronger)
   device.rate = up * F64(turn).to_radians() / 5.0
-  _ = device.run(5s, magnet)
+  _ = device.run(5s, stronger)
   device.rate = still
-  _ = device.run(60s, swung(magnet, if swing.abs() >= 35 { swing } else { 0 }))
+  _ = device.run(60s, swung(stronger, if swing.abs() >= 35 { swing } else { 0 }))
 
   // Where noise blurs the two fields, it takes a second or two to tell that one has ended. That
   // much of a turn could finish one that was begun beside the magnet.
@@ -219,7 +219,7 @@ fn check_magnet(
   // That many strays can keep a slow compass from learning the clean field in time.
   device.size = 0.0
   device.turn(12s, clean)
-  device.expect_left_out(100s, magnet)
+  device.expect_left_out(100s, stronger)
 }
 
 test "no magnet is taken back without a quarter turn in it, whatever else happened beside it" (
@@ -251,7 +251,7 @@ test "no blips of another field start the wait for the clean one again" (
   var device = Device { rig: Rig { period: 50ms }, rng: random.new(0), size: 0.0 }
   device.turn(60s, clean)
   device.turn(12s, steel)
-  blip = swung(if source == :strong { clean * 3.0 } else { source.field }, swing)
+  blip = swung(if source == :steel { clean * 3.0 } else { source.field }, swing)
   var clean_time = 0s, at = 10 * tenths * phase
 
   // A blip that comes before the clean field has held for a second can delay the start of its wait.

@@ -2,13 +2,9 @@
 import fusion { Field, Filter, Settings, Vector }
 import random
 import vectors { vec3 }
-import ./noisy_rig { Bias, Degrees, Device, Pace, Place, each_device, swung, yawing }
+import ./fields { Place, clean, swung, tipped }
+import ./noisy_rig { Bias, Degrees, Device, Pace, each_device, yawing }
 import ./rig { Rig, pose, still, up }
-
-const clean = Place.temperate.field
-
-// It has the clean field's strength, and another dip.
-const tipped: Vector = vec3(20.0, 25.0, -37.0)
 
 fn Device.pull_away(edit self, span: Duration, push: Vector, field: Vector = clean) {
   @rig.push = push

@@ -1,7 +1,7 @@
 // A level device with a compass, and an unbiased gyroscope that clips at 4 radians per second.
 import fusion { Sample, Settings, Step, Vector }
 import math { pi }
-import ./noisy_rig { Place }
+import ./fields { clean }
 import ./rig { still }
 import ./robot { Robot, each_robot }
 
@@ -10,7 +10,7 @@ pub const ranged = Settings { gyroscope_range: 4.0 }
 // One with perfect sensors, and then three with noisy ones. Its first sample is at 0 s.
 pub fn each_handheld(settings: Settings = ranged) -> Robot {
   var device = each_robot(settings)
-  (device.rig.bias, device.rig.field) = (still, Place.temperate.field)
+  (device.rig.bias, device.rig.field) = (still, clean)
   device
 }
 

@@ -1,14 +1,11 @@
 // Journeys with no bend, on which an accelerometer that reads high mustn't pass for a push.
-import fusion { Settings, Vector }
+import fusion { Settings }
 import math { pi }
 import vectors { vec3 }
+import ./fields { clean, strong, tipped }
 import ./rig { pose, still, up }
 import ./robot { resting }
-import ./trip { Report, Shake, Start, Trip, clean, each_gain, each_trip }
-
-// It has the clean field's strength, and 17 degrees less dip.
-const steel: Vector = vec3(20.0, 25.0, -37.0)
-const strong: Vector = vec3(14.0, 24.0, -63.0)
+import ./trip { Report, Shake, Start, Trip, each_gain, each_trip }
 
 const walk = Shake { east: 1.0, up: 2.0, pace: 3.6 * pi }
 const motor = Shake { up: 3.0, pace: 145.0 }
@@ -33,7 +30,7 @@ test "walking or a running motor doesn't let steel in" {
   trip.expect_heading(86s)
   trip.shake = shake
   trip.expect_heading(60s)
-  expect_kept_out(trip.report(60s, steel))
+  expect_kept_out(trip.report(60s, tipped))
   trip.expect_heading(1s)
   trip.expect_back(221s, 300s)
 }
@@ -80,14 +77,14 @@ fn Gait.shake(self) -> Shake? {
   }
 }
 
-type Disturbance = steel | going_round
+type Disturbance = tipped | going_round
 
 // Returns whether any reading was believed.
 fn Trip.pass(edit self, disturbance: Disturbance) -> Bool {
   var was_believed = false
   for tick in 0..1m / @robot.rig.period {
     report = match disturbance {
-      :steel => @report(@robot.rig.period, steel)
+      :tipped => @report(@robot.rig.period, tipped)
       :going_round => @report_swung(40.0 * (@robot.rig.period * tick).float_seconds(), 0.05)
     }
 
@@ -130,7 +127,7 @@ test "steel stays out though a motor has been running ever since the start" {
   var trip = Start { yaw: 0, bias: 0, can_rest: true, seed: none, excess: each(0, 10, 20) }.trip()
   trip.shake = Shake { ..motor, phase: F64(each(0..10)) / 20.0 }
   trip.go(4s, clean, 1.0)
-  expect not trip.pass(:steel)
+  expect not trip.pass(:tipped)
 }
 
 test "a ride in a lift lets nothing in" {

@@ -1,11 +1,10 @@
 // Disturbances that are near the Earth's field, or near the edge of its tolerances.
 import fusion { Vector }
 import vectors { vec3 }
-import ./noisy_rig { Degrees, Place }
+import ./fields { Place, clean, strong }
+import ./noisy_rig { Degrees }
 import ./rig { pose }
-import ./trip { Start, Trip, clean, each_trip }
-
-const strong: Vector = vec3(14.0, 24.0, -63.0)
+import ./trip { Start, Trip, each_trip }
 
 // The clean field is 10.5% stronger than this, so noise passes a third of its readings off.
 const weak: Vector = vec3(9.0, 15.0, -41.0)
@@ -61,8 +60,8 @@ type Disturbances = List<Disturbance> where it.size <= 8
 
 fn Disturbance.span(self) -> Duration { 1s * (@seconds else 12) }
 
-fn Trip.suffer(edit self, disturbance: Disturbance, earth: Vector) {
-  turned = pose(F64(disturbance.swing), 0.0, 10.0 * disturbance.dip.tolerances()).rotate(earth)
+fn Trip.suffer(edit self, disturbance: Disturbance, local: Vector) {
+  turned = pose(F64(disturbance.swing), 0.0, 10.0 * disturbance.dip.tolerances()).rotate(local)
   field = turned * (1.0 + 0.1 * disturbance.strength.tolerances())
   @go(disturbance.span(), field, if disturbance.is_still { 0.0 } else { 0.3 })
 }
@@ -150,7 +149,7 @@ test "a quarter turn counts though the first field is exactly a tolerance from t
 
 test "a first field that got the clean one's turn keeps the clean one's time too" {
   var trip = Start { yaw: 0, bias: 0, can_rest: false, seed: none }.trip()
-  earth = Place.far_north.field
+  field = Place.far_north.field
   first = Disturbance {
     strength: :under(85),
     dip: :over(100),
@@ -159,14 +158,14 @@ test "a first field that got the clean one's turn keeps the clean one's time too
     is_still: false,
   }
 
-  trip.suffer(first, earth)
-  trip.go(12s, earth)
-  trip.go(4s, earth, 1.0)
-  trip.go(56s, earth)
+  trip.suffer(first, field)
+  trip.go(12s, field)
+  trip.go(4s, field, 1.0)
+  trip.go(56s, field)
   second = Disturbance { ..first, strength: :anywhere(0), dip: :anywhere(200) }
-  trip.suffer(second, earth)
-  trip.suffer(Disturbance { ..second, dip: :anywhere(108), seconds: 32 }, earth)
-  trip.expect_believed(15s, earth)
+  trip.suffer(second, field)
+  trip.suffer(Disturbance { ..second, dip: :anywhere(108), seconds: 32 }, field)
+  trip.expect_believed(15s, field)
 }
 
 test "a first field that the clean one is just inside isn't held up by a slight disturbance" {

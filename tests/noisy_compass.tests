@@ -2,31 +2,29 @@
 import fusion { Filter, Rotation, Sample, Step, Vector }
 import random
 import vectors { vec3 }
-import ./rig { degrees_apart, g, noise, pose, still, up }
-
-const clean: Vector = vec3(0.0, 20.0, -45.0)
+import ./fields { clean, swung }
+import ./rig { degrees_apart, g, noise, still, up }
 
 type Noise = perfect | wobble | normal(u64)
 
 type Scene =
-  | steel      // It lies beside the device from 60 s until 90 s.
-  | bias       // The gyroscope reads 0.09 about z.
-  | one_swing  // The field is turned by 40 degrees from 60 s until 68 s.
-  | swings     // The same, for 4 s in every 20 s from 60 s on.
+  | long_swing  // The field is 27 degrees off from 60 s until 90 s.
+  | bias        // The gyroscope reads 0.09 about z.
+  | one_swing   // The field is turned by 40 degrees from 60 s until 68 s.
+  | swings      // The same, for 4 s in every 20 s from 60 s on.
 
 fn Scene.field(self, time: Duration) -> Vector {
-  swung = pose(40.0, 0.0, 0.0).rotate(clean)
   match self {
-    :steel if 60s <= time < 90s => clean + vec3(10.0, 0.0, 0.0)
-    :one_swing if 60s <= time < 68s => swung
-    :swings if time >= 60s and time.ms() % 20_000 < 4000 => swung
+    :long_swing if 60s <= time < 90s => clean + vec3(10.0, 0.0, 0.0)
+    :one_swing if 60s <= time < 68s => swung(clean, 40)
+    :swings if time >= 60s and time.ms() % 20_000 < 4000 => swung(clean, 40)
     else => clean
   }
 }
 
 // When the heading has to be back.
 fn Scene.deadline(self) -> Duration {
-  if self == :steel { 150s } else { 180s }
+  if self == :long_swing { 150s } else { 180s }
 }
 
 // 400 s of samples, with a compass reading in one of every `interval`.
@@ -58,7 +56,7 @@ fn wobble(i: F64) -> F64 {
 fn error(step: Step) -> F64 { degrees_apart(step.orientation, Rotation.identity()) }
 
 test "the heading comes back and stays, with a wobbling compass as with a perfect one" {
-  scene = each(Scene.steel, Scene.bias)
+  scene = each(Scene.long_swing, Scene.bias)
   var filter = Filter()
   for sample in scene.samples(each(Noise.perfect, Noise.wobble)) {
     step = filter.update(sample)
@@ -69,7 +67,7 @@ test "the heading comes back and stays, with a wobbling compass as with a perfec
 }
 
 test "the heading comes back and stays, with normal noise on every axis" {
-  scene = each(Scene.steel, Scene.bias)
+  scene = each(Scene.long_swing, Scene.bias)
   var filter = Filter()
   for sample in scene.samples(:normal(each(1, 2, 3, 4))) {
     step = filter.update(sample)
@@ -79,9 +77,9 @@ test "the heading comes back and stays, with normal noise on every axis" {
 
 test "the heading comes back and stays, with a compass that's read a tenth as often" {
   var filter = Filter()
-  for sample in Scene.steel.samples(:wobble, interval: 10) {
+  for sample in Scene.long_swing.samples(:wobble, interval: 10) {
     step = filter.update(sample)
-    if sample.time >= Scene.steel.deadline() { expect error(step) <= 3.0 }
+    if sample.time >= Scene.long_swing.deadline() { expect error(step) <= 3.0 }
   }
 }
 
@@ -96,13 +94,13 @@ test "short swings of a wobbling compass are left out, and don't add up" {
 }
 
 test "a short swing is left out while the heading is on its way back" {
-  // The heading is 27 degrees off when the steel goes at 90 s, and starts back at 100 s.
+  // The heading is 27 degrees off when the long swing ends at 90 s, and starts back at 100 s.
   start = each(98s, 101s, 104s)
   var filter = Filter()
-  for sample in Scene.steel.samples(:wobble).first_items(12_000) {
+  for sample in Scene.long_swing.samples(:wobble).first_items(12_000) {
     if start <= sample.time < start + 4s {
-      swung = sample.compass.map(field => pose(40.0, 0.0, 0.0).rotate(field))
-      expect filter.update(Sample { ..sample, compass: swung }).compass == :wrong_heading
+      compass = sample.compass.map(field => swung(field, 40))
+      expect filter.update(Sample { ..sample, compass }).compass == :wrong_heading
     } else {
       _ = filter.update(sample)
     }
@@ -111,7 +109,7 @@ test "a short swing is left out while the heading is on its way back" {
 
 test "a wobbling compass leaves the tilt exactly as it is with none" {
   var sighted = Filter(), blind = Filter()
-  for sample in each(Scene.steel, Scene.bias).samples(:wobble) {
+  for sample in each(Scene.long_swing, Scene.bias).samples(:wobble) {
     a = sighted.update(sample)
     b = blind.update(Sample { ..sample, compass: none })
     expect sighted.up() == blind.up() and a.linear_acceleration == b.linear_acceleration

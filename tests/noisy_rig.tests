@@ -1,16 +1,7 @@
-// A rig with a noisy compass, and the places and paces to try it at.
+// A rig with a noisy compass, and the paces to try it at.
 import fusion { Step, Vector }
 import random
-import vectors { vec3 }
 import ./rig { Rig, noise, pose, still, up }
-
-// In microtesla. The less of a field is level, the further noise moves its north.
-pub table Place | field: Vector {
-  temperate     | vec3(0.0, 20.0, -45.0)
-  equator       | vec3(0.0, 40.0, 0.0)
-  far_north     | vec3(0.0, 10.0, -55.0)
-  weakest       | vec3(0.0, 18.0, 15.0)
-}
 
 pub table Pace | period: Duration {
   fast         | 10ms
@@ -62,8 +53,6 @@ pub fn Device.expect_left_out(edit self, span: Duration, field: Vector) {
 }
 
 pub fn Device.knock(edit self, degrees: Int) { @rig.truth = pose(F64(degrees), 0.0, 0.0) }
-
-pub fn swung(field: Vector, degrees: Int) -> Vector { pose(F64(degrees), 0.0, 0.0).rotate(field) }
 
 // A rate about the vertical, from milliradians per second.
 pub fn yawing(milliradians: Int) -> Vector { up * (F64(milliradians) / 1000.0) }

@@ -1,14 +1,15 @@
 // What counts as a quarter turn.
 import fusion { Filter, Sample, Settings, Vector }
 import vectors { vec3 }
-import ./noisy_rig { Degrees, swung }
+import ./fields { clean, steel, swung }
+import ./noisy_rig { Degrees }
 import ./rig { Rig, up }
 import ./robot { resting }
-import ./trip { Start, Trip, clean, each_trip, magnet }
+import ./trip { Start, Trip, each_trip }
 
 test "a turn of 80 degrees left and then 160 right is a quarter turn" {
   var trip = each_trip()
-  trip.go(5s, magnet)
+  trip.go(5s, steel)
   trip.go(15s, clean)
   trip.go(1400ms, clean, 1.0)
   trip.go(18600ms, clean)
@@ -20,7 +21,7 @@ test "a half turn counts after minutes at rest, in either direction" {
   (bias, start, rate) = each((0.01, 240s, -1.0), (0.01, 400s, 1.0), (0.05, 50s, -1.0))
   var trip = each_trip(resting)
   trip.robot.rig.bias = up * bias
-  trip.go(5s, magnet)
+  trip.go(5s, steel)
   trip.go(start - 5s, clean)
   trip.go(3150ms, clean, rate)
   trip.expect_back(start + 15s, start + 120s)
@@ -31,7 +32,7 @@ test "turning to and fro through 57 degrees doesn't let a magnet in" {
   trip.expect_back(2s, 30s)
   for second in 30..150 {
     rate = if not (40 <= second < 140) { 0.0 } else if second % 2 == 0 { 1.0 } else { -1.0 }
-    report = trip.report(1s, magnet, up * rate)
+    report = trip.report(1s, steel, up * rate)
     expect report.used == 0.0 and report.worst_error <= 5.0
   }
 
@@ -43,7 +44,7 @@ test "ten minutes at rest with a bias don't let a magnet in" {
   var trip = each_trip(resting)
   trip.robot.rig.bias = up * 0.05
   trip.expect_back(2s, 30s)
-  report = trip.report(600s, magnet)
+  report = trip.report(600s, steel)
   expect report.used == 0.0 and report.worst_error <= 5.0
   expect trip.report(1s, clean).worst_error <= 5.0
   trip.expect_back(631s, 720s)
@@ -89,7 +90,7 @@ test "a quarter turn learns the clean field, however the device turned or rested
   prelude: Prelude,
 ) {
   var trip = start.trip()
-  trip.go(5s, magnet)
+  trip.go(5s, steel)
   trip.make_quarter_turn(prelude)
   trip.expect_believed(10s, clean)
 }
@@ -101,7 +102,7 @@ test "a quarter turn keeps the clean field, however the device turned or rested 
   var trip = start.trip()
   trip.go(20s, clean)
   trip.make_quarter_turn(prelude)
-  trip.go(12s, magnet, 0.3)
+  trip.go(12s, steel, 0.3)
   trip.expect_believed(12s, clean)
 }
 
@@ -112,14 +113,14 @@ test "no shorter turns or rests add up to a quarter turn beside a magnet" (
 ) {
   var trip = start.trip()
   trip.go(1m, clean)
-  expect trip.report(10s + 1s * parked, magnet).believed == 0.0
-  expect not trip.rock(rockings, magnet)
-  expect trip.report(20s, magnet).believed == 0.0
+  expect trip.report(10s + 1s * parked, steel).believed == 0.0
+  expect not trip.rock(rockings, steel)
+  expect trip.report(20s, steel).believed == 0.0
 }
 
 test "pitching 40 degrees each way doesn't hide a turn of 50 each way" {
   var trip = each_trip()
-  trip.go(20s, each(clean, magnet))
+  trip.go(20s, each(clean, steel))
   rockings: Rockings = [Rocking { bearing: 90, slant: 0, degrees: 40 }]
   trip.make_quarter_turn(Prelude { rockings, lead: 50, parked: 20, is_clockwise: false })
   trip.go(12s, clean * 2.0, 0.3)
@@ -131,7 +132,7 @@ test "a slow circle counts though it cancels a bias that the compass has taught"
   trip.robot.rig.bias = up * 0.03
   trip.go(200s, clean)
   trip.go(210s, clean, -0.03)
-  trip.go(12s, magnet, 0.3)
+  trip.go(12s, steel, 0.3)
   trip.expect_believed(12s, clean)
 }
 
@@ -140,7 +141,7 @@ test "a field that spins with the device doesn't seem to turn because its mean l
   var rig = Rig { filter: Filter(settings), field: clean, period: 100ms }
   _ = rig.run(30s)
   for _ in 0..100 {
-    sample = Sample { ..rig.next_sample(up * 9.048), compass: magnet }
+    sample = Sample { ..rig.next_sample(up * 9.048), compass: steel }
     expect rig.filter.update(sample).compass == :wrong_strength
   }
 }

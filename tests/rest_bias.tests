@@ -1,7 +1,8 @@
 // What a rest teaches of the bias, and which stretches are taken for slow turns.
 import fusion { Filter, Settings }
 import vectors { vec3 }
-import ./rig { earth, is_near, pose, still, up }
+import ./fields { earth }
+import ./rig { is_near, pose, up }
 import ./robot { Robot, each_robot, resting }
 
 test "a rest teaches all three axes at once, however the device lies" {

@@ -2,7 +2,8 @@
 import fusion { Sample }
 import math { tau }
 import vectors { vec3 }
-import ./rig { degrees_apart, earth, g, pose, still, up }
+import ./fields { earth }
+import ./rig { degrees_apart, g, pose, still, up }
 import ./robot { Robot }
 
 // Its bias is learned and its tilt has settled, and it has been at rest for a while.

@@ -1,7 +1,7 @@
 // Whole journeys of a robot that parks, with perfect sensors and with noisy ones.
 import fusion { Filter, Sample, Settings, Step }
 import vectors { vec3 }
-import ./noisy_rig { Place, swung }
+import ./fields { clean, swung }
 import ./rig { up }
 import ./robot { Robot, each_robot, resting }
 
@@ -118,7 +118,7 @@ test "a swing of the field during a rest is judged as ever, and reaches neither 
   while robot.now() <= 240.0 {
     time = robot.now()
     robot.is_marked = time < 120.0
-    robot.rig.field = swung(Place.temperate.field, if 150.0 <= time < 180.0 { 40 } else { 0 })
+    robot.rig.field = swung(clean, if 150.0 <= time < 180.0 { 40 } else { 0 })
     sample = robot.next_sample()
     step = robot.rig.filter.update(sample)
     expect step.at_rest == blind.update(Sample { ..sample, compass: none }).at_rest

@@ -1,12 +1,8 @@
 // A slow turn that's taken for a rest still shows which field is the Earth's.
 import fusion { Vector }
-import vectors { vec3 }
-import ./noisy_rig { Place, swung }
+import ./fields { clean, steel, swung }
 import ./rig { up }
 import ./robot { Robot, each_robot }
-
-const clean = Place.temperate.field
-const steel: Vector = vec3(-12.0, 20.0, -53.0)
 
 fn Robot.stay(edit self, span: Duration, field: Vector, rate: F64 = 0.0) -> Bool {
   @rig.field = field

@@ -9,9 +9,6 @@ pub const still: Vector = vec3(0.0, 0.0, 0.0)
 pub const up: Vector = vec3(0.0, 0.0, 1.0)
 pub const g = 9.80665
 
-// 50 microtesla, at a dip of 53.13 degrees.
-pub const earth: Vector = vec3(0.0, 30.0, -40.0)
-
 pub data Rig {
   filter: Filter = Filter(),
   truth: Rotation = Rotation.identity(),

@@ -1,9 +1,8 @@
 // A level robot with a biased gyroscope, whose filter looks for rest.
 import fusion { Filter, Sample, Settings, Step, Vector }
-import math { pi, tau }
 import random
 import vectors { vec3 }
-import ./rig { Rig, noise, still, up }
+import ./rig { Rig, noise, still }
 
 pub const resting = Settings { rest_time: 3s }
 

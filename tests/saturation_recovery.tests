@@ -1,12 +1,11 @@
 // How tilt and heading are found afresh after saturation.
 import fusion { Sample, Settings, Vector }
 import vectors { vec3 }
+import ./fields { clean, swung }
 import ./handheld { each_handheld, flick, misread, ranged, step_clipped }
-import ./noisy_rig { Place, swung }
 import ./rig { pose, still, up }
 import ./robot { Robot }
 
-const clean = Place.temperate.field
 const along_x: Vector = vec3(1.0, 0.0, 0.0)
 
 fn Robot.run_until(edit self, time: Duration) { _ = @run(time - @rig.time) }

@@ -1,10 +1,9 @@
 // Blips that swing the field's north, while the heading waits for the clean field or is mended.
 import fusion { Vector }
 import random
-import ./noisy_rig { Degrees, Device, Pace, Place, each_device, swung }
+import ./fields { clean, swung }
+import ./noisy_rig { Degrees, Device, Pace, each_device }
 import ./rig { Rig }
-
-const clean = Place.temperate.field
 
 // Swings the field for `length` at the start of each `interval`, and returns when the heading was
 // last over 3 degrees off.

@@ -2,12 +2,10 @@
 import fusion { Filter, Settings, Vector }
 import random
 import vectors { vec3 }
-import ./noisy_rig { Degrees, Place, yawing }
+import ./fields { clean }
+import ./noisy_rig { Degrees, yawing }
 import ./rig { Rig, pose, still, up }
 import ./robot { Robot, each_robot, resting }
-
-pub const clean = Place.temperate.field
-pub const magnet: Vector = vec3(-12.0, 20.0, -53.0)
 
 pub data Trip {
   robot: Robot,
