@@ -1,11 +1,10 @@
 // The rules of rest and saturation that have to hold on any journey.
 import fusion { Filter, Rotation, Sample, Settings }
-import random
 import vectors { vec3 }
+import ./devices { new_robot, with_noise }
 import ./fields { clean, magnet, swung }
 import ./noisy_rig { Bias, Degrees, Pace }
-import ./rig { pose, still, up }
-import ./robot { Robot }
+import ./rig { Rig, pose, still, up }
 
 // Half of these park, so that most journeys have rests in them.
 type Leg { action: Action?, tenths: Int where 1 <= it <= 80, compass: Compass }
@@ -13,8 +12,8 @@ type Action = turning(i8) | rolling(i8) | marked | pushed(i8) | corrupt | spun |
 type Compass = absent | clean | swung_by(Degrees) | magnet | unreadable
 type RestSeconds = Int where 3 <= it <= 6
 
-fn Robot.sample_for(edit self, leg: Leg, is_first: Bool) -> Sample {
-  @rig.field = match leg.compass {
+fn Rig.sample_for(edit self, leg: Leg, is_first: Bool) -> Sample {
+  @field = match leg.compass {
     :absent => none
     :clean => clean
     :swung_by(degrees) => swung(clean, degrees)
@@ -23,27 +22,27 @@ fn Robot.sample_for(edit self, leg: Leg, is_first: Bool) -> Sample {
   }
 
   var rate = still
-  (@is_marked, @rig.push) = (false, still)
+  (@marks, @push) = (:nothing, still)
   action = leg.action else return @next_sample()
   match action {
-    :turning(pace) => rate = @rig.sensed(up) * (F64(pace) / 500.0)
+    :turning(pace) => rate = @sensed(up) * (F64(pace) / 500.0)
     :rolling(pace) => rate.x = F64(pace) / 500.0
-    :marked => @is_marked = true
-    :pushed(strength) => @rig.push = vec3(0.0, 0.6, 0.8) * (F64(strength) / 20.0)
+    :marked => @marks = :everything
+    :pushed(strength) => @push = vec3(0.0, 0.6, 0.8) * (F64(strength) / 20.0)
     :corrupt => return Sample { ..@next_sample(), gyroscope: up * F64.nan(), moving: true }
     :spun => rate = vec3(1.0, 0.0, 6.0)
-    :paused => if is_first { @rig.time += 1m }
-    :set_back => if is_first { @rig.time -= 1m }
+    :paused => if is_first { @time += 1m }
+    :set_back => if is_first { @time -= 1m }
   }
 
   @next_sample(rate)
 }
 
 fn journey(legs: [Leg], pace: Pace, bias: Bias, seed: u64?) -> List<Sample> {
-  var robot = Robot { rng: seed.map(number => random.new(number)) }, samples = List<Sample>()
-  robot.rig.period = pace.period
-  robot.rig.bias.z = F64(bias) / 1000.0
-  robot.rig.truth = pose(20.0, F64(bias), 0.0)
+  var robot = with_noise(new_robot(), seed), samples = List<Sample>()
+  robot.period = pace.period
+  robot.bias.z = F64(bias) / 1000.0
+  robot.truth = pose(20.0, F64(bias), 0.0)
   for leg in legs {
     for count in 0..100ms * leg.tenths / pace.period {
       samples.push(robot.sample_for(leg, count == 0))
@@ -97,12 +96,12 @@ test "after any journey, a parked device comes to rest and has the right bias" (
   legs: [Leg; 8],
   bias: Bias,
 ) {
-  var robot = Robot {}
+  var robot = new_robot()
   for sample in journey(legs, :slow, bias, none) {
-    _ = robot.rig.filter.update(sample) catch _ { continue }
+    _ = robot.filter.update(sample) catch _ { continue }
   }
 
-  (robot.rig.time, robot.rig.period) = (1h, 100ms)
+  (robot.time, robot.period) = (1h, 100ms)
   _ = robot.step() catch _ {}
   expect robot.run(61s).at_rest and robot.bias_error() < 1e-12
 }

@@ -1,9 +1,9 @@
 // A vehicle's bends, whose sideways push passes for gravity and gives the field a wrong dip.
 import fusion { Settings, Vector }
 import vectors { vec3 }
+import ./devices { resting }
 import ./fields { Place, clean, earth, steel }
 import ./rig { g, pose, up }
-import ./robot { resting }
 import ./trip { Shake, Start, Trip, each_gain, each_trip, time_to_turn }
 
 test "the compass comes back after one long bend" {
@@ -153,7 +153,7 @@ test "a bend counts though it replaced the first dip before it had made a quarte
 
 test "bends of 43 degrees each way don't let a magnet in, though the gyroscope has drifted" {
   var trip = each_trip(resting, yaw: each(-110, -20, 70, 160))
-  trip.robot.rig.bias = up * 0.05
+  trip.rig.bias = up * 0.05
   trip.go(30s, clean)
   trip.go(60s, steel)
   for sign in [1.0, -1.0, 1.0, -1.0] {

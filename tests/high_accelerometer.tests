@@ -2,9 +2,9 @@
 import fusion { Settings }
 import math { pi }
 import vectors { vec3 }
+import ./devices { resting }
 import ./fields { clean, strong, tipped }
 import ./rig { pose, still, up }
-import ./robot { resting }
 import ./trip { Report, Shake, Start, Trip, each_gain, each_trip }
 
 const walk = Shake { east: 1.0, up: 2.0, pace: 3.6 * pi }
@@ -18,7 +18,7 @@ fn Trip.expect_heading(edit self, span: Duration, rate: F64 = 0.0) {
 
 // One sample of a strong field that has gone round clockwise by `degrees`.
 fn Trip.report_swung(edit self, degrees: F64, rate: F64) -> Report {
-  @report(@robot.rig.period, pose(-degrees, 0.0, 0.0).rotate(strong), up * rate)
+  @report(@rig.period, pose(-degrees, 0.0, 0.0).rotate(strong), up * rate)
 }
 
 test "walking or a running motor doesn't let steel in" {
@@ -82,10 +82,10 @@ type Disturbance = tipped | going_round
 // Returns whether any reading was believed.
 fn Trip.pass(edit self, disturbance: Disturbance) -> Bool {
   var was_believed = false
-  for tick in 0..1m / @robot.rig.period {
+  for tick in 0..1m / @rig.period {
     report = match disturbance {
-      :tipped => @report(@robot.rig.period, tipped)
-      :going_round => @report_swung(40.0 * (@robot.rig.period * tick).float_seconds(), 0.05)
+      :tipped => @report(@rig.period, tipped)
+      :going_round => @report_swung(40.0 * (@rig.period * tick).float_seconds(), 0.05)
     }
 
     was_believed = was_believed or report.believed > 0.0
@@ -135,7 +135,7 @@ test "a ride in a lift lets nothing in" {
   trip.go(30s, clean)
   span = each(2s, 12s)
   for lift in [-0.3, 0.0, 0.3, 0.0] {
-    trip.robot.rig.push = up * lift
+    trip.rig.push = up * lift
     trip.go(span, clean)
   }
 

@@ -84,7 +84,7 @@ test "after a quarter turn, the Earth's field comes back in full from any shorte
   for disturbance in disturbances { trip.suffer(disturbance, place.field) }
 
   // A first field at the edge has some of the Earth's time, so the Earth's may have to catch up.
-  trip.go(if first is none { 15s } else { trip.robot.rig.time }, place.field)
+  trip.go(if first is none { 15s } else { trip.rig.time }, place.field)
 
   // A first field that almost every clean reading passes for may be kept, so it never had them all.
   expect trip.report(30s, place.field).believed >= if first is none { 0.99 } else { 0.95 }

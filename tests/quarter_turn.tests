@@ -1,10 +1,10 @@
 // What counts as a quarter turn.
 import fusion { Filter, Sample, Settings, Vector }
 import vectors { vec3 }
+import ./devices { resting }
 import ./fields { clean, steel, swung }
 import ./noisy_rig { Degrees }
 import ./rig { Rig, up }
-import ./robot { resting }
 import ./trip { Start, Trip, each_trip }
 
 test "a turn of 80 degrees left and then 160 right is a quarter turn" {
@@ -20,7 +20,7 @@ test "a turn of 80 degrees left and then 160 right is a quarter turn" {
 test "a half turn counts after minutes at rest, in either direction" {
   (bias, start, rate) = each((0.01, 240s, -1.0), (0.01, 400s, 1.0), (0.05, 50s, -1.0))
   var trip = each_trip(resting)
-  trip.robot.rig.bias = up * bias
+  trip.rig.bias = up * bias
   trip.go(5s, steel)
   trip.go(start - 5s, clean)
   trip.go(3150ms, clean, rate)
@@ -42,7 +42,7 @@ test "turning to and fro through 57 degrees doesn't let a magnet in" {
 
 test "ten minutes at rest with a bias don't let a magnet in" {
   var trip = each_trip(resting)
-  trip.robot.rig.bias = up * 0.05
+  trip.rig.bias = up * 0.05
   trip.expect_back(2s, 30s)
   report = trip.report(600s, steel)
   expect report.used == 0.0 and report.worst_error <= 5.0
@@ -129,7 +129,7 @@ test "pitching 40 degrees each way doesn't hide a turn of 50 each way" {
 
 test "a slow circle counts though it cancels a bias that the compass has taught" {
   var trip = each_trip()
-  trip.robot.rig.bias = up * 0.03
+  trip.rig.bias = up * 0.03
   trip.go(200s, clean)
   trip.go(210s, clean, -0.03)
   trip.go(12s, steel, 0.3)
@@ -163,7 +163,7 @@ test "no turns on the spot make a quarter turn, if a magnet on the device hides 
 ) {
   var trip = start.trip()
   trip.go(25s, clean)
-  trip.robot.rig.period = 10ms
+  trip.rig.period = 10ms
   trip.clipped = vec3(F64(sideways), 0.0, -F64(downward))
   for (rate, seconds) in spins {
     expect trip.report(1s * seconds, clean, up * (F64(rate) / 20.0)).believed == 0.0

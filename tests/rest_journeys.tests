@@ -1,19 +1,19 @@
 // Whole journeys of a robot that parks, with perfect sensors and with noisy ones.
 import fusion { Filter, Sample, Settings, Step }
 import vectors { vec3 }
+import ./devices { each_robot, resting }
 import ./fields { clean, swung }
-import ./rig { up }
-import ./robot { Robot, each_robot, resting }
+import ./rig { Rig, up }
 
 // What was true after the sample at `time`, in seconds. The drift is in degrees, from 5 s on.
 data Entry { time: F64, at_rest: Bool, has_right_bias: Bool, drift: F64 }
 
 data Journey { entries: List<Entry> = [], error_at_start: F64 = 0.0 }
 
-fn Journey.record(edit self, robot: Robot, step: Step) {
-  if robot.rig.time <= 5s { @error_at_start = robot.heading_error() }
+fn Journey.record(edit self, robot: Rig, step: Step) {
+  if robot.time <= 5s { @error_at_start = robot.heading_error() }
   @entries.push(Entry {
-    time: robot.rig.time.float_seconds(),
+    time: robot.time.float_seconds(),
     at_rest: step.at_rest,
     has_right_bias: robot.has_right_bias(),
     drift: robot.drift_from(@error_at_start),
@@ -21,7 +21,7 @@ fn Journey.record(edit self, robot: Robot, step: Step) {
 }
 
 // Turns about the vertical, at a rate that's given for each time.
-fn Journey.drive(edit self, edit robot: Robot, until: F64, rate: fn(F64) -> F64) {
+fn Journey.drive(edit self, edit robot: Rig, until: F64, rate: fn(F64) -> F64) {
   while robot.now() < until {
     step = robot.step(up * rate(robot.now()))
     @record(robot, step)
@@ -59,7 +59,7 @@ test "with no rest_time, the same drive drifts 125 degrees" {
 test "a bias that warms up is followed through ten minutes parked" {
   var robot = each_robot(), journey = Journey {}
   while robot.now() <= 600.0 {
-    robot.rig.bias.z = 0.015 + 0.015 * robot.now() / 600.0
+    robot.bias.z = 0.015 + 0.015 * robot.now() / 600.0
     step = robot.step()
     journey.record(robot, step)
   }
@@ -104,9 +104,9 @@ test "a slow turn at the start doesn't leave a wrong bias for good" {
 
 test "a slow turn at the start teaches nothing if it's marked" {
   var robot = each_robot(), journey = Journey {}
-  robot.is_marked = true
+  robot.marks = :everything
   journey.drive(edit robot, 20.0, _ => 0.05)
-  robot.is_marked = false
+  robot.marks = :nothing
   journey.drive(edit robot, 120.0, _ => 0.0)
   expect journey.holds(0.0, 23.0, entry => not entry.at_rest)
   expect journey.holds(24.0, 120.0, entry => entry.at_rest)
@@ -117,12 +117,12 @@ test "a swing of the field during a rest is judged as ever, and reaches neither 
   var robot = each_robot(), blind = Filter(resting)
   while robot.now() <= 240.0 {
     time = robot.now()
-    robot.is_marked = time < 120.0
-    robot.rig.field = swung(clean, if 150.0 <= time < 180.0 { 40 } else { 0 })
+    robot.marks = if time < 120.0 { :everything } else { :nothing }
+    robot.field = swung(clean, if 150.0 <= time < 180.0 { 40 } else { 0 })
     sample = robot.next_sample()
-    step = robot.rig.filter.update(sample)
+    step = robot.filter.update(sample)
     expect step.at_rest == blind.update(Sample { ..sample, compass: none }).at_rest
-    expect robot.rig.filter.up() == blind.up()
+    expect robot.filter.up() == blind.up()
     if time >= 124.0 { expect step.at_rest }
     if time >= 130.0 { expect robot.has_right_bias() }
     if 150.0 <= time < 159.99 { expect step.compass == :wrong_heading }
@@ -135,18 +135,18 @@ test "a rest outlives a corrupt sample, and starts again after a knock or a paus
   var robot = each_robot(), journey = Journey {}
   journey.drive(edit robot, 10.0, _ => 0.0)
   corrupt = Sample { ..robot.next_sample(), gyroscope: vec3(F64.nan(), 0.0, 0.0) }
-  expect robot.rig.filter.update(corrupt) fails :bad_gyroscope
+  expect robot.filter.update(corrupt) fails :bad_gyroscope
   journey.drive(edit robot, 20.0, _ => 0.0)
-  robot.rig.push = up * 5.0
+  robot.push = up * 5.0
   journey.drive(edit robot, 20.001, _ => 0.0)
-  robot.rig.push = up * 0.0
+  robot.push = up * 0.0
   journey.drive(edit robot, 30.001, _ => 0.0)
 
-  bias = robot.rig.filter.bias()
-  robot.rig.time = 34990ms
+  bias = robot.filter.bias()
+  robot.time = 34990ms
   expect robot.step() fails :time_jump
   journey.drive(edit robot, 35.011, _ => 0.0)
-  expect robot.rig.filter.bias() == bias
+  expect robot.filter.bias() == bias
   journey.drive(edit robot, 60.0, _ => 0.0)
   expect journey.holds(4.0, 20.0, entry => entry.at_rest)
   expect journey.holds(20.0, 23.001, entry => not entry.at_rest)

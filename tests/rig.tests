@@ -1,5 +1,6 @@
 // A simulated device, which knows its true orientation and feeds a filter what its sensors read.
 import fusion { Filter, Rotation, Sample, Step, Vector }
+import math { pi }
 import random
 import vectors { vec3 }
 import extra/space
@@ -19,18 +20,42 @@ pub data Rig {
   bias: Vector = still,
   // The magnetic field in the world's axes, or none for a device without a compass.
   field: Vector? = none,
+  noise: Noise = Noise {},
+  rng: random.Rng = random.new(0),
+  // The most that the gyroscope can read on each axis.
+  gyroscope_limit: F64? = none,
+  marks: Marks = :nothing,
 }
+
+// The standard deviation of each sensor's noise, on each axis. With none, it draws no numbers.
+pub data Noise { gyroscope: F64? = none, accelerometer: F64? = none, compass: F64? = none }
+
+// Which samples are marked `moving`.
+pub type Marks = nothing | everything | turns
+
+// The time of its next sample, in seconds.
+pub fn Rig.now(self) -> F64 { (@time + @period).float_seconds() }
 
 // Turns the device for one period, at a rate about its own axes, and returns what it then reads.
 pub fn Rig.next_sample(edit self, rate: Vector = still) -> Sample {
   @time += @period
   @truth = @truth.times(Rotation.from_rotation_vector(rate * @period.float_seconds()))
-  Sample {
-    time: @time,
-    gyroscope: rate + @bias,
-    accelerometer: @sensed(up * g + @push),
-    compass: @field.map(field => @sensed(field)),
+  var gyroscope = @noisy(rate + @bias, @noise.gyroscope)
+  if @gyroscope_limit is some(limit) {
+    gyroscope = gyroscope.map(axis => axis.clamp(-limit, limit))
   }
+
+  accelerometer = @noisy(@sensed(up * g + @push), @noise.accelerometer)
+  compass = @read_compass()
+  moving = @marks == :everything or (@marks == :turns and rate != still)
+  Sample { time: @time, gyroscope, accelerometer, compass, moving }
+}
+
+fn Rig.read_compass(edit self) -> Vector? { @noisy(@sensed(try @field), @noise.compass) }
+
+fn Rig.noisy(edit self, reading: Vector, noise: F64?) -> Vector {
+  size = noise else return reading
+  reading + vec3(@rng.normal(), @rng.normal(), @rng.normal()) * size
 }
 
 // A vector in the world, as the device sees it.
@@ -47,12 +72,68 @@ pub fn Rig.run(edit self, span: Duration, rate: Vector = still) -> Step {
   @step(rate)
 }
 
+// Spends a while in a field, turning about the vertical, and returns whether the last reading was
+// used.
+pub fn Rig.uses_compass_after(edit self, span: Duration, field: Vector, rate: F64 = 0.0) -> Bool {
+  @field = field
+  @run(span, up * rate).compass == :used
+}
+
+// Runs for a while, and returns for how much of it the device was at rest.
+pub fn Rig.time_at_rest(edit self, span: Duration, rate: Vector = still) -> Duration {
+  var total = 0s
+  for _ in 0..span / @period {
+    if @step(rate).at_rest { total += @period }
+  }
+
+  total
+}
+
+// Drives on for one sample, which ends any rest.
+pub fn Rig.nudge(edit self) {
+  sample = Sample { ..@next_sample(), moving: true }
+  expect not @filter.update(sample).at_rest
+}
+
+// Turns by 109 degrees in a quarter of a second, and returns the saturated samples' times.
+pub fn Rig.flick(edit self, axis: Vector) -> List<Duration> {
+  var saturated = List<Duration>()
+  for tick in 0..=25 {
+    rate = axis * (12.0 * (4.0 * pi * F64(tick) / 100.0).sin())
+    _ = @step(rate) catch :saturated { saturated.push(@time) }
+  }
+
+  saturated
+}
+
+// Has the gyroscope give exactly `reading`, while the device really turns at `rate`.
+pub fn Rig.misread(edit self, reading: Vector, rate: Vector = still) -> Step {
+  sample = Sample { ..@next_sample(rate), gyroscope: reading }
+  @filter.update(sample)
+}
+
 // How far the filter is from the truth, in degrees.
 pub fn Rig.error(self) -> F64 { degrees_apart(@filter.orientation(), @truth) }
 
 pub fn Rig.tilt_error(self) -> F64 {
   space.angle_between(@filter.orientation().inverse().rotate(up), @sensed(up)).to_degrees()
 }
+
+// How far the heading is to the left of the truth, in degrees.
+pub fn Rig.heading_error(self) -> F64 {
+  (yaw, _, _) = @filter.orientation().times(@truth.inverse()).to_euler(:zyx)
+  yaw.to_degrees()
+}
+
+// How far that has moved from an earlier one, the shorter way round.
+pub fn Rig.drift_from(self, earlier: F64) -> F64 {
+  ((@heading_error() - earlier + 180.0).floor_mod(360.0) - 180.0).abs()
+}
+
+// How far the bias is from the truth, on its worst axis.
+pub fn Rig.bias_error(self) -> F64 { (@filter.bias() - @bias).max_abs_component() }
+
+pub fn Rig.has_right_bias(self) -> Bool { @bias_error() <= 0.001 }
 
 pub fn pose(yaw: F64, pitch: F64, roll: F64) -> Rotation {
   Rotation.from_euler(:zyx, yaw.to_radians(), pitch.to_radians(), roll.to_radians())

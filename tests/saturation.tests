@@ -1,7 +1,7 @@
 // Which samples are rejected as saturated.
 import fusion { Filter, GyroscopeRange, Sample, Settings }
 import vectors { vec3 }
-import ./handheld { each_handheld, misread, ranged }
+import ./devices { each_handheld, ranged }
 import ./rig { Rig, up }
 
 expect [0.0, -4.0, F64.nan()].all(range => GyroscopeRange.of(range) is none)
@@ -10,18 +10,18 @@ expect [5e-324, 1e300].all(range => GyroscopeRange.of(range) is not none)
 test "a sample is saturated if any one axis reaches the range, either way" {
   var device = each_handheld()
   _ = device.run(30s)
-  expect misread(edit device, vec3(3.99, 3.99, 3.99)) succeeds
-  before = (device.run(990ms).orientation, device.rig.filter.bias())
+  expect device.misread(vec3(3.99, 3.99, 3.99)) succeeds
+  before = (device.run(990ms).orientation, device.filter.bias())
   axis = each(vec3(1.0, 0.0, 0.0), vec3(0.0, 1.0, 0.0), up)
-  expect misread(edit device, axis * each(-4.0, 4.0, 1e9)) fails :saturated
-  expect (device.rig.filter.orientation(), device.rig.filter.bias()) == before
-  expect (device.rig.filter.accepted, device.rig.filter.rejected) == (3100, 1)
+  expect device.misread(axis * each(-4.0, 4.0, 1e9)) fails :saturated
+  expect (device.filter.orientation(), device.filter.bias()) == before
+  expect (device.filter.accepted, device.filter.rejected) == (3100, 1)
 }
 
 test "it's the raw reading that counts, bias included" {
   var device = each_handheld(Settings { ..ranged, initial_bias: up * 0.1 })
-  expect misread(edit device, up * 4.0) fails :saturated
-  expect misread(edit device, up * -3.95) succeeds
+  expect device.misread(up * 4.0) fails :saturated
+  expect device.misread(up * -3.95) succeeds
 }
 
 test "a corrupt reading is reported before saturation, and a bad time after it" {

@@ -1,14 +1,13 @@
 // A level device that travels through fields, and how well its compass serves it on the way.
 import fusion { Filter, Settings, Vector }
-import random
 import vectors { vec3 }
+import ./devices { each_robot, resting, with_noise }
 import ./fields { clean }
 import ./noisy_rig { Degrees, yawing }
 import ./rig { Rig, pose, still, up }
-import ./robot { Robot, each_robot, resting }
 
 pub data Trip {
-  robot: Robot,
+  rig: Rig,
   // Every accelerometer reading is multiplied by this.
   gain: F64 = 1.0,
   shake: Shake? = none,
@@ -36,9 +35,14 @@ pub data Report {
 
 // One with perfect sensors, and then three with noisy ones. It starts `yaw` degrees left of east.
 pub fn each_trip(settings: Settings = Settings {}, yaw: Degrees = 0) -> Trip {
-  var robot = each_robot(settings)
-  (robot.rig.bias, robot.rig.truth) = (still, pose(F64(yaw), 0.0, 0.0))
-  Trip { robot }
+  Trip {
+    rig: Rig {
+      ..each_robot(settings),
+      bias: still,
+      truth: pose(F64(yaw), 0.0, 0.0),
+      marks: :turns,
+    },
+  }
 }
 
 // In milliradians per second.
@@ -56,10 +60,10 @@ pub fn Start.trip(self) -> Trip {
     truth: pose(F64(@yaw), 0.0, 0.0),
     period: 50ms,
     bias: yawing(@bias),
+    marks: :turns,
   }
 
-  robot = Robot { rig, rng: @seed.map(seed => random.new(seed)) }
-  Trip { robot, gain: 1.0 + F64(@excess) / 1000.0 }
+  Trip { rig: with_noise(rig, @seed), gain: 1.0 + F64(@excess) / 1000.0 }
 }
 
 // Spends a while in a field, turning about the vertical. In a bend, it's pushed to its left too.
@@ -75,20 +79,20 @@ pub fn Trip.report(
   rate: Vector = still,
   push: F64 = 0.0,
 ) -> Report {
-  (@robot.rig.field, @robot.is_marked) = (field, rate != still)
-  count = span / @robot.rig.period
+  @rig.field = field
+  count = span / @rig.period
   var used = 0.0, believed = 0.0, worst_error = 0.0
   for _ in 0..count {
-    shaking = @shake.map(shake => shake.at(@robot.now()))
-    var sample = @robot.next_sample(rate)
-    if shaking is some(acceleration) { sample.accelerometer += @robot.rig.sensed(acceleration) }
+    shaking = @shake.map(shake => shake.at(@rig.now()))
+    var sample = @rig.next_sample(rate)
+    if shaking is some(acceleration) { sample.accelerometer += @rig.sensed(acceleration) }
     sample.accelerometer.y += push
     sample.accelerometer *= @gain
     sample.compass = sample.compass.map(reading => reading + @clipped)
-    step = @robot.rig.filter.update(sample)
+    step = @rig.filter.update(sample)
     if step.compass == :used { used += 1.0 }
     if step.compass is :used | :wrong_heading { believed += 1.0 }
-    worst_error = max(worst_error, @robot.heading_error().abs())
+    worst_error = max(worst_error, @rig.heading_error().abs())
   }
 
   Report { used: used / F64(count), believed: believed / F64(count), worst_error }
@@ -96,7 +100,7 @@ pub fn Trip.report(
 
 // Stays still until the second time, and expects the compass to be back from the first.
 pub fn Trip.expect_back(edit self, from: Duration, until: Duration, field: Vector = clean) {
-  @go(from - @robot.rig.time - @robot.rig.period, field)
+  @go(from - @rig.time - @rig.period, field)
   report = @report(until - from, field)
   expect report.used >= 0.95
   expect report.worst_error <= 5.0
