@@ -1,10 +1,9 @@
 // A vehicle's bends, whose sideways push passes for gravity and gives the field a wrong dip.
 import fusion { Settings, Vector }
 import vectors { vec3 }
-import ./devices { resting }
+import ./devices { Start, each_gain, each_trip, resting }
 import ./fields { Place, clean, earth, steel }
-import ./rig { g, pose, up }
-import ./trip { Shake, Start, Trip, each_gain, each_trip, time_to_turn }
+import ./rig { Rig, Shake, g, pose, up }
 
 test "the compass comes back after one long bend" {
   var trip = each_trip(yaw: each(-90, 0, 90, 180))
@@ -28,7 +27,12 @@ data Bend { rate: BendRate, ease: Ease, degrees: Arc, is_clockwise: Bool }
 // Each bend comes after that many seconds of going straight.
 type Road = List<(Seconds, Bend)> where it.size <= 3
 
-fn Trip.drive(edit self, bend: Bend, field: Vector, extra_degrees: Int = 0) {
+// How long it takes to turn by `degrees`, at a rate in radians per second.
+fn time_to_turn(degrees: Int, rate: F64) -> Duration {
+  1ms * ((F64(degrees).to_radians() / rate * 1000.0).abs().to_int() else panic("it turns"))
+}
+
+fn Rig.drive(edit self, bend: Bend, field: Vector, extra_degrees: Int = 0) {
   sign = if bend.is_clockwise { -1.0 } else { 1.0 }
   (rate, push) = (sign * F64(bend.rate) / 100.0, sign * F64(44 - bend.ease) / 10.0)
   @go(time_to_turn(bend.degrees + extra_degrees, rate), field, rate, push)
@@ -94,7 +98,7 @@ test "the clean field comes back with no turn, after a circle was driven in it" 
   trip.go(21s, clean, 0.3, 3.0)
   trip.go(99s, clean)
   trip.go(12s, steel, 0.3)
-  trip.expect_back(175s, 300s)
+  trip.expect_back(175s, 300s, clean)
 }
 
 // In a steeper field, a bend can tip the estimate so far that north is lost. README.md says so.
@@ -153,7 +157,7 @@ test "a bend counts though it replaced the first dip before it had made a quarte
 
 test "bends of 43 degrees each way don't let a magnet in, though the gyroscope has drifted" {
   var trip = each_trip(resting, yaw: each(-110, -20, 70, 160))
-  trip.rig.bias = up * 0.05
+  trip.bias = up * 0.05
   trip.go(30s, clean)
   trip.go(60s, steel)
   for sign in [1.0, -1.0, 1.0, -1.0] {
@@ -173,7 +177,7 @@ test "a bend of 80 degrees left and then one of 160 right make a quarter turn" {
 
 test "a turn beside a magnet doesn't make the filter forget a field that it learned in a push" {
   var trip = each_trip(yaw: each(0, 90))
-  trip.go(4s, clean, push: 3.0)
+  trip.go(4s, clean, sideways: 3.0)
   trip.go(20s, clean, 0.3)
   trip.go(12s, far_tipped, 0.3)
   trip.expect_believed(12s, clean)
@@ -192,7 +196,7 @@ test "the clean dip is taken up though a bend left one at each edge of it" {
 test "a magnet that only changes the dip can replace one that was just learned in a push" {
   (wait, is_believed) = each((5s, true), (1m, false))
   var trip = each_trip(yaw: 90)
-  trip.go(30s, clean, push: 2.0)
+  trip.go(30s, clean, sideways: 2.0)
   trip.go(wait, clean)
   expect (trip.report(20s, far_tipped).believed > 0.0) == is_believed
   trip.expect_believed(12s, clean)
@@ -228,7 +232,7 @@ test "a circle on a rough road counts as a quarter turn" {
 test "a mild push from the very start is only told from a high accelerometer by a steady spell" {
   (push, is_noticed) = each((2.0, false), (3.0, true))
   var trip = each_trip()
-  trip.go(30s, clean, push: push)
+  trip.go(30s, clean, sideways: push)
   trip.shake = Shake { up: 2.0, pace: 11.0 }
   trip.go(2m, clean)
   expect (trip.report(20s, clean).believed > 0.5) == is_noticed

@@ -3,6 +3,7 @@ import fusion { Filter, Settings }
 import random
 import vectors { vec3 }
 import ./fields { clean }
+import ./noisy_rig { Degrees, yawing }
 import ./rig { Noise, Rig, pose, still }
 
 pub const resting = Settings { rest_time: 3s }
@@ -32,9 +33,39 @@ pub fn each_handheld(settings: Settings = ranged) -> Rig {
   Rig { ..each_robot(settings), bias: still, field: clean, gyroscope_limit: 4.0 }
 }
 
+// It has an unbiased gyroscope, is marked `moving` while it turns, and starts `yaw` degrees left of
+// east.
+pub fn each_trip(settings: Settings = Settings {}, yaw: Degrees = 0) -> Rig {
+  Rig { ..each_robot(settings), bias: still, truth: pose(F64(yaw), 0.0, 0.0), marks: :turns }
+}
+
+pub fn each_gain() -> F64 { each(1.0, 1.01, 1.02) }
+
 // A robot with perfect sensors that has stood for `span`, and is at rest. The pitch is in degrees.
 pub fn parked_robot(span: Duration, settings: Settings = resting, pitch: F64 = 0.0) -> Rig {
   var robot = Rig { ..new_robot(settings), truth: pose(0.0, pitch, 0.0) }
   expect robot.run(span).at_rest
   robot
+}
+
+// In milliradians per second.
+pub type SmallBias = Int where -20 <= it <= 20
+
+// How much too high an accelerometer reads, in thousandths.
+pub type Excess = Int where 0 <= it <= 20
+
+// How a generated trip starts. With no seed, its sensors are perfect.
+pub data Start { yaw: Degrees, bias: SmallBias, can_rest: Bool, seed: u64?, excess: Excess = 0 }
+
+pub fn Start.trip(self) -> Rig {
+  rig = Rig {
+    filter: Filter(if @can_rest { resting } else { Settings {} }),
+    truth: pose(F64(@yaw), 0.0, 0.0),
+    period: 50ms,
+    bias: yawing(@bias),
+    marks: :turns,
+    gain: 1.0 + F64(@excess) / 1000.0,
+  }
+
+  with_noise(rig, @seed)
 }

@@ -2,28 +2,27 @@
 import fusion { Settings }
 import math { pi }
 import vectors { vec3 }
-import ./devices { resting }
+import ./devices { Start, each_gain, each_trip, resting }
 import ./fields { clean, strong, tipped }
-import ./rig { pose, still, up }
-import ./trip { Report, Shake, Start, Trip, each_gain, each_trip }
+import ./rig { Report, Rig, Shake, pose, still, up }
 
 const walk = Shake { east: 1.0, up: 2.0, pace: 3.6 * pi }
 const motor = Shake { up: 3.0, pace: 145.0 }
 
 fn expect_kept_out(report: Report) { expect report.used == 0.0 and report.worst_error <= 5.0 }
 
-fn Trip.expect_heading(edit self, span: Duration, rate: F64 = 0.0) {
+fn Rig.expect_heading(edit self, span: Duration, rate: F64 = 0.0) {
   expect @report(span, clean, up * rate).worst_error <= 5.0
 }
 
 // One sample of a strong field that has gone round clockwise by `degrees`.
-fn Trip.report_swung(edit self, degrees: F64, rate: F64) -> Report {
-  @report(@rig.period, pose(-degrees, 0.0, 0.0).rotate(strong), up * rate)
+fn Rig.report_swung(edit self, degrees: F64, rate: F64) -> Report {
+  @report(@period, pose(-degrees, 0.0, 0.0).rotate(strong), up * rate)
 }
 
 test "walking or a running motor doesn't let steel in" {
   (settings, shake) = each((Settings {}, walk), (resting, motor))
-  var trip = Trip { ..each_trip(settings), gain: each_gain() }
+  var trip = Rig { ..each_trip(settings), gain: each_gain() }
   trip.go(2s, clean)
   trip.expect_heading(8s)
   trip.expect_heading(4s, 1.0)
@@ -32,27 +31,27 @@ test "walking or a running motor doesn't let steel in" {
   trip.expect_heading(60s)
   expect_kept_out(trip.report(60s, tipped))
   trip.expect_heading(1s)
-  trip.expect_back(221s, 300s)
+  trip.expect_back(221s, 300s, clean)
 }
 
 test "a strong magnet that's clipped to the device isn't learned" {
-  var trip = Trip { ..each_trip(), gain: each_gain() }
+  var trip = Rig { ..each_trip(), gain: each_gain() }
   trip.go(2s, clean)
   trip.expect_heading(158s)
-  trip.clipped = vec3(30.0, 0.0, -60.0)
+  trip.fixed_magnet = vec3(30.0, 0.0, -60.0)
   expect_kept_out(trip.report(60s, clean, up * 0.5))
-  trip.clipped = still
+  trip.fixed_magnet = still
   trip.expect_heading(1s)
-  trip.expect_back(221s, 300s)
+  trip.expect_back(221s, 300s, clean)
 }
 
 test "a field that goes round at 40 degrees a second isn't learned" {
-  var trip = Trip { ..each_trip(), gain: each_gain() }
+  var trip = Rig { ..each_trip(), gain: each_gain() }
   trip.go(2s, clean)
   trip.expect_heading(158s)
   for tick in 0..6000 { expect_kept_out(trip.report_swung(0.4 * F64(tick), 0.03)) }
   trip.expect_heading(1s)
-  trip.expect_back(221s, 300s)
+  trip.expect_back(221s, 300s, clean)
 }
 
 type Seconds = Int where 0 <= it <= 60
@@ -80,12 +79,12 @@ fn Gait.shake(self) -> Shake? {
 type Disturbance = tipped | going_round
 
 // Returns whether any reading was believed.
-fn Trip.pass(edit self, disturbance: Disturbance) -> Bool {
+fn Rig.pass(edit self, disturbance: Disturbance) -> Bool {
   var was_believed = false
-  for tick in 0..1m / @rig.period {
+  for tick in 0..1m / @period {
     report = match disturbance {
-      :tipped => @report(@rig.period, tipped)
-      :going_round => @report_swung(40.0 * (@rig.period * tick).float_seconds(), 0.05)
+      :tipped => @report(@period, tipped)
+      :going_round => @report_swung(40.0 * (@period * tick).float_seconds(), 0.05)
     }
 
     was_believed = was_believed or report.believed > 0.0
@@ -135,7 +134,7 @@ test "a ride in a lift lets nothing in" {
   trip.go(30s, clean)
   span = each(2s, 12s)
   for lift in [-0.3, 0.0, 0.3, 0.0] {
-    trip.rig.push = up * lift
+    trip.push = up * lift
     trip.go(span, clean)
   }
 

@@ -1,15 +1,15 @@
 // Disturbances that are near the Earth's field, or near the edge of its tolerances.
 import fusion { Vector }
 import vectors { vec3 }
+import ./devices { Start, each_trip }
 import ./fields { Place, clean, strong }
 import ./noisy_rig { Degrees }
-import ./rig { pose }
-import ./trip { Start, Trip, each_trip }
+import ./rig { Rig, pose }
 
 // The clean field is 10.5% stronger than this, so noise passes a third of its readings off.
 const weak: Vector = vec3(9.0, 15.0, -41.0)
 
-fn trip_with_good_start() -> Trip {
+fn trip_with_good_start() -> Rig {
   var trip = each_trip()
   trip.go(10s, clean)
   trip.go(4s, clean, 1.0)
@@ -23,13 +23,13 @@ test "the clean field comes back after four disturbances, one of them mild" {
     trip.go(12s, field, 0.3)
   }
 
-  trip.expect_back(680s, 900s)
+  trip.expect_back(680s, 900s, clean)
 }
 
 test "the clean field comes back in full after a disturbance at the edge of its tolerance" {
   var trip = trip_with_good_start()
   for field in [each(strong, weak), weak] { trip.go(12s, field, 0.3) }
-  trip.expect_back(660s, 900s)
+  trip.expect_back(660s, 900s, clean)
 }
 
 // In hundredths of a tolerance.
@@ -60,7 +60,7 @@ type Disturbances = List<Disturbance> where it.size <= 8
 
 fn Disturbance.span(self) -> Duration { 1s * (@seconds else 12) }
 
-fn Trip.suffer(edit self, disturbance: Disturbance, local: Vector) {
+fn Rig.suffer(edit self, disturbance: Disturbance, local: Vector) {
   turned = pose(F64(disturbance.swing), 0.0, 10.0 * disturbance.dip.tolerances()).rotate(local)
   field = turned * (1.0 + 0.1 * disturbance.strength.tolerances())
   @go(disturbance.span(), field, if disturbance.is_still { 0.0 } else { 0.3 })
@@ -84,7 +84,7 @@ test "after a quarter turn, the Earth's field comes back in full from any shorte
   for disturbance in disturbances { trip.suffer(disturbance, place.field) }
 
   // A first field at the edge has some of the Earth's time, so the Earth's may have to catch up.
-  trip.go(if first is none { 15s } else { trip.rig.time }, place.field)
+  trip.go(if first is none { 15s } else { trip.time }, place.field)
 
   // A first field that almost every clean reading passes for may be kept, so it never had them all.
   expect trip.report(30s, place.field).believed >= if first is none { 0.99 } else { 0.95 }

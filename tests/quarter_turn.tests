@@ -1,11 +1,10 @@
 // What counts as a quarter turn.
 import fusion { Filter, Sample, Settings, Vector }
 import vectors { vec3 }
-import ./devices { resting }
+import ./devices { Start, each_trip, resting }
 import ./fields { clean, steel, swung }
 import ./noisy_rig { Degrees }
 import ./rig { Rig, up }
-import ./trip { Start, Trip, each_trip }
 
 test "a turn of 80 degrees left and then 160 right is a quarter turn" {
   var trip = each_trip()
@@ -14,22 +13,22 @@ test "a turn of 80 degrees left and then 160 right is a quarter turn" {
   trip.go(1400ms, clean, 1.0)
   trip.go(18600ms, clean)
   trip.go(2800ms, clean, -1.0)
-  trip.expect_back(55s, 120s)
+  trip.expect_back(55s, 120s, clean)
 }
 
 test "a half turn counts after minutes at rest, in either direction" {
   (bias, start, rate) = each((0.01, 240s, -1.0), (0.01, 400s, 1.0), (0.05, 50s, -1.0))
   var trip = each_trip(resting)
-  trip.rig.bias = up * bias
+  trip.bias = up * bias
   trip.go(5s, steel)
   trip.go(start - 5s, clean)
   trip.go(3150ms, clean, rate)
-  trip.expect_back(start + 15s, start + 120s)
+  trip.expect_back(start + 15s, start + 120s, clean)
 }
 
 test "turning to and fro through 57 degrees doesn't let a magnet in" {
   var trip = each_trip()
-  trip.expect_back(2s, 30s)
+  trip.expect_back(2s, 30s, clean)
   for second in 30..150 {
     rate = if not (40 <= second < 140) { 0.0 } else if second % 2 == 0 { 1.0 } else { -1.0 }
     report = trip.report(1s, steel, up * rate)
@@ -37,17 +36,17 @@ test "turning to and fro through 57 degrees doesn't let a magnet in" {
   }
 
   expect trip.report(1s, clean).worst_error <= 5.0
-  trip.expect_back(151s, 240s)
+  trip.expect_back(151s, 240s, clean)
 }
 
 test "ten minutes at rest with a bias don't let a magnet in" {
   var trip = each_trip(resting)
-  trip.rig.bias = up * 0.05
-  trip.expect_back(2s, 30s)
+  trip.bias = up * 0.05
+  trip.expect_back(2s, 30s, clean)
   report = trip.report(600s, steel)
   expect report.used == 0.0 and report.worst_error <= 5.0
   expect trip.report(1s, clean).worst_error <= 5.0
-  trip.expect_back(631s, 720s)
+  trip.expect_back(631s, 720s, clean)
 }
 
 type Seconds = Int where 0 <= it <= 200
@@ -60,7 +59,7 @@ data Rocking { bearing: Degrees, slant: Part, degrees: Reach }
 type Rockings = List<Rocking> where it.size <= 4
 
 // Returns whether any reading was believed.
-fn Trip.rock(edit self, rockings: Rockings, field: Vector) -> Bool {
+fn Rig.rock(edit self, rockings: Rockings, field: Vector) -> Bool {
   var was_believed = false
   for rocking in rockings {
     axis = swung(vec3(1.0, 0.0, F64(rocking.slant)), rocking.bearing).normalize_or_zero()
@@ -76,7 +75,7 @@ fn Trip.rock(edit self, rockings: Rockings, field: Vector) -> Bool {
 // What a device does before its quarter turn. It ends up `lead` degrees the other way.
 data Prelude { rockings: Rockings, lead: Lead, parked: Seconds, is_clockwise: Bool }
 
-fn Trip.make_quarter_turn(edit self, prelude: Prelude) {
+fn Rig.make_quarter_turn(edit self, prelude: Prelude) {
   sign = if prelude.is_clockwise { -1.0 } else { 1.0 }
   @go(2s, clean)
   _ = @rock(prelude.rockings, clean)
@@ -129,7 +128,7 @@ test "pitching 40 degrees each way doesn't hide a turn of 50 each way" {
 
 test "a slow circle counts though it cancels a bias that the compass has taught" {
   var trip = each_trip()
-  trip.rig.bias = up * 0.03
+  trip.bias = up * 0.03
   trip.go(200s, clean)
   trip.go(210s, clean, -0.03)
   trip.go(12s, steel, 0.3)
@@ -163,8 +162,8 @@ test "no turns on the spot make a quarter turn, if a magnet on the device hides 
 ) {
   var trip = start.trip()
   trip.go(25s, clean)
-  trip.rig.period = 10ms
-  trip.clipped = vec3(F64(sideways), 0.0, -F64(downward))
+  trip.period = 10ms
+  trip.fixed_magnet = vec3(F64(sideways), 0.0, -F64(downward))
   for (rate, seconds) in spins {
     expect trip.report(1s * seconds, clean, up * (F64(rate) / 20.0)).believed == 0.0
   }

@@ -15,16 +15,24 @@ pub data Rig {
   truth: Rotation = Rotation.identity(),
   time: Duration = 0s,
   period: Duration = 10ms,
-  // The device's own acceleration, in the world's axes.
-  push: Vector = still,
-  bias: Vector = still,
-  // The magnetic field in the world's axes, or none for a device without a compass.
-  field: Vector? = none,
+  marks: Marks = :nothing,
   noise: Noise = Noise {},
   rng: random.Rng = random.new(0),
-  // The most that the gyroscope can read on each axis.
+
+  // The gyroscope's bias, and the most that it can read on each axis.
+  bias: Vector = still,
   gyroscope_limit: F64? = none,
-  marks: Marks = :nothing,
+
+  // The device's own accelerations, in the world's axes.
+  push: Vector = still,
+  shake: Shake? = none,
+  // Every accelerometer reading is multiplied by this.
+  gain: F64 = 1.0,
+
+  // The magnetic field in the world's axes, or none for a device without a compass.
+  field: Vector? = none,
+  // The field of a magnet that's fixed to the device, in the device's axes.
+  fixed_magnet: Vector = still,
 }
 
 // The standard deviation of each sensor's noise, on each axis. With none, it draws no numbers.
@@ -33,25 +41,45 @@ pub data Noise { gyroscope: F64? = none, accelerometer: F64? = none, compass: F6
 // Which samples are marked `moving`.
 pub type Marks = nothing | everything | turns
 
+// An acceleration that's a cosine to the east and a sine upward. The pace is in radians per second.
+pub data Shake { east: F64 = 0.0, up: F64, pace: F64, phase: F64 = 0.0 }
+
+fn Shake.at(self, seconds: F64) -> Vector {
+  angle = @pace * seconds + @phase
+  vec3(@east * angle.cos(), 0.0, @up * angle.sin())
+}
+
 // The time of its next sample, in seconds.
 pub fn Rig.now(self) -> F64 { (@time + @period).float_seconds() }
 
 // Turns the device for one period, at a rate about its own axes, and returns what it then reads.
-pub fn Rig.next_sample(edit self, rate: Vector = still) -> Sample {
+// `sideways` is a push to its left, as in a bend.
+pub fn Rig.next_sample(edit self, rate: Vector = still, sideways: F64 = 0.0) -> Sample {
   @time += @period
   @truth = @truth.times(Rotation.from_rotation_vector(rate * @period.float_seconds()))
-  var gyroscope = @noisy(rate + @bias, @noise.gyroscope)
-  if @gyroscope_limit is some(limit) {
-    gyroscope = gyroscope.map(axis => axis.clamp(-limit, limit))
-  }
-
-  accelerometer = @noisy(@sensed(up * g + @push), @noise.accelerometer)
+  gyroscope = @read_gyroscope(rate)
+  accelerometer = @read_accelerometer(sideways)
   compass = @read_compass()
   moving = @marks == :everything or (@marks == :turns and rate != still)
   Sample { time: @time, gyroscope, accelerometer, compass, moving }
 }
 
-fn Rig.read_compass(edit self) -> Vector? { @noisy(@sensed(try @field), @noise.compass) }
+fn Rig.read_gyroscope(edit self, rate: Vector) -> Vector {
+  reading = @noisy(rate + @bias, @noise.gyroscope)
+  limit = @gyroscope_limit else return reading
+  reading.map(axis => axis.clamp(-limit, limit))
+}
+
+fn Rig.read_accelerometer(edit self, sideways: F64) -> Vector {
+  var reading = @noisy(@sensed(up * g + @push), @noise.accelerometer)
+  if @shake is some(shake) { reading += @sensed(shake.at(@time.float_seconds())) }
+  reading.y += sideways
+  reading * @gain
+}
+
+fn Rig.read_compass(edit self) -> Vector? {
+  @noisy(@sensed(try @field), @noise.compass) + @fixed_magnet
+}
 
 fn Rig.noisy(edit self, reading: Vector, noise: F64?) -> Vector {
   size = noise else return reading
@@ -61,8 +89,8 @@ fn Rig.noisy(edit self, reading: Vector, noise: F64?) -> Vector {
 // A vector in the world, as the device sees it.
 pub fn Rig.sensed(self, vector: Vector) -> Vector { @truth.inverse().rotate(vector) }
 
-pub fn Rig.step(edit self, rate: Vector = still) -> Step {
-  sample = @next_sample(rate)
+pub fn Rig.step(edit self, rate: Vector = still, sideways: F64 = 0.0) -> Step {
+  sample = @next_sample(rate, sideways)
   @filter.update(sample)
 }
 
@@ -72,11 +100,55 @@ pub fn Rig.run(edit self, span: Duration, rate: Vector = still) -> Step {
   @step(rate)
 }
 
-// Spends a while in a field, turning about the vertical, and returns whether the last reading was
-// used.
+// Spends a while in a field, turning about the vertical.
+pub fn Rig.go(edit self, span: Duration, field: Vector, rate: F64 = 0.0, sideways: F64 = 0.0) {
+  @field = field
+  for _ in 0..span / @period { _ = @step(up * rate, sideways) }
+}
+
+// The same, and returns whether the last reading was used.
 pub fn Rig.uses_compass_after(edit self, span: Duration, field: Vector, rate: F64 = 0.0) -> Bool {
   @field = field
   @run(span, up * rate).compass == :used
+}
+
+pub data Report {
+  // The shares of the readings that were used, and whose strength and dip were believed.
+  used: F64,
+  believed: F64,
+  // In degrees.
+  worst_error: F64,
+}
+
+// Spends a while in a field, at a rate about the device's own axes, and says how the compass did.
+pub fn Rig.report(edit self, span: Duration, field: Vector, rate: Vector = still) -> Report {
+  @field = field
+  count = span / @period
+  var used = 0.0, believed = 0.0, worst_error = 0.0
+  for _ in 0..count {
+    step = @step(rate)
+    if step.compass == :used { used += 1.0 }
+    if step.compass is :used | :wrong_heading { believed += 1.0 }
+    worst_error = max(worst_error, @heading_error().abs())
+  }
+
+  Report { used: used / F64(count), believed: believed / F64(count), worst_error }
+}
+
+// Stays still until the second time, and expects the compass to be back from the first.
+pub fn Rig.expect_back(edit self, from: Duration, until: Duration, field: Vector) {
+  @go(from - @time - @period, field)
+  report = @report(until - from, field)
+  expect report.used >= 0.95
+  expect report.worst_error <= 5.0
+}
+
+// Stays still for `wait`, and then expects a field to be believed in full.
+pub fn Rig.expect_believed(edit self, wait: Duration, field: Vector) {
+  @go(wait, field)
+
+  // Noise can take the odd reading of a weak field past a tolerance.
+  expect @report(30s, field).believed >= 0.99
 }
 
 // Runs for a while, and returns for how much of it the device was at rest.
