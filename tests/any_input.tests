@@ -1,9 +1,9 @@
 // The rules that have to hold whatever the filter is fed.
 import fusion { Filter, Rate, Sample, Settings, Span, Strength, Tolerance, Vector }
-import random
 import vectors { vec3 }
+import ./devices { usual_noise }
 import ./fields { earth }
-import ./rig { Rig, g, is_near, noise, pose, up }
+import ./rig { Noise, Rig, g, is_near, pose, up }
 
 // An arbitrary vector is seldom near a reference, so most of these are.
 type Reading = any_vector(F64, F64, F64) | extreme(Bool, Bool, Bool) | usual | turned(i16, i8)
@@ -126,19 +126,15 @@ test "good readings bring the filter back from any history" (events: List<Event>
 }
 
 test "a noisy, biased device is followed as it's waved, shaken and taken past magnets" {
-  var rng = random.new(each(1, 2, 3))
   var rig = Rig { truth: pose(70.0, 10.0, -20.0), bias: vec3(0.02, -0.03, 0.015) }
+  rig = rig.with_noise(Noise { ..usual_noise, compass: 0.6 }, each(1, 2, 3))
   for index in 0..30_000 {
     t = F64(index) / 100.0
     is_shaken = index % 3000 >= 2700
     rig.push = vec3((9.0 * t).sin(), (11.0 * t).cos(), (7.0 * t).sin())
       * if is_shaken { g } else { 0.3 }
     rig.field = if index % 4000 >= 3300 { earth + vec3(25.0, 0.0, 10.0) } else { earth }
-    var sample = rig.next_sample(vec3((0.7 * t).sin(), (0.31 * t).cos(), (0.13 * t).sin()) * 0.6)
-    sample.gyroscope += noise(edit rng, 0.003)
-    sample.accelerometer += noise(edit rng, 0.05)
-    sample.compass = sample.compass.map(field => field + noise(edit rng, 0.6))
-    _ = rig.filter.update(sample)
+    _ = rig.step(vec3((0.7 * t).sin(), (0.31 * t).cos(), (0.13 * t).sin()) * 0.6)
 
     // A shake passes through gravity's strength while it points elsewhere, and the spec's rule lets
     // those readings in.

@@ -1,38 +1,37 @@
 // The rules that have to hold for any compass with ordinary noise, wherever it is.
 import fusion { Filter, Settings, Vector }
-import random
+import ./devices { Bias, Degrees, Pace, cheap_compass }
 import ./fields { Place, clean, swung }
-import ./noisy_rig { Bias, Degrees, Device, Pace, yawing }
-import ./rig { Rig, pose, up }
+import ./rig { Noise, Rig, pose, up, yawing }
 
 type Seconds = Int where 0 <= it <= 40
 
 // The things that can leave a heading wrong.
 data Mishap { bias: Bias, swing: Degrees, swing_time: Seconds, knock: Degrees }
 
-fn Device.suffer(edit self, mishap: Mishap, field: Vector) {
-  @rig.bias = yawing(mishap.bias)
-  _ = @run(20s, field)
-  _ = @run(1s * mishap.swing_time, swung(field, mishap.swing))
+fn Rig.suffer(edit self, mishap: Mishap, field: Vector) {
+  @bias = yawing(mishap.bias)
+  @go(20s, field)
+  @go(1s * mishap.swing_time, swung(field, mishap.swing))
   @knock(mishap.knock)
 }
 
 fn check_mending(place: Place, pace: Pace, mishap: Mishap, seed: u64) {
-  var noisy = Device { rig: Rig { period: pace.period }, rng: random.new(seed) }
+  var noisy = Rig { period: pace.period }.with_noise(cheap_compass, seed)
   noisy.suffer(mishap, place.field)
 
   // Near half a turn, a degree decides which way round the heading comes back, and one way teaches
   // the wrong bias. So the perfect compass is tried from just either side of the same heading.
   var perfect_time = 0s
   for nudge in [-3, 3] {
-    var perfect = Device { ..noisy, size: 0.0 }
+    var perfect = Rig { ..noisy, noise: Noise {} }
     perfect.knock(mishap.knock + nudge)
-    perfect_time = max(perfect_time, perfect.run(4m, place.field, limit: 2.0))
+    perfect_time = max(perfect_time, perfect.time_to_settle(4m, place.field, limit: 2.0))
   }
 
   // The limits differ because noise moves even a heading that's right.
-  expect noisy.run(4m, place.field, limit: 5.0) <= perfect_time + 30s
-  expect noisy.rig.error() <= 5.0
+  expect noisy.time_to_settle(4m, place.field, limit: 5.0) <= perfect_time + 30s
+  expect noisy.error() <= 5.0
 }
 
 test "a noisy compass mends any wrong heading about as soon as a perfect one, and keeps it" (
@@ -50,8 +49,8 @@ test "a heading that's half a turn off when the compass is believed is mended" {
 }
 
 test "noise doesn't shut out the compass while a bias holds the heading near the tolerance" {
-  var device = Device { rig: Rig { bias: up * 0.05 }, rng: random.new(each(1, 2, 3)) }
-  expect device.run(2m, clean, limit: 15.0) == 0s
+  var device = Rig { bias: up * 0.05 }.with_noise(cheap_compass, each(1, 2, 3))
+  expect device.time_to_settle(2m, clean, limit: 15.0) == 0s
 }
 
 // Twice the tolerance or more, either way, and shorter than recovery_time.
@@ -59,28 +58,28 @@ type PlainDegrees = Int where 30 <= it <= 330
 type ShortTenths = Int where 1 <= it <= 99
 data Swing { degrees: PlainDegrees, tenths: ShortTenths }
 
-fn Device.expect_ignored(edit self, swing: Swing, field: Vector) {
-  for _ in 0..100ms * swing.tenths / @rig.period {
-    expect @step(swung(field, swing.degrees)).compass != :used
+fn Rig.expect_ignored(edit self, swing: Swing, field: Vector) {
+  for _ in 0..100ms * swing.tenths / @period {
+    expect @step_in(swung(field, swing.degrees)).compass != :used
   }
 }
 
 type Swings = List<(Swing, ShortTenths)> where it.size <= 12
 
 fn check_swings(pace: Pace, swings: Swings, seed: u64) {
-  var device = Device { rig: Rig { period: pace.period }, rng: random.new(seed) }
-  _ = device.run(20s, clean)
+  var device = Rig { period: pace.period }.with_noise(cheap_compass, seed)
+  device.go(20s, clean)
 
   // Noise teaches a little false bias, so the heading drifts while the compass is left out. The
   // twin has the same noise, and a field that's far too strong in place of each swing.
   var twin = copy device
   for (swing, clean_tenths) in swings {
     device.expect_ignored(swing, clean)
-    _ = twin.run(100ms * swing.tenths, clean * 3.0)
+    twin.go(100ms * swing.tenths, clean * 3.0)
     for _ in 0..100ms * clean_tenths / pace.period {
-      _ = device.step(clean)
-      _ = twin.step(clean)
-      expect device.rig.error() <= max(3.0, twin.rig.error())
+      _ = device.step_in(clean)
+      _ = twin.step_in(clean)
+      expect device.error() <= max(3.0, twin.error())
     }
   }
 }
@@ -107,16 +106,16 @@ test "through a long row of swings, the heading drifts no further than with them
 }
 
 fn check_swing_after_knock(pace: Pace, knock: Degrees, delay: Seconds, swing: Swing, seed: u64) {
-  var device = Device { rig: Rig { period: pace.period }, rng: random.new(seed) }
-  _ = device.run(20s, clean)
+  var device = Rig { period: pace.period }.with_noise(cheap_compass, seed)
+  device.go(20s, clean)
   device.knock(knock)
-  _ = device.run(1s * delay, clean)
+  device.go(1s * delay, clean)
 
   // A swing that happens to land near the wrong heading looks just like a clean field.
-  reading = device.rig.filter.orientation().rotate(device.rig.sensed(swung(clean, swing.degrees)))
+  reading = device.filter.orientation().rotate(device.sensed(swung(clean, swing.degrees)))
   if reading.x.atan2(reading.y).abs().to_degrees() >= 30.0 { device.expect_ignored(swing, clean) }
 
-  expect device.run(2m, clean, limit: 5.0) <= 50s
+  expect device.time_to_settle(2m, clean, limit: 5.0) <= 50s
 }
 
 test "no short swing drags a heading that's being mended, or keeps it from coming back" (
@@ -139,12 +138,11 @@ data Disturbance { strength: Percent, tip: Tip, swing: Degrees }
 
 fn check_disturbed_start(place: Place, pace: Pace, start: Disturbance, seed: u64) {
   disturbed = pose(F64(start.swing), 0.0, F64(start.tip)).rotate(place.field)
-  var device = Device { rig: Rig { period: pace.period }, rng: random.new(seed) }
-  _ = device.run(10s, disturbed * (F64(start.strength) / 100.0))
-  device.rate = up * 0.5
+  var device = Rig { period: pace.period }.with_noise(cheap_compass, seed)
+  device.go(10s, disturbed * (F64(start.strength) / 100.0))
 
   // The slowest is a field at the edge of the tolerances, where noise shuts out some readings.
-  expect device.run(3m, place.field, limit: 5.0) <= 2m
+  expect device.time_to_settle(3m, place.field, 0.5, limit: 5.0) <= 2m
 }
 
 test "whatever field a noisy compass starts in, turning in a clean one mends its heading" (
@@ -183,20 +181,20 @@ test "whatever the bias and what's believed of it, half a turn at any pace learn
 ) {
   filter = Filter(Settings { initial_bias: yawing(believed) })
   rig = Rig { filter, bias: yawing(bias), period: pace.period }
-  var device = Device { rig, rng: random.new(seed) }
-  _ = device.run(3s, swung(place.field, 90) * 3.0)
+  var device = rig.with_noise(cheap_compass, seed)
+  device.go(3s, swung(place.field, 90) * 3.0)
 
   // The slower of the real turn and the one that the filter measures is at `rate`.
   drift = bias - believed
-  device.rate = yawing(if is_clockwise { -rate - max(drift, 0) } else { rate - min(drift, 0) })
-  _ = device.run(15s + 3142s / rate, place.field)
+  turning = yawing(if is_clockwise { -rate - max(drift, 0) } else { rate - min(drift, 0) }).z
+  device.go(15s + 3142s / rate, place.field, turning)
 
   // Noise could take any one reading past a tolerance, so this one has none.
-  device.size = 0.0
-  expect device.step(place.field).compass is :used | :wrong_heading
+  device.noise.compass = 0.0
+  expect device.step_in(place.field, turning).compass is :used | :wrong_heading
 
-  device.size = 1.0
-  expect device.run(6m, place.field, limit: 5.0) <= 5m
+  device.noise.compass = 1.0
+  expect device.time_to_settle(6m, place.field, turning, limit: 5.0) <= 5m
 }
 
 // Strength and dip are judged a reading at a time, so their tolerances have to cover the noise.
@@ -212,7 +210,7 @@ data Limits {
   recovery: RecoverySeconds = 10,
 }
 
-fn Limits.device(self, pace: Pace, seed: u64) -> Device {
+fn Limits.device(self, pace: Pace, seed: u64) -> Rig {
   settings = Settings {
     heading_tolerance: F64(@heading).to_radians(),
     dip_tolerance: F64(@dip).to_radians(),
@@ -220,35 +218,35 @@ fn Limits.device(self, pace: Pace, seed: u64) -> Device {
     recovery_time: 1s * @recovery,
   }
 
-  Device { rig: Rig { filter: Filter(settings), period: pace.period }, rng: random.new(seed) }
+  Rig { filter: Filter(settings), period: pace.period }.with_noise(cheap_compass, seed)
 }
 
 test "a noisy compass learns its first field, however tight the heading tolerance" {
   var device = Limits { heading: each(0, 1, 3) }.device(each(Pace.all), 0)
   device.knock(40)
-  expect device.run(20s, each(Place.all).field, limit: 5.0) <= 5s
+  expect device.time_to_settle(20s, each(Place.all).field, limit: 5.0) <= 5s
 }
 
-fn expect_mended(edit device: Device, limits: Limits, place: Place) {
-  deadline = device.rig.time + 1s * limits.recovery + 1m
+fn expect_mended(edit device: Rig, limits: Limits, place: Place, rate: F64 = 0.0) {
+  deadline = device.time + 1s * limits.recovery + 1m
   var least = 180.0
-  while device.rig.time < deadline {
-    if device.step(place.field).compass == :used { least = min(least, device.rig.error()) }
+  while device.time < deadline {
+    if device.step_in(place.field, rate).compass == :used { least = min(least, device.error()) }
   }
 
   expect least <= 5.0
 
   // Noise can take even a mean past a tolerance of about its own size, and then the rules leave the
   // compass out for another wait.
-  noise_degrees = (device.size / place.field.y).to_degrees()
+  noise_degrees = ((device.noise.compass else 0.0) / place.field.y).to_degrees()
   if F64(limits.heading) >= noise_degrees * 1.7 {
-    expect device.run(4m, place.field, limit: 5.0) == 0s
+    expect device.time_to_settle(4m, place.field, rate, limit: 5.0) == 0s
   }
 }
 
 fn check_knock(limits: Limits, place: Place, pace: Pace, knock: Degrees, seed: u64) {
   var device = limits.device(pace, seed)
-  _ = device.run(20s, place.field)
+  device.go(20s, place.field)
   device.knock(knock)
   expect_mended(edit device, limits, place)
 }
@@ -275,9 +273,9 @@ test "a tolerance that's within the noise doesn't keep the heading from coming b
   )
 
   var device = limits.device(pace, each(1, 2, 3, 4))
-  _ = device.run(20s, place.field)
+  device.go(20s, place.field)
   device.knock(175)
-  expect device.run(8m, place.field, limit: 5.0) <= 1s * limits.recovery + 1m
+  expect device.time_to_settle(8m, place.field, limit: 5.0) <= 1s * limits.recovery + 1m
 }
 
 test "noise doesn't keep starting the wait again for a heading that's a little wrong" {
@@ -301,9 +299,8 @@ test "where the tolerance and the error are both within the noise, one wait mend
 
 fn check_relearning(limits: Limits, place: Place, pace: Pace, swing: Degrees, seed: u64) {
   var device = limits.device(pace, seed)
-  _ = device.run(10s, swung(place.field, swing) * 3.0)
-  device.rate = up * 0.5
-  expect_mended(edit device, limits, place)
+  device.go(10s, swung(place.field, swing) * 3.0)
+  expect_mended(edit device, limits, place, 0.5)
 }
 
 test "with any limits, a noisy compass learns the real field by turning in it" (
@@ -329,25 +326,25 @@ test "with any limits, a swing that's clear of the tolerance and the noise is le
   seed: u64,
 ) {
   var device = limits.device(pace, seed)
-  _ = device.run(20s, clean)
+  device.go(20s, clean)
 
   // Noise moves a reading by up to 15 degrees, and one within about 20 of north may pass for noise.
   degrees = (limits.heading + 15 + excess).clamp(35, 180) * if is_clockwise { -1 } else { 1 }
   for _ in 0..(1s * limits.recovery - 300ms) / pace.period {
-    expect device.step(swung(clean, degrees)).compass != :used
+    expect device.step_in(swung(clean, degrees)).compass != :used
   }
 }
 
 test "gradual swings that are clear of the noise don't add up, with a tolerance that's within it" {
   var device = Limits { heading: 4, recovery: 60 }.device(:slow, each(1, 2, 3))
-  _ = device.run(2m, clean)
+  device.go(2m, clean)
   for _ in 0..2 {
     for index in -250..=250 {
       degrees = min(250 - index.abs(), 60)
-      step = device.step(swung(clean, degrees))
+      step = device.step_in(swung(clean, degrees))
       if degrees >= 35 { expect step.compass != :used }
     }
 
-    _ = device.run(5s, clean)
+    device.go(5s, clean)
   }
 }

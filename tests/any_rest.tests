@@ -1,9 +1,8 @@
 // The rules of rest and saturation that have to hold on any journey.
 import fusion { Filter, Rotation, Sample, Settings }
 import vectors { vec3 }
-import ./devices { new_robot, with_noise }
+import ./devices { Bias, Degrees, Pace, new_robot, usual_noise }
 import ./fields { clean, magnet, swung }
-import ./noisy_rig { Bias, Degrees, Pace }
 import ./rig { Rig, pose, still, up }
 
 // Half of these park, so that most journeys have rests in them.
@@ -39,7 +38,7 @@ fn Rig.sample_for(edit self, leg: Leg, is_first: Bool) -> Sample {
 }
 
 fn journey(legs: [Leg], pace: Pace, bias: Bias, seed: u64?) -> List<Sample> {
-  var robot = with_noise(new_robot(), seed), samples = List<Sample>()
+  var robot = new_robot().with_noise(usual_noise, seed), samples = List<Sample>()
   robot.period = pace.period
   robot.bias.z = F64(bias) / 1000.0
   robot.truth = pose(20.0, F64(bias), 0.0)

@@ -2,9 +2,9 @@
 // The compass here is perfect.
 import fusion { CompassUse, Filter, Sample, Settings, Vector }
 import vectors { vec3 }
+import ./devices { Bias, Pace }
 import ./fields { earth, swung }
-import ./noisy_rig { Bias, Pace, yawing }
-import ./rig { Rig, is_near, pose, still, up }
+import ./rig { Rig, is_near, pose, still, up, yawing }
 
 type HeadingDegrees = Int where 0 <= it <= 170
 type DipDegrees = Int where 1 <= it <= 30

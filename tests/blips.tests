@@ -1,7 +1,7 @@
 // A field that's clean but for a blip now and then, as from a relay or a glitch in the compass.
 import fusion { Vector }
+import ./devices { Degrees, Pace }
 import ./fields { earth, swung }
-import ./noisy_rig { Degrees, Pace }
 import ./rig { Rig, pose, still, up }
 
 // Runs in the Earth's field for `span`, with one reading of `blip` after each `interval`.

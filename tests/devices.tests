@@ -1,31 +1,30 @@
 // The rigs that tests start from. They only differ in how their sensors and filters are set.
 import fusion { Filter, Settings }
-import random
 import vectors { vec3 }
 import ./fields { clean }
-import ./noisy_rig { Degrees, yawing }
-import ./rig { Noise, Rig, pose, still }
+import ./rig { Noise, Rig, pose, still, yawing }
 
 pub const resting = Settings { rest_time: 3s }
 pub const ranged = Settings { gyroscope_range: 4.0 }
 
-const usual_noise = Noise { gyroscope: 0.003, accelerometer: 0.05, compass: 0.5 }
+pub const usual_noise = Noise { gyroscope: 0.003, accelerometer: 0.05, compass: 0.5 }
 
-// Gives a rig the usual noise on all three sensors. With no seed, they stay perfect.
-pub fn with_noise(rig: Rig, seed: u64?) -> Rig {
-  number = seed else return rig
-  Rig { ..rig, noise: usual_noise, rng: random.new(number) }
-}
+// A microtesla on each axis of the compass alone.
+pub const cheap_compass = Noise { compass: 1.0 }
+
+// Perfect sensors, and then three noisy ones. The rigs whose names begin `each_` try all four.
+fn each_seed() -> u64? { each(none, 1, 2, 3) }
+
+// A still and level device with a cheap compass.
+pub fn each_device() -> Rig { Rig {}.with_noise(cheap_compass, each_seed()) }
 
 // A level robot with a biased gyroscope and no compass. Its first sample is at 0 s.
 pub fn new_robot(settings: Settings = resting) -> Rig {
   Rig { filter: Filter(settings), time: -10ms, bias: vec3(0.01, -0.02, 0.015) }
 }
 
-// A robot with perfect sensors, and then three with noisy ones. So are the next ones.
 pub fn each_robot(settings: Settings = resting) -> Rig {
-  seed: u64? = each(none, 1, 2, 3)
-  with_noise(new_robot(settings), seed)
+  new_robot(settings).with_noise(usual_noise, each_seed())
 }
 
 // It has a compass, and an unbiased gyroscope that clips at 4 radians per second.
@@ -48,6 +47,18 @@ pub fn parked_robot(span: Duration, settings: Settings = resting, pitch: F64 = 0
   robot
 }
 
+// The types below are for generated tests.
+
+pub table Pace | period: Duration {
+  fast         | 10ms
+  slow         | 100ms
+}
+
+pub type Degrees = Int where -180 <= it <= 180
+
+// In milliradians per second, up to the default max_bias.
+pub type Bias = Int where -100 <= it <= 100
+
 // In milliradians per second.
 pub type SmallBias = Int where -20 <= it <= 20
 
@@ -67,5 +78,5 @@ pub fn Start.trip(self) -> Rig {
     gain: 1.0 + F64(@excess) / 1000.0,
   }
 
-  with_noise(rig, @seed)
+  rig.with_noise(usual_noise, @seed)
 }

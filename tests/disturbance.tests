@@ -1,8 +1,8 @@
 import fusion { CompassUse, Field, Filter, Settings, Vector }
-import random
 import vectors { vec3 }
+import ./devices { cheap_compass }
 import ./fields { earth, magnet }
-import ./rig { Rig, noise, pose, still }
+import ./rig { Rig, pose, still }
 
 const spin: Vector = vec3(0.0, 0.0, 0.5)
 
@@ -130,15 +130,11 @@ test "a noisy compass learns the real field after starting in a disturbance" {
     (vec3(0.0, 10.0, -55.0), magnet),
   )
 
-  var rig = Rig { field: real + disturbance }, rng = random.new(each(1, 2, 3))
+  var rig = Rig { field: real + disturbance }
   _ = rig.run(10s)
+  rig = rig.with_noise(cheap_compass, each(1, 2, 3))
   rig.field = real
-  for _ in 0..2000 {
-    var sample = rig.next_sample(spin)
-    sample.compass = sample.compass.map(field => field + noise(edit rng, 1.0))
-    _ = rig.filter.update(sample)
-  }
-
+  _ = rig.run(20s, spin)
   expect rig.error() < 3.0
 }
 

@@ -1,9 +1,8 @@
 // Disturbances that are near the Earth's field, or near the edge of its tolerances.
 import fusion { Vector }
 import vectors { vec3 }
-import ./devices { Start, each_trip }
+import ./devices { Degrees, Start, each_trip }
 import ./fields { Place, clean, strong }
-import ./noisy_rig { Degrees }
 import ./rig { Rig, pose }
 
 // The clean field is 10.5% stronger than this, so noise passes a third of its readings off.

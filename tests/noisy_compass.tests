@@ -1,11 +1,11 @@
 // A level, still device with a cheap compass, whose noise is about a microtesla.
 import fusion { Filter, Rotation, Sample, Step, Vector }
-import random
 import vectors { vec3 }
+import ./devices { cheap_compass }
 import ./fields { clean, swung }
-import ./rig { degrees_apart, g, noise, still, up }
+import ./rig { Rig, degrees_apart, still, up }
 
-type Noise = perfect | wobble | normal(u64)
+type Compass = perfect | wobble | normal(u64)
 
 type Scene =
   | long_swing  // The field is 27 degrees off from 60 s until 90 s.
@@ -28,22 +28,14 @@ fn Scene.deadline(self) -> Duration {
 }
 
 // 400 s of samples, with a compass reading in one of every `interval`.
-fn Scene.samples(self, kind: Noise, interval: Int = 1) -> List<Sample> {
-  var rng = random.new(if kind is :normal(seed) { seed } else { 0 }), samples = List<Sample>()
+fn Scene.samples(self, kind: Compass, interval: Int = 1) -> List<Sample> {
+  var rig = Rig { time: -10ms, bias: if self == :bias { up * 0.09 } else { still } }
+  if kind is :normal(seed) { rig = rig.with_noise(cheap_compass, seed) }
+  var samples = List<Sample>()
   for index in 0..40_000 {
-    time = 10ms * index
-    stray = match kind {
-      :perfect => still
-      :wobble => vec3(wobble(F64(index)), 0.0, 0.0)
-      :normal(_) => noise(edit rng, 1.0)
-    }
-
-    samples.push(Sample {
-      time,
-      gyroscope: if self == :bias { up * 0.09 } else { still },
-      accelerometer: up * g,
-      compass: if index % interval == 0 { @field(time) + stray } else { none },
-    })
+    stray = if kind == :wobble { vec3(wobble(F64(index)), 0.0, 0.0) } else { still }
+    rig.field = if index % interval == 0 { @field(rig.period * index) + stray } else { none }
+    samples.push(rig.next_sample())
   }
 
   samples
@@ -58,7 +50,7 @@ fn error(step: Step) -> F64 { degrees_apart(step.orientation, Rotation.identity(
 test "the heading comes back and stays, with a wobbling compass as with a perfect one" {
   scene = each(Scene.long_swing, Scene.bias)
   var filter = Filter()
-  for sample in scene.samples(each(Noise.perfect, Noise.wobble)) {
+  for sample in scene.samples(each(Compass.perfect, Compass.wobble)) {
     step = filter.update(sample)
     if sample.time >= scene.deadline() { expect error(step) <= 3.0 and step.compass == :used }
   }

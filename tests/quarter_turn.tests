@@ -1,9 +1,8 @@
 // What counts as a quarter turn.
 import fusion { Filter, Sample, Settings, Vector }
 import vectors { vec3 }
-import ./devices { Start, each_trip, resting }
+import ./devices { Degrees, Start, each_trip, resting }
 import ./fields { clean, steel, swung }
-import ./noisy_rig { Degrees }
 import ./rig { Rig, up }
 
 test "a turn of 80 degrees left and then 160 right is a quarter turn" {

@@ -1,4 +1,5 @@
 // A simulated device, which knows its true orientation and feeds a filter what its sensors read.
+// devices.tests has the ones that tests start from, and fields.tests the fields that they meet.
 import fusion { Filter, Rotation, Sample, Step, Vector }
 import math { pi }
 import random
@@ -49,6 +50,12 @@ fn Shake.at(self, seconds: F64) -> Vector {
   vec3(@east * angle.cos(), 0.0, @up * angle.sin())
 }
 
+// The same rig with noisy sensors. With no seed, they stay as they are.
+pub fn Rig.with_noise(self, noise: Noise, seed: u64?) -> Rig {
+  number = seed else return self
+  Rig { ..self, noise, rng: random.new(number) }
+}
+
 // The time of its next sample, in seconds.
 pub fn Rig.now(self) -> F64 { (@time + @period).float_seconds() }
 
@@ -94,6 +101,12 @@ pub fn Rig.step(edit self, rate: Vector = still, sideways: F64 = 0.0) -> Step {
   @filter.update(sample)
 }
 
+// One step in a field, turning about the vertical.
+pub fn Rig.step_in(edit self, field: Vector, rate: F64 = 0.0, sideways: F64 = 0.0) -> Step {
+  @field = field
+  @step(up * rate, sideways)
+}
+
 // Runs for a while, and returns the last step.
 pub fn Rig.run(edit self, span: Duration, rate: Vector = still) -> Step {
   for _ in 1..span / @period { _ = @step(rate) }
@@ -102,14 +115,30 @@ pub fn Rig.run(edit self, span: Duration, rate: Vector = still) -> Step {
 
 // Spends a while in a field, turning about the vertical.
 pub fn Rig.go(edit self, span: Duration, field: Vector, rate: F64 = 0.0, sideways: F64 = 0.0) {
-  @field = field
-  for _ in 0..span / @period { _ = @step(up * rate, sideways) }
+  for _ in 0..span / @period { _ = @step_in(field, rate, sideways) }
 }
 
-// The same, and returns whether the last reading was used.
+// Does as `go` does, and returns whether the last reading was used.
 pub fn Rig.uses_compass_after(edit self, span: Duration, field: Vector, rate: F64 = 0.0) -> Bool {
   @field = field
   @run(span, up * rate).compass == :used
+}
+
+// Does as `go` does, and returns how long it took for the error to stay within `limit` degrees.
+pub fn Rig.time_to_settle(
+  edit self,
+  span: Duration,
+  field: Vector,
+  rate: F64 = 0.0,
+  limit: F64 = 3.0,
+) -> Duration {
+  var taken = 0s
+  for count in 1..=span / @period {
+    _ = @step_in(field, rate)
+    if @error() > limit { taken = @period * count }
+  }
+
+  taken
 }
 
 pub data Report {
@@ -133,6 +162,10 @@ pub fn Rig.report(edit self, span: Duration, field: Vector, rate: Vector = still
   }
 
   Report { used: used / F64(count), believed: believed / F64(count), worst_error }
+}
+
+pub fn Rig.expect_left_out(edit self, span: Duration, field: Vector) {
+  for _ in 0..span / @period { expect @step_in(field).compass != :used }
 }
 
 // Stays still until the second time, and expects the compass to be back from the first.
@@ -160,6 +193,9 @@ pub fn Rig.time_at_rest(edit self, span: Duration, rate: Vector = still) -> Dura
 
   total
 }
+
+// Leaves the device level and `degrees` left of east, by a turn that its gyroscope misses.
+pub fn Rig.knock(edit self, degrees: Int) { @truth = pose(F64(degrees), 0.0, 0.0) }
 
 // Drives on for one sample, which ends any rest.
 pub fn Rig.nudge(edit self) {
@@ -217,7 +253,5 @@ pub fn degrees_apart(a: Rotation, b: Rotation) -> F64 {
 
 pub fn is_near(a: Vector, b: Vector, tolerance: F64) -> Bool { (a - b).length() <= tolerance }
 
-// Normal noise on each axis, whose standard deviation is `size`.
-pub fn noise(edit rng: random.Rng, size: F64) -> Vector {
-  vec3(rng.normal(), rng.normal(), rng.normal()) * size
-}
+// A rate about the vertical, from milliradians per second.
+pub fn yawing(milliradians: Int) -> Vector { up * (F64(milliradians) / 1000.0) }

@@ -1,25 +1,24 @@
 // Blips that swing the field's north, while the heading waits for the clean field or is mended.
 import fusion { Vector }
-import random
+import ./devices { Degrees, Pace, cheap_compass, each_device }
 import ./fields { clean, swung }
-import ./noisy_rig { Degrees, Device, Pace, each_device }
 import ./rig { Rig }
 
 // Swings the field for `length` at the start of each `interval`, and returns when the heading was
 // last over 3 degrees off.
-fn Device.run_with_blips(
+fn Rig.run_with_blips(
   edit self,
   until: Duration,
   degrees: Int,
   length: Duration,
   interval: Duration,
 ) -> Duration {
-  start = @rig.time
+  start = @time
   var last_wrong = 0s
-  while @rig.time < until {
-    is_blip = (@rig.time - start).ms() % interval.ms() < length.ms()
-    _ = @step(if is_blip { swung(clean, degrees) } else { clean })
-    if @rig.error() > 3.0 { last_wrong = @rig.time }
+  while @time < until {
+    is_blip = (@time - start).ms() % interval.ms() < length.ms()
+    _ = @step_in(if is_blip { swung(clean, degrees) } else { clean })
+    if @error() > 3.0 { last_wrong = @time }
   }
 
   last_wrong
@@ -27,14 +26,14 @@ fn Device.run_with_blips(
 
 test "blips that point the way of a swing that was believed don't keep the heading wrong" {
   var device = each_device()
-  _ = device.run(60s, clean)
-  _ = device.run(12s, swung(clean, 120))
+  device.go(60s, clean)
+  device.go(12s, swung(clean, 120))
   expect device.run_with_blips(300s, 120, each(100ms, 10ms), 8s) < 150s
 }
 
 test "a swing that's nearly always there doesn't drag a heading that's right" {
   var device = each_device()
-  expect device.run(60s, clean) < 10s
+  expect device.time_to_settle(60s, clean) < 10s
   expect device.run_with_blips(300s, 40, 6s, 6100ms) == 0s
 }
 
@@ -57,43 +56,43 @@ fn Blips.degrees_at(self, time: Duration, swing: Int) -> Int {
 }
 
 // Whether a field is within the tolerance of the filter's north, or noise could take it there.
-fn Device.could_pass_for_clean(self, field: Vector) -> Bool {
-  reading = @rig.filter.orientation().rotate(@rig.sensed(field))
-  reading.x.atan2(reading.y).abs().to_degrees() <= 16.0 + 14.0 * @size
+fn Rig.could_pass_for_clean(self, field: Vector) -> Bool {
+  reading = @filter.orientation().rotate(@sensed(field))
+  reading.x.atan2(reading.y).abs().to_degrees() <= 16.0 + 14.0 * (@noise.compass else 0.0)
 }
 
 // Expects the clean field to be used once it has been there for 10 s in all, and to mend the
 // heading. Blips that would look like a clean field to the wrong heading are skipped.
-fn Device.expect_one_wait(edit self, blips: Blips, swing: Int) {
+fn Rig.expect_one_wait(edit self, blips: Blips, swing: Int) {
   // Noise mixes up the clean field's readings with those of a blip that points almost its way.
-  is_distinct = @size == 0.0 or blips.ways.all(way => (way else swing).abs() >= 35)
+  is_distinct = @noise.compass is none or blips.ways.all(way => (way else swing).abs() >= 35)
 
   // A wait only runs while the heading is off by more than the tolerance.
   is_waiting = not @could_pass_for_clean(clean)
   var clean_time = 0s
-  for count in 0..2m / @rig.period {
-    field = swung(clean, blips.degrees_at(@rig.period * count, swing))
+  for count in 0..2m / @period {
+    field = swung(clean, blips.degrees_at(@period * count, swing))
     if field != clean and not @could_pass_for_clean(field) {
-      _ = @step(field)
+      _ = @step_in(field)
       continue
     }
 
-    clean_time += @rig.period
+    clean_time += @period
     is_due = clean_time >= 10s and not @could_pass_for_clean(clean)
-    step = @step(clean)
+    step = @step_in(clean)
 
     // Once in a million readings, noise takes one past the tolerance of strength.
-    is_stray = @size > 0.0 and step.compass == :wrong_strength
+    is_stray = @noise.compass is not none and step.compass == :wrong_strength
     if is_due and is_waiting and is_distinct { expect step.compass == :used or is_stray }
   }
 
-  expect @rig.error() <= 3.0
+  expect @error() <= 3.0
 }
 
-fn settled_device(pace: Pace, is_noisy: Bool, seed: u64) -> Device {
-  size = if is_noisy { 1.0 } else { 0.0 }
-  var device = Device { rig: Rig { period: pace.period }, rng: random.new(seed), size }
-  _ = device.run(20s, clean)
+fn settled_device(pace: Pace, is_noisy: Bool, seed: u64) -> Rig {
+  rig = Rig { period: pace.period }
+  var device = rig.with_noise(cheap_compass, if is_noisy { seed } else { none })
+  device.go(20s, clean)
   device
 }
 
@@ -106,10 +105,10 @@ test "after a swing that was believed, no blips start the clean field's wait aga
   seed: u64,
 ) {
   var device = settled_device(pace, is_noisy, seed)
-  _ = device.run(1s * seconds, swung(clean, swing))
+  device.go(1s * seconds, swung(clean, swing))
 
   // The wait only starts with the clean field's first reading.
-  _ = device.step(clean)
+  _ = device.step_in(clean)
   device.expect_one_wait(blips, swing)
 }
 
@@ -122,21 +121,21 @@ test "after a knock, no blips start the clean field's wait again" (
 ) {
   var device = settled_device(pace, is_noisy, seed)
   device.knock(knock)
-  _ = device.step(clean)
+  _ = device.step_in(clean)
   device.expect_one_wait(blips, 90)
 }
 
 test "a noisy blip that's taken for the clean field doesn't keep the heading wrong" {
   var device = settled_device(:fast, true, 6)
-  _ = device.run(14s, swung(clean, 90))
+  device.go(14s, swung(clean, 90))
   device.expect_one_wait(Blips { tenths: 9, extra_gap: 16, phase: 10, ways: [15] }, 90)
 }
 
 test "a swing that's there for four fifths of the time doesn't interrupt a heading's mending" {
   var device = each_device()
-  _ = device.run(20s, clean)
+  device.go(20s, clean)
   device.knock(60)
-  _ = device.run(11s, clean)
+  device.go(11s, clean)
   interval = each(500ms, 2s, 5s)
   expect device.run_with_blips(4m, -90, interval * 4 / 5, interval) < 3m
 }
@@ -144,6 +143,6 @@ test "a swing that's there for four fifths of the time doesn't interrupt a headi
 test "a reading that noise takes past the tolerance of strength doesn't start the wait again" {
   var device = settled_device(:slow, true, 2558200131825101490)
   device.knock(152)
-  _ = device.step(clean)
+  _ = device.step_in(clean)
   device.expect_one_wait(Blips { tenths: 1, extra_gap: 0, phase: 0, ways: [none] }, 90)
 }

@@ -1,8 +1,8 @@
 // Where the rule about short swings stops. The device is still and level, with a perfect compass.
 import fusion { CompassUse, Filter, Settings }
 import math { pi }
+import ./devices { Pace }
 import ./fields { earth, swung }
-import ./noisy_rig { Pace }
 import ./rig { Rig, pose, still, up }
 
 type ToleranceDegrees = Int where 1 <= it <= 60
