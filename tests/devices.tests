@@ -18,6 +18,11 @@ fn each_seed() -> u64? { each(none, 1, 2, 3) }
 // A still and level device with a cheap compass.
 pub fn each_device() -> Rig { Rig {}.with_noise(cheap_compass, each_seed()) }
 
+// A level device with perfect sensors, in the clean field. Its first sample is at 0 s.
+pub fn plain_device(settings: Settings = Settings {}) -> Rig {
+  Rig { filter: Filter(settings), time: -10ms, field: clean }
+}
+
 // A level robot with a biased gyroscope and no compass. Its first sample is at 0 s.
 pub fn new_robot(settings: Settings = resting) -> Rig {
   Rig { filter: Filter(settings), time: -10ms, bias: vec3(0.01, -0.02, 0.015) }

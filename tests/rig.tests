@@ -113,6 +113,9 @@ pub fn Rig.run(edit self, span: Duration, rate: Vector = still) -> Step {
   @step(rate)
 }
 
+// Stays still until the sample at `time` has been taken.
+pub fn Rig.run_until(edit self, time: Duration) { _ = @run(time - @time) }
+
 // Spends a while in a field, turning about the vertical.
 pub fn Rig.go(edit self, span: Duration, field: Vector, rate: F64 = 0.0, sideways: F64 = 0.0) {
   for _ in 0..span / @period { _ = @step_in(field, rate, sideways) }

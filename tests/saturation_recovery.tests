@@ -7,8 +7,6 @@ import ./rig { Rig, pose, still, up }
 
 const along_x: Vector = vec3(1.0, 0.0, 0.0)
 
-fn Rig.run_until(edit self, time: Duration) { _ = @run(time - @time) }
-
 fn Rig.expect_right(edit self, from: Duration, until: Duration) {
   @run_until(from - @period)
   while @time < until {
