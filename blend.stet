@@ -17,7 +17,7 @@ pub fn Blend.add(edit self, elapsed: Elapsed) -> F64 {
 
   memory = @memory else 0s
   @memory = min(memory + elapsed, @time_constant)
-  if memory == 0s { 1.0 } else { elapsed.float_seconds() / (memory + elapsed).float_seconds() }
+  if memory == 0s { 1.0 } else { fading(elapsed, memory) }
 }
 
 pub fn Blend.restart(edit self) { @memory = none }

@@ -4,7 +4,7 @@
 // tilt and never edits it, which is why no compass reading can tip the orientation.
 import math { tau }
 import ./bias { lesson, limited }
-import ./blend { Blend }
+import ./blend { Blend, fading }
 import ./dispute { Dispute, Side, is_swung }
 import ./field { FieldWatch }
 import ./geometry {
@@ -128,7 +128,7 @@ pub fn Heading.yield_to_gravity(edit self, tilt: Tilt, elapsed: Elapsed, setting
   if tilt.is_at_rest() { return }
   up = tilt.up()
   level = @extra_bias - up * @extra_bias.dot(up)
-  @extra_bias -= level * (elapsed.float_seconds() / (settings.bias_time + elapsed).float_seconds())
+  @extra_bias -= level * fading(elapsed, settings.bias_time)
   @extra_bias = @extra_bias.map(axis => axis.clamp(-max_extra_bias, max_extra_bias))
 }
 
@@ -238,8 +238,9 @@ pub spec fn Heading.time_in_doubt(self) -> Duration {
   max(@dispute.time_waited(), @watch.time_held()) + @since_reading
 }
 
-// The heading after a sample that has no compass reading.
-pub fn Heading.coasted(
+// The heading after a sample that has no compass reading. `Filter.update` is checked against this,
+// so it mustn't share it.
+pub spec fn Heading.coasted(
   self,
   tilt: Tilt,
   elapsed: Elapsed,

@@ -1,6 +1,7 @@
 // Remembers how long readings have matched a few fields, and whether the device has turned in them.
 // Of the fields that it has turned in, the one that it has spent longest in is likeliest the
 // Earth's.
+import ./blend { fading }
 import ./likeness { favors, is_same, mismatch }
 import ./push { Load, is_heavier, is_lighter }
 import ./settings { Field, Settings }
@@ -39,8 +40,7 @@ pub fn Memory.count(edit self, field: Field, load: Load, elapsed: Elapsed, setti
 
   edit expected = @expected else return
   if load.strength < expected.load and is_same(field, expected.field, settings) {
-    share = elapsed.float_seconds() / (dip_confirming_time + elapsed).float_seconds()
-    expected.load += (load.strength - expected.load) * share
+    expected.load += (load.strength - expected.load) * fading(elapsed, dip_confirming_time)
   }
 
   // That may have shown that a remembered field was only this one, seen in a bend.

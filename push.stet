@@ -13,8 +13,6 @@ import ./timeline { Elapsed }
 // push. Each is a share of `gravity`, and is never under 1.
 pub data Load { strength: F64, unpushed: F64 }
 
-pub const no_load = Load { strength: 1.0, unpushed: 1.0 }
-
 // In radians, 2.5 degrees. A push that tips the estimate by less adds no more than noise does.
 const min_noticed_tip = pi / 72.0
 

@@ -8,7 +8,7 @@ import ./blend { Blend, fading }
 import ./blips { max_blip_time }
 import ./geometry { Rotation, Vector, world_up }
 import ./likeness { favors, field_of, mean_with, mismatch }
-import ./push { Load, is_heavier, is_pushed, no_load }
+import ./push { Load, is_heavier, is_pushed }
 import ./settings { Field, Settings }
 import ./sweep { Sweep, are_apart }
 import ./timeline { Elapsed }
@@ -102,8 +102,8 @@ pub fn TurnWatch.follow(
   rotation: Rotation,
   elapsed: Elapsed,
   settings: Settings,
-  known: [Field?; 2] = [none, none],
-  load: Load = no_load,
+  known: [Field?; 2],
+  load: Load,
 ) -> Field? {
   reading = rotation.rotate(compass)
   sighting = Sighting { reading, field: field_of(reading), rotation, load, elapsed, known }

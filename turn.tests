@@ -1,5 +1,7 @@
 import ./tests/fields { clean }
 
+const no_push = Load { strength: 1.0, unpushed: 1.0 }
+
 fn yaw(degrees: F64) -> Rotation {
   Rotation.from_rotation_vector(world_up * degrees.to_radians())
 }
@@ -19,7 +21,8 @@ fn Table.turn(edit self, degrees: F64, span: Duration, field: Vector = clean) ->
   for _ in 0..count {
     @angle += degrees / F64(count)
     @drifted += @drift / 100.0
-    answer = @watch.follow(yaw(-@angle).rotate(field), yaw(@angle + @drifted), 10ms, Settings {})
+    (compass, tilt) = (yaw(-@angle).rotate(field), yaw(@angle + @drifted))
+    answer = @watch.follow(compass, tilt, 10ms, Settings {}, [none, none], no_push)
   }
 
   answer
