@@ -4,8 +4,8 @@ import extra/space
 import ./blips { Blips }
 import ./geometry { Rotation, Vector, world_up }
 import ./likeness { Mismatch, favors, field_of, is_near_field, is_same, mean_with, mismatch }
+import ./load { Gauge, Load }
 import ./memory { Memory, Tally }
-import ./push { Load, is_pushed }
 import ./settings { Field, Settings }
 import ./timeline { Elapsed }
 import ./turn { Poses, TurnWatch, confirming_turn }
@@ -46,9 +46,9 @@ pub type FieldWatch {
 // A run of readings that, apart from strays, agree with each other but not with the expected field.
 type Candidate {
   mean: Field,
-  // The load at its latest reading, and its mean strength at all of them.
-  load: Load,
-  mean_load: F64,
+  // The gauge at its latest reading, and the mean load at all of them.
+  gauge: Gauge,
+  mean_load: Load,
   // The readings' sum in the world's axes, which gives their mean direction. It moves with drift.
   total: Vector,
   count: F64 = 1.0,
@@ -96,23 +96,23 @@ pub fn FieldWatch.follow_turn(
   edit self,
   compass: Vector,
   tilt: Rotation,
-  load: Load,
+  gauge: Gauge,
   elapsed: Elapsed,
   settings: Settings,
 ) {
   if settings.local_field is not none { return }
   known = @memory.creditable()
-  if @turns.follow(compass, @unheld(tilt), elapsed, settings, known, load) is some(field) {
-    @memory.note_turn(field, load, settings)
+  if @turns.follow(compass, @unheld(tilt), elapsed, settings, known, gauge) is some(field) {
+    @memory.note_turn(field, gauge, settings)
   }
 }
 
-// Judges a reading in the world's axes, which stands for `elapsed`. The load is the tilt's.
+// Judges a reading in the world's axes, which stands for `elapsed`. The gauge is the tilt's.
 pub fn FieldWatch.check(
   edit self,
   reading: Vector,
   orientation: Rotation,
-  load: Load,
+  gauge: Gauge,
   elapsed: Elapsed,
   settings: Settings,
 ) -> Verdict {
@@ -139,21 +139,21 @@ pub fn FieldWatch.check(
   // A field that the user gave is never replaced.
   if settings.local_field is not none { return verdict }
 
-  @memory.count(field, load, elapsed, settings)
+  @memory.count(field, gauge, elapsed, settings)
   is_expected = verdict == :expected
-  is_plainly_expected = is_expected and not @doubts(field, load, settings)
+  is_plainly_expected = is_expected and not @doubts(field, gauge, settings)
   is_foreign = is_plainly_expected or @favors_awaited(field, settings)
   if edit @candidate is some(run) and run.can_take(reading, is_foreign, settings) {
     run.extend(reading, is_foreign, elapsed, settings)
-    run.load = load
-    run.mean_load += (load.strength - run.mean_load) / run.count
+    run.gauge = gauge
+    run.mean_load += (gauge.load - run.mean_load) / run.count
     if is_expected { run.time_in_use += elapsed }
     (rotation, seen) = by_gyroscope(orientation, reading, @held_turn - @corrected)
     run.poses.add_reading(seen, elapsed)
-    run.poses.sweep_to(rotation, load, settings)
+    run.poses.sweep_to(rotation, gauge, settings)
 
     // A bend moves dip and north. That mustn't break a run whose strength shows a new field.
-    if verdict == :disturbed(:strength) and is_pushed(load, settings) { run.follow_bend(reading) }
+    if verdict == :disturbed(:strength) and gauge.shows_push(settings) { run.follow_bend(reading) }
   } else if is_plainly_expected {
     @drop_candidate(settings)
     return verdict
@@ -166,10 +166,10 @@ pub fn FieldWatch.check(
     (rotation, seen) = by_gyroscope(orientation, reading, @held_turn - @corrected)
     @candidate = Candidate {
       mean: field,
-      load,
-      mean_load: load.strength,
+      gauge,
+      mean_load: gauge.load,
       total: reading,
-      poses: Poses(rotation, seen, load),
+      poses: Poses(rotation, seen, gauge.load),
     }
   }
 
@@ -182,7 +182,7 @@ pub fn FieldWatch.check(
       and mismatch(field, learned, settings) is none {
     @expected = learned
     tally = Tally { ..candidate.tally(), field: learned }
-    @memory.learn(tally, candidate.time_in_use, load, settings)
+    @memory.learn(tally, candidate.time_in_use, gauge, settings)
     was_in_use =
       candidate.time_in_use.float_seconds() >= candidate.age.float_seconds() * min_share_in_use
     @candidate = none
@@ -199,10 +199,10 @@ fn FieldWatch.judge(self, field: Field, settings: Settings) -> Verdict {
 }
 
 // Whether a reading that passes for the expected field could be of one that will replace it.
-fn FieldWatch.doubts(self, field: Field, load: Load, settings: Settings) -> Bool {
+fn FieldWatch.doubts(self, field: Field, gauge: Gauge, settings: Settings) -> Bool {
   expected = @expected else return false
   mismatch(field, expected, settings, plain_leeway) is not none
-    or @memory.doubts(field, load, settings)
+    or @memory.doubts(field, gauge, settings)
     or favors(field, @candidate?.mean, expected, settings)
 }
 
@@ -216,7 +216,7 @@ fn FieldWatch.favors_awaited(self, field: Field, settings: Settings) -> Bool {
   if mismatch(run.mean, awaited, settings) is none { return false }
 
   // A candidate that only has its wait to finish keeps the readings that are the same as it.
-  is_due = run.has_turned() or @memory.field_without_turn(run.mean, run.load, settings) is not none
+  is_due = run.has_turned() or @memory.field_without_turn(run.mean, run.gauge, settings) is not none
   not (is_due and is_same(field, run.mean, settings))
 }
 
@@ -228,7 +228,7 @@ fn FieldWatch.field_earned_by(self, candidate: Candidate, settings: Settings) ->
   earned = if is_first or candidate.has_turned() {
     candidate.mean
   } else {
-    try @memory.field_without_turn(candidate.mean, candidate.load, settings)
+    try @memory.field_without_turn(candidate.mean, candidate.gauge, settings)
   }
 
   @memory.recognized(earned, settings)
@@ -240,7 +240,7 @@ fn FieldWatch.can_pause(self, settings: Settings) -> Bool {
   run = @candidate else return false
   (run.age >= first_learning_time and run.stray_time <= max_stray_time)
     or (run.blips.are_brief()
-      and @memory.field_without_turn(run.mean, run.load, settings) is not none)
+      and @memory.field_without_turn(run.mean, run.gauge, settings) is not none)
 }
 
 // A field that held steady is worth remembering, or a disturbance could undo a turn that was made
@@ -248,19 +248,14 @@ fn FieldWatch.can_pause(self, settings: Settings) -> Bool {
 fn FieldWatch.drop_candidate(edit self, settings: Settings) {
   run = @candidate else return
   if run.age >= first_learning_time {
-    @memory.pass_over(run.tally(), run.time_in_use, run.load, settings)
+    @memory.pass_over(run.tally(), run.time_in_use, run.gauge, settings)
   }
 
   @candidate = none
 }
 
 fn Candidate.tally(self) -> Tally {
-  Tally {
-    field: @mean,
-    load: max(@load.strength, @mean_load),
-    time: @age,
-    has_turned: @has_turned(),
-  }
+  Tally { field: @mean, load: max(@gauge.load, @mean_load), time: @age, has_turned: @has_turned() }
 }
 
 fn Candidate.has_turned(self) -> Bool { @poses.show_turn(confirming_turn) }

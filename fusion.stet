@@ -232,7 +232,7 @@ pub fn Filter.update(edit self, sample: Sample) -> Step fails Rejection {
   claim if succeeds { (result.compass == :absent) == (sample.compass is none) }
   claim if succeeds { identical(result.orientation, @orientation()) }
 
-  // The linear acceleration is the reading less gravity, which has its set strength along `up`.
+  // The linear acceleration is the reading less gravity, which has its set size along `up`.
   claim if succeeds {
     identical(result.linear_acceleration, sample.accelerometer - @up() * @settings.gravity)
   }

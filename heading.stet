@@ -176,8 +176,9 @@ pub fn Heading.correct(edit self, compass: Vector?, tilt: Tilt, settings: Settin
   world = orientation.rotate(reading)
   if world.xy().length() <= world.length() * min_level_share { return :no_direction }
 
-  @watch.follow_turn(reading, tilt.rotation, tilt.load(), elapsed, settings)
-  match @watch.check(world, orientation, tilt.load(), elapsed, settings) {
+  gauge = tilt.gauge()
+  @watch.follow_turn(reading, tilt.rotation, gauge, elapsed, settings)
+  match @watch.check(world, orientation, gauge, elapsed, settings) {
     :learning => return :learning_field
     :disturbed(:strength) => return :wrong_strength
     :disturbed(:dip) => return :wrong_dip

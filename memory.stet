@@ -3,7 +3,7 @@
 // Earth's.
 import ./blend { fading }
 import ./likeness { favors, is_same, mismatch }
-import ./push { Load, is_heavier, is_lighter }
+import ./load { Gauge, Load }
 import ./settings { Field, Settings }
 import ./timeline { Elapsed }
 
@@ -13,9 +13,8 @@ const dip_confirming_time = 20s
 
 pub data Tally {
   field: Field,
-  // The strength of the lightest load under which its dip has held. The heavier that is, the
-  // further off it may be.
-  load: F64,
+  // The lightest load under which its dip has held. The heavier that is, the further off it may be.
+  load: Load,
   time: Duration,
   has_turned: Bool,
 }
@@ -33,26 +32,26 @@ pub type Memory {
 pub fn Memory.new() -> Memory { Memory {} }
 
 // Adds a reading's time to the fields that it may be of.
-pub fn Memory.count(edit self, field: Field, load: Load, elapsed: Elapsed, settings: Settings) {
-  if @may_be_expected(field, load, settings) { add_time(edit @expected, elapsed) }
-  if @may_belong_to(@turned, field, load, settings) { add_time(edit @turned, elapsed) }
-  if @may_belong_to(@unturned, field, load, settings) { add_time(edit @unturned, elapsed) }
+pub fn Memory.count(edit self, field: Field, gauge: Gauge, elapsed: Elapsed, settings: Settings) {
+  if @may_be_expected(field, gauge, settings) { add_time(edit @expected, elapsed) }
+  if @may_belong_to(@turned, field, gauge, settings) { add_time(edit @turned, elapsed) }
+  if @may_belong_to(@unturned, field, gauge, settings) { add_time(edit @unturned, elapsed) }
 
   edit expected = @expected else return
-  if load.strength < expected.load and is_same(field, expected.field, settings) {
-    expected.load += (load.strength - expected.load) * fading(elapsed, dip_confirming_time)
+  if gauge.load < expected.load and is_same(field, expected.field, settings) {
+    expected.load += (gauge.load - expected.load) * fading(elapsed, dip_confirming_time)
   }
 
   // That may have shown that a remembered field was only this one, seen in a bend.
-  expected.absorb(edit @turned, load, settings)
-  expected.absorb(edit @unturned, load, settings)
+  expected.absorb(edit @turned, gauge, settings)
+  expected.absorb(edit @unturned, gauge, settings)
 }
 
 // Call this when the device has made a quarter turn in a field, in case that passes for the
 // expected one. It may really be a remembered one that's nearby.
-pub fn Memory.note_turn(edit self, field: Field, load: Load, settings: Settings) {
-  may_correct = untipped(@expected, field, load, settings) is not none
-  if not may_correct and not @may_be_expected(field, load, settings) { return }
+pub fn Memory.note_turn(edit self, field: Field, gauge: Gauge, settings: Settings) {
+  may_correct = untipped(@expected, field, gauge.load, gauge, settings) is not none
+  if not may_correct and not @may_be_expected(field, gauge, settings) { return }
   if @belongs_to(@unturned, field, settings) and @unturned.take() is some(tally) {
     @keep_if_longest(Tally { ..tally, has_turned: true })
   } else if edit @expected is some(tally) {
@@ -70,8 +69,9 @@ pub fn Memory.awaited(self) -> Field? {
 }
 
 // Whether a reading that passes for the expected field may be of one that should replace it.
-pub fn Memory.doubts(self, field: Field, load: Load, settings: Settings) -> Bool {
-  @is_returning(field, settings) or untipped(@expected, field, load, settings) is not none
+pub fn Memory.doubts(self, field: Field, gauge: Gauge, settings: Settings) -> Bool {
+  @is_returning(field, settings)
+    or untipped(@expected, field, gauge.load, gauge, settings) is not none
 }
 
 fn Memory.is_returning(self, field: Field, settings: Settings) -> Bool {
@@ -79,13 +79,14 @@ fn Memory.is_returning(self, field: Field, settings: Settings) -> Bool {
 }
 
 // The field to expect if a steady one holds for long enough, or none if that needs a turn as well.
-pub fn Memory.field_without_turn(self, steady: Field, load: Load, settings: Settings) -> Field? {
-  if @awaited() is not none and untipped(@turned, steady, load, settings) is some(field) {
+pub fn Memory.field_without_turn(self, steady: Field, gauge: Gauge, settings: Settings) -> Field? {
+  if @awaited() is not none
+      and untipped(@turned, steady, gauge.load, gauge, settings) is some(field) {
     return field
   }
 
   if @is_returning(steady, settings) { return @awaited() }
-  if untipped(@expected, steady, load, settings) is some(field) { return field }
+  if untipped(@expected, steady, gauge.load, gauge, settings) is some(field) { return field }
   expected = try @expected
   reason = try mismatch(steady, expected.field, settings)
 
@@ -107,12 +108,12 @@ pub fn Memory.recognized(self, steady: Field, settings: Settings) -> Field {
 
 // Call this when a field is learned. The one that it replaces may be remembered, but not with the
 // `shared` time in which the new field's readings passed for it.
-pub fn Memory.learn(edit self, learned: Tally, shared: Duration, load: Load, settings: Settings) {
+pub fn Memory.learn(edit self, learned: Tally, shared: Duration, gauge: Gauge, settings: Settings) {
   @has_replaced = @expected is not none
   var tally = learned
-  tally.absorb(edit @expected, load, settings)
-  tally.absorb(edit @turned, load, settings)
-  tally.absorb(edit @unturned, load, settings)
+  tally.absorb(edit @expected, gauge, settings)
+  tally.absorb(edit @turned, gauge, settings)
+  tally.absorb(edit @unturned, gauge, settings)
   if replace(edit @expected, tally) is some(replaced) {
     @keep_if_longest(Tally { ..replaced, time: replaced.time - shared })
   }
@@ -124,7 +125,7 @@ pub fn Memory.pass_over(
   edit self,
   passed: Tally,
   shared: Duration,
-  load: Load,
+  gauge: Gauge,
   settings: Settings,
 ) {
   // With no turn, a run adds nothing to a tally that already has its readings.
@@ -136,7 +137,7 @@ pub fn Memory.pass_over(
 
   if passed.has_turned and edit @expected is some(expected) { expected.time -= shared }
   var tally = Tally { ..passed, field: @recognized(passed.field, settings) }
-  tally.absorb(edit @unturned, load, settings)
+  tally.absorb(edit @unturned, gauge, settings)
   @keep_if_longest(tally)
 }
 
@@ -147,8 +148,8 @@ fn Memory.keep_if_longest(edit self, tally: Tally) {
 
 // Takes over an earlier tally of the same field. That has been counting the same readings, so the
 // two times aren't added.
-fn Tally.absorb(edit self, edit earlier: Tally?, load: Load, settings: Settings) {
-  if earlier is some(tally) and @stands_for(tally, load, settings) {
+fn Tally.absorb(edit self, edit earlier: Tally?, gauge: Gauge, settings: Settings) {
+  if earlier is some(tally) and @stands_for(tally, gauge, settings) {
     @load = min(@load, tally.load)
     @time = max(@time, tally.time)
     @has_turned = @has_turned or tally.has_turned
@@ -158,17 +159,16 @@ fn Tally.absorb(edit self, edit earlier: Tally?, load: Load, settings: Settings)
 
 // It takes a turn, and as much time, to stand for a field with another dip. Otherwise a magnet that
 // came just after a bend would take the Earth's place.
-fn Tally.stands_for(self, other: Tally, load: Load, settings: Settings) -> Bool {
+fn Tally.stands_for(self, other: Tally, gauge: Gauge, settings: Settings) -> Bool {
   outranks = @has_turned and @time >= other.time
-  own_load = Load { ..load, strength: @load }
-  corrected = if outranks { untipped(other, @field, own_load, settings) } else { none }
+  corrected = if outranks { untipped(other, @field, @load, gauge, settings) } else { none }
   is_same(@field, corrected else other.field, settings)
 }
 
 // A tally's field with the dip of another, if that has its strength and a plainly lighter load.
-fn untipped(slot: Tally?, field: Field, load: Load, settings: Settings) -> Field? {
+fn untipped(slot: Tally?, field: Field, load: Load, gauge: Gauge, settings: Settings) -> Field? {
   tally = try slot
-  if not is_lighter(load, tally.load, settings) { return none }
+  if not gauge.is_heavier(tally.load, load, settings) { return none }
   if mismatch(field, tally.field, settings) == :strength { return none }
   Field { ..tally.field, dip: field.dip }
 }
@@ -178,18 +178,24 @@ fn Memory.belongs_to(self, slot: Tally?, field: Field, settings: Settings) -> Bo
   @expected is some(expected) and favors(field, slot?.field, expected.field, settings)
 }
 
-fn Memory.may_belong_to(self, slot: Tally?, field: Field, load: Load, settings: Settings) -> Bool {
-  @belongs_to(slot, field, settings) or is_tipped_from(slot, field, load, settings)
+fn Memory.may_belong_to(
+  self,
+  slot: Tally?,
+  field: Field,
+  gauge: Gauge,
+  settings: Settings,
+) -> Bool {
+  @belongs_to(slot, field, settings) or is_tipped_from(slot, field, gauge, settings)
 }
 
-fn Memory.may_be_expected(self, field: Field, load: Load, settings: Settings) -> Bool {
-  is_about(@expected, field, settings) or is_tipped_from(@expected, field, load, settings)
+fn Memory.may_be_expected(self, field: Field, gauge: Gauge, settings: Settings) -> Bool {
+  is_about(@expected, field, settings) or is_tipped_from(@expected, field, gauge, settings)
 }
 
 // Whether a field differs from a tally's in its dip alone, and a heavier load would explain that.
-fn is_tipped_from(slot: Tally?, field: Field, load: Load, settings: Settings) -> Bool {
+fn is_tipped_from(slot: Tally?, field: Field, gauge: Gauge, settings: Settings) -> Bool {
   slot is some(tally)
-    and is_heavier(load, tally.load, settings)
+    and gauge.is_heavier(gauge.load, tally.load, settings)
     and mismatch(field, tally.field, settings) == :dip
 }
 

@@ -1,20 +1,13 @@
 // Tells when a bend or a push may have tipped the estimate, which gives any field a wrong dip.
 //
-// A level push adds to gravity at a right angle, so their sum is stronger than gravity alone. So is
+// A level push adds to gravity at a right angle, so their sum is larger than gravity alone. So is
 // some up-and-down movement, but only a push also tips the estimate.
-import math { pi }
 import ./blend { fading }
 import ./gain { Gain }
 import ./geometry { Vector }
+import ./load { Gauge, Load, noticed_tip }
 import ./settings { Settings }
 import ./timeline { Elapsed }
-
-// How strong the accelerations behind the tilt were, and how strong they could have been with no
-// push. Each is a share of `gravity`, and is never under 1.
-pub data Load { strength: F64, unpushed: F64 }
-
-// In radians, 2.5 degrees. A push that tips the estimate by less adds no more than noise does.
-const min_noticed_tip = pi / 72.0
 
 const min_tip_time = 5s
 
@@ -24,9 +17,9 @@ type Tipping = not_yet | lately | earlier
 pub type PushWatch {
   // The mean of the accelerations behind the tilt, in its level frame, where vibration cancels out.
   felt: Vector = Vector.zero(),
-  recent: F64 = 1.0,
+  recent: Load = 1.0,
   // A bend teaches a false bias, which keeps the estimate tipped until it's unlearned.
-  lasting: F64 = 1.0,
+  lasting: Load = 1.0,
   gain: Gain = Gain(),
   // The sum of gravity's latest corrections, as an axis times an angle.
   tip: Vector = Vector.zero(),
@@ -54,7 +47,7 @@ pub fn PushWatch.add(
     // A mild push builds up so slowly that it would otherwise be averaged into the gain.
     if @tipping != :lately { @gain.interrupt() }
     @tipping = :lately
-    if @hidden_strength(settings) is some(strength) { @recent = max(@recent, strength) }
+    if @hidden_load(settings) is some(load) { @recent = max(@recent, load) }
   } else if @tipping == :lately and @has_eased(settings) {
     @tipping = :earlier
   }
@@ -74,49 +67,29 @@ fn PushWatch.fade_tip(edit self, elapsed: Elapsed, settings: Settings) {
 
 // This takes a load that's plainly under a push, or noise could end one that's only just noticed.
 fn PushWatch.has_eased(self, settings: Settings) -> Bool {
-  @load().strength * (0.75 * noticed_tip(settings)).cos() <= @gain.value()
+  @load() * (0.75 * noticed_tip(settings)).cos() <= @gain.value()
 }
 
 // The sum fades while it grows, so it only reaches about half of a sudden push's angle.
 fn PushWatch.tipped_angle(self) -> F64 { 2.0 * @tip.dot(@tip).sqrt() }
 
-// Under hard shaking, the samples that pass for gravity have much the same strength with a push as
+// Under hard shaking, the samples that pass for gravity have much the same load with a push as
 // without. So a plain tip then counts as the push that would give it.
-fn PushWatch.hidden_strength(self, settings: Settings) -> F64? {
+fn PushWatch.hidden_load(self, settings: Settings) -> Load? {
   angle = @tipped_angle()
   if @gain.is_steady() or angle <= 2.0 * noticed_tip(settings) { return none }
   min(@gain.value() * angle.hypot(1.0), 1.0 + settings.gravity_tolerance)
 }
 
-pub fn PushWatch.load(self) -> Load {
-  strength = max(max(@recent, @lasting), 1.0)
-  unpushed = match @tipping {
+fn PushWatch.load(self) -> Load { max(max(@recent, @lasting), 1.0) }
+
+pub fn PushWatch.gauge(self) -> Gauge {
+  load = @load()
+  unpushed: Load? = match @tipping {
     :lately => @gain.value()
-    // It has only ever been shaken, which can explain any strength.
-    :not_yet if @gain.learned is none => F64.infinity()
-    :not_yet | :earlier => max(@gain.value(), strength)
+    :not_yet if @gain.learned is none => none
+    :not_yet | :earlier => max(@gain.value(), load)
   }
 
-  Load { strength, unpushed }
+  Gauge { load, unpushed }
 }
-
-pub fn is_pushed(load: Load, settings: Settings) -> Bool {
-  exceeds(load.strength, load.unpushed, settings)
-}
-
-// These two compare a load with the strength of an earlier one, which may have come before the gain
-// was known. So that's judged by what is known now.
-pub fn is_heavier(load: Load, earlier: F64, settings: Settings) -> Bool {
-  exceeds(load.strength, max(earlier, load.unpushed), settings)
-}
-
-pub fn is_lighter(load: Load, earlier: F64, settings: Settings) -> Bool {
-  exceeds(earlier, max(load.strength, load.unpushed), settings)
-}
-
-// Whether one strength is over another by enough to tip the estimate by half of dip_tolerance.
-fn exceeds(strength: F64, other: F64, settings: Settings) -> Bool {
-  strength > other and strength * noticed_tip(settings).cos() > other
-}
-
-fn noticed_tip(settings: Settings) -> F64 { max(settings.dip_tolerance / 2.0, min_noticed_tip) }

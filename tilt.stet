@@ -6,7 +6,8 @@ import ./geometry {
   Rotation, Vector, is_readable, is_unit, is_within, max_reading, renormalized, turned_on_level,
   world_up,
 }
-import ./push { Load, PushWatch }
+import ./load { Gauge }
+import ./push { PushWatch }
 import ./rest { Motion }
 import ./settings { Settings }
 import ./timeline { Elapsed }
@@ -35,10 +36,14 @@ pub fn Tilt.is_known(self) -> Bool { @blend.has_started() }
 
 pub fn Tilt.is_at_rest(self) -> Bool { @parked is not none }
 
-// How strong the accelerations behind it were, which says how far a push may have tipped it.
-pub fn Tilt.load(self) -> Load { @pushes.load() }
+// Says how far a push may have tipped it.
+pub fn Tilt.gauge(self) -> Gauge { @pushes.gauge() }
 
 // Call this with what `correct` returned. That gravity was left out is a sign of shaking.
+//
+// It's a separate call so that `correct` can claim to change nothing for an acceleration that it
+// leaves out. This one is never given the acceleration, so its value can't leave a trace. The
+// branch is here because one in `Filter.update` would slow the proofs about several calls.
 pub fn Tilt.note_verdict(edit self, gravity: GravityUse, elapsed: Elapsed, settings: Settings) {
   claim identical(self, Tilt { ..old self, pushes: @pushes })
 
@@ -130,10 +135,10 @@ fn level_turn(from: Rotation, to: Rotation) -> F64 {
 }
 
 pub fn judge_gravity(acceleration: Vector, settings: Settings) -> GravityUse {
-  strength = acceleration.length()
+  size = acceleration.length()
   margin = settings.gravity * settings.gravity_tolerance
-  if strength < settings.gravity - margin { return :too_weak }
-  if strength > settings.gravity + margin { return :too_strong }
+  if size < settings.gravity - margin { return :too_weak }
+  if size > settings.gravity + margin { return :too_strong }
   :used
 }
 

@@ -8,7 +8,7 @@ import ./blend { Blend, fading }
 import ./blips { max_blip_time }
 import ./geometry { Rotation, Vector, world_up }
 import ./likeness { favors, field_of, mean_with, mismatch }
-import ./push { Load, is_heavier, is_pushed }
+import ./load { Gauge, Load }
 import ./settings { Field, Settings }
 import ./sweep { Sweep, are_apart }
 import ./timeline { Elapsed }
@@ -56,7 +56,7 @@ type Sighting {
   reading: Vector,
   field: Field,
   rotation: Rotation,
-  load: Load,
+  gauge: Gauge,
   elapsed: Elapsed,
   known: [Field?; 2],
 }
@@ -89,7 +89,7 @@ pub type Poses {
   // since that lags. So the compass only shows what both do.
   by_readings: Sweep,
   by_recent: Sweep,
-  lightest_load: F64,
+  lightest_load: Load,
 }
 
 pub fn TurnWatch.new() -> TurnWatch { TurnWatch {} }
@@ -103,10 +103,10 @@ pub fn TurnWatch.follow(
   elapsed: Elapsed,
   settings: Settings,
   known: [Field?; 2],
-  load: Load,
+  gauge: Gauge,
 ) -> Field? {
   reading = rotation.rotate(compass)
-  sighting = Sighting { reading, field: field_of(reading), rotation, load, elapsed, known }
+  sighting = Sighting { reading, field: field_of(reading), rotation, gauge, elapsed, known }
   if edit @visit is some(visit) and visit.can_take(sighting, settings) {
     visit.add(sighting, settings)
     if visit.absence == 0s { @next = none }
@@ -129,12 +129,12 @@ pub fn TurnWatch.follow(
 }
 
 fn Visit.new(first: Sighting) -> Visit {
-  Visit { mean: first.field, poses: Poses(first.rotation, first.reading, first.load) }
+  Visit { mean: first.field, poses: Poses(first.rotation, first.reading, first.gauge.load) }
 }
 
 fn Visit.can_take(self, sighting: Sighting, settings: Settings) -> Bool {
   // As a bend tips the estimate, the dip moves, and so does north, quickly if the field is steep.
-  if is_pushed(sighting.load, settings) {
+  if sighting.gauge.shows_push(settings) {
     return mismatch(sighting.field, @mean, settings) != :strength
       and space.angle_between(@poses.recent, sighting.reading) <= max_wander
   }
@@ -146,7 +146,7 @@ fn Visit.can_take(self, sighting: Sighting, settings: Settings) -> Bool {
 
 fn Visit.add(edit self, sighting: Sighting, settings: Settings) {
   @poses.add_reading(sighting.reading, sighting.elapsed)
-  if is_pushed(sighting.load, settings) { @mean.dip = field_of(@poses.recent).dip }
+  if sighting.gauge.shows_push(settings) { @mean.dip = field_of(@poses.recent).dip }
   @absence = max(@absence - sighting.elapsed / readings_per_stray, 0s)
 
   // A few readings that pass for this field, among those of another, show no turn in it. And once
@@ -154,8 +154,8 @@ fn Visit.add(edit self, sighting: Sighting, settings: Settings) {
   if @absence > 0s or @has_turned() { return }
   @count += 1.0
   @mean = mean_with(@mean, sighting.field, @count)
-  if is_pushed(sighting.load, settings) { @felt_turn = min_felt_bend }
-  @poses.sweep_to(sighting.rotation, sighting.load, settings)
+  if sighting.gauge.shows_push(settings) { @felt_turn = min_felt_bend }
+  @poses.sweep_to(sighting.rotation, sighting.gauge, settings)
 }
 
 fn Visit.has_turned(self) -> Bool { @poses.show_turn(@felt_turn) }
@@ -169,7 +169,7 @@ pub fn Poses.new(rotation: Rotation, reading: Vector, load: Load) -> Poses {
     by_gyroscope: Sweep(rotation),
     by_readings: Sweep(by_compass(rotation, reading)),
     by_recent: Sweep(by_compass(rotation, reading)),
-    lightest_load: load.strength,
+    lightest_load: load,
   }
 }
 
@@ -180,8 +180,8 @@ pub fn Poses.add_reading(edit self, reading: Vector, elapsed: Elapsed) {
   @latest += (reading - @latest) * fading(elapsed, smoothing_time)
 }
 
-pub fn Poses.sweep_to(edit self, rotation: Rotation, load: Load, settings: Settings) {
-  @lightest_load = min(@lightest_load, load.strength)
+pub fn Poses.sweep_to(edit self, rotation: Rotation, gauge: Gauge, settings: Settings) {
+  @lightest_load = min(@lightest_load, gauge.load)
   has_moved = are_apart(@swept_rotation, rotation, min_step)
     or not point_alike(@swept_recent, @recent, min_north_step)
   if not has_moved or @show_turn(confirming_turn) { return }
@@ -190,11 +190,11 @@ pub fn Poses.sweep_to(edit self, rotation: Rotation, load: Load, settings: Setti
   @by_readings.add(by_compass(rotation, @latest))
 
   // A mean that can't keep up shows more of a turn than there was, so it's no check on noise.
-  if not is_pushed(load, settings) and @is_swinging(settings) { return }
+  if not gauge.shows_push(settings) and @is_swinging(settings) { return }
 
   // A push moves the compass's north. If both ends of a turn had one, their errors could add up.
   pose = by_compass(rotation, @recent)
-  if is_heavier(load, @lightest_load, settings) {
+  if gauge.is_heavier(gauge.load, @lightest_load, settings) {
     @by_recent.compare(pose)
   } else {
     @by_recent.add(pose)

@@ -1,6 +1,6 @@
 import ./tests/fields { clean }
 
-const no_push = Load { strength: 1.0, unpushed: 1.0 }
+const no_push = Gauge { load: 1.0, unpushed: 1.0 }
 
 fn yaw(degrees: F64) -> Rotation {
   Rotation.from_rotation_vector(world_up * degrees.to_radians())
