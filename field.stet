@@ -3,7 +3,9 @@ import math { pi }
 import extra/space
 import ./blips { Blips }
 import ./geometry { Rotation, Vector, world_up }
-import ./likeness { Mismatch, favors, field_of, is_near_field, is_same, mean_with, mismatch }
+import ./likeness {
+  Mismatch, field_of, is_near_field, is_nearer, is_same, mean_with, mismatch, passes_for,
+}
 import ./load { Gauge, Load }
 import ./memory { Memory, Tally }
 import ./settings { Field, Settings }
@@ -179,7 +181,7 @@ pub fn FieldWatch.check(
       and @candidate is some(candidate)
       and candidate.stray_time == 0s
       and @field_earned_by(candidate, settings) is some(learned)
-      and mismatch(field, learned, settings) is none {
+      and passes_for(field, learned, settings) {
     @expected = learned
     tally = Tally { ..candidate.tally(), field: learned }
     @memory.learn(tally, candidate.time_in_use, gauge, settings)
@@ -202,8 +204,8 @@ fn FieldWatch.judge(self, field: Field, settings: Settings) -> Verdict {
 fn FieldWatch.doubts(self, field: Field, gauge: Gauge, settings: Settings) -> Bool {
   expected = @expected else return false
   mismatch(field, expected, settings, plain_leeway) is not none
-    or @memory.doubts(field, gauge, settings)
-    or favors(field, @candidate?.mean, expected, settings)
+    or @memory.suggests_replacement(field, gauge, settings)
+    or is_nearer(field, @candidate?.mean, expected, settings)
 }
 
 // Whether a reading is of the field that can come back, and the candidate isn't. If it joined the
@@ -211,9 +213,9 @@ fn FieldWatch.doubts(self, field: Field, gauge: Gauge, settings: Settings) -> Bo
 fn FieldWatch.favors_awaited(self, field: Field, settings: Settings) -> Bool {
   awaited = @memory.awaited() else return false
   run = @candidate else return false
-  if mismatch(field, awaited, settings) is not none { return false }
-  if favors(field, awaited, run.mean, settings) { return true }
-  if mismatch(run.mean, awaited, settings) is none { return false }
+  if not passes_for(field, awaited, settings) { return false }
+  if is_nearer(field, awaited, run.mean, settings) { return true }
+  if passes_for(run.mean, awaited, settings) { return false }
 
   // A candidate that only has its wait to finish keeps the readings that are the same as it.
   is_due = run.has_turned() or @memory.field_without_turn(run.mean, run.gauge, settings) is not none

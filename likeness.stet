@@ -1,4 +1,8 @@
-// Compares magnetic fields by their strength and their dip.
+// Answers "is this that field?", by strength and dip. There are three tests:
+// - `passes_for` is within the tolerances, and decides whether a reading is used. `mismatch` is the
+//   same test, and says which tolerance was missed.
+// - `is_nearer` chooses between two fields that a reading may both pass for.
+// - `is_same` is within half of them, and decides whether two fields are one.
 import ./geometry { Vector }
 import ./settings { Field, Settings }
 
@@ -32,18 +36,22 @@ pub fn mismatch(
   none
 }
 
+pub fn passes_for(measured: Field, known: Field, settings: Settings) -> Bool {
+  mismatch(measured, known, settings) is none
+}
+
 // Whether two fields are near enough to be one that was measured twice. Just being within the
 // tolerances isn't enough, since near their edge noise leaves out half of the readings.
 pub fn is_same(measured: Field, known: Field, settings: Settings) -> Bool {
   mismatch(measured, known, settings, leeway: 0.5) is none
 }
 
-// Whether a measured field matches a known one, and is nearer to it than to a different one.
-pub fn favors(measured: Field, known: Field?, other: Field, settings: Settings) -> Bool {
+// Whether a measured field passes for a known one, and is nearer to it than to a different one.
+pub fn is_nearer(measured: Field, known: Field?, other: Field, settings: Settings) -> Bool {
   field = known else return false
-  mismatch(measured, field, settings) is none
+  passes_for(measured, field, settings)
     and not is_same(other, field, settings)
-    and (mismatch(measured, other, settings) is not none
+    and (not passes_for(measured, other, settings)
       or remoteness(measured, field, settings) < remoteness(measured, other, settings))
 }
 

@@ -2,7 +2,7 @@
 // Of the fields that it has turned in, the one that it has spent longest in is likeliest the
 // Earth's.
 import ./blend { fading }
-import ./likeness { favors, is_same, mismatch }
+import ./likeness { is_nearer, is_same, mismatch, passes_for }
 import ./load { Gauge, Load }
 import ./settings { Field, Settings }
 import ./timeline { Elapsed }
@@ -29,13 +29,17 @@ pub type Memory {
   has_replaced: Bool = false,
 }
 
+type Slot = expected | turned | unturned
+
 pub fn Memory.new() -> Memory { Memory {} }
 
 // Adds a reading's time to the fields that it may be of.
 pub fn Memory.count(edit self, field: Field, gauge: Gauge, elapsed: Elapsed, settings: Settings) {
-  if @may_be_expected(field, gauge, settings) { add_time(edit @expected, elapsed) }
-  if @may_belong_to(@turned, field, gauge, settings) { add_time(edit @turned, elapsed) }
-  if @may_belong_to(@unturned, field, gauge, settings) { add_time(edit @unturned, elapsed) }
+  for slot in Slot.all {
+    if @counts_for(slot, field, gauge, settings) and edit @tally_in(slot) is some(tally) {
+      tally.time += elapsed
+    }
+  }
 
   edit expected = @expected else return
   if gauge.load < expected.load and is_same(field, expected.field, settings) {
@@ -50,12 +54,34 @@ pub fn Memory.count(edit self, field: Field, gauge: Gauge, elapsed: Elapsed, set
 // Call this when the device has made a quarter turn in a field, in case that passes for the
 // expected one. It may really be a remembered one that's nearby.
 pub fn Memory.note_turn(edit self, field: Field, gauge: Gauge, settings: Settings) {
-  may_correct = untipped(@expected, field, gauge.load, gauge, settings) is not none
-  if not may_correct and not @may_be_expected(field, gauge, settings) { return }
-  if @belongs_to(@unturned, field, settings) and @unturned.take() is some(tally) {
+  expected = @expected else return
+  may_correct = expected.untipped(field, gauge.load, gauge, settings) is not none
+  if not may_correct and not @counts_for(:expected, field, gauge, settings) { return }
+  if is_nearer(field, @unturned?.field, expected.field, settings)
+      and @unturned.take() is some(tally) {
     @keep_if_longest(Tally { ..tally, has_turned: true })
-  } else if edit @expected is some(tally) {
-    tally.has_turned = true
+  } else {
+    @expected = Tally { ..expected, has_turned: true }
+  }
+}
+
+// Whether a field's time counts for a tally. A remembered field has to be nearer than the expected
+// one. A wrong dip is excused if a heavier load would explain it.
+fn Memory.counts_for(self, slot: Slot, field: Field, gauge: Gauge, settings: Settings) -> Bool {
+  tally = @tally_in(slot) else return false
+  match mismatch(field, tally.field, settings) {
+    :strength => false
+    :dip => gauge.is_heavier(gauge.load, tally.load, settings)
+    none => slot == :expected
+      or (@expected is some(expected) and is_nearer(field, tally.field, expected.field, settings))
+  }
+}
+
+fn Memory.tally_in(self, slot: Slot) -> edit Tally? {
+  match slot {
+    :expected => try @expected
+    :turned => try @turned
+    :unturned => try @unturned
   }
 }
 
@@ -69,25 +95,21 @@ pub fn Memory.awaited(self) -> Field? {
 }
 
 // Whether a reading that passes for the expected field may be of one that should replace it.
-pub fn Memory.doubts(self, field: Field, gauge: Gauge, settings: Settings) -> Bool {
-  @is_returning(field, settings)
-    or untipped(@expected, field, gauge.load, gauge, settings) is not none
-}
-
-fn Memory.is_returning(self, field: Field, settings: Settings) -> Bool {
-  @awaited() is not none and @belongs_to(@turned, field, settings)
+pub fn Memory.suggests_replacement(self, field: Field, gauge: Gauge, settings: Settings) -> Bool {
+  expected = @expected else return false
+  is_nearer(field, @awaited(), expected.field, settings)
+    or expected.untipped(field, gauge.load, gauge, settings) is not none
 }
 
 // The field to expect if a steady one holds for long enough, or none if that needs a turn as well.
 pub fn Memory.field_without_turn(self, steady: Field, gauge: Gauge, settings: Settings) -> Field? {
-  if @awaited() is not none
-      and untipped(@turned, steady, gauge.load, gauge, settings) is some(field) {
-    return field
+  expected = try @expected
+  if @awaited() is some(awaited) and @turned is some(turned) {
+    if turned.untipped(steady, gauge.load, gauge, settings) is some(field) { return field }
+    if is_nearer(steady, awaited, expected.field, settings) { return awaited }
   }
 
-  if @is_returning(steady, settings) { return @awaited() }
-  if untipped(@expected, steady, gauge.load, gauge, settings) is some(field) { return field }
-  expected = try @expected
+  if expected.untipped(steady, gauge.load, gauge, settings) is some(field) { return field }
   reason = try mismatch(steady, expected.field, settings)
 
   // Time alone doesn't confirm a dip that has replaced another, or a magnet could keep it.
@@ -128,8 +150,11 @@ pub fn Memory.pass_over(
   gauge: Gauge,
   settings: Settings,
 ) {
-  // With no turn, a run adds nothing to a tally that already has its readings.
-  is_counted = [@expected, @turned, @unturned].any(slot => is_about(slot, passed.field, settings))
+  // With no turn, a candidate adds nothing to a tally that already has its readings.
+  is_counted = [@expected, @turned, @unturned].any(slot => {
+    slot is some(known) and passes_for(passed.field, known.field, settings)
+  })
+
   if is_counted and not passed.has_turned { return }
   for slot in [@expected, @turned] {
     if slot is some(known) and is_same(passed.field, known.field, settings) { return }
@@ -149,60 +174,23 @@ fn Memory.keep_if_longest(edit self, tally: Tally) {
 // Takes over an earlier tally of the same field. That has been counting the same readings, so the
 // two times aren't added.
 fn Tally.absorb(edit self, edit earlier: Tally?, gauge: Gauge, settings: Settings) {
-  if earlier is some(tally) and @stands_for(tally, gauge, settings) {
-    @load = min(@load, tally.load)
-    @time = max(@time, tally.time)
-    @has_turned = @has_turned or tally.has_turned
-    earlier = none
-  }
-}
+  other = earlier else return
 
-// It takes a turn, and as much time, to stand for a field with another dip. Otherwise a magnet that
-// came just after a bend would take the Earth's place.
-fn Tally.stands_for(self, other: Tally, gauge: Gauge, settings: Settings) -> Bool {
+  // It takes a turn, and as much time, to take over a field with another dip. Otherwise a magnet
+  // that came just after a bend would take the Earth's place.
   outranks = @has_turned and @time >= other.time
-  corrected = if outranks { untipped(other, @field, @load, gauge, settings) } else { none }
-  is_same(@field, corrected else other.field, settings)
+  corrected = if outranks { other.untipped(@field, @load, gauge, settings) } else { none }
+  if not is_same(@field, corrected else other.field, settings) { return }
+  @load = min(@load, other.load)
+  @time = max(@time, other.time)
+  @has_turned = @has_turned or other.has_turned
+  earlier = none
 }
 
-// A tally's field with the dip of another, if that has its strength and a plainly lighter load.
-fn untipped(slot: Tally?, field: Field, load: Load, gauge: Gauge, settings: Settings) -> Field? {
-  tally = try slot
-  if not gauge.is_heavier(tally.load, load, settings) { return none }
-  if mismatch(field, tally.field, settings) == :strength { return none }
-  Field { ..tally.field, dip: field.dip }
-}
-
-// Whether a field matches a remembered one, and is more like that than the expected one.
-fn Memory.belongs_to(self, slot: Tally?, field: Field, settings: Settings) -> Bool {
-  @expected is some(expected) and favors(field, slot?.field, expected.field, settings)
-}
-
-fn Memory.may_belong_to(
-  self,
-  slot: Tally?,
-  field: Field,
-  gauge: Gauge,
-  settings: Settings,
-) -> Bool {
-  @belongs_to(slot, field, settings) or is_tipped_from(slot, field, gauge, settings)
-}
-
-fn Memory.may_be_expected(self, field: Field, gauge: Gauge, settings: Settings) -> Bool {
-  is_about(@expected, field, settings) or is_tipped_from(@expected, field, gauge, settings)
-}
-
-// Whether a field differs from a tally's in its dip alone, and a heavier load would explain that.
-fn is_tipped_from(slot: Tally?, field: Field, gauge: Gauge, settings: Settings) -> Bool {
-  slot is some(tally)
-    and gauge.is_heavier(gauge.load, tally.load, settings)
-    and mismatch(field, tally.field, settings) == :dip
-}
-
-fn add_time(edit slot: Tally?, elapsed: Elapsed) {
-  if edit slot is some(tally) { tally.time += elapsed }
-}
-
-fn is_about(slot: Tally?, field: Field, settings: Settings) -> Bool {
-  slot is some(tally) and mismatch(field, tally.field, settings) is none
+// Its field with the dip of another, if that has its strength and held under a plainly lighter
+// load.
+fn Tally.untipped(self, other: Field, load: Load, gauge: Gauge, settings: Settings) -> Field? {
+  if not gauge.is_heavier(@load, load, settings) { return none }
+  if mismatch(other, @field, settings) == :strength { return none }
+  Field { ..@field, dip: other.dip }
 }

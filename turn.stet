@@ -7,7 +7,7 @@ import extra/space
 import ./blend { Blend, fading }
 import ./blips { max_blip_time }
 import ./geometry { Rotation, Vector, world_up }
-import ./likeness { favors, field_of, mean_with, mismatch }
+import ./likeness { field_of, is_nearer, mean_with, mismatch, passes_for }
 import ./load { Gauge, Load }
 import ./settings { Field, Settings }
 import ./sweep { Sweep, are_apart }
@@ -139,8 +139,8 @@ fn Visit.can_take(self, sighting: Sighting, settings: Settings) -> Bool {
       and space.angle_between(@poses.recent, sighting.reading) <= max_wander
   }
 
-  mismatch(sighting.field, @mean, settings) is none
-    and not sighting.known.any(known => favors(sighting.field, known, @mean, settings))
+  passes_for(sighting.field, @mean, settings)
+    and not sighting.known.any(known => is_nearer(sighting.field, known, @mean, settings))
     and point_alike(@poses.recent, sighting.reading, max_wander)
 }
 
