@@ -2,26 +2,28 @@
 import math { pi }
 import extra/space
 import ./blips { Blips }
-import ./geometry { Rotation, Vector, world_up }
+import ./geometry { Rotation, Vector, about_up }
 import ./likeness {
   Mismatch, field_of, is_near_field, is_nearer, is_same, mean_with, mismatch, passes_for,
 }
 import ./load { Gauge, Load }
 import ./memory { Memory, Tally }
+import ./poses { Poses, Sighting, by_gyroscope, confirming_turn }
 import ./settings { Field, Settings }
+import ./stay { StayWatch }
 import ./timeline { Elapsed }
-import ./turn { Poses, TurnWatch, confirming_turn }
 
 // How long the first field has to hold steady before it's taken for the Earth's.
 const first_learning_time = 1s
 
-// Noise takes the odd reading past a tolerance. A run outlives readings that are within this many
-// tolerances of it, until they've gone on for longer than max_stray_time.
+// Noise takes the odd reading past a tolerance. A candidate outlives readings that are within this
+// many tolerances of it, until they've gone on for longer than max_stray_time.
 const stray_leeway = 2.0
 const max_stray_time = 300ms
 
-// A reading that's over this many tolerances from the expected field starts a run, even if used.
-// Otherwise a turn in a field that only just passes would be lost if it then stopped passing.
+// A reading that's over this many tolerances from the expected field starts a candidate, even if
+// it's used. Otherwise a turn in a field that only just passes would be lost if it then stopped
+// passing.
 const plain_leeway = 0.9
 
 // How far a steady field's north may wander, however tight heading_tolerance is. With much less, a
@@ -38,14 +40,14 @@ pub type FieldWatch {
   pub readonly expected: Field?,
   candidate: Candidate? = none,
   memory: Memory = Memory(),
-  turns: TurnWatch = TurnWatch(),
+  stays: StayWatch = StayWatch(),
   // In radians, how far the gyroscope has turned on the level while rests held the orientation.
   held_turn: F64 = 0.0,
   // In radians, how far the compass has turned the heading.
   corrected: F64 = 0.0,
 }
 
-// A run of readings that, apart from strays, agree with each other but not with the expected field.
+// Readings in a row that, apart from strays, agree with each other but not with the expected field.
 type Candidate {
   mean: Field,
   // The gauge at its latest reading, and the mean load at all of them.
@@ -68,30 +70,24 @@ pub fn FieldWatch.new(settings: Settings) -> FieldWatch {
   FieldWatch { expected: settings.local_field }
 }
 
-// Ends the runs of readings that a jump in time has broken.
+// Ends the candidate and the stay that a jump in time has broken.
 pub fn FieldWatch.restart(edit self, settings: Settings) {
   @drop_candidate(settings)
-  @turns = TurnWatch()
+  @stays = StayWatch()
 }
 
 // Call this when the heading has been corrected, as a stray that passes for the expected field can
 // do, so that the correction isn't taken for a swing or a turn.
 pub fn FieldWatch.allow_for(edit self, correction: F64) {
   @corrected += correction
-  if edit @candidate is some(run) {
-    run.total = Rotation.from_rotation_vector(world_up * correction).rotate(run.total)
+  if edit @candidate is some(candidate) {
+    candidate.total = about_up(correction).rotate(candidate.total)
   }
 }
 
 // Call this when a rest keeps the gyroscope from turning the orientation. The rest may really be a
 // slow turn, which has to count toward a quarter turn like any other.
 pub fn FieldWatch.note_held_turn(edit self, angle: F64) { @held_turn += angle }
-
-// How the device would lie if rests hadn't held it.
-fn FieldWatch.unheld(self, rotation: Rotation) -> Rotation {
-  if @held_turn == 0.0 { return rotation }
-  Rotation.from_rotation_vector(world_up * @held_turn).times(rotation)
-}
 
 // Looks for a quarter turn in the expected field. The reading is in the device's axes.
 pub fn FieldWatch.follow_turn(
@@ -103,8 +99,9 @@ pub fn FieldWatch.follow_turn(
   settings: Settings,
 ) {
   if settings.local_field is not none { return }
-  known = @memory.creditable()
-  if @turns.follow(compass, @unheld(tilt), elapsed, settings, known, gauge) is some(field) {
+  rotation = by_gyroscope(tilt, @held_turn)
+  sighting = Sighting(rotation, rotation.rotate(compass), gauge, elapsed)
+  if @stays.follow(sighting, @memory.creditable(), settings) is some(field) {
     @memory.note_turn(field, gauge, settings)
   }
 }
@@ -145,27 +142,32 @@ pub fn FieldWatch.check(
   is_expected = verdict == :expected
   is_plainly_expected = is_expected and not @doubts(field, gauge, settings)
   is_foreign = is_plainly_expected or @favors_awaited(field, settings)
-  if edit @candidate is some(run) and run.can_take(reading, is_foreign, settings) {
-    run.extend(reading, is_foreign, elapsed, settings)
-    run.gauge = gauge
-    run.mean_load += (gauge.load - run.mean_load) / run.count
-    if is_expected { run.time_in_use += elapsed }
-    (rotation, seen) = by_gyroscope(orientation, reading, @held_turn - @corrected)
-    run.poses.add_reading(seen, elapsed)
-    run.poses.sweep_to(rotation, gauge, settings)
+  if edit @candidate is some(candidate) and candidate.can_take(reading, is_foreign, settings) {
+    candidate.extend(reading, is_foreign, elapsed, settings)
+    candidate.gauge = gauge
+    candidate.mean_load += (gauge.load - candidate.mean_load) / candidate.count
+    if is_expected { candidate.time_in_use += elapsed }
+    missed = @held_turn - @corrected
+    (rotation, seen) = (by_gyroscope(orientation, missed), about_up(missed).rotate(reading))
+    candidate.poses.add_reading(seen, elapsed)
+    candidate.poses.sweep_to(rotation, gauge, settings)
 
-    // A bend moves dip and north. That mustn't break a run whose strength shows a new field.
-    if verdict == :disturbed(:strength) and gauge.shows_push(settings) { run.follow_bend(reading) }
+    // A bend moves dip and north. That mustn't break a candidate whose strength shows a new field.
+    if verdict == :disturbed(:strength) and gauge.shows_push(settings) {
+      candidate.poses.follow_bend(edit candidate.mean)
+      candidate.total = reading
+    }
   } else if is_plainly_expected {
     @drop_candidate(settings)
     return verdict
-  } else if @can_pause(settings) and edit @candidate is some(run) {
-    run.stray_time += elapsed
-    run.blips.add(elapsed)
+  } else if @can_pause(settings) and edit @candidate is some(candidate) {
+    candidate.stray_time += elapsed
+    candidate.blips.add(elapsed)
     return verdict
   } else {
     @drop_candidate(settings)
-    (rotation, seen) = by_gyroscope(orientation, reading, @held_turn - @corrected)
+    missed = @held_turn - @corrected
+    (rotation, seen) = (by_gyroscope(orientation, missed), about_up(missed).rotate(reading))
     @candidate = Candidate {
       mean: field,
       gauge,
@@ -212,14 +214,15 @@ fn FieldWatch.doubts(self, field: Field, gauge: Gauge, settings: Settings) -> Bo
 // candidate, that field would have to wait until it outweighed all the readings there.
 fn FieldWatch.favors_awaited(self, field: Field, settings: Settings) -> Bool {
   awaited = @memory.awaited() else return false
-  run = @candidate else return false
+  candidate = @candidate else return false
   if not passes_for(field, awaited, settings) { return false }
-  if is_nearer(field, awaited, run.mean, settings) { return true }
-  if passes_for(run.mean, awaited, settings) { return false }
+  if is_nearer(field, awaited, candidate.mean, settings) { return true }
+  if passes_for(candidate.mean, awaited, settings) { return false }
 
   // A candidate that only has its wait to finish keeps the readings that are the same as it.
-  is_due = run.has_turned() or @memory.field_without_turn(run.mean, run.gauge, settings) is not none
-  not (is_due and is_same(field, run.mean, settings))
+  is_due = candidate.has_turned()
+    or @memory.field_without_turn(candidate.mean, candidate.gauge, settings) is not none
+  not (is_due and is_same(field, candidate.mean, settings))
 }
 
 // The field to expect from now on, if a candidate has done enough to change it.
@@ -239,18 +242,18 @@ fn FieldWatch.field_earned_by(self, candidate: Candidate, settings: Settings) ->
 // A field that has proved steady waits out a blip of a third one, however far off that is. One that
 // needs no turn waits out longer blips, as the heading does.
 fn FieldWatch.can_pause(self, settings: Settings) -> Bool {
-  run = @candidate else return false
-  (run.age >= first_learning_time and run.stray_time <= max_stray_time)
-    or (run.blips.are_brief()
-      and @memory.field_without_turn(run.mean, run.gauge, settings) is not none)
+  candidate = @candidate else return false
+  (candidate.age >= first_learning_time and candidate.stray_time <= max_stray_time)
+    or (candidate.blips.are_brief()
+      and @memory.field_without_turn(candidate.mean, candidate.gauge, settings) is not none)
 }
 
 // A field that held steady is worth remembering, or a disturbance could undo a turn that was made
 // in it before its wait was up.
 fn FieldWatch.drop_candidate(edit self, settings: Settings) {
-  run = @candidate else return
-  if run.age >= first_learning_time {
-    @memory.pass_over(run.tally(), run.time_in_use, run.gauge, settings)
+  candidate = @candidate else return
+  if candidate.age >= first_learning_time {
+    @memory.pass_over(candidate.tally(), candidate.time_in_use, candidate.gauge, settings)
   }
 
   @candidate = none
@@ -289,7 +292,7 @@ fn Candidate.swing_to(self, reading: Vector) -> F64 {
 fn Candidate.drifted_total(self, reading: Vector, elapsed: Elapsed, settings: Settings) -> Vector {
   // The real bias and the learned one may be at opposite limits, and noise needs some room too.
   most = 3.0 * settings.max_bias * elapsed.float_seconds()
-  Rotation.from_rotation_vector(world_up * @swing_to(reading).clamp(-most, most)).rotate(@total)
+  about_up(@swing_to(reading).clamp(-most, most)).rotate(@total)
 }
 
 fn Candidate.extend(
@@ -305,18 +308,6 @@ fn Candidate.extend(
   @total = @drifted_total(reading, elapsed, settings) + reading
   @age += elapsed
   @blips = @blips.resumed(elapsed)
-}
-
-fn Candidate.follow_bend(edit self, reading: Vector) {
-  @mean.dip = field_of(@poses.recent).dip
-  @total = reading
-}
-
-// An orientation and a reading in its axes, as they'd be if the heading had followed the gyroscope
-// alone. That would have turned it further by `missed` radians.
-fn by_gyroscope(orientation: Rotation, reading: Vector, missed: F64) -> (Rotation, Vector) {
-  turn = Rotation.from_rotation_vector(world_up * missed)
-  (turn.times(orientation), turn.rotate(reading))
 }
 
 // The definitions below are only for claims.

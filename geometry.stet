@@ -39,6 +39,9 @@ pub fn renormalized(rotation: Rotation) -> Rotation {
   Rotation { parts: [x / length, y / length, z / length, w / length] }
 }
 
+// A counterclockwise turn about the world's vertical.
+pub fn about_up(angle: F64) -> Rotation { Rotation.from_rotation_vector(world_up * angle) }
+
 // Turns a rotation counterclockwise about the world's vertical.
 pub fn turned_on_level(rotation: Rotation, angle: F64) -> Rotation {
   proved require is_unit(rotation)
@@ -46,7 +49,7 @@ pub fn turned_on_level(rotation: Rotation, angle: F64) -> Rotation {
   claim is_unit(result)
   claim is_within(up_of(result) - up_of(rotation), 1e-11)
 
-  turn = Rotation.from_rotation_vector(world_up * angle)
+  turn = about_up(angle)
   if not has_parts_within(turn, 2.0) { panic("a heading has a sine and a cosine") }
   turned = renormalized(turn.times(rotation))
   proof turn_about_up_is_level(angle)

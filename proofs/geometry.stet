@@ -23,7 +23,7 @@ proof fn level_turn_keeps_up(turn: Rotation, rotation: Rotation) {
 }
 
 proof fn turn_about_up_is_level(angle: F64) {
-  spec turn = Rotation.from_rotation_vector(world_up * angle)
+  spec turn = about_up(angle)
   claim not (turn.parts[0].abs() > 0.0)
   claim not (turn.parts[1].abs() > 0.0)
 }

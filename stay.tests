@@ -1,14 +1,14 @@
+import ./geometry { Rotation, Vector, about_up }
+import ./load { Gauge }
 import ./tests/fields { clean }
 
 const no_push = Gauge { load: 1.0, unpushed: 1.0 }
 
-fn yaw(degrees: F64) -> Rotation {
-  Rotation.from_rotation_vector(world_up * degrees.to_radians())
-}
+fn yaw(degrees: F64) -> Rotation { about_up(degrees.to_radians()) }
 
 // A level device. Its gyroscope drifts by `drift` degrees each second.
 type Table {
-  watch: TurnWatch = TurnWatch(),
+  watch: StayWatch = StayWatch(),
   angle: F64 = 0.0,
   drift: F64 = 0.0,
   drifted: F64 = 0.0,
@@ -22,7 +22,8 @@ fn Table.turn(edit self, degrees: F64, span: Duration, field: Vector = clean) ->
     @angle += degrees / F64(count)
     @drifted += @drift / 100.0
     (compass, tilt) = (yaw(-@angle).rotate(field), yaw(@angle + @drifted))
-    answer = @watch.follow(compass, tilt, 10ms, Settings {}, [none, none], no_push)
+    sighting = Sighting(tilt, tilt.rotate(compass), no_push, 10ms)
+    answer = @watch.follow(sighting, [none, none], Settings {})
   }
 
   answer
