@@ -98,46 +98,25 @@ pub fn Dispute.admit(edit self, error: F64, elapsed: Elapsed, settings: Settings
     }
   }
 
-  tolerance = settings.heading_tolerance
-  swing = max(tolerance, min_swing)
-  change = wrapped(error - replace(edit @last_error, error)).abs()
-  if change <= max(swing, min(@jitter * jitters_in_reach, max_noise)) {
-    @jitter += (change - @jitter) / jitter_readings
-  }
-
-  // A reading that's further than this from a run has left it, and isn't just noisy.
-  jitters = if error.abs() <= tolerance < @jitter { jitters_to_end_wait } else { jitters_in_reach }
-  reach = max(swing, @jitter * jitters)
+  @measure_jitter(error, settings)
+  reach = @reach(error, settings)
   role = @role_of(error, reach)
   joined = @run_in(role)
-  if joined is none and error.abs() <= tolerance {
+  if joined is none and error.abs() <= settings.heading_tolerance {
     @end()
     return true
   }
 
   var run = joined else Run {}
   run.add(error, elapsed, settings)
-  if run.mean.abs() <= tolerance / 2.0 and not run.may_overshoot(@jitter, settings) {
-    // Ending at the tolerance itself would start the wait again each time the mean wavered there.
+  if run.is_back(@jitter, settings) {
     @end()
-
-    // If noise often passes the tolerance, the readings within it say too little to hold the
-    // heading. So the mean is kept to judge the others by, and only the wait is undone.
-    if tolerance < min(@jitter * 2.0, max_noise) {
-      // A mean that was never clear of the noise may only have dipped, so it undoes just a little.
-      was_clear = run.peak > @jitter * jitters_in_reach
-      age = if was_clear { 0s } else { max(run.age - elapsed * unwinding_pace, 0s) }
-      @leader = Run { mean: run.mean, blend: run.blend, age, calm: run.calm }
-    }
+    @leader = run.kept_for_noise(@jitter, elapsed, settings)
   } else {
-    // A rival that points the same way is only noise, and would take half of the run's readings.
-    if role == :leader and distance(@rival, run.mean) <= reach { @rival = none }
-    @rank(run, role, elapsed, settings)
+    @rank(run, role, reach, elapsed, settings)
   }
 
-  // If it goes on, the heading may be what's wrong, so the run is followed until they agree.
-  if run.age >= settings.recovery_time { return true }
-  run.mean.abs() <= tolerance and (error.abs() <= tolerance or run.calm >= calming_time)
+  run.admits(error, settings)
 }
 
 // Call this when the heading has been corrected, so that the correction isn't taken for a swing.
@@ -147,8 +126,34 @@ pub fn Dispute.allow_for(edit self, correction: F64) {
   if edit @rival is some(rival) { rival.mean = wrapped(rival.mean - correction) }
 }
 
+fn Dispute.measure_jitter(edit self, error: F64, settings: Settings) {
+  change = wrapped(error - replace(edit @last_error, error)).abs()
+  if change <= max(least_swing(settings), min(@jitter * jitters_in_reach, max_noise)) {
+    @jitter += (change - @jitter) / jitter_readings
+  }
+}
+
+// A reading that's further than this from a run has left it, and isn't just noisy.
+fn Dispute.reach(self, error: F64, settings: Settings) -> F64 {
+  could_end_wait = error.abs() <= settings.heading_tolerance < @jitter
+  jitters = if could_end_wait { jitters_to_end_wait } else { jitters_in_reach }
+  max(least_swing(settings), @jitter * jitters)
+}
+
+fn least_swing(settings: Settings) -> F64 { max(settings.heading_tolerance, min_swing) }
+
 // Keeps the latest reading's run, as the leader or as its rival.
-fn Dispute.rank(edit self, take run: Run, role: Role, elapsed: Elapsed, settings: Settings) {
+fn Dispute.rank(
+  edit self,
+  take run: Run,
+  role: Role,
+  reach: F64,
+  elapsed: Elapsed,
+  settings: Settings,
+) {
+  // A rival that points the same way is only noise, and would take half of the run's readings.
+  if role == :leader and distance(@rival, run.mean) <= reach { @rival = none }
+
   if role == :leader or @rival is none { @interruption = 0s }
   if role != :leader { @interruption += elapsed }
 
@@ -215,6 +220,33 @@ fn Run.add(edit self, error: F64, elapsed: Elapsed, settings: Settings) {
   if @age >= settings.recovery_time and error.abs() > settings.heading_tolerance {
     @has_overruled = true
   }
+}
+
+// Whether to use the latest reading. If the run goes on, the heading may be what's wrong, so it's
+// then followed until they agree.
+fn Run.admits(self, error: F64, settings: Settings) -> Bool {
+  if @age >= settings.recovery_time { return true }
+  tolerance = settings.heading_tolerance
+  @mean.abs() <= tolerance and (error.abs() <= tolerance or @calm >= calming_time)
+}
+
+// Whether it agrees with the heading again. Ending it at the tolerance itself would start the wait
+// again each time the mean wavered there.
+fn Run.is_back(self, jitter: F64, settings: Settings) -> Bool {
+  @mean.abs() <= settings.heading_tolerance / 2.0 and not @may_overshoot(jitter, settings)
+}
+
+// What's kept of a run that's back, if the tolerance is so tight that noise often passes it. The
+// readings within it then say too little to hold the heading. So the mean is kept to judge the
+// others by, and only the wait is undone.
+fn Run.kept_for_noise(self, jitter: F64, elapsed: Elapsed, settings: Settings) -> Run? {
+  is_within_noise = settings.heading_tolerance < min(jitter * 2.0, max_noise)
+  if not is_within_noise { return none }
+
+  // A mean that was never clear of the noise may only have dipped, so it undoes just a little.
+  was_clear = @peak > jitter * jitters_in_reach
+  age = if was_clear { 0s } else { max(@age - elapsed * unwinding_pace, 0s) }
+  Run { mean: @mean, blend: @blend, age, calm: @calm }
 }
 
 // Whether a run that has come back could still pass the tolerance on the other side. Taking that
