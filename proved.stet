@@ -56,8 +56,8 @@ pub fn empty_compass_leaves_no_trace(filter: Filter, sample: Sample) -> ProofOnl
   proof_only(if sample.compass is some(reading) and is_empty(reading) { identical(sighted, blind) })
 }
 
-// An acceleration that's out of tolerance leaves no trace, then or later. The whole filter is what
-// it would have been with any other such acceleration.
+// The value of an acceleration that's out of tolerance leaves no trace, then or later. The whole
+// filter is what it would have been with any other such acceleration.
 pub fn unused_gravity_leaves_no_trace(
   filter: Filter,
   sample: Sample,
